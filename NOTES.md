@@ -1,0 +1,16 @@
+# Notes
+
+## Open questions
+SPEC.md is a short brief. These are the guesses that the owner should look at first.
+- **Does a cart carry one bundle?** Assumed so. A larger cart can use a name for each of its slots.
+- **Are backlog and room counted in pieces?** Assumed so, since bundles differ in size.
+- **What if a station loses the room or the machines while an offer is on its way?** Its report is believed, and it can't accept the offer until a later report allows it. It can always refuse.
+- **Who settles an offer if its station never answers?** A supervisor, who has found out where the bundle is. Time alone never does.
+- **May an overdue bundle force a change of style?** Only once the station's minimum run is over. Otherwise a factory in which everything is late would change styles with every cart.
+
+## Rules that must always hold
+1. A bundle goes only to a station that can do its next operation.
+2. A bundle goes only to a station that has room for it, counting what's already on its way there.
+3. No bundle is lost, doubled or split. Each is queued here, offered or handed over, and only one of those.
+4. An offer keeps its bundle, its cart and its room until its station or the supervisor says how it ended.
+5. An outcome is final, and a confirmed one survives a crash or a power cut.

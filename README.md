@@ -1,0 +1,9 @@
+# Sewing line backpressure node
+A transfer station that routes garment bundles to sewing lines, over a line-based TCP protocol.
+
+## The protocol
+A request is one line of words. The reply is `OK …` or `ERR word`, and src/rejection.stet explains each word.
+
+| Request | Reply | |
+|-|-|-|
+| `ADD ticket style operation pieces` | `OK queued` | Queues a new bundle. |

@@ -1,0 +1,37 @@
+// The stored data, and the only functions that change it.
+import server/saved_state
+import server/store
+import ./bundles { Bundle, BundleSize, Job }
+import ./names { Name }
+import ./rejection { Rejection }
+
+const max_bundles = 50_000
+
+pub type State {
+  pub readonly queued: store.Table<Name, Bundle> = store.Table(),
+  last_turn: Int = 0,
+}
+
+pub State is store.Tables
+
+pub const database = saved_state.Database<State>.new()
+
+pub fn State.new() -> State { State {} }
+
+pub State is saved_state.Stored {
+  fn rules(_before: State, _after: State, edit _tx: saved_state.Tx) {}
+}
+
+// ## Bundles
+
+// Adding the same bundle again changes nothing, so a client that got no reply can retry.
+pub fn State.add_bundle(edit self, ticket: Name, job: Job, pieces: BundleSize, now: Moment) {
+  if @queued.get(ticket) is some(known) {
+    if known.job != job or known.pieces != pieces { fail Rejection.exists }
+    return
+  }
+
+  if @queued.size() >= max_bundles { fail Rejection.limit }
+  @last_turn += 1
+  @queued.insert(ticket, Bundle { job, pieces, turn: @last_turn, arrived: now })
+}

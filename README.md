@@ -7,3 +7,4 @@ A request is one line of words. The reply is `OK …` or `ERR word`, and src/rej
 | Request | Reply | |
 |-|-|-|
 | `ADD ticket style operation pieces` | `OK queued` | Queues a new bundle. |
+| `AUTH token` | `OK name` | Signs in. It has to be a connection's first line. |

@@ -1,10 +1,32 @@
 // These tests run the real main on a simulated network, disk and clock.
-import server/scenarios { checkpoint, power_loss, send_sigterm, start, write_bytes }
+import server/scenarios { checkpoint, close, power_loss, send_sigterm, start, write_bytes }
 
 with scenarios
 
+const callers: List<Text> = ["cutting", "line-1", "line-2", "supervisor"]
+
+fn token_of(caller: Str) -> Text { "the-test-token-of-{caller}" }
+
 fn with_server(scenario: fn()) {
-  scenarios.run(main, settings: ["--listen", "127.0.0.1:8090"], scenario)
+  tokens = callers.map(caller => "{caller}:{token_of(caller)}").join(",")
+  scenarios.run(main, settings: ["TOKENS={tokens}", "--listen", "127.0.0.1:8090"], () => {
+    connect_everyone()
+    scenario()
+  })
+}
+
+// Gives each caller a new, signed-in connection under its own name.
+fn connect_everyone() {
+  for caller in callers {
+    expect send(caller, "AUTH {token_of(caller)}") == "OK {caller}"
+  }
+}
+
+fn cut_power_and_restart() {
+  power_loss()
+  for caller in callers { close(caller) }
+  start([])
+  connect_everyone()
 }
 
 // Sends a request on the named connection, which stays open. The reply is empty if none came.
@@ -14,11 +36,22 @@ fn send(connection: Str, request: Str) -> Text {
 
 test "a queued bundle survives a power cut" {
   with_server(() => {
-    expect send("before", "ADD b1 polo collar 20") == "OK queued"
-    power_loss()
-    start([])
-    expect send("after", "ADD b1 polo collar 10") == "ERR exists"
-    expect send("after", "ADD b1 polo collar 20") == "OK queued"
+    expect send("cutting", "ADD b1 polo collar 20") == "OK queued"
+    cut_power_and_restart()
+    expect send("cutting", "ADD b1 polo collar 10") == "ERR exists"
+    expect send("cutting", "ADD b1 polo collar 20") == "OK queued"
+  })
+}
+
+test "a caller without a valid token is turned away, and changes nothing" {
+  with_server(() => {
+    for index, line in ["AUTH guess", "AUTH ", "AUTH", "ADD b1 polo collar 20"] {
+      reply = write_bytes("stranger-{index}", "{line}\nADD b1 polo collar 20\n", 10s)
+      expect reply.bytes() == "ERR auth\n"
+      expect reply.is_closed()
+    }
+
+    expect send("cutting", "ADD b1 tee hem 5") == "OK queued"
   })
 }
 

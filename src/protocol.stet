@@ -5,6 +5,9 @@ import ./rejection { Rejection }
 
 pub type Command = | add(ticket: Name, job: Job, pieces: BundleSize)
 
+// Returns the token of an `AUTH token` line.
+pub fn parse_sign_in(line: [u8]) -> Str? { (try line.utf8()).strip_prefix("AUTH ") }
+
 pub fn parse(line: [u8]) -> Command {
   text = line.utf8() else fail Rejection.unknown
   match text.words().list()[..] {

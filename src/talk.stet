@@ -1,9 +1,12 @@
 // Handles one connection. A write gets its reply only once it's on disk.
 import error
 import net
+import server/auth_throttle
+import server/config
 import server/listener
 import server/rules
 import ./commands
+import ./names { Name }
 import ./protocol
 import ./rejection { Rejection }
 import ./state { database }
@@ -16,7 +19,9 @@ pub const options: listener.Options = listener.Options {
   shutdown_timeout: 4s,
 }
 
-pub fn handle_connection(edit connection: listener.Connection) {
+pub fn handle_connection(edit connection: listener.Connection, tokens: config.Tokens) {
+  caller = sign_in(edit connection, tokens) else return connection.send("ERR auth\n")
+  connection.send("OK {caller}\n")
   loop {
     connection.mark_idle()  // A shutdown doesn't wait for a connection that is between requests.
     line = connection.read_line(max_line_size)
@@ -33,6 +38,17 @@ pub fn handle_connection(edit connection: listener.Connection) {
     }
 
     connection.send("{reply}\n")
+  }
+}
+
+// Reads the connection's first line, and returns the name that its token belongs to.
+fn sign_in(edit connection: listener.Connection, tokens: config.Tokens) -> Name? {
+  connection.mark_idle()
+  line = connection.read_line(max_line_size)
+  token = try protocol.parse_sign_in(line)
+  match auth_throttle.verify_token_text(connection.socket, token, tokens) {
+    :valid(name) => some(Name.of(name) else panic("main has checked the names in TOKENS"))
+    :invalid | :try_later => none
   }
 }
 

@@ -8,3 +8,5 @@ A request is one line of words. The reply is `OK …` or `ERR word`, and src/rej
 |-|-|-|
 | `ADD ticket style operation pieces` | `OK queued` | Queues a new bundle. |
 | `AUTH token` | `OK name` | Signs in. It has to be a connection's first line. |
+| `REPORT revision capacity style queue…` | `OK revision` | Replaces the caller's last report. A queue is `style:operation:pieces:machines:setup-minutes`. |
+| `STATION name` | `OK revision room style` | Describes a station. |

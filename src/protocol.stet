@@ -2,23 +2,36 @@
 import ./bundles { BundleSize, Job }
 import ./names { Name }
 import ./rejection { Rejection }
+import ./stations { Machines, Pieces, Queue, Report, SetupMinutes }
 
-pub type Command = | add(ticket: Name, job: Job, pieces: BundleSize)
+pub const no_style = "-"
+
+pub type Request = query(Query) | command(Command)
+
+pub type Query = station(name: Name)
+
+pub type Command =
+  | add(ticket: Name, job: Job, pieces: BundleSize)
+  | report(revision: Int, report: Report)
 
 // Returns the token of an `AUTH token` line.
 pub fn parse_sign_in(line: [u8]) -> Str? { (try line.utf8()).strip_prefix("AUTH ") }
 
-pub fn parse(line: [u8]) -> Command {
+pub fn parse(line: [u8]) -> Request {
   text = line.utf8() else fail Rejection.unknown
-  match text.words().list()[..] {
+  words = text.words().list()
+  match words[..] {
     ["ADD", ticket, style, operation, pieces] =>
-      :add(parse_name(ticket), parse_job(style, operation), parse_bundle_size(pieces))
+      :command(:add(parse_name(ticket), parse_job(style, operation), parse_bundle_size(pieces)))
+    ["REPORT", revision, capacity, style, ..] =>
+      :command(:report(parse_number(revision), parse_report(capacity, style, words[4..])))
+    ["STATION", name] => :query(:station(parse_name(name)))
     [word, ..] if is_command(word) => fail Rejection.bad
     else => fail Rejection.unknown
   }
 }
 
-fn is_command(word: Str) -> Bool { word is "ADD" }
+fn is_command(word: Str) -> Bool { word is "ADD" | "REPORT" | "STATION" }
 
 fn parse_name(word: Str) -> Name { Name.of(word) else fail Rejection.bad }
 
@@ -30,4 +43,33 @@ fn parse_job(style: Str, operation: Str) -> Job {
 
 fn parse_bundle_size(word: Str) -> BundleSize {
   BundleSize.of(parse_number(word)) else fail Rejection.bad
+}
+
+fn parse_pieces(word: Str) -> Pieces { Pieces.of(parse_number(word)) else fail Rejection.bad }
+
+fn parse_report(capacity: Str, style: Str, queue_words: [Str]) -> Report {
+  if queue_words.size > stations.max_queues { fail Rejection.limit }
+  var queues = Map<Job, Queue>()
+  for word in queue_words {
+    (job, queue) = parse_queue(word)
+    if queues.has(job) { fail Rejection.bad }
+    queues[job] = queue
+  }
+
+  Report {
+    capacity: parse_pieces(capacity),
+    style: if style == no_style { none } else { parse_name(style) },
+    queues,
+  }
+}
+
+fn parse_queue(word: Str) -> (Job, Queue) {
+  [style, operation, pieces, machines, setup] = word.split(':').list()[..] else fail Rejection.bad
+  queue = Queue {
+    pieces: parse_pieces(pieces),
+    machines: Machines.of(parse_number(machines)) else fail Rejection.bad,
+    setup_minutes: SetupMinutes.of(parse_number(setup)) else fail Rejection.bad,
+  }
+
+  (parse_job(style, operation), queue)
 }

@@ -14,3 +14,23 @@ test "a bundle needs a ticket, a job and a size in range" {
   )
   expect parse("ADD {arguments}") fails :bad
 }
+
+test "a report's queues have to be whole, in range and for different jobs" {
+  queues = each(
+    "polo:collar:1:1",
+    "polo:collar:1:1:1:1",
+    "polo::1:1:1",
+    "-:collar:1:1:1",
+    "polo:collar:10000001:1:1",
+    "polo:collar:1:1001:1",
+    "polo:collar:1:1:1441",
+    "polo:collar:1:1:1 polo:collar:2:2:2",
+  )
+  expect parse("REPORT 0 100 polo {queues}") fails :bad
+}
+
+test "a report has at most 64 queues" {
+  queues = List.filled_by(64, number => "polo:seam-{number}:0:1:0").join(" ")
+  expect parse("REPORT 0 100 polo {queues}") is :command(_)
+  expect parse("REPORT 0 100 polo {queues} tee:hem:0:1:0") fails :limit
+}

@@ -3,4 +3,6 @@ pub type Rejection =
   | unknown  // There's no such command.
   | bad      // An argument is missing, extra, malformed or out of range.
   | exists   // A different bundle has that ticket.
+  | missing  // There's no such station, bundle or offer.
+  | stale    // The report isn't for the station's current revision.
   | limit    // The node holds as many of those as it can.

@@ -4,10 +4,13 @@ import server/store
 import ./bundles { Bundle, BundleSize, Job }
 import ./names { Name }
 import ./rejection { Rejection }
+import ./stations { Report, Station }
 
 const max_bundles = 50_000
+const max_stations = 256
 
 pub type State {
+  pub readonly stations: store.Table<Name, Station> = store.Table(),
   pub readonly queued: store.Table<Name, Bundle> = store.Table(),
   last_turn: Int = 0,
 }
@@ -20,6 +23,25 @@ pub fn State.new() -> State { State {} }
 
 pub State is saved_state.Stored {
   fn rules(_before: State, _after: State, edit _tx: saved_state.Tx) {}
+}
+
+// ## Stations
+
+// Returns the station's new revision. A report for an earlier one may have been counted before the
+// latest handoff, and so show room that's no longer there.
+pub fn State.record_report(
+  edit self,
+  name: Name,
+  revision: Int,
+  report: Report,
+  now: Moment,
+) -> Int {
+  previous = @stations.get(name)
+  if revision != (previous?.revision else 0) { fail Rejection.stale }
+  if previous is none and @stations.size() >= max_stations { fail Rejection.limit }
+  station = Station.from_report(report, previous, now)
+  @stations.put(name, station)
+  station.revision
 }
 
 // ## Bundles

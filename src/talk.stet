@@ -5,9 +5,11 @@ import server/auth_throttle
 import server/config
 import server/listener
 import server/rules
+import server/store
 import ./commands
 import ./names { Name }
 import ./protocol
+import ./queries
 import ./rejection { Rejection }
 import ./state { database }
 
@@ -25,7 +27,7 @@ pub fn handle_connection(edit connection: listener.Connection, tokens: config.To
   loop {
     connection.mark_idle()  // A shutdown doesn't wait for a connection that is between requests.
     line = connection.read_line(max_line_size)
-    reply = respond(line) catch e {
+    reply = respond(caller, line) catch e {
       match e {
         // The client may be speaking another protocol, so its later lines mustn't run as commands.
         Rejection(:unknown) => return connection.send("ERR unknown\n")
@@ -52,9 +54,14 @@ fn sign_in(edit connection: listener.Connection, tokens: config.Tokens) -> Name?
   }
 }
 
-fn respond(line: [u8]) -> Text {
-  command = protocol.parse(line)
-  database.change(rules.no_caller(), (state, tx) => commands.run(edit state, command, tx.now))
+fn respond(caller: Name, line: [u8]) -> Text {
+  match protocol.parse(line) {
+    :query(query) => store.read_state(database.state(), state => queries.run(state, query))
+    :command(command) => database.change(
+      rules.no_caller(),
+      (state, tx) => commands.run(edit state, caller, command, tx.now),
+    )
+  }
 }
 
 pub fn send_goodbye(socket: net.Conn, reason: listener.EndReason) {

@@ -1,0 +1,34 @@
+// A factory floor for tests: a State that takes request lines, with no network, disk or clock.
+import server/saved_state
+import ./commands
+import ./names { Name }
+import ./protocol
+import ./queries
+import ./state { State }
+
+pub data Floor { state: State = State.new(), now: Moment = Moment.epoch() }
+
+// Returns the reply. The test fails if the request breaks one of the store's rules.
+pub fn Floor.send(edit self, caller: Name, line: Str) -> Text {
+  @respond(caller, line) catch reason { "ERR {reason.name}" }
+}
+
+fn Floor.respond(edit self, caller: Name, line: Str) -> Text {
+  match protocol.parse(line) {
+    :query(query) => queries.run(@state, query)
+    :command(command) => {
+      var draft = copy @state, tx = saved_state.fake_tx("", @now)
+      reply = commands.run(edit draft, caller, command, @now)
+      saved_state.run_rules(@state, draft, edit tx)
+      expect tx.broken_rule is none
+      @state = draft
+      reply
+    }
+  }
+}
+
+// Sends a report for the station's current revision.
+pub fn Floor.report(edit self, station: Name, report: Str) {
+  revision = @state.stations.get(station)?.revision else 0
+  expect @send(station, "REPORT {revision} {report}") == "OK {revision + 1}"
+}

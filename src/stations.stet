@@ -1,0 +1,41 @@
+// What this node knows about a neighboring station.
+import ./bundles { Job }
+import ./names { Name }
+
+pub const max_queues = 64
+
+pub type Pieces = Int where 0 <= it <= 10_000_000
+pub type Machines = Int where 0 <= it <= 1_000
+pub type SetupMinutes = Int where 0 <= it <= 1_440
+
+// A station's queue for one job.
+pub data Queue {
+  pieces: Size,
+  machines: Machines,
+  setup_minutes: SetupMinutes,  // How long it takes to change to this job from another style.
+}
+
+pub data Report {
+  capacity: Pieces,  // For all of its queues together.
+  style: Name?,      // What it will be set up for once it has sewn all that it holds.
+  queues: Map<Job, Queue>,
+}
+
+// A station's latest report, with the bundles that it has received since.
+pub data Station {
+  capacity: Pieces,
+  style: Name?,
+  queues: Map<Job, Queue>,
+  reported: Moment,
+  revision: Int,  // Counts its reports and handoffs.
+}
+
+pub fn Station.from_report(take report: Report, previous: Station?, now: Moment) -> Station {
+  Report { capacity, style, queues } = take report
+  Station { capacity, style, queues, reported: now, revision: (previous?.revision else 0) + 1 }
+}
+
+pub fn Station.load(self) -> Int { @queues.values().sum(queue => queue.pieces) }
+
+// This is negative if the station holds more than it should.
+pub fn Station.room(self) -> Int { @capacity - @load() }

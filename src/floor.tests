@@ -2,8 +2,10 @@
 import server/saved_state
 import ./commands
 import ./names { Name }
+import ./policy { Policy }
 import ./protocol
 import ./queries
+import ./routing
 import ./state { State }
 
 pub data Floor { state: State = State.new(), now: Moment = Moment.epoch() }
@@ -31,4 +33,13 @@ fn Floor.respond(edit self, caller: Name, line: Str) -> Text {
 pub fn Floor.report(edit self, station: Name, report: Str) {
   revision = @state.stations.get(station)?.revision else 0
   expect @send(station, "REPORT {revision} {report}") == "OK {revision + 1}"
+}
+
+pub fn Floor.add(edit self, bundle: Str) { expect @send("cutting", "ADD {bundle}") == "OK queued" }
+
+// Says what a free cart would be given, without giving it.
+pub fn Floor.next_move(self) -> Text {
+  stations = @state.stations.all().to_map()
+  move = routing.choose(@state.backlogs(), stations, Policy {}, @now) else return "none"
+  "{move.bundle.ticket} to {move.station}"
 }

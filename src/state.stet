@@ -1,6 +1,7 @@
 // The stored data, and the only functions that change it.
 import server/saved_state
 import server/store
+import ./backlogs { Backlogs }
 import ./bundles { Bundle, BundleSize, Job }
 import ./names { Name }
 import ./rejection { Rejection }
@@ -9,9 +10,15 @@ import ./stations { Report, Station }
 const max_bundles = 50_000
 const max_stations = 256
 
+pub data QueueIndexes { turn: store.Index<Int> }
+
+pub QueueIndexes is store.Indexes<Name, Bundle> {
+  fn add_keys(edit self, _ticket: Name, bundle: Bundle) { @turn.add(bundle.turn) }
+}
+
 pub type State {
   pub readonly stations: store.Table<Name, Station> = store.Table(),
-  pub readonly queued: store.Table<Name, Bundle> = store.Table(),
+  pub readonly queued: store.Table<Name, Bundle, store.InMemory, QueueIndexes> = store.Table(),
   last_turn: Int = 0,
 }
 
@@ -45,6 +52,12 @@ pub fn State.record_report(
 }
 
 // ## Bundles
+
+pub fn State.backlogs(self) -> Backlogs {
+  var by_job: Backlogs = Map()
+  for row in @queued.all_by(it => it.turn) { backlogs.add(edit by_job, row.key(), row.value()) }
+  by_job
+}
 
 // Adding the same bundle again changes nothing, so a client that got no reply can retry.
 pub fn State.add_bundle(edit self, ticket: Name, job: Job, pieces: BundleSize, now: Moment) {

@@ -39,3 +39,9 @@ pub fn Station.load(self) -> Int { @queues.values().sum(queue => queue.pieces) }
 
 // This is negative if the station holds more than it should.
 pub fn Station.room(self) -> Int { @capacity - @load() }
+
+pub fn Station.can_do(self, job: Job) -> Bool {
+  @queues.get(job) is some(queue) and queue.machines > 0
+}
+
+pub fn Station.is_set_up_for(self, job: Job) -> Bool { @style == job.style }

@@ -1,0 +1,90 @@
+import ./floor { Floor }
+
+test "with no bundles or no stations, nothing moves" {
+  var floor = Floor {}
+  expect floor.next_move() == "none"
+  if each(true, false) {
+    floor.add("b1 polo collar 20")
+  } else {
+    floor.report("line-1", "100 polo polo:collar:0:1:0")
+  }
+
+  expect floor.next_move() == "none"
+}
+
+test "a station gets nothing that it can't do" {
+  var floor = Floor {}
+  floor.add("b1 polo collar 20")
+  floor.report(
+    "line-1",
+    "100 polo {each("polo:hem:0:9:0", "tee:collar:0:9:0", "polo:collar:0:0:0")}",
+  )
+  expect floor.next_move() == "none"
+}
+
+test "a station gets the oldest bundle that fits beside all of its queues" {
+  var floor = Floor {}
+  floor.add("large polo collar 21")
+  floor.add("medium polo collar 20")
+  floor.add("a-small polo collar 5")
+  floor.report("line-1", "100 polo polo:collar:10:1:0 tee:hem:70:1:0")
+  expect floor.next_move() == "medium to line-1"
+  floor.report("line-1", "84 polo polo:collar:10:1:0 tee:hem:70:1:0")
+  expect floor.next_move() == "none"
+}
+
+test "the biggest difference wins, and not the biggest backlog" {
+  var floor = Floor {}
+  floor.add("collars polo collar 100")
+  floor.add("hems polo hem 30")
+  floor.report("line-1", "500 polo polo:collar:80:1:0 polo:hem:0:1:0")
+  expect floor.next_move() == "hems to line-1"
+}
+
+test "nothing goes to a station whose backlog is as long as ours" {
+  var floor = Floor {}
+  floor.add("b1 polo collar 20")
+  floor.report("line-1", "500 polo polo:collar:20:1:0")
+  expect floor.next_move() == "none"
+  floor.report("line-1", "500 polo polo:collar:19:1:0")
+  expect floor.next_move() == "b1 to line-1"
+}
+
+test "more machines outweigh a somewhat longer queue" {
+  var floor = Floor {}
+  floor.add("b1 polo collar 100")
+  floor.report("line-1", "500 polo polo:collar:0:2:0")
+  floor.report("line-2", "500 polo polo:collar:50:5:0")
+  expect floor.next_move() == "b1 to line-2"
+}
+
+test "an hour's setup halves a weight, and costs nothing for the style that's set up" {
+  var floor = Floor {}
+  floor.report("line-1", "500 polo polo:collar:0:1:60 tee:hem:0:1:60")
+  floor.add("polos polo collar 50")
+  floor.add("tees tee hem 99")
+  expect floor.next_move() == "polos to line-1"
+  floor.add("more-tees tee hem 2")
+  expect floor.next_move() == "tees to line-1"
+}
+
+test "a tie goes to the older bundle, and then to the first station by name" {
+  var floor = Floor {}
+  floor.add("older polo hem 20")
+  floor.add("newer polo collar 20")
+  for line in ["line-2", "line-1"] {
+    floor.report(line, "100 polo polo:collar:0:1:0 polo:hem:0:1:0")
+  }
+
+  expect floor.next_move() == "older to line-1"
+}
+
+test "a station gets nothing once its report is old, or the clock has jumped back" {
+  var floor = Floor {}
+  floor.add("b1 polo collar 20")
+  floor.report("line-1", "100 polo polo:collar:0:1:0")
+  floor.now += 599s
+  expect floor.next_move() == "b1 to line-1"
+  floor.now += each(1s, -24h)
+  expect floor.next_move() == "none"
+}

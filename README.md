@@ -10,3 +10,6 @@ A request is one line of words. The reply is `OK …` or `ERR word`, and src/rej
 | `AUTH token` | `OK name` | Signs in. It has to be a connection's first line. |
 | `REPORT revision capacity style queue…` | `OK revision` | Replaces the caller's last report. A queue is `style:operation:pieces:machines:setup-minutes`. |
 | `STATION name` | `OK revision room style` | Describes a station. |
+| `CART name` | `OK slip` or `OK none` | Says that a cart is free. A slip is `offer ticket style operation pieces station cart`. |
+| `OFFERS station` | `OK n`, then n slips | Lists a station's open offers. |
+| `BUNDLE ticket` | `OK style operation pieces place` | Says where a bundle is. |

@@ -1,15 +1,31 @@
 // The requests that write. Each edits a draft of the State, which is discarded if it's rejected.
 import ./names { Name }
+import ./policy { Policy }
 import ./protocol { Command }
+import ./routing
 import ./state { State }
 
 // Returns the reply.
-pub fn run(edit state: State, caller: Name, command: Command, now: Moment) -> Text {
+pub fn run(edit state: State, caller: Name, command: Command, policy: Policy, now: Moment) -> Text {
   match command {
     :add(ticket, job, pieces) => {
       state.add_bundle(ticket, job, pieces, now)
-      "OK queued"
+      place = state.place_of(ticket) else panic("the bundle has been added")
+      "OK {place.describe()}"
     }
     :report(revision, report) => "OK {state.record_report(caller, revision, report, now)}"
+    :cart(name) => load_cart(edit state, name, policy, now)
   }
+}
+
+// A cart that has an open offer gets the same one again, in case the reply was lost.
+fn load_cart(edit state: State, cart: Name, policy: Policy, now: Moment) -> Text {
+  if state.offered.find(it => it.cart, cart) is some((ticket, offer)) {
+    return "OK {offer.slip(ticket)}"
+  }
+
+  move = routing.choose(state.backlogs(), state.stations_with_offers(), policy, now)
+    else return "OK none"
+  offer = state.make_offer(move.bundle.ticket, move.station, cart, now)
+  "OK {offer.slip(move.bundle.ticket)}"
 }

@@ -20,7 +20,7 @@ fn Floor.respond(edit self, caller: Name, line: Str) -> Text {
     :query(query) => queries.run(@state, query)
     :command(command) => {
       var draft = copy @state, tx = saved_state.fake_tx("", @now)
-      reply = commands.run(edit draft, caller, command, @now)
+      reply = commands.run(edit draft, caller, command, Policy {}, @now)
       saved_state.run_rules(@state, draft, edit tx)
       expect tx.broken_rule is none
       @state = draft
@@ -39,7 +39,7 @@ pub fn Floor.add(edit self, bundle: Str) { expect @send("cutting", "ADD {bundle}
 
 // Says what a free cart would be given, without giving it.
 pub fn Floor.next_move(self) -> Text {
-  stations = @state.stations.all().to_map()
+  stations = @state.stations_with_offers()
   move = routing.choose(@state.backlogs(), stations, Policy {}, @now) else return "none"
   "{move.bundle.ticket} to {move.station}"
 }

@@ -7,11 +7,13 @@ import server/config
 import server/listener
 import server/saved_state
 import ./names { Name }
+import ./policy { Policy }
 import ./state { database }
 import ./talk
 
 data Options is cli.Cli {
   listen: net.Address,  // where stations connect
+  policy: Policy,
 }
 
 fn read_tokens() -> config.Tokens {
@@ -25,13 +27,13 @@ fn read_tokens() -> config.Tokens {
   tokens
 }
 
-fn serve(address: net.Address, tokens: config.Tokens) {
+fn serve(address: net.Address, tokens: config.Tokens, policy: Policy) {
   has_listened = listener.serve(
     address.host,
     address.port,
     talk.options,
     port => Console.line("listening on {address.line_with_port(port)}"),
-    connection => talk.handle_connection(edit connection, tokens),
+    connection => talk.handle_connection(edit connection, tokens, policy),
     talk.send_goodbye,
   )
   if not has_listened { tasks.quit(1) }
@@ -42,6 +44,6 @@ fn main() {
   options = cli.read<Options>("sewing-node")
   tokens = read_tokens()
   with saved_state.Store = database.open() {
-    database.upkeep().run(() => serve(options.listen, tokens))
+    database.upkeep().run(() => serve(options.listen, tokens, options.policy))
   }
 }

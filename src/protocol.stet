@@ -8,11 +8,12 @@ pub const no_style = "-"
 
 pub type Request = query(Query) | command(Command)
 
-pub type Query = station(name: Name)
+pub type Query = station(name: Name) | offers(station: Name) | bundle(ticket: Name)
 
 pub type Command =
   | add(ticket: Name, job: Job, pieces: BundleSize)
   | report(revision: Int, report: Report)
+  | cart(name: Name)
 
 // Returns the token of an `AUTH token` line.
 pub fn parse_sign_in(line: [u8]) -> Str? { (try line.utf8()).strip_prefix("AUTH ") }
@@ -25,13 +26,18 @@ pub fn parse(line: [u8]) -> Request {
       :command(:add(parse_name(ticket), parse_job(style, operation), parse_bundle_size(pieces)))
     ["REPORT", revision, capacity, style, ..] =>
       :command(:report(parse_number(revision), parse_report(capacity, style, words[4..])))
+    ["CART", name] => :command(:cart(parse_name(name)))
     ["STATION", name] => :query(:station(parse_name(name)))
+    ["OFFERS", station] => :query(:offers(parse_name(station)))
+    ["BUNDLE", ticket] => :query(:bundle(parse_name(ticket)))
     [word, ..] if is_command(word) => fail Rejection.bad
     else => fail Rejection.unknown
   }
 }
 
-fn is_command(word: Str) -> Bool { word is "ADD" | "REPORT" | "STATION" }
+fn is_command(word: Str) -> Bool {
+  word is "ADD" | "REPORT" | "CART" | "STATION" | "OFFERS" | "BUNDLE"
+}
 
 fn parse_name(word: Str) -> Name { Name.of(word) else fail Rejection.bad }
 

@@ -8,10 +8,29 @@ import ./state { State }
 pub fn run(state: State, query: Query) -> Text {
   match query {
     :station(name) => describe_station(state, name)
+    :offers(station) => list_offers(state, station)
+    :bundle(ticket) => describe_bundle(state, ticket)
   }
 }
 
+fn listing(lines: [Text]) -> Text {
+  var reply = "OK {lines.size}"
+  for line in lines { reply.add("\n{line}") }
+  reply
+}
+
 fn describe_station(state: State, name: Name) -> Text {
-  station = state.stations.get(name) else fail Rejection.missing
+  station = state.station_with_offers(name)
   "OK {station.revision} {station.room()} {station.style else protocol.no_style}"
+}
+
+fn list_offers(state: State, station: Name) -> Text {
+  if not state.stations.has(station) { fail Rejection.missing }
+  listing(state.offers_to(station).map(((ticket, offer)) => offer.slip(ticket)))
+}
+
+fn describe_bundle(state: State, ticket: Name) -> Text {
+  place = state.place_of(ticket) else fail Rejection.missing
+  bundle = place.bundle()
+  "OK {bundle.job.style} {bundle.job.operation} {bundle.pieces} {place.describe()}"
 }

@@ -5,4 +5,6 @@ pub type Rejection =
   | exists   // A different bundle has that ticket.
   | missing  // There's no such station, bundle or offer.
   | stale    // The report isn't for the station's current revision.
+  | unable   // The station has no machines for the bundle's style and operation.
+  | no_room  // The bundle doesn't fit at the station.
   | limit    // The node holds as many of those as it can.

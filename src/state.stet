@@ -4,11 +4,13 @@ import server/store
 import ./backlogs { Backlogs }
 import ./bundles { Bundle, BundleSize, Job }
 import ./names { Name }
+import ./offers { Offer, Place }
 import ./rejection { Rejection }
 import ./stations { Report, Station }
 
-const max_bundles = 50_000
+const max_bundles = 50_000  // Those that are queued or offered.
 const max_stations = 256
+const max_open_offers = 1_000
 
 pub data QueueIndexes { turn: store.Index<Int> }
 
@@ -16,10 +18,23 @@ pub QueueIndexes is store.Indexes<Name, Bundle> {
   fn add_keys(edit self, _ticket: Name, bundle: Bundle) { @turn.add(bundle.turn) }
 }
 
+pub data OfferIndexes { id: store.Index<Int>, cart: store.Index<Name>, station: store.Index<Name> }
+
+pub OfferIndexes is store.Indexes<Name, Offer> {
+  fn add_keys(edit self, _ticket: Name, offer: Offer) {
+    @id.add_unique(offer.id)
+    @cart.add_unique(offer.cart)
+    @station.add(offer.station)
+  }
+}
+
+// There's a table for each place that a bundle can be in, and its key is the bundle's ticket.
 pub type State {
   pub readonly stations: store.Table<Name, Station> = store.Table(),
   pub readonly queued: store.Table<Name, Bundle, store.InMemory, QueueIndexes> = store.Table(),
+  pub readonly offered: store.Table<Name, Offer, store.InMemory, OfferIndexes> = store.Table(),
   last_turn: Int = 0,
+  last_offer: Int = 0,
 }
 
 pub State is store.Tables
@@ -51,7 +66,30 @@ pub fn State.record_report(
   station.revision
 }
 
+// The station's open offers and their tickets, oldest first.
+pub fn State.offers_to(self, name: Name) -> List<(Name, Offer)> {
+  @offered.all_with_key(it => it.station, name).to_list().sorted_by(((_, offer)) => offer.id)
+}
+
+// The station as it will be if it accepts all of its open offers. This is what reserves their room.
+pub fn State.station_with_offers(self, name: Name) -> Station {
+  var station = @stations.get(name) else fail Rejection.missing
+  for (_, offer) in @offers_to(name) { station.receive(offer.bundle) }
+  station
+}
+
+pub fn State.stations_with_offers(self) -> Map<Name, Station> {
+  var by_name = Map<Name, Station>()
+  for name in @stations.all().keys() { by_name[name] = @station_with_offers(name) }
+  by_name
+}
+
 // ## Bundles
+
+pub fn State.place_of(self, ticket: Name) -> Place? {
+  if @queued.get(ticket) is some(bundle) { return :queued(bundle) }
+  :offered(try @offered.get(ticket))
+}
 
 pub fn State.backlogs(self) -> Backlogs {
   var by_job: Backlogs = Map()
@@ -61,12 +99,27 @@ pub fn State.backlogs(self) -> Backlogs {
 
 // Adding the same bundle again changes nothing, so a client that got no reply can retry.
 pub fn State.add_bundle(edit self, ticket: Name, job: Job, pieces: BundleSize, now: Moment) {
-  if @queued.get(ticket) is some(known) {
+  if @place_of(ticket)?.bundle() is some(known) {
     if known.job != job or known.pieces != pieces { fail Rejection.exists }
     return
   }
 
-  if @queued.size() >= max_bundles { fail Rejection.limit }
+  if @queued.size() + @offered.size() >= max_bundles { fail Rejection.limit }
   @last_turn += 1
   @queued.insert(ticket, Bundle { job, pieces, turn: @last_turn, arrived: now })
+}
+
+// ## Offers
+
+// Routing only proposes an offer, so this checks for itself that the station can take the bundle.
+pub fn State.make_offer(edit self, ticket: Name, station: Name, cart: Name, now: Moment) -> Offer {
+  if @offered.size() >= max_open_offers { fail Rejection.limit }
+  bundle = @queued.get(ticket) else fail Rejection.missing
+  @station_with_offers(station).check_can_take(bundle)
+
+  @last_offer += 1
+  offer = Offer { id: @last_offer, bundle, station, cart, made: now }
+  @queued.remove(ticket)
+  @offered.insert(ticket, offer)
+  offer
 }

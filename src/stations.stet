@@ -1,6 +1,7 @@
 // What this node knows about a neighboring station.
-import ./bundles { Job }
+import ./bundles { Bundle, Job }
 import ./names { Name }
+import ./rejection { Rejection }
 
 pub const max_queues = 64
 
@@ -45,3 +46,15 @@ pub fn Station.can_do(self, job: Job) -> Bool {
 }
 
 pub fn Station.is_set_up_for(self, job: Job) -> Bool { @style == job.style }
+
+pub fn Station.check_can_take(self, bundle: Bundle) {
+  if not @can_do(bundle.job) { fail Rejection.unable }
+  if bundle.pieces > @room() { fail Rejection.no_room }
+}
+
+// A job that the station has stopped reporting still takes up room, in a queue with no machines.
+pub fn Station.receive(edit self, bundle: Bundle) {
+  queue = @queues.get(bundle.job) else Queue { pieces: 0, machines: 0, setup_minutes: 0 }
+  @queues[bundle.job] = Queue { ..queue, pieces: queue.pieces + bundle.pieces }
+  @style = bundle.job.style
+}

@@ -8,6 +8,7 @@ import server/rules
 import server/store
 import ./commands
 import ./names { Name }
+import ./policy { Policy }
 import ./protocol
 import ./queries
 import ./rejection { Rejection }
@@ -21,13 +22,17 @@ pub const options: listener.Options = listener.Options {
   shutdown_timeout: 4s,
 }
 
-pub fn handle_connection(edit connection: listener.Connection, tokens: config.Tokens) {
+pub fn handle_connection(
+  edit connection: listener.Connection,
+  tokens: config.Tokens,
+  policy: Policy,
+) {
   caller = sign_in(edit connection, tokens) else return connection.send("ERR auth\n")
   connection.send("OK {caller}\n")
   loop {
     connection.mark_idle()  // A shutdown doesn't wait for a connection that is between requests.
     line = connection.read_line(max_line_size)
-    reply = respond(caller, line) catch e {
+    reply = respond(caller, line, policy) catch e {
       match e {
         // The client may be speaking another protocol, so its later lines mustn't run as commands.
         Rejection(:unknown) => return connection.send("ERR unknown\n")
@@ -54,12 +59,12 @@ fn sign_in(edit connection: listener.Connection, tokens: config.Tokens) -> Name?
   }
 }
 
-fn respond(caller: Name, line: [u8]) -> Text {
+fn respond(caller: Name, line: [u8], policy: Policy) -> Text {
   match protocol.parse(line) {
     :query(query) => store.read_state(database.state(), state => queries.run(state, query))
     :command(command) => database.change(
       rules.no_caller(),
-      (state, tx) => commands.run(edit state, caller, command, tx.now),
+      (state, tx) => commands.run(edit state, caller, command, policy, tx.now),
     )
   }
 }

@@ -13,3 +13,5 @@ A request is one line of words. The reply is `OK …` or `ERR word`, and src/rej
 | `CART name` | `OK slip` or `OK none` | Says that a cart is free. A slip is `offer ticket style operation pieces station cart`. |
 | `OFFERS station` | `OK n`, then n slips | Lists a station's open offers. |
 | `BUNDLE ticket` | `OK style operation pieces place` | Says where a bundle is. |
+| `ACCEPT offer` | `OK revision` | Records the handoff. |
+| `REFUSE offer` | `OK` | Puts the bundle back in its queue. |

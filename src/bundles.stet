@@ -11,4 +11,5 @@ pub data Bundle {
   pieces: BundleSize,
   turn: Int,  // Counts arrivals, so that their order doesn't depend on the clock.
   arrived: Moment,
+  was_refused: Bool = false,
 }

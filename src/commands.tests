@@ -80,3 +80,68 @@ test "adding an offered bundle again doesn't queue it twice" {
   expect floor.send("cutting", "BUNDLE b2") == "OK polo collar 20 queued"
   expect floor.send("cutting", "BUNDLE b4") == "ERR missing"
 }
+
+// ## Outcomes
+
+test "an accepted bundle is handed over, frees its cart, and takes up room at its station" {
+  var floor = floor_with_offer()
+  expect floor.send(each("line-1", "supervisor"), "ACCEPT 1") == "OK 2"
+  expect floor.send("cutting", "ADD b1 polo collar 20") == "OK handed_over 1 line-1"
+  expect floor.send("line-1", "OFFERS line-1") == "OK 0"
+  expect floor.send("line-1", "STATION line-1") == "OK 2 20 polo"
+  expect floor.send("line-1", "CART c1") == "OK 2 b2 polo collar 20 line-1 c1"
+}
+
+test "a report that was counted before a handoff can't free that room again" {
+  var floor = floor_with_offer()
+  expect floor.send("line-1", "ACCEPT 1") == "OK 2"
+  expect floor.send("line-1", "REPORT 1 40 polo polo:collar:0:1:0") == "ERR stale"
+}
+
+test "an outcome can be repeated, but not changed" {
+  var floor = floor_with_offer()
+  (answer, opposite) = each(("ACCEPT 1", "REFUSE 1"), ("REFUSE 1", "ACCEPT 1"))
+  reply = floor.send("line-1", answer)
+  floor.report("line-1", "40 polo polo:collar:0:1:0")
+  expect floor.send("line-1", answer) == reply
+  expect floor.send("supervisor", opposite) == "ERR settled"
+  expect floor.send("line-2", answer) == "ERR not_yours"
+  expect floor.send("line-1", "STATION line-1").ends_with(" 40 polo")
+}
+
+test "nobody can settle another station's offer, or one that wasn't made" {
+  var floor = floor_with_offer()
+  answer = each("ACCEPT", "REFUSE")
+  expect floor.send("line-2", "{answer} 1") == "ERR not_yours"
+  expect floor.send("line-1", "{answer} 2") == "ERR missing"
+}
+
+test "a station that has lost its room or its machines can't accept until it has them back" {
+  var floor = floor_with_offer()
+  floor.report("line-1", "40 polo polo:collar:21:1:0")
+  expect floor.send("line-1", "ACCEPT 1") == "ERR no_room"
+  floor.report("line-1", "40 polo polo:collar:0:0:0")
+  expect floor.send("supervisor", "ACCEPT 1") == "ERR unable"
+  floor.report("line-1", "40 polo polo:collar:20:1:0")
+  expect floor.send("line-1", "ACCEPT 1") == "OK 5"
+}
+
+test "a refused bundle keeps its turn, and the station gets nothing until it reports again" {
+  var floor = floor_with_offer()
+  expect floor.send("line-1", "REFUSE 1") == "OK"
+  expect floor.send("cutting", "BUNDLE b1") == "OK polo collar 20 queued"
+  expect floor.next_move() == "none"
+  floor.report("line-1", "40 polo polo:collar:0:1:0")
+  expect floor.next_move() == "b1 to line-1"
+}
+
+test "a bundle that's refused twice goes to the back, so that it can't block its queue" {
+  var floor = stocked_floor()
+  for id in 1..=2 {
+    expect floor.send("line-1", "CART c1") == "OK {id} b1 polo collar 20 line-1 c1"
+    expect floor.send("line-1", "REFUSE {id}") == "OK"
+    floor.report("line-1", "40 polo polo:collar:0:1:0")
+  }
+
+  expect floor.next_move() == "b2 to line-1"
+}

@@ -1,21 +1,37 @@
 // A bundle's trip on a cart.
 import ./bundles { Bundle }
 import ./names { Name }
+import ./rejection { Rejection }
+
+// The caller who may settle any offer, for when its station can't.
+pub const supervisor = "supervisor"
 
 pub data Offer { id: Int, bundle: Bundle, station: Name, cart: Name, made: Moment }
+
+pub fn Offer.check_may_settle(self, caller: Name) {
+  if caller != @station and caller != supervisor { fail Rejection.not_yours }
+}
 
 // What a client is told about an offer.
 pub fn Offer.slip(self, ticket: Name) -> Text {
   "{@id} {ticket} {@bundle.job.style} {@bundle.job.operation} {@bundle.pieces} {@station} {@cart}"
 }
 
+pub type Answer = accept | refuse
+
+// `revision` is the station's, just after the handoff.
+pub type Verdict = accepted(revision: Int) | refused
+
+// How an offer ended.
+pub data Outcome { ticket: Name, offer: Offer, verdict: Verdict, settled_by: Name, settled: Moment }
+
 // Where a bundle is.
-pub type Place = queued(Bundle) | offered(Offer)
+pub type Place = queued(Bundle) | offered(Offer) | handed_over(Offer)
 
 pub fn Place.bundle(self) -> Bundle {
   match self {
     :queued(bundle) => bundle
-    :offered(offer) => offer.bundle
+    :offered(offer) | :handed_over(offer) => offer.bundle
   }
 }
 
@@ -23,5 +39,6 @@ pub fn Place.describe(self) -> Text {
   match self {
     :queued(_) => "queued"
     :offered(offer) => "offered {offer.id} {offer.station}"
+    :handed_over(offer) => "handed_over {offer.id} {offer.station}"
   }
 }

@@ -12,3 +12,8 @@ pub Policy is cli.Cli
 pub fn Policy.is_silent(self, station: Station, now: Moment) -> Bool {
   (now - station.reported).abs() >= @max_silence
 }
+
+// A refusal shows that the station's report was wrong, so it gets no offers until its next one.
+pub fn Policy.believes(self, station: Station, now: Moment) -> Bool {
+  not station.has_refused and not @is_silent(station, now)
+}

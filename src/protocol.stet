@@ -1,6 +1,7 @@
 // Parses a line into a request. README.md lists the commands.
 import ./bundles { BundleSize, Job }
 import ./names { Name }
+import ./offers { Answer }
 import ./rejection { Rejection }
 import ./stations { Machines, Pieces, Queue, Report, SetupMinutes }
 
@@ -14,6 +15,7 @@ pub type Command =
   | add(ticket: Name, job: Job, pieces: BundleSize)
   | report(revision: Int, report: Report)
   | cart(name: Name)
+  | settle(offer: Int, answer: Answer)
 
 // Returns the token of an `AUTH token` line.
 pub fn parse_sign_in(line: [u8]) -> Str? { (try line.utf8()).strip_prefix("AUTH ") }
@@ -27,6 +29,8 @@ pub fn parse(line: [u8]) -> Request {
     ["REPORT", revision, capacity, style, ..] =>
       :command(:report(parse_number(revision), parse_report(capacity, style, words[4..])))
     ["CART", name] => :command(:cart(parse_name(name)))
+    ["ACCEPT", offer] => :command(:settle(parse_number(offer), :accept))
+    ["REFUSE", offer] => :command(:settle(parse_number(offer), :refuse))
     ["STATION", name] => :query(:station(parse_name(name)))
     ["OFFERS", station] => :query(:offers(parse_name(station)))
     ["BUNDLE", ticket] => :query(:bundle(parse_name(ticket)))
@@ -36,7 +40,7 @@ pub fn parse(line: [u8]) -> Request {
 }
 
 fn is_command(word: Str) -> Bool {
-  word is "ADD" | "REPORT" | "CART" | "STATION" | "OFFERS" | "BUNDLE"
+  word is "ADD" | "REPORT" | "CART" | "ACCEPT" | "REFUSE" | "STATION" | "OFFERS" | "BUNDLE"
 }
 
 fn parse_name(word: Str) -> Name { Name.of(word) else fail Rejection.bad }

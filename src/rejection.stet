@@ -1,10 +1,12 @@
 // Why a request was rejected. The client gets "ERR" and the case's name.
 pub type Rejection =
-  | unknown  // There's no such command.
-  | bad      // An argument is missing, extra, malformed or out of range.
-  | exists   // A different bundle has that ticket.
-  | missing  // There's no such station, bundle or offer.
-  | stale    // The report isn't for the station's current revision.
-  | unable   // The station has no machines for the bundle's style and operation.
-  | no_room  // The bundle doesn't fit at the station.
-  | limit    // The node holds as many of those as it can.
+  | unknown    // There's no such command.
+  | bad        // An argument is missing, extra, malformed or out of range.
+  | exists     // A different bundle has that ticket.
+  | missing    // There's no such station, bundle or offer.
+  | stale      // The report isn't for the station's current revision.
+  | unable     // The station has no machines for the bundle's style and operation.
+  | no_room    // The bundle doesn't fit at the station.
+  | not_yours  // The offer was made to another station.
+  | settled    // The offer has already ended the other way.
+  | limit      // The node holds as many of those as it can.

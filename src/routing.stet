@@ -17,7 +17,7 @@ pub fn choose(
 ) -> Move? {
   var moves = List<Move>()
   for name, station in stations {
-    if not policy.is_silent(station, now) { moves.append(moves_to(name, station, backlogs)) }
+    if policy.believes(station, now) { moves.append(moves_to(name, station, backlogs)) }
   }
 
   moves.min_by(move => (-move.weight, move.bundle.turn))

@@ -4,7 +4,7 @@ import server/store
 import ./backlogs { Backlogs }
 import ./bundles { Bundle, BundleSize, Job }
 import ./names { Name }
-import ./offers { Offer, Place }
+import ./offers { Answer, Offer, Outcome, Place, Verdict }
 import ./rejection { Rejection }
 import ./stations { Report, Station }
 
@@ -28,11 +28,17 @@ pub OfferIndexes is store.Indexes<Name, Offer> {
   }
 }
 
-// There's a table for each place that a bundle can be in, and its key is the bundle's ticket.
 pub type State {
   pub readonly stations: store.Table<Name, Station> = store.Table(),
+
+  // There's a table for each place that a bundle can be in, whose key is the bundle's ticket.
   pub readonly queued: store.Table<Name, Bundle, store.InMemory, QueueIndexes> = store.Table(),
   pub readonly offered: store.Table<Name, Offer, store.InMemory, OfferIndexes> = store.Table(),
+  pub readonly handed_over: store.Table<Name, Offer, store.OnDisk> = store.Table(),
+
+  // The key is the offer's id.
+  pub readonly outcomes: store.Table<Int, Outcome, store.OnDisk> = store.Table(),
+
   last_turn: Int = 0,
   last_offer: Int = 0,
 }
@@ -88,7 +94,8 @@ pub fn State.stations_with_offers(self) -> Map<Name, Station> {
 
 pub fn State.place_of(self, ticket: Name) -> Place? {
   if @queued.get(ticket) is some(bundle) { return :queued(bundle) }
-  :offered(try @offered.get(ticket))
+  if @offered.get(ticket) is some(offer) { return :offered(offer) }
+  :handed_over(try @handed_over.get(ticket))
 }
 
 pub fn State.backlogs(self) -> Backlogs {
@@ -105,6 +112,10 @@ pub fn State.add_bundle(edit self, ticket: Name, job: Job, pieces: BundleSize, n
   }
 
   if @queued.size() + @offered.size() >= max_bundles { fail Rejection.limit }
+  @enqueue(ticket, job, pieces, now)
+}
+
+fn State.enqueue(edit self, ticket: Name, job: Job, pieces: BundleSize, now: Moment) {
   @last_turn += 1
   @queued.insert(ticket, Bundle { job, pieces, turn: @last_turn, arrived: now })
 }
@@ -122,4 +133,53 @@ pub fn State.make_offer(edit self, ticket: Name, station: Name, cart: Name, now:
   @queued.remove(ticket)
   @offered.insert(ticket, offer)
   offer
+}
+
+// Ends an offer. Giving the same answer again changes nothing, and returns the same verdict.
+pub fn State.settle(edit self, caller: Name, id: Int, answer: Answer, now: Moment) -> Verdict {
+  if @outcomes.get(id) is some(outcome) {
+    outcome.offer.check_may_settle(caller)
+    if (outcome.verdict is :refused) != (answer is :refuse) { fail Rejection.settled }
+    return outcome.verdict
+  }
+
+  (ticket, offer) = @offered.find(it => it.id, id) else fail Rejection.missing
+  offer.check_may_settle(caller)
+  verdict = match answer {
+    :accept => @hand_over(ticket, offer)
+    :refuse => @take_back(ticket, offer, now)
+  }
+
+  @offered.remove(ticket)
+  @outcomes.insert(id, Outcome { ticket, offer, verdict, settled_by: caller, settled: now })
+  verdict
+}
+
+fn State.receiver_of(self, offer: Offer) -> Station {
+  @stations.get(offer.station) else panic("a station is never removed")
+}
+
+fn State.hand_over(edit self, ticket: Name, offer: Offer) -> Verdict {
+  var station = @receiver_of(offer)
+
+  // It may have reported less room or fewer machines since the offer was made.
+  station.check_can_take(offer.bundle)
+  station.receive(offer.bundle)
+  station.revision += 1
+  @stations.put(offer.station, station)
+  @handed_over.insert(ticket, offer)
+  :accepted(station.revision)
+}
+
+fn State.take_back(edit self, ticket: Name, offer: Offer, now: Moment) -> Verdict {
+  @stations.put(offer.station, Station { ..@receiver_of(offer), has_refused: true })
+
+  // A bundle keeps its turn only once, or one that nobody wants would block its queue.
+  if offer.bundle.was_refused {
+    @enqueue(ticket, offer.bundle.job, offer.bundle.pieces, now)
+  } else {
+    @queued.insert(ticket, Bundle { ..offer.bundle, was_refused: true })
+  }
+
+  :refused
 }

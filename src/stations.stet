@@ -28,7 +28,8 @@ pub data Station {
   style: Name?,
   queues: Map<Job, Queue>,
   reported: Moment,
-  revision: Int,  // Counts its reports and handoffs.
+  revision: Int,              // Counts its reports and handoffs.
+  has_refused: Bool = false,  // Whether it has refused an offer since its report.
 }
 
 pub fn Station.from_report(take report: Report, previous: Station?, now: Moment) -> Station {

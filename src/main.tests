@@ -1,5 +1,7 @@
 // These tests run the real main on a simulated network, disk and clock.
-import server/scenarios { checkpoint, close, power_loss, send_sigterm, start, write_bytes }
+import server/scenarios {
+  checkpoint, close, power_loss, send_sigterm, set_disk_fault, start, wait, write_bytes,
+}
 
 with scenarios
 
@@ -78,5 +80,91 @@ test "a shutdown doesn't wait for an idle client" {
     send_sigterm()
     expect since.exit_codes() == [0]
     expect checkpoint().at - since.at < 1000
+  })
+}
+
+// ## Races and faults
+
+// Three bundles of 20 are queued, and line-1 has room for two.
+fn stock_the_floor() {
+  for ticket in ["b1", "b2", "b3"] {
+    expect send("cutting", "ADD {ticket} polo collar 20") == "OK queued"
+  }
+
+  expect send("line-1", "REPORT 0 40 polo polo:collar:0:1:0") == "OK 1"
+}
+
+const first_offer = "OK 1 b1 polo collar 20 line-1 c1"
+
+test "carts that are free at once never share a bundle or its room" {
+  with_server(() => {
+    stock_the_floor()
+    expect send("cutting", "ADD b4 polo collar 20") == "OK queued"
+    expect send("cutting", "ADD b5 polo collar 20") == "OK queued"
+    replies = simulate(only: [], () => tasks.map(callers, caller => send(caller, "CART {caller}")))
+    expect replies.count(reply => reply.starts_with("OK 1 b1 ")) == 1
+    expect replies.count(reply => reply.starts_with("OK 2 b2 ")) == 1
+    expect replies.count(reply => reply == "OK none") == 2
+  })
+}
+
+test "when a station accepts just as the supervisor refuses, only one of them is told OK" {
+  with_server(() => {
+    stock_the_floor()
+    expect send("line-1", "CART c1") == first_offer
+    replies = simulate(
+      only: [],
+      () => tasks.all(() => send("line-1", "ACCEPT 1"), () => send("supervisor", "REFUSE 1")),
+    )
+    place = send("cutting", "BUNDLE b1")
+    expect (replies == ("OK 2", "ERR settled") and place.ends_with(" handed_over 1 line-1"))
+      or (replies == ("ERR settled", "OK") and place.ends_with(" queued"))
+  })
+}
+
+test "an offer stays reserved through a power cut and a day of silence" {
+  with_server(() => {
+    stock_the_floor()
+    expect send("line-1", "CART c1") == first_offer
+    wait(24h)
+    cut_power_and_restart()
+    expect send("line-1", "STATION line-1") == "OK 1 20 polo"
+    expect send("line-1", "CART c1") == first_offer
+    expect send("line-1", "ACCEPT 1") == "OK 2"
+  })
+}
+
+test "an outcome that can't be saved leaves the offer open" {
+  with_server(() => {
+    stock_the_floor()
+    expect send("line-1", "CART c1") == first_offer
+    set_disk_fault(:full)
+    expect send("line-1", "ACCEPT 1") == "ERR down"
+    expect send("cutting", "BUNDLE b1") == "OK polo collar 20 offered 1 line-1"
+    set_disk_fault(:ok)
+    expect send("supervisor", "ACCEPT 1") == "OK 2"
+  })
+}
+
+// This runs many times, with a crash, a power cut or a bad disk at each write in turn.
+test "whatever fails, what was confirmed is kept, and a retry hands the bundle over once" {
+  with_server(() => {
+    stock_the_floor()
+    (was_offered, was_accepted) = simulate(() => {
+      has_offer = send("line-1", "CART c1") == first_offer
+      (has_offer, has_offer and send("line-1", "ACCEPT 1") == "OK 2")
+    })
+
+    cut_power_and_restart()
+    place = send("cutting", "BUNDLE b1")
+    if was_offered { expect not place.ends_with(" queued") }
+    if not place.ends_with(" handed_over 1 line-1") {
+      expect not was_accepted
+      expect send("line-1", "CART c1") == first_offer
+    }
+
+    expect send("line-1", "ACCEPT 1") == "OK 2"
+    expect send("cutting", "BUNDLE b1") == "OK polo collar 20 handed_over 1 line-1"
+    expect send("line-1", "STATION line-1") == "OK 2 20 polo"
   })
 }

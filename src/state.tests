@@ -1,0 +1,56 @@
+// These tests break each rule in `State.rules` on purpose, which the commands never do.
+import ./floor { Floor }
+
+// Returns the rule that an edit breaks. Before it, b1 is handed over to line-1 and b2 is offered
+// to it, which leaves no room there for b3. line-2 has room, but only for hems.
+fn broken_rule(make_edit: fn(edit State)) -> Text {
+  var floor = Floor {}
+  for ticket in ["b1", "b2", "b3"] { floor.add("{ticket} polo collar 20") }
+  floor.report("line-1", "59 polo polo:collar:0:1:0")
+  floor.report("line-2", "100 polo polo:hem:0:1:0")
+  for line in ["CART c1", "ACCEPT 1", "CART c1"] { _ = floor.send("line-1", line) }
+
+  var after = copy floor.state, tx = saved_state.fake_tx("", floor.now)
+  make_edit(edit after)
+  saved_state.run_rules(floor.state, after, edit tx)
+  tx.broken_rule?.text() else "none"
+}
+
+fn State.queued_b3(self) -> Bundle { @queued.get("b3") else panic("b3 is queued") }
+
+test "a bundle can't be lost, doubled or split" {
+  rule = "each bundle is whole, and in one place"
+  expect broken_rule(state => state.queued.remove("b3")) == rule
+  expect broken_rule(state => state.handed_over.remove("b1")) == rule
+  expect broken_rule(state => state.queued.insert("b1", state.queued_b3())) == rule
+  expect broken_rule(state => state.queued.put("b3", Bundle { ..state.queued_b3(), pieces: 10 }))
+    == rule
+}
+
+test "an offer can't go to a station without the machines or the room" {
+  station: Name = each("line-1", "line-2")
+  rule = broken_rule(state => {
+    bundle = state.queued_b3()
+    state.queued.remove("b3")
+    state.offered.insert("b3", Offer { id: 3, bundle, station, cart: "c2", made: Moment.epoch() })
+  })
+
+  expect rule == "an offer goes to a station that can take it"
+}
+
+test "an offer can't be withdrawn or redirected" {
+  rule = "an offer stays as it is until its outcome is saved"
+  withdrawn = broken_rule(state => {
+    state.offered.remove("b2")
+    state.queued.insert("b2", state.queued_b3())
+  })
+
+  expect withdrawn == rule
+  expect broken_rule(state => {
+    _ = state.offered.update("b2", offer => { offer.station = "line-2" })
+  }) == rule
+}
+
+test "an outcome can't be forgotten" {
+  expect broken_rule(state => state.outcomes.remove(1)) == "an outcome is final"
+}

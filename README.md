@@ -15,3 +15,4 @@ A request is one line of words. The reply is `OK …` or `ERR word`, and src/rej
 | `BUNDLE ticket` | `OK style operation pieces place` | Says where a bundle is. |
 | `ACCEPT offer` | `OK revision` | Records the handoff. |
 | `REFUSE offer` | `OK` | Puts the bundle back in its queue. |
+| `HANDOFFS after` | `OK n`, then n of `number time settled-by slip` | Lists the next 100 handoffs. |

@@ -16,7 +16,7 @@ pub fn run(edit state: State, caller: Name, command: Command, policy: Policy, no
     :report(revision, report) => "OK {state.record_report(caller, revision, report, now)}"
     :cart(name) => load_cart(edit state, name, policy, now)
     :settle(offer, answer) => match state.settle(caller, offer, answer, now) {
-      :accepted(revision) => "OK {revision}"
+      :accepted(_, revision) => "OK {revision}"
       :refused => "OK"
     }
   }

@@ -145,3 +145,24 @@ test "a bundle that's refused twice goes to the back, so that it can't block its
 
   expect floor.next_move() == "b2 to line-1"
 }
+
+// ## Handoffs
+
+test "each handoff is listed once, in the order of acceptance" {
+  var floor = floor_with_offer()
+  floor.add("b4 polo collar 20")
+  for line in ["CART c2", "REFUSE 2"] { expect floor.send("line-1", line).starts_with("OK") }
+  floor.report("line-1", "40 polo polo:collar:0:1:0")
+  for line in ["CART c2", "ACCEPT 3", "ACCEPT 3"] {
+    expect floor.send("line-1", line).starts_with("OK")
+  }
+
+  floor.now += 90s
+  expect floor.send("supervisor", "ACCEPT 1") == "OK 4"
+
+  first = "1 1970-01-01T00:00:00.000Z line-1 3 b2 polo collar 20 line-1 c2"
+  second = "2 1970-01-01T00:01:30.000Z supervisor 1 b1 polo collar 20 line-1 c1"
+  expect floor.send("cutting", "HANDOFFS 0") == "OK 2\n{first}\n{second}"
+  expect floor.send("cutting", "HANDOFFS 1") == "OK 1\n{second}"
+  expect floor.send("cutting", "HANDOFFS {each(2, Int.max_value())}") == "OK 0"
+}

@@ -19,8 +19,8 @@ pub fn Offer.slip(self, ticket: Name) -> Text {
 
 pub type Answer = accept | refuse
 
-// `revision` is the station's, just after the handoff.
-pub type Verdict = accepted(revision: Int) | refused
+// Handoffs are numbered in the order of acceptance. `revision` is the station's, just afterward.
+pub type Verdict = accepted(handoff: Int, revision: Int) | refused
 
 // How an offer ended.
 pub data Outcome { ticket: Name, offer: Offer, verdict: Verdict, settled_by: Name, settled: Moment }

@@ -9,7 +9,11 @@ pub const no_style = "-"
 
 pub type Request = query(Query) | command(Command)
 
-pub type Query = station(name: Name) | offers(station: Name) | bundle(ticket: Name)
+pub type Query =
+  | station(name: Name)
+  | offers(station: Name)
+  | bundle(ticket: Name)
+  | handoffs(after: Int)
 
 pub type Command =
   | add(ticket: Name, job: Job, pieces: BundleSize)
@@ -34,6 +38,7 @@ pub fn parse(line: [u8]) -> Request {
     ["STATION", name] => :query(:station(parse_name(name)))
     ["OFFERS", station] => :query(:offers(parse_name(station)))
     ["BUNDLE", ticket] => :query(:bundle(parse_name(ticket)))
+    ["HANDOFFS", after] => :query(:handoffs(parse_number(after)))
     [word, ..] if is_command(word) => fail Rejection.bad
     else => fail Rejection.unknown
   }
@@ -41,6 +46,7 @@ pub fn parse(line: [u8]) -> Request {
 
 fn is_command(word: Str) -> Bool {
   word is "ADD" | "REPORT" | "CART" | "ACCEPT" | "REFUSE" | "STATION" | "OFFERS" | "BUNDLE"
+    | "HANDOFFS"
 }
 
 fn parse_name(word: Str) -> Name { Name.of(word) else fail Rejection.bad }

@@ -1,8 +1,11 @@
 // The requests that only read.
 import ./names { Name }
+import ./offers { Outcome }
 import ./protocol { Query }
 import ./rejection { Rejection }
 import ./state { State }
+
+const page_size = 100
 
 // Returns the reply.
 pub fn run(state: State, query: Query) -> Text {
@@ -10,6 +13,7 @@ pub fn run(state: State, query: Query) -> Text {
     :station(name) => describe_station(state, name)
     :offers(station) => list_offers(state, station)
     :bundle(ticket) => describe_bundle(state, ticket)
+    :handoffs(after) => list_handoffs(state, after)
   }
 }
 
@@ -33,4 +37,14 @@ fn describe_bundle(state: State, ticket: Name) -> Text {
   place = state.place_of(ticket) else fail Rejection.missing
   bundle = place.bundle()
   "OK {bundle.job.style} {bundle.job.operation} {bundle.pieces} {place.describe()}"
+}
+
+fn list_handoffs(state: State, after: Int) -> Text {
+  outcomes = state.outcomes.all_by(it => it.handoff).after(after).limit(page_size).values()
+  listing(outcomes.map(describe_handoff))
+}
+
+fn describe_handoff(outcome: Outcome) -> Text {
+  :accepted(number, _) = outcome.verdict else panic("only handoffs are in the index")
+  "{number} {outcome.settled} {outcome.settled_by} {outcome.offer.slip(outcome.ticket)}"
 }

@@ -28,6 +28,14 @@ pub OfferIndexes is store.Indexes<Name, Offer> {
   }
 }
 
+pub data OutcomeIndexes { handoff: store.Index<Int> }
+
+pub OutcomeIndexes is store.Indexes<Int, Outcome> {
+  fn add_keys(edit self, _id: Int, outcome: Outcome) {
+    if outcome.verdict is :accepted(handoff, _) { @handoff.add(handoff) }
+  }
+}
+
 pub type State {
   pub readonly stations: store.Table<Name, Station> = store.Table(),
 
@@ -37,10 +45,11 @@ pub type State {
   pub readonly handed_over: store.Table<Name, Offer, store.OnDisk> = store.Table(),
 
   // The key is the offer's id.
-  pub readonly outcomes: store.Table<Int, Outcome, store.OnDisk> = store.Table(),
+  pub readonly outcomes: store.Table<Int, Outcome, store.OnDisk, OutcomeIndexes> = store.Table(),
 
   last_turn: Int = 0,
   last_offer: Int = 0,
+  last_handoff: Int = 0,
 }
 
 pub State is store.Tables
@@ -220,7 +229,8 @@ fn State.hand_over(edit self, ticket: Name, offer: Offer) -> Verdict {
   station.revision += 1
   @stations.put(offer.station, station)
   @handed_over.insert(ticket, offer)
-  :accepted(station.revision)
+  @last_handoff += 1
+  :accepted(@last_handoff, station.revision)
 }
 
 fn State.take_back(edit self, ticket: Name, offer: Offer, now: Moment) -> Verdict {

@@ -10,8 +10,11 @@ pub fn run(edit state: State, caller: Name, command: Command, policy: Policy, no
   match command {
     :add(ticket, job, pieces) => {
       state.add_bundle(ticket, job, pieces, now)
-      place = state.place_of(ticket) else panic("the bundle has been added")
-      "OK {place.describe()}"
+      say_where(state, ticket)
+    }
+    :bring_back(offer, operation) => {
+      ticket = state.return_bundle(offer, operation, now)
+      say_where(state, ticket)
     }
     :report(revision, report) => "OK {state.record_report(caller, revision, report, now)}"
     :cart(name) => load_cart(edit state, name, policy, now)
@@ -20,6 +23,11 @@ pub fn run(edit state: State, caller: Name, command: Command, policy: Policy, no
       :refused => "OK"
     }
   }
+}
+
+fn say_where(state: State, ticket: Name) -> Text {
+  place = state.place_of(ticket) else panic("the bundle has been added")
+  "OK {place.describe()}"
 }
 
 // A cart that has an open offer gets the same one again, in case the reply was lost.

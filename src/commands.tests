@@ -166,3 +166,22 @@ test "each handoff is listed once, in the order of acceptance" {
   expect floor.send("cutting", "HANDOFFS 1") == "OK 1\n{second}"
   expect floor.send("cutting", "HANDOFFS {each(2, Int.max_value())}") == "OK 0"
 }
+
+test "a bundle comes back for its next operation, and a late retry doesn't bring it back again" {
+  var floor = floor_with_offer()
+  expect floor.send("line-1", "ACCEPT 1") == "OK 2"
+  for _ in 0..2 { expect floor.send("line-1", "RETURN 1 hem") == "OK queued" }
+  expect floor.send("line-1", "RETURN 1 cuff") == "ERR exists"
+
+  floor.report("line-2", "40 polo polo:hem:0:9:0")
+  expect floor.send("line-2", "CART c1") == "OK 2 b1 polo hem 20 line-2 c1"
+  expect floor.send("line-2", "ACCEPT 2") == "OK 2"
+  expect floor.send("line-1", "RETURN 1 hem") == "OK handed_over 2 line-2"
+}
+
+test "only a bundle that was handed over can come back" {
+  var floor = floor_with_offer()
+  expect floor.send("line-1", "RETURN 1 hem") == "ERR missing"
+  expect floor.send("line-1", "REFUSE 1") == "OK"
+  expect floor.send("line-1", "RETURN 1 hem") == "ERR missing"
+}

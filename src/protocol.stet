@@ -17,6 +17,7 @@ pub type Query =
 
 pub type Command =
   | add(ticket: Name, job: Job, pieces: BundleSize)
+  | bring_back(offer: Int, operation: Name)
   | report(revision: Int, report: Report)
   | cart(name: Name)
   | settle(offer: Int, answer: Answer)
@@ -30,6 +31,8 @@ pub fn parse(line: [u8]) -> Request {
   match words[..] {
     ["ADD", ticket, style, operation, pieces] =>
       :command(:add(parse_name(ticket), parse_job(style, operation), parse_bundle_size(pieces)))
+    ["RETURN", offer, operation] =>
+      :command(:bring_back(parse_number(offer), parse_name(operation)))
     ["REPORT", revision, capacity, style, ..] =>
       :command(:report(parse_number(revision), parse_report(capacity, style, words[4..])))
     ["CART", name] => :command(:cart(parse_name(name)))
@@ -45,8 +48,8 @@ pub fn parse(line: [u8]) -> Request {
 }
 
 fn is_command(word: Str) -> Bool {
-  word is "ADD" | "REPORT" | "CART" | "ACCEPT" | "REFUSE" | "STATION" | "OFFERS" | "BUNDLE"
-    | "HANDOFFS"
+  word is "ADD" | "RETURN" | "REPORT" | "CART" | "ACCEPT" | "REFUSE" | "STATION" | "OFFERS"
+    | "BUNDLE" | "HANDOFFS"
 }
 
 fn parse_name(word: Str) -> Name { Name.of(word) else fail Rejection.bad }

@@ -2,8 +2,8 @@
 pub type Rejection =
   | unknown    // There's no such command.
   | bad        // An argument is missing, extra, malformed or out of range.
-  | exists     // A different bundle has that ticket.
-  | missing    // There's no such station, bundle or offer.
+  | exists     // That bundle is already known, with another style, operation or size.
+  | missing    // There's no such station, bundle, offer or handoff.
   | stale      // The report isn't for the station's current revision.
   | unable     // The station has no machines for the bundle's style and operation.
   | no_room    // The bundle doesn't fit at the station.

@@ -172,8 +172,29 @@ pub fn State.add_bundle(edit self, ticket: Name, job: Job, pieces: BundleSize, n
     return
   }
 
-  if @queued.size() + @offered.size() >= max_bundles { fail Rejection.limit }
+  @check_room_here()
   @enqueue(ticket, job, pieces, now)
+}
+
+// Queues a bundle that has come back for its next operation, and returns its ticket. It's named by
+// the offer that it left on, so that a late retry can't bring it back from a later handoff.
+pub fn State.return_bundle(edit self, id: Int, operation: Name, now: Moment) -> Name {
+  outcome = @outcomes.get(id) else fail Rejection.missing
+  if outcome.verdict is :refused { fail Rejection.missing }
+  place = @place_of(outcome.ticket) else panic("a bundle is never forgotten")
+  if place is :handed_over(offer) and offer.id == id {
+    @check_room_here()
+    @handed_over.remove(outcome.ticket)
+    @enqueue(outcome.ticket, Job { ..offer.bundle.job, operation }, offer.bundle.pieces, now)
+  } else if place.bundle().job.operation != operation {
+    fail Rejection.exists
+  }
+
+  outcome.ticket
+}
+
+fn State.check_room_here(self) {
+  if @queued.size() + @offered.size() >= max_bundles { fail Rejection.limit }
 }
 
 fn State.enqueue(edit self, ticket: Name, job: Job, pieces: BundleSize, now: Moment) {

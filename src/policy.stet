@@ -4,16 +4,25 @@ import ./stations { Station }
 
 pub data Policy {
   max_silence: Duration = 10m,  // how long a station's report is believed
+  min_run: Duration = 30m,      // how long a station keeps a style that it has changed to
 } where max_silence > 0s, "--max-silence has to be more than 0"
 
 pub Policy is cli.Cli
 
-// A report from the far future means that the clock was set back, so its age isn't known.
+// A start in the far future means that the clock was set back, so it counts as long past.
+fn is_recent(start: Moment, limit: Duration, now: Moment) -> Bool { (now - start).abs() < limit }
+
 pub fn Policy.is_silent(self, station: Station, now: Moment) -> Bool {
-  (now - station.reported).abs() >= @max_silence
+  not is_recent(station.reported, @max_silence, now)
 }
 
 // A refusal shows that the station's report was wrong, so it gets no offers until its next one.
 pub fn Policy.believes(self, station: Station, now: Moment) -> Bool {
   not station.has_refused and not @is_silent(station, now)
+}
+
+pub fn Policy.is_in_minimum_run(self, station: Station, now: Moment) -> Bool {
+  station.style is not none
+    and station.run_started is some(start)
+    and is_recent(start, @min_run, now)
 }

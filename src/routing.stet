@@ -1,6 +1,7 @@
 // Chooses what a free cart should carry, and where. Nothing here changes any state.
 import ./backlogs { Backlogs, Waiting }
 import ./bundles { Job }
+import ./intake { Intake }
 import ./names { Name }
 import ./policy { Policy }
 import ./stations { Machines, SetupMinutes, Station }
@@ -17,21 +18,21 @@ pub fn choose(
 ) -> Move? {
   var moves = List<Move>()
   for name, station in stations {
-    if policy.believes(station, now) { moves.append(moves_to(name, station, backlogs)) }
+    if not policy.believes(station, now) { continue }
+    moves.append(moves_to(name, Intake(station, backlogs, policy, now), backlogs))
   }
 
   moves.min_by(move => (-move.weight, move.bundle.turn))
 }
 
-// Returns a move for each job that the station can do, and has less of than this node.
-fn moves_to(name: Name, station: Station, backlogs: Backlogs) -> List<Move> {
-  room = station.room()
+// Returns a move for each job that the station will take, and has less of than this node.
+fn moves_to(name: Name, intake: Intake, backlogs: Backlogs) -> List<Move> {
   var moves = List<Move>()
-  for job, queue in station.queues {
+  for job, queue in intake.station.queues {
     backlog = backlogs.get(job) else continue
-    if not station.can_do(job) or backlog.pieces <= queue.pieces { continue }
-    bundle = backlog.oldest_that_fits(room) else continue
-    setup = if station.is_set_up_for(job) { 0 } else { queue.setup_minutes }
+    if not intake.is_open_to(job) or backlog.pieces <= queue.pieces { continue }
+    bundle = backlog.oldest_that_fits(intake.room) else continue
+    setup = if intake.station.is_set_up_for(job) { 0 } else { queue.setup_minutes }
     weight = weigh(backlog.pieces - queue.pieces, queue.machines, setup)
     moves.push(Move { station: name, job, bundle, weight })
   }

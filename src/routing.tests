@@ -88,3 +88,54 @@ test "a station gets nothing once its report is old, or the clock has jumped bac
   floor.now += each(1s, -24h)
   expect floor.next_move() == "none"
 }
+
+// ## Changes of style
+
+// line-1 has just been offered polos in place of tees, and a large backlog of tees has built up.
+fn floor_after_a_change() -> Floor {
+  var floor = Floor {}
+  floor.report("line-1", "2000 tee polo:collar:0:1:5 tee:hem:0:1:5")
+  floor.add("polos polo collar 20")
+  expect floor.send("line-1", "CART c1") == "OK 1 polos polo collar 20 line-1 c1"
+  floor.add("tees tee hem 1000")
+  floor
+}
+
+test "an open offer starts a run, so the next cart doesn't change the style back" {
+  expect floor_after_a_change().next_move() == "none"
+}
+
+test "a refused offer doesn't start a run" {
+  var floor = floor_after_a_change()
+  expect floor.send("line-1", "REFUSE 1") == "OK"
+  floor.report("line-1", "2000 tee polo:collar:0:1:5 tee:hem:1000:1:5")
+  expect floor.next_move() == "polos to line-1"
+}
+
+test "a busy station keeps a new style for its minimum run" {
+  var floor = floor_after_a_change()
+  expect floor.send("line-1", "ACCEPT 1") == "OK 2"
+  floor.now += 30m - 1ms
+  floor.report("line-1", "2000 polo polo:collar:1:1:5 tee:hem:0:1:5")
+  expect floor.next_move() == "none"
+  floor.now += 1ms
+  expect floor.next_move() == "tees to line-1"
+}
+
+test "an idle station changes early, unless there's more of its own style for it" {
+  var floor = floor_after_a_change()
+  expect floor.send("line-1", "ACCEPT 1") == "OK 2"
+  floor.report("line-1", "2000 polo polo:collar:0:1:5 tee:hem:0:1:5 polo:cuff:50:0:5")
+  expect floor.next_move() == "tees to line-1"
+  floor.add("more-polos polo collar 1")
+  expect floor.next_move() == "more-polos to line-1"
+}
+
+test "a change of style that a station reports starts a run too" {
+  var floor = Floor {}
+  floor.add("tees tee hem 1000")
+  floor.report("line-1", "2000 vest polo:collar:5:1:5 tee:hem:0:1:5")
+  expect floor.next_move() == "tees to line-1"
+  floor.report("line-1", "2000 polo polo:collar:5:1:5 tee:hem:0:1:5")
+  expect floor.next_move() == "none"
+}

@@ -141,7 +141,7 @@ pub fn State.offers_to(self, name: Name) -> List<(Name, Offer)> {
 // The station as it will be if it accepts all of its open offers. This is what reserves their room.
 pub fn State.station_with_offers(self, name: Name) -> Station {
   var station = @stations.get(name) else fail Rejection.missing
-  for (_, offer) in @offers_to(name) { station.receive(offer.bundle) }
+  for (_, offer) in @offers_to(name) { station.receive(offer.bundle, offer.made) }
   station
 }
 
@@ -228,7 +228,7 @@ pub fn State.settle(edit self, caller: Name, id: Int, answer: Answer, now: Momen
   (ticket, offer) = @offered.find(it => it.id, id) else fail Rejection.missing
   offer.check_may_settle(caller)
   verdict = match answer {
-    :accept => @hand_over(ticket, offer)
+    :accept => @hand_over(ticket, offer, now)
     :refuse => @take_back(ticket, offer, now)
   }
 
@@ -241,12 +241,12 @@ fn State.receiver_of(self, offer: Offer) -> Station {
   @stations.get(offer.station) else panic("a station is never removed")
 }
 
-fn State.hand_over(edit self, ticket: Name, offer: Offer) -> Verdict {
+fn State.hand_over(edit self, ticket: Name, offer: Offer, now: Moment) -> Verdict {
   var station = @receiver_of(offer)
 
   // It may have reported less room or fewer machines since the offer was made.
   station.check_can_take(offer.bundle)
-  station.receive(offer.bundle)
+  station.receive(offer.bundle, now)
   station.revision += 1
   @stations.put(offer.station, station)
   @handed_over.insert(ticket, offer)

@@ -26,6 +26,7 @@ pub data Report {
 pub data Station {
   capacity: Pieces,
   style: Name?,
+  run_started: Moment?,  // When it changed to that style, if this node saw it change.
   queues: Map<Job, Queue>,
   reported: Moment,
   revision: Int,              // Counts its reports and handoffs.
@@ -34,10 +35,21 @@ pub data Station {
 
 pub fn Station.from_report(take report: Report, previous: Station?, now: Moment) -> Station {
   Report { capacity, style, queues } = take report
-  Station { capacity, style, queues, reported: now, revision: (previous?.revision else 0) + 1 }
+  var station = Station { capacity, style, run_started: none, queues, reported: now, revision: 1 }
+  if previous is some(earlier) {
+    station.revision = earlier.revision + 1
+    station.run_started = if station.style == earlier.style { earlier.run_started } else { now }
+  }
+
+  station
 }
 
 pub fn Station.load(self) -> Int { @queues.values().sum(queue => queue.pieces) }
+
+// The part of its load that it has machines for.
+pub fn Station.workable_load(self) -> Int {
+  @queues.values().sum(queue => if queue.machines > 0 { queue.pieces } else { 0 })
+}
 
 // This is negative if the station holds more than it should.
 pub fn Station.room(self) -> Int { @capacity - @load() }
@@ -54,8 +66,13 @@ pub fn Station.check_can_take(self, bundle: Bundle) {
 }
 
 // A job that the station has stopped reporting still takes up room, in a queue with no machines.
-pub fn Station.receive(edit self, bundle: Bundle) {
+pub fn Station.receive(edit self, bundle: Bundle, at: Moment) {
   queue = @queues.get(bundle.job) else Queue { pieces: 0, machines: 0, setup_minutes: 0 }
   @queues[bundle.job] = Queue { ..queue, pieces: queue.pieces + bundle.pieces }
-  @style = bundle.job.style
+  if not @is_set_up_for(bundle.job) {
+    @style = bundle.job.style
+
+    // An open offer may be older than the station's last change of style.
+    @run_started = max(at, @run_started else at)
+  }
 }

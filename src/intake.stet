@@ -1,16 +1,39 @@
 // What one station will take from this node at the moment.
-import ./backlogs { Backlogs }
+import ./backlogs { Backlogs, Waiting }
 import ./bundles { Job }
 import ./policy { Policy }
 import ./stations { Station }
 
-pub data Intake { station: read Station, room: Int, keeps_style: Bool }
+pub data Intake {
+  station: read Station,
+  room: Int,
+  keeps_style: Bool,
 
-// During its minimum run, a station changes style only if it would otherwise stand idle.
+  // The oldest overdue bundle that it can take, now or once it has sewn what it holds. It takes
+  // nothing else first, or small bundles could keep a large one out for ever.
+  promoted: (Job, Waiting)? = none,
+}
+
 pub fn Intake.new(station: Station, backlogs: Backlogs, policy: Policy, now: Moment) -> Intake {
+  // During its minimum run, a station changes style only if it would otherwise stand idle.
   keeps_style = policy.is_in_minimum_run(station, now)
     and (station.workable_load() > 0 or can_continue_style(station, backlogs))
-  Intake { station, room: station.room(), keeps_style }
+
+  var intake = Intake { station, room: station.room(), keeps_style }
+  intake.promoted = intake.oldest_overdue(backlogs, policy, now)
+  intake
+}
+
+fn Intake.oldest_overdue(self, backlogs: Backlogs, policy: Policy, now: Moment) -> (Job, Waiting)? {
+  room_when_done = @room + @station.workable_load()
+  var overdue = List<(Job, Waiting)>()
+  for job, _ in @station.queues {
+    if not @is_open_to(job) { continue }
+    bundle = backlogs.get(job)?.oldest_that_fits(room_when_done) else continue
+    if policy.is_overdue(bundle.arrived, now) { overdue.push((job, bundle)) }
+  }
+
+  overdue.min_by(((_, bundle)) => bundle.turn)
 }
 
 // Whether a bundle is queued here that the station could take with no change of style.

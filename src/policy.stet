@@ -5,6 +5,7 @@ import ./stations { Station }
 pub data Policy {
   max_silence: Duration = 10m,  // how long a station's report is believed
   min_run: Duration = 30m,      // how long a station keeps a style that it has changed to
+  max_wait: Duration = 1h,      // how long a bundle waits before it's promoted
 } where max_silence > 0s, "--max-silence has to be more than 0"
 
 pub Policy is cli.Cli
@@ -25,4 +26,8 @@ pub fn Policy.is_in_minimum_run(self, station: Station, now: Moment) -> Bool {
   station.style is not none
     and station.run_started is some(start)
     and is_recent(start, @min_run, now)
+}
+
+pub fn Policy.is_overdue(self, arrived: Moment, now: Moment) -> Bool {
+  not is_recent(arrived, @max_wait, now)
 }

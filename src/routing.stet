@@ -4,10 +4,20 @@ import ./bundles { Job }
 import ./intake { Intake }
 import ./names { Name }
 import ./policy { Policy }
-import ./stations { Machines, SetupMinutes, Station }
+import ./stations { Machines, Queue, SetupMinutes, Station }
 
 // A bundle that could be sent to a station.
-pub data Move { station: Name, job: Job, bundle: Waiting, weight: Int }
+pub data Move { station: Name, job: Job, bundle: Waiting, priority: Priority }
+
+pub type Priority = overdue(setup: SetupMinutes, crowding: Int) | backpressure(weight: Int)
+
+// The move with the lowest rank is chosen.
+fn Move.rank(self) -> (Int, Int, Int, Int) {
+  match @priority {
+    :overdue(setup, crowding) => (0, @bundle.turn, setup, crowding)
+    :backpressure(weight) => (1, -weight, @bundle.turn, 0)
+  }
+}
 
 // Each of `stations` has to include the bundles that are already on their way to it.
 pub fn choose(
@@ -22,23 +32,38 @@ pub fn choose(
     moves.append(moves_to(name, Intake(station, backlogs, policy, now), backlogs))
   }
 
-  moves.min_by(move => (-move.weight, move.bundle.turn))
+  moves.min_by(move => move.rank())
 }
 
-// Returns a move for each job that the station will take, and has less of than this node.
+// Returns the move for the station's promoted bundle, if it has one. Otherwise there's a move for
+// each job that it will take, and has less of than this node.
 fn moves_to(name: Name, intake: Intake, backlogs: Backlogs) -> List<Move> {
+  if intake.promoted is some((job, bundle)) {
+    if bundle.pieces > intake.room { return [] }
+    queue = intake.station.queues.get(job) else panic("a station has a queue for each job it takes")
+    priority = Priority.overdue(setup_for(intake.station, job, queue), crowding(queue))
+    return [Move { station: name, job, bundle, priority }]
+  }
+
   var moves = List<Move>()
   for job, queue in intake.station.queues {
     backlog = backlogs.get(job) else continue
     if not intake.is_open_to(job) or backlog.pieces <= queue.pieces { continue }
     bundle = backlog.oldest_that_fits(intake.room) else continue
-    setup = if intake.station.is_set_up_for(job) { 0 } else { queue.setup_minutes }
+    setup = setup_for(intake.station, job, queue)
     weight = weigh(backlog.pieces - queue.pieces, queue.machines, setup)
-    moves.push(Move { station: name, job, bundle, weight })
+    moves.push(Move { station: name, job, bundle, priority: :backpressure(weight) })
   }
 
   moves
 }
+
+fn setup_for(station: Station, job: Job, queue: Queue) -> SetupMinutes {
+  if station.is_set_up_for(job) { 0 } else { queue.setup_minutes }
+}
+
+// The pieces that are waiting for each machine, in thousandths.
+fn crowding(queue: Queue) -> Int { 1_000 * queue.pieces / queue.machines }
 
 // The backpressure weight, in thousandths: the difference in backlog, times the machines that
 // would work it off, times the share of their time that's left if an hour's sewing needs this

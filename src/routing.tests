@@ -139,3 +139,70 @@ test "a change of style that a station reports starts a run too" {
   floor.report("line-1", "2000 polo polo:collar:5:1:5 tee:hem:0:1:5")
   expect floor.next_move() == "none"
 }
+
+// ## Overdue bundles
+
+// A bundle of 30 vests has waited for an hour, and 1,000 polos have just come, in two bundles.
+fn floor_with_overdue_vests() -> Floor {
+  var floor = Floor {}
+  floor.add("vests vest seam 30")
+  floor.now += 1h
+  floor.add("few-polos polo collar 10")
+  floor.add("polos polo collar 990")
+  floor
+}
+
+test "a bundle goes first once it has waited an hour, even to a longer queue" {
+  var floor = floor_with_overdue_vests()
+  floor.report("line-1", "2000 polo polo:collar:0:9:0")
+  floor.report("line-2", "2000 polo vest:seam:500:1:90")
+  expect floor.next_move() == "vests to line-2"
+  floor.now -= 1ms
+  expect floor.next_move() == "few-polos to line-1"
+}
+
+test "of two overdue bundles, the older goes first" {
+  var floor = floor_with_overdue_vests()
+  floor.now += 1h
+  floor.report("line-1", "2000 polo polo:collar:0:9:0")
+  floor.report("line-2", "2000 polo polo:collar:0:9:0 vest:seam:500:1:90")
+  expect floor.next_move() == "vests to line-2"
+}
+
+test "an overdue bundle goes where the setup is shortest, and then the queue for each machine" {
+  var floor = floor_with_overdue_vests()
+  floor.report("line-1", "500 polo vest:seam:0:9:5")
+  floor.report("line-2", "500 vest vest:seam:100:1:5")
+  floor.report("line-3", "500 vest vest:seam:200:4:5")
+  expect floor.next_move() == "vests to line-3"
+}
+
+test "small bundles can't keep taking the room that an overdue one is waiting for" {
+  var floor = floor_with_overdue_vests()
+  floor.report("line-1", "40 polo polo:collar:11:1:0 vest:seam:0:1:0")
+  expect floor.next_move() == "none"
+  floor.report("line-1", "40 polo polo:collar:10:1:0 vest:seam:0:1:0")
+  expect floor.next_move() == "vests to line-1"
+}
+
+test "an overdue bundle that a station could never take doesn't hold it up" {
+  var floor = floor_with_overdue_vests()
+  report = each(
+    "29 polo vest:seam:0:1:0",
+    "40 polo vest:seam:0:0:0",
+    "40 polo vest:seam:0:1:0 tee:hem:11:0:0",
+  )
+  floor.report("line-1", "{report} polo:collar:0:1:0")
+  expect floor.next_move() == "few-polos to line-1"
+}
+
+test "an overdue bundle waits for the end of a minimum run" {
+  var floor = floor_with_overdue_vests()
+  report = "2000 polo polo:collar:5:1:0 vest:seam:0:1:0"
+  floor.report("line-1", "2000 tee")
+  floor.report("line-1", report)
+  expect floor.next_move() == "few-polos to line-1"
+  floor.now += 30m
+  floor.report("line-1", report)
+  expect floor.next_move() == "vests to line-1"
+}

@@ -17,3 +17,4 @@ A request is one line of words. The reply is `OK …` or `ERR word`, and src/rej
 | `REFUSE offer` | `OK` | Puts the bundle back in its queue. |
 | `HANDOFFS after` | `OK n`, then n of `number time settled-by slip` | Lists the next 100 handoffs. |
 | `RETURN offer operation` | `OK place` | Queues the bundle that left on that offer, for its next operation. |
+| `BOTTLENECKS` | `OK n`, then n lines | Lists the queues, stations and offers that are stuck. |

@@ -6,6 +6,8 @@ pub type BundleSize = Int where 1 <= it <= 10_000  // In pieces.
 // One operation on one style. Every queue, here or at a neighbor, is for one job.
 pub data Job { style: Name, operation: Name }
 
+pub fn Job.describe(self) -> Text { "{@style} {@operation}" }
+
 pub data Bundle {
   job: Job,
   pieces: BundleSize,

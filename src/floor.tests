@@ -17,7 +17,7 @@ pub fn Floor.send(edit self, caller: Name, line: Str) -> Text {
 
 fn Floor.respond(edit self, caller: Name, line: Str) -> Text {
   match protocol.parse(line) {
-    :query(query) => queries.run(@state, query)
+    :query(query) => queries.run(@state, query, Policy {}, @now)
     :command(command) => {
       var draft = copy @state, tx = saved_state.fake_tx("", @now)
       reply = commands.run(edit draft, caller, command, Policy {}, @now)

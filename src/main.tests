@@ -9,9 +9,12 @@ const callers: List<Text> = ["cutting", "line-1", "line-2", "supervisor"]
 
 fn token_of(caller: Str) -> Text { "the-test-token-of-{caller}" }
 
-fn with_server(scenario: fn()) {
+fn with_server(scenario: fn()) { with_flags([], scenario) }
+
+fn with_flags(flags: List<Text>, scenario: fn()) {
   tokens = callers.map(caller => "{caller}:{token_of(caller)}").join(",")
-  scenarios.run(main, settings: ["TOKENS={tokens}", "--listen", "127.0.0.1:8090"], () => {
+  settings: List<Text> = ["TOKENS={tokens}", "--listen", "127.0.0.1:8090"]
+  scenarios.run(main, settings: settings + flags, () => {
     connect_everyone()
     scenario()
   })
@@ -80,6 +83,17 @@ test "a shutdown doesn't wait for an idle client" {
     send_sigterm()
     expect since.exit_codes() == [0]
     expect checkpoint().at - since.at < 1000
+  })
+}
+
+test "the flags set when a bundle is overdue and a station is silent" {
+  with_flags(["--max-wait", "1m", "--max-silence", "2m"], () => {
+    stock_the_floor()
+    expect send("supervisor", "BOTTLENECKS") == "OK 0"
+    wait(1m)
+    expect send("supervisor", "BOTTLENECKS") == "OK 1\nqueue polo collar no_cart 60 3"
+    wait(1m)
+    expect send("line-1", "CART c1") == "OK none"
   })
 }
 

@@ -14,7 +14,7 @@ pub fn Offer.check_may_settle(self, caller: Name) {
 
 // What a client is told about an offer.
 pub fn Offer.slip(self, ticket: Name) -> Text {
-  "{@id} {ticket} {@bundle.job.style} {@bundle.job.operation} {@bundle.pieces} {@station} {@cart}"
+  "{@id} {ticket} {@bundle.job.describe()} {@bundle.pieces} {@station} {@cart}"
 }
 
 pub type Answer = accept | refuse

@@ -1,5 +1,6 @@
 // The time limits that a factory can set for itself.
 import cli
+import ./offers { Offer }
 import ./stations { Station }
 
 pub data Policy {
@@ -30,4 +31,9 @@ pub fn Policy.is_in_minimum_run(self, station: Station, now: Moment) -> Bool {
 
 pub fn Policy.is_overdue(self, arrived: Moment, now: Moment) -> Bool {
   not is_recent(arrived, @max_wait, now)
+}
+
+// Such an offer is only reported. It stays reserved.
+pub fn Policy.is_unanswered(self, offer: Offer, now: Moment) -> Bool {
+  not is_recent(offer.made, @max_silence, now)
 }

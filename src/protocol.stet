@@ -14,6 +14,7 @@ pub type Query =
   | offers(station: Name)
   | bundle(ticket: Name)
   | handoffs(after: Int)
+  | bottlenecks
 
 pub type Command =
   | add(ticket: Name, job: Job, pieces: BundleSize)
@@ -42,6 +43,7 @@ pub fn parse(line: [u8]) -> Request {
     ["OFFERS", station] => :query(:offers(parse_name(station)))
     ["BUNDLE", ticket] => :query(:bundle(parse_name(ticket)))
     ["HANDOFFS", after] => :query(:handoffs(parse_number(after)))
+    ["BOTTLENECKS"] => :query(:bottlenecks)
     [word, ..] if is_command(word) => fail Rejection.bad
     else => fail Rejection.unknown
   }
@@ -49,7 +51,7 @@ pub fn parse(line: [u8]) -> Request {
 
 fn is_command(word: Str) -> Bool {
   word is "ADD" | "RETURN" | "REPORT" | "CART" | "ACCEPT" | "REFUSE" | "STATION" | "OFFERS"
-    | "BUNDLE" | "HANDOFFS"
+    | "BUNDLE" | "HANDOFFS" | "BOTTLENECKS"
 }
 
 fn parse_name(word: Str) -> Name { Name.of(word) else fail Rejection.bad }

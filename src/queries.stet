@@ -1,6 +1,8 @@
 // The requests that only read.
+import ./bottlenecks
 import ./names { Name }
 import ./offers { Outcome }
+import ./policy { Policy }
 import ./protocol { Query }
 import ./rejection { Rejection }
 import ./state { State }
@@ -8,12 +10,13 @@ import ./state { State }
 const page_size = 100
 
 // Returns the reply.
-pub fn run(state: State, query: Query) -> Text {
+pub fn run(state: State, query: Query, policy: Policy, now: Moment) -> Text {
   match query {
     :station(name) => describe_station(state, name)
     :offers(station) => list_offers(state, station)
     :bundle(ticket) => describe_bundle(state, ticket)
     :handoffs(after) => list_handoffs(state, after)
+    :bottlenecks => listing(bottlenecks.report(state, policy, now))
   }
 }
 
@@ -36,7 +39,7 @@ fn list_offers(state: State, station: Name) -> Text {
 fn describe_bundle(state: State, ticket: Name) -> Text {
   place = state.place_of(ticket) else fail Rejection.missing
   bundle = place.bundle()
-  "OK {bundle.job.style} {bundle.job.operation} {bundle.pieces} {place.describe()}"
+  "OK {bundle.job.describe()} {bundle.pieces} {place.describe()}"
 }
 
 fn list_handoffs(state: State, after: Int) -> Text {

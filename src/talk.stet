@@ -61,7 +61,10 @@ fn sign_in(edit connection: listener.Connection, tokens: config.Tokens) -> Name?
 
 fn respond(caller: Name, line: [u8], policy: Policy) -> Text {
   match protocol.parse(line) {
-    :query(query) => store.read_state(database.state(), state => queries.run(state, query))
+    :query(query) => {
+      now = Clock.now()
+      store.read_state(database.state(), state => queries.run(state, query, policy, now))
+    }
     :command(command) => database.change(
       rules.no_caller(),
       (state, tx) => commands.run(edit state, caller, command, policy, tx.now),

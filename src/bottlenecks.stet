@@ -1,0 +1,94 @@
+// Finds where work is stuck, and why.
+import ./backlogs { Backlog, Backlogs }
+import ./bundles { Job }
+import ./intake { Intake }
+import ./policy { Policy }
+import ./state { State }
+import ./stations { Queue }
+
+const max_lines_of_a_kind = 100
+
+// Why a queue's oldest bundle isn't going to a station. The later the case, the nearer it is to
+// going, and a queue is reported with its nearest.
+type Cause =
+  | no_station  // The station has no machines for it.
+  | no_report   // The station has to report again before it gets offers.
+  | no_room     // The bundle doesn't fit, or the room is being saved for an overdue one.
+  | changeover  // The station is in its minimum run of another style.
+  | backed_up   // The station's own queue is at least as long.
+  | no_cart     // It could go now.
+
+// Returns the lines of the report: queues, then stations, then offers.
+pub fn report(state: State, policy: Policy, now: Moment) -> List<Text> {
+  backlogs = state.backlogs()
+  var causes = Map<Job, Cause>(), station_lines = List<Text>()
+  for name, station in state.stations_with_offers() {
+    intake = Intake(station, backlogs, policy, now)
+    var is_full = false
+    for job, queue in station.queues {
+      backlog = backlogs.get(job) else continue
+      cause = cause_at(intake, job, queue, backlog, policy, now)
+      if cause is :no_room { is_full = true }
+      if Int(cause) > Int(causes.get(job) else :no_station) { causes[job] = cause }
+    }
+
+    if station.has_refused {
+      station_lines.push("station {name} refused")
+    } else if policy.is_silent(station, now) {
+      station_lines.push("station {name} silent")
+    } else if is_full {
+      station_lines.push("station {name} full")
+    }
+  }
+
+  queue_lines(backlogs, causes, policy, now) + station_lines + offer_lines(state, policy, now)
+}
+
+fn cause_at(
+  intake: Intake,
+  job: Job,
+  queue: Queue,
+  backlog: Backlog,
+  policy: Policy,
+  now: Moment,
+) -> Cause {
+  oldest = backlog.bundles.first() else panic("a backlog has a bundle")
+  if not intake.station.can_do(job) { return :no_station }
+  if not policy.believes(intake.station, now) { return :no_report }
+  if oldest.pieces > intake.room { return :no_room }
+  if intake.promoted is some((_, promoted)) and promoted.pieces > intake.room { return :no_room }
+  if not intake.is_open_to(job) { return :changeover }
+  if backlog.pieces <= queue.pieces and not policy.is_overdue(oldest.arrived, now) {
+    return :backed_up
+  }
+
+  :no_cart
+}
+
+// The longest queues that are stuck, or that have overdue bundles for want of carts.
+fn queue_lines(
+  backlogs: Backlogs,
+  causes: Map<Job, Cause>,
+  policy: Policy,
+  now: Moment,
+) -> List<Text> {
+  var lines = List<Text>()
+  for entry in backlogs.entry_list().sorted_by(entry => -entry.value.pieces) {
+    cause = causes.get(entry.key) else :no_station
+    overdue = entry.value.bundles.count(bundle => policy.is_overdue(bundle.arrived, now))
+    if cause is :no_cart and overdue == 0 { continue }
+    lines.push("queue {entry.key.describe()} {cause.name} {entry.value.pieces} {overdue}")
+    if lines.size == max_lines_of_a_kind { break }
+  }
+
+  lines
+}
+
+// The oldest offers that nobody has answered.
+fn offer_lines(state: State, policy: Policy, now: Moment) -> List<Text> {
+  unanswered = state.offered
+    .all_by(it => it.id)
+    .to_list()
+    .filter(((_, offer)) => policy.is_unanswered(offer, now))
+  unanswered.first_items(max_lines_of_a_kind).map(((ticket, offer)) => "offer {offer.slip(ticket)}")
+}

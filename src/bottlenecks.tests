@@ -1,0 +1,58 @@
+import ./floor { Floor }
+
+fn lines(floor: Floor) -> List<Text> { report(floor.state, Policy {}, floor.now) }
+
+fn floor_with_polos() -> Floor {
+  var floor = Floor {}
+  floor.add("b1 polo collar 20")
+  floor
+}
+
+test "a queue that can move is a bottleneck only once it's overdue" {
+  var floor = floor_with_polos()
+  floor.report("line-1", "100 polo polo:collar:0:1:0")
+  expect lines(floor) == []
+  floor.now += 1h
+  floor.add("b2 polo collar 5")
+  floor.report("line-1", "100 polo polo:collar:50:1:0")
+  expect lines(floor) == ["queue polo collar no_cart 25 1"]
+}
+
+test "a stuck queue is reported with the cause at the station that's nearest to taking it" {
+  var floor = floor_with_polos()
+  expect lines(floor) == ["queue polo collar no_station 20 0"]
+  floor.report("line-2", "19 polo polo:collar:0:1:0")
+  expect lines(floor) == ["queue polo collar no_room 20 0", "station line-2 full"]
+  floor.report("line-1", "100 vest")
+  floor.report("line-1", "100 tee polo:collar:0:1:0 tee:hem:5:1:0")
+  expect lines(floor) == ["queue polo collar changeover 20 0", "station line-2 full"]
+  floor.report("line-2", "100 polo polo:collar:20:1:0")
+  expect lines(floor) == ["queue polo collar backed_up 20 0"]
+}
+
+test "room that's being saved for an overdue bundle holds up the other queues" {
+  var floor = floor_with_polos()
+  floor.now += 1h
+  floor.add("b2 polo hem 1")
+  floor.report("line-1", "20 polo polo:collar:5:1:0 polo:hem:0:1:0")
+  expect lines(floor)
+    == ["queue polo collar no_room 20 1", "queue polo hem no_room 1 0", "station line-1 full"]
+}
+
+test "a silent station, its unanswered offer and a refusal are all reported" {
+  var floor = floor_with_polos()
+  floor.report("line-1", "100 polo polo:collar:0:1:0")
+  expect floor.send("line-1", "CART c1") == "OK 1 b1 polo collar 20 line-1 c1"
+  expect floor.send("supervisor", "BOTTLENECKS") == "OK 0"
+  floor.now += 10m
+  expect lines(floor) == ["station line-1 silent", "offer 1 b1 polo collar 20 line-1 c1"]
+  expect floor.send("supervisor", "REFUSE 1") == "OK"
+  expect lines(floor) == ["queue polo collar no_report 20 0", "station line-1 refused"]
+}
+
+test "only the 100 longest queues are listed" {
+  var floor = Floor {}
+  for size in 1..=101 { floor.add("b{size} polo seam-{size} {size}") }
+  expect lines(floor)
+    == List.filled_by(100, i => "queue polo seam-{101 - i} no_station {101 - i} 0")
+}

@@ -1,0 +1,90 @@
+// Fills the built server to all of its limits over real sockets, kills it, and checks what's left.
+import exec
+import net
+import settings
+import tasks
+import server/listener
+
+const stations = 256
+const queues = 64
+const bundles = 50_000
+const carts = 1_000
+
+fn token_of(station: Int) -> Text { "the-test-token-of-line-{station}" }
+
+fn start_server(port: net.Port) -> exec.Child {
+  program = Env.get("PROGRAM") else panic("PROGRAM isn't set")
+  command = exec.any_program(program, ["--listen", "127.0.0.1:{port}"])
+  tokens = List.filled_by(stations, station => "line-{station}:{token_of(station)}").join(",")
+  options = exec.Start {
+    output: :pipe,
+    error: :inherit,
+    env: [exec.Variable { name: "TOKENS", value: tokens }],
+  }
+
+  :started(server) = exec.start(command, options) else panic("the server didn't start")
+  if Exec.stream(server, :output)?.next() is none { panic("the server didn't start") }
+  server
+}
+
+fn sign_in(port: net.Port, station: Int) -> net.Conn {
+  socket = net.connect("127.0.0.1", port)
+  ask(socket, "AUTH {token_of(station)}", "OK line-{station}")
+  socket
+}
+
+// Panics unless the reply begins with the words in `expected`. A listing's lines are skipped.
+fn ask(socket: net.Conn, request: Str, expected: Str, lines: Int = 0) {
+  var connection = listener.wrap_outgoing(socket.id(), 60s)
+  connection.send("{request}\n")
+  reply = connection.read_line(1_000).utf8_lossy()
+  if not "{reply} ".starts_with("{expected} ") { panic("{request}: got {reply}, not {expected}") }
+  for _ in 0..lines { _ = connection.read_line(1_000) }
+}
+
+fn time_request(socket: net.Conn, request: Str, expected: Str, lines: Int = 0) {
+  started = Clock.monotonic()
+  ask(socket, request, expected, lines)
+  Console.print("{request}: {(Clock.monotonic() - started).ms()} ms")
+}
+
+fn add_bundles(clients: [net.Conn], first: Int, end: Int, pieces: Int) {
+  _ = tasks.map_index(stations, station => {
+    for number in first + station..end by stations {
+      ask(clients[station], "ADD b{number} polo seam-{number % queues} {pieces}", "OK queued")
+    }
+  })
+}
+
+// Most of the bundles fit nowhere, so each choice has to look at all of them.
+fn fill(clients: [net.Conn]) {
+  report = List.filled_by(queues, number => "polo:seam-{number}:0:1000:1440").join(" ")
+  for client in clients { ask(client, "REPORT 0 9999 polo {report}", "OK 1") }
+
+  add_bundles(clients, 0, carts + 1, pieces: 1)
+  for cart in 1..=carts { ask(clients[0], "CART c{cart}", "OK {cart}") }
+  add_bundles(clients, carts + 1, bundles, pieces: 10_000)
+  ask(clients[0], "ADD extra polo seam-0 1", "ERR limit")
+  ask(clients[0], "CART extra", "ERR limit")
+}
+
+fn main() {
+  port = settings.port("PORT") else panic("PORT isn't set")
+  server = start_server(port)
+  var clients = List<net.Conn>()
+  for station in 0..stations { clients.push(sign_in(port, station)) }
+  fill(clients)
+
+  time_request(clients[0], "ACCEPT 1", "OK 2")
+  time_request(clients[0], "CART c1", "OK 1001")
+  time_request(clients[0], "BOTTLENECKS", "OK {queues + stations}", lines: queues + stations)
+  _ = exec.stop(server, :kill, 10s)
+
+  restarted = start_server(port)
+  client = sign_in(port, 0)
+  ask(client, "HANDOFFS 0", "OK 1", lines: 1)
+  ask(client, "CART c1", "OK 1001")
+  ask(client, "ADD extra polo seam-0 1", "OK queued")
+  ask(client, "RETURN 1 hem", "ERR limit")
+  if exec.stop(restarted, :term, 10s) is not :exited(0) { panic("the server didn't stop cleanly") }
+}

@@ -75,7 +75,8 @@ pub State is saved_state.Stored {
         before.handed_over,
         (ticket, _, _) => is_kept(before, after, ticket),
       )
-    tx.guard_rule("each bundle is whole, and in one place", bundles_are_kept)
+    kept_bundles = tx.keeps_rule("each bundle is whole, and in one place", bundles_are_kept)
+    proved require kept_bundles
 
     offers_fit = after.offered.all_changes(before.offered, (_, old_offer, new_offer) => {
       if old_offer is none and new_offer is some(offer) { after.can_honor(offer) } else { true }
@@ -87,10 +88,12 @@ pub State is saved_state.Stored {
       before.offered,
       offer => after.outcomes.get(offer.id)?.offer == offer,
     )
-    tx.guard_rule("an offer stays as it is until its outcome is saved", offers_stay)
+    kept_offers = tx.keeps_rule("an offer stays as it is until its outcome is saved", offers_stay)
+    proved require kept_offers
 
     outcomes_are_final = after.outcomes.all_old_rows(before.outcomes, _ => false)
-    tx.guard_rule("an outcome is final", outcomes_are_final)
+    kept_outcomes = tx.keeps_rule("an outcome is final", outcomes_are_final)
+    proved require kept_outcomes
   }
 }
 
@@ -133,13 +136,28 @@ pub fn State.record_report(
   station.revision
 }
 
+spec fn State.pieces_offered_to(self, name: Name) -> Int {
+  @offers_to(name).sum(((_, offer)) => offer.bundle.pieces)
+}
+
 // The station's open offers and their tickets, oldest first.
 pub fn State.offers_to(self, name: Name) -> List<(Name, Offer)> {
+  claim every ticket: Name {
+    if @offered.row(ticket) is some(offer) and offer.station == name { result.has((ticket, offer)) }
+  }
+
   @offered.all_with_key(it => it.station, name).to_list().sorted_by(((_, offer)) => offer.id)
 }
 
 // The station as it will be if it accepts all of its open offers. This is what reserves their room.
 pub fn State.station_with_offers(self, name: Name) -> Station {
+  claim if succeeds {
+    @stations.row(name) is some(stored)
+      and result.capacity == stored.capacity
+      and result.pieces_held() == stored.pieces_held() + @pieces_offered_to(name)
+      and every job: Job { result.machines_for(job) == stored.machines_for(job) }
+  }
+
   var station = @stations.get(name) else fail Rejection.missing
   for (_, offer) in @offers_to(name) { station.receive(offer.bundle, offer.made) }
   station
@@ -206,6 +224,20 @@ fn State.enqueue(edit self, ticket: Name, job: Job, pieces: BundleSize, now: Mom
 
 // Routing only proposes an offer, so this checks for itself that the station can take the bundle.
 pub fn State.make_offer(edit self, ticket: Name, station: Name, cart: Name, now: Moment) -> Offer {
+  // The station can do the bundle's job, and has room for it beside its earlier offers.
+  claim if succeeds {
+    @stations.row(result.station) is some(receiver)
+      and receiver.machines_for(result.bundle.job) > 0
+      and receiver.pieces_held()
+          + (old self).pieces_offered_to(result.station)
+          + result.bundle.pieces
+        <= receiver.capacity
+  }
+
+  claim if succeeds {
+    (old @queued).row(ticket) == result.bundle and @offered.row(ticket) == result
+  }
+
   if @offered.size() >= max_open_offers { fail Rejection.limit }
   bundle = @queued.get(ticket) else fail Rejection.missing
   @station_with_offers(station).check_can_take(bundle)
@@ -219,6 +251,23 @@ pub fn State.make_offer(edit self, ticket: Name, station: Name, cart: Name, now:
 
 // Ends an offer. Giving the same answer again changes nothing, and returns the same verdict.
 pub fn State.settle(edit self, caller: Name, id: Int, answer: Answer, now: Moment) -> Verdict {
+  // Only the offer's station or the supervisor gets an answer through, and it's the one saved.
+  claim if succeeds {
+    @outcomes.row(id) is some(saved)
+      and (caller == saved.offer.station or caller == "supervisor")
+      and saved.verdict == result
+      and (result is :refused) == (answer is :refuse)
+  }
+
+  // A handoff never leaves a station with more than it can hold, or with work that it can't do.
+  claim if succeeds and answer is :accept and (old @outcomes).row(id) is none {
+    @outcomes.row(id) is some(saved)
+      and @handed_over.row(saved.ticket) == saved.offer
+      and @stations.row(saved.offer.station) is some(receiver)
+      and receiver.machines_for(saved.offer.bundle.job) > 0
+      and receiver.pieces_held() <= receiver.capacity
+  }
+
   if @outcomes.get(id) is some(outcome) {
     outcome.offer.check_may_settle(caller)
     if (outcome.verdict is :refused) != (answer is :refuse) { fail Rejection.settled }

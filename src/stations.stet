@@ -60,13 +60,23 @@ pub fn Station.can_do(self, job: Job) -> Bool {
 
 pub fn Station.is_set_up_for(self, job: Job) -> Bool { @style == job.style }
 
+// These two are for claims, which share no arithmetic with the code that they check.
+pub spec fn Station.machines_for(self, job: Job) -> Int { @queues.get(job)?.machines else 0 }
+pub spec fn Station.pieces_held(self) -> Int { @queues.values().sum(queue => queue.pieces) }
+
 pub fn Station.check_can_take(self, bundle: Bundle) {
+  claim succeeds == (@machines_for(bundle.job) > 0 and @pieces_held() + bundle.pieces <= @capacity)
+
   if not @can_do(bundle.job) { fail Rejection.unable }
   if bundle.pieces > @room() { fail Rejection.no_room }
 }
 
 // A job that the station has stopped reporting still takes up room, in a queue with no machines.
 pub fn Station.receive(edit self, bundle: Bundle, at: Moment) {
+  claim @pieces_held() == old @pieces_held() + bundle.pieces
+  claim @capacity == old @capacity
+  claim every job: Job { @machines_for(job) == (old self).machines_for(job) }
+
   queue = @queues.get(bundle.job) else Queue { pieces: 0, machines: 0, setup_minutes: 0 }
   @queues[bundle.job] = Queue { ..queue, pieces: queue.pieces + bundle.pieces }
   if not @is_set_up_for(bundle.job) {

@@ -4,15 +4,16 @@ import ./bundles { Job }
 import ./policy { Policy }
 import ./stations { Station }
 
-pub data Intake {
-  station: read Station,
-  room: Int,
-  keeps_style: Bool,
+pub type Intake {
+  pub readonly station: read Station,
+  pub readonly room: Int,
+  pub readonly keeps_style: Bool,
 
   // The oldest overdue bundle that it can take, now or once it has sewn what it holds. It takes
   // nothing else first, or small bundles could keep a large one out for ever.
-  promoted: (Job, Waiting)? = none,
+  pub readonly promoted: (Job, Waiting)? = none,
 }
+  claim if @promoted is some((job, _)) { @is_open_to(job) }
 
 pub fn Intake.new(station: Station, backlogs: Backlogs, policy: Policy, now: Moment) -> Intake {
   // During its minimum run, a station changes style only if it would otherwise stand idle.
@@ -25,6 +26,8 @@ pub fn Intake.new(station: Station, backlogs: Backlogs, policy: Policy, now: Mom
 }
 
 fn Intake.oldest_overdue(self, backlogs: Backlogs, policy: Policy, now: Moment) -> (Job, Waiting)? {
+  claim if result is some((job, _)) { @is_open_to(job) }
+
   room_when_done = @room + @station.workable_load()
   var overdue = List<(Job, Waiting)>()
   for job, _ in @station.queues {

@@ -19,6 +19,22 @@ fn Move.rank(self) -> (Int, Int, Int, Int) {
   }
 }
 
+// The station has the machines and the room for it.
+spec fn Move.fits(self, stations: Map<Name, Station>) -> Bool {
+  stations.get(@station) is some(station)
+    and station.machines_for(@job) > 0
+    and station.pieces_held() + @bundle.pieces <= station.capacity
+}
+
+// It doesn't bring another style to a station that has work to do and is in its minimum run.
+spec fn Move.respects_run(self, stations: Map<Name, Station>, policy: Policy, now: Moment) -> Bool {
+  station = stations.get(@station) else return false
+  style = station.style else return true
+  start = station.run_started else return true
+  has_work = any _, queue in station.queues { queue.pieces > 0 and queue.machines > 0 }
+  @job.style == style or not (has_work and 0s <= now - start < policy.min_run)
+}
+
 // Each of `stations` has to include the bundles that are already on their way to it.
 pub fn choose(
   backlogs: Backlogs,
@@ -26,8 +42,16 @@ pub fn choose(
   policy: Policy,
   now: Moment,
 ) -> Move? {
+  claim if result is some(move) {
+    move.fits(stations) and move.respects_run(stations, policy, now)
+  }
+
   var moves = List<Move>()
   for name, station in stations {
+    invariant every move in moves {
+      move.fits(stations) and move.respects_run(stations, policy, now)
+    }
+
     if not policy.believes(station, now) { continue }
     moves.append(moves_to(name, Intake(station, backlogs, policy, now), backlogs))
   }
@@ -38,6 +62,10 @@ pub fn choose(
 // Returns the move for the station's promoted bundle, if it has one. Otherwise there's a move for
 // each job that it will take, and has less of than this node.
 fn moves_to(name: Name, intake: Intake, backlogs: Backlogs) -> List<Move> {
+  claim every move in result {
+    move.station == name and intake.is_open_to(move.job) and move.bundle.pieces <= intake.room
+  }
+
   if intake.promoted is some((job, bundle)) {
     if bundle.pieces > intake.room { return [] }
     queue = intake.station.queues.get(job) else panic("a station has a queue for each job it takes")

@@ -63,18 +63,15 @@ pub fn State.new() -> State { State {} }
 pub State is saved_state.Stored {
   // This runs after every change, and nothing is saved if a rule is broken.
   fn rules(before: State, after: State, edit tx: saved_state.Tx) {
-    bundles_are_kept = after.queued.all_changes(
-      before.queued,
+    queued_are_kept =
+      after.queued.all_changes(before.queued, (ticket, _, _) => is_kept(before, after, ticket))
+    offered_are_kept =
+      after.offered.all_changes(before.offered, (ticket, _, _) => is_kept(before, after, ticket))
+    handed_over_are_kept = after.handed_over.all_changes(
+      before.handed_over,
       (ticket, _, _) => is_kept(before, after, ticket),
     )
-      and after.offered.all_changes(
-        before.offered,
-        (ticket, _, _) => is_kept(before, after, ticket),
-      )
-      and after.handed_over.all_changes(
-        before.handed_over,
-        (ticket, _, _) => is_kept(before, after, ticket),
-      )
+    bundles_are_kept = queued_are_kept and offered_are_kept and handed_over_are_kept
     kept_bundles = tx.keeps_rule("each bundle is whole, and in one place", bundles_are_kept)
     proved require kept_bundles
 

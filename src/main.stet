@@ -1,6 +1,7 @@
 // A transfer station that routes garment bundles to sewing lines. README.md has its protocol.
 import cli
 import net
+import semaphore
 import system
 import tasks
 import server/config
@@ -44,7 +45,8 @@ fn main() {
   system.private_file_modes()  // so that this machine's other users can't read what it saves
   options = cli.read<Options>("sewing-node")
   tokens = read_tokens()
-  with saved_state.Store = saved_state_disk.open(database) {
+  with saved_state.Store = saved_state_disk.open(database),
+      talk.BottleneckReports = semaphore.Semaphore.new(1) {
     database.upkeep().run(() => serve(options.listen, tokens, options.policy))
   }
 }

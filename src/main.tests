@@ -136,6 +136,14 @@ test "when a station accepts just as the supervisor refuses, only one of them is
   })
 }
 
+test "callers who ask for bottlenecks at once all get the report" {
+  with_server(() => {
+    expect send("cutting", "ADD b1 polo collar 20") == "OK queued"
+    replies = simulate(only: [], () => tasks.map(callers, caller => send(caller, "BOTTLENECKS")))
+    expect replies.all(reply => reply == "OK 1\nqueue polo collar no_station 20 0")
+  })
+}
+
 test "an offer stays reserved through a power cut and a day of silence" {
   with_server(() => {
     stock_the_floor()

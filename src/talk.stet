@@ -1,6 +1,8 @@
 // Handles one connection. A write gets its reply only once it's on disk.
 import error
 import net
+import semaphore
+import tasks
 import server/auth_throttle
 import server/config
 import server/listener
@@ -22,6 +24,9 @@ pub const options: listener.Options = listener.Options {
   shutdown_timeout: 4s,
 }
 
+// A report of bottlenecks copies every queue, so they take turns to limit the memory that they use.
+pub shared port BottleneckReports = semaphore.Semaphore
+
 pub fn handle_connection(
   edit connection: listener.Connection,
   tokens: config.Tokens,
@@ -37,6 +42,7 @@ pub fn handle_connection(
         // The client may be speaking another protocol, so its later lines mustn't run as commands.
         Rejection(:unknown) => return connection.send("ERR unknown\n")
         Rejection(reason) => "ERR {reason.name}"
+        tasks.CancelReason(_) => fail listener.EndReason.aborted
         error.Error(failure) => {
           Log.line("the store failed: {failure}")
           return connection.send("ERR down\n")
@@ -61,15 +67,19 @@ fn sign_in(edit connection: listener.Connection, tokens: config.Tokens) -> Name?
 
 fn respond(caller: Name, line: [u8], policy: Policy) -> Text {
   match protocol.parse(line) {
-    :query(query) => {
-      now = Clock.now()
-      store.read_state(database.state(), state => queries.run(state, query, policy, now))
-    }
+    :query(:bottlenecks) =>
+      semaphore.with_permit(BottleneckReports, () => look_up(:bottlenecks, policy))
+    :query(query) => look_up(query, policy)
     :command(command) => database.change(
       rules.no_caller(),
       (state, tx) => commands.run(edit state, caller, command, policy, tx.now),
     )
   }
+}
+
+fn look_up(query: protocol.Query, policy: Policy) -> Text {
+  now = Clock.now()
+  store.read_state(database.state(), state => queries.run(state, query, policy, now))
 }
 
 pub fn send_goodbye(socket: net.Conn, reason: listener.EndReason) {

@@ -14,3 +14,14 @@ SPEC.md is a short brief. These are the guesses that the owner should look at fi
 3. No bundle is lost, doubled or split. Each is queued here, offered or handed over, and only one of those.
 4. An offer keeps its bundle, its cart and its room until its station or the supervisor says how it ended.
 5. An outcome is final, and a confirmed one survives a crash or a power cut.
+
+## Other rules
+- A refused bundle keeps its turn once. After a second refusal it goes to the back and its wait starts again, so that it can't block its queue.
+- A refused bundle can be offered again at once, so send REFUSE when the cart has brought it back.
+- A tie goes to the older bundle, and then to the first station by name. Weights are rounded down to thousandths.
+- A change of style that a station reports starts a minimum run too. Its first report doesn't.
+- A station may report more than its capacity. Its room is then negative, and it gets nothing.
+- A ticket names one bundle for ever, and names are case-sensitive. ADD of a known bundle only says where it is.
+- No bundle or station can be deleted. To clear a damaged or mistyped bundle, have a repair station report its style and operation, and accept it.
+- Any caller that has signed in may add or return a bundle, call for a cart and read everything. A station reports only for itself.
+- If the clock is set back by more than a time limit, that limit counts as passed.

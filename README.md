@@ -1,20 +1,86 @@
 # Sewing line backpressure node
-A transfer station that routes garment bundles to sewing lines, over a line-based TCP protocol.
+A transfer station for garment bundles. Sewing lines report their queues to it over TCP, and say when a cart is free. It picks the bundle and the line with the biggest difference in backlog, limits changes of style, promotes bundles that have waited too long, records handoffs and reports bottlenecks.
+
+## Running it
+    stet build
+    TOKENS=line-1:change-me-to-a-random-token tmp/main --listen 127.0.0.1:7070
+
+`TOKENS` has a `name:token` for each caller, with commas between them. A station goes by that name, and the caller named `supervisor` may settle any offer. Data is kept in the folder `DATA`, or in ./data. Nothing is encrypted, so keep it on the factory's own network.
+
+| Flag | Default | How long |
+|-|-|-|
+| `--max-silence` | `10m` | a station's report is believed |
+| `--min-run` | `30m` | a station keeps a style that it has changed to |
+| `--max-wait` | `1h` | a bundle waits before it's overdue |
+
+Here is a session, with `>` before what the station sends:
+
+    > AUTH change-me-to-a-random-token
+    OK line-1
+    > ADD b1 polo collar 20
+    OK queued
+    > ADD b2 tee hem 30
+    OK queued
+    > REPORT 0 100 polo polo:collar:5:4:15
+    OK 1
+    > CART c1
+    OK 1 b1 polo collar 20 line-1 c1
+    > ACCEPT 1
+    OK 2
+    > BOTTLENECKS
+    OK 1
+    queue tee hem no_station 30 0
 
 ## The protocol
-A request is one line of words. The reply is `OK …` or `ERR word`, and src/rejection.stet explains each word.
+A request is one line of words. The reply is `OK …` or `ERR word`, and a listing is `OK n` followed by n lines.
 
-| Request | Reply | |
+| Request | Reply | What it does |
 |-|-|-|
-| `ADD ticket style operation pieces` | `OK queued` | Queues a new bundle. |
-| `AUTH token` | `OK name` | Signs in. It has to be a connection's first line. |
-| `REPORT revision capacity style queue…` | `OK revision` | Replaces the caller's last report. A queue is `style:operation:pieces:machines:setup-minutes`. |
-| `STATION name` | `OK revision room style` | Describes a station. |
-| `CART name` | `OK slip` or `OK none` | Says that a cart is free. A slip is `offer ticket style operation pieces station cart`. |
-| `OFFERS station` | `OK n`, then n slips | Lists a station's open offers. |
-| `BUNDLE ticket` | `OK style operation pieces place` | Says where a bundle is. |
-| `ACCEPT offer` | `OK revision` | Records the handoff. |
+| `AUTH token` | `OK name` | Signs in. It has to be the first line. |
+| `ADD ticket style operation pieces` | `OK place` | Queues a new bundle. |
+| `REPORT revision capacity style queue…` | `OK revision` | Replaces the caller's last report. |
+| `CART name` | `OK slip` or `OK none` | Says that a cart is free, and gets the offer for it to carry. |
+| `ACCEPT offer` | `OK revision` | Records the handoff. Take the bundle off the cart only after the `OK`. |
 | `REFUSE offer` | `OK` | Puts the bundle back in its queue. |
-| `HANDOFFS after` | `OK n`, then n of `number time settled-by slip` | Lists the next 100 handoffs. |
 | `RETURN offer operation` | `OK place` | Queues the bundle that left on that offer, for its next operation. |
-| `BOTTLENECKS` | `OK n`, then n lines | Lists the queues, stations and offers that are stuck. |
+| `BUNDLE ticket` | `OK style operation pieces place` | Says where a bundle is. |
+| `STATION name` | `OK revision room style` | Describes a station, counting its open offers. |
+| `OFFERS station` | a listing of slips | Lists its open offers. |
+| `HANDOFFS after` | a listing of `number time settled-by slip` | Lists the next 100 handoffs. Start from 0. |
+| `BOTTLENECKS` | a listing | Lists what's stuck, as below. |
+
+- A **place** is `queued`, `offered offer station` or `handed_over offer station`.
+- A **slip** is `offer ticket style operation pieces station cart`.
+- A report's **queue** is `style:operation:pieces:machines:setup-minutes`, and counts all that the station has accepted and not yet sewn. Its **capacity** is in pieces, for all queues together. Its **style** is what it will be set up for once it has sewn what it holds, or `-`.
+- A station's **revision** starts at 0, and rises with each report and handoff. A report has to quote the current one, so that a late report can't show room that's been filled. After `ERR stale`, ask `STATION`, count again and report.
+
+src/rejection.stet explains most errors, and a rejected request changes nothing. The connection is closed after `unknown`, `auth`, `too_long`, `busy` (too many connections) and `down` (the store failed), and after 15 idle minutes. After `down` or no reply, a write may have been saved, and it's safe to send it again. A cart that has an open offer always gets that same offer.
+
+### Bottlenecks
+- `queue style operation cause pieces overdue-bundles`, for the 100 longest queues that are stuck. The cause is what holds up the oldest bundle: `no_station` has machines for it, `no_report` is recent and trusted, there's `no_room`, a `changeover` isn't allowed yet, or the stations are as `backed_up` as this node. With `no_cart`, it's overdue and could go now.
+- `station name silent`, `refused` or `full`.
+- `offer slip`, for the 100 oldest offers that have had no answer for `--max-silence`.
+
+### Limits
+A name is 1 to 40 ASCII letters, digits and `-_./`, but not a lone `-`. A bundle has up to 10,000 pieces. A report has up to 64 queues, with up to 10,000,000 pieces, 1,000 machines and 1,440 minutes of setup. The node holds 256 stations, 50,000 bundles and 1,000 open offers, and a choice then takes up to about 0.1 s. Its history is on disk, and has no limit.
+
+## How it chooses
+A station is counted as if it had accepted its open offers. It gets nothing if its report is too old, or if it has refused an offer since.
+1. A bundle can go only where there are machines for its style and operation, and room for all of it.
+2. After a change of style, a station gets no other style for `--min-run`, unless it would otherwise stand idle.
+3. Overdue bundles go first, oldest first, whatever the backlogs. Each goes where the setup is shortest, and then the queue per machine. If one will fit once a station has sewn what it holds, that station saves its room for it.
+4. Otherwise the greatest positive weight wins, and that queue sends its oldest bundle that fits. Setup is 0 for the style that the station is on.
+
+       (pieces here − pieces there) × machines × 60 / (60 + setup minutes)
+
+## What's proved, and what's tested
+These are proved, taking the store library on trust:
+- No change loses a bundle, puts it in two places, or alters its size or style.
+- An offer is made only to a station that has machines for the bundle, and room for it beside its other open offers. A handoff never leaves a station over its capacity, or gives it work that it has no machines for. Both go by the node's record of the station. That the record matches its reports is only tested.
+- An offer stays unchanged until its outcome is saved, and an outcome is never changed or removed.
+- An offer is settled only in the name of its station or the supervisor. Signing in is only tested.
+- Routing sends no other style to a busy station during its minimum run. When a run starts is only tested.
+
+The rules about bundles, new offers and outcomes are also checked before each change is saved.
+
+The rest is only tested. Which bundle goes where, and that one goes at all, is compared with a plain model over random shifts. Crashes, power cuts, a bad disk and races are simulated. Parsing and bottleneck reports have examples, and test/run.stet fills the built server to its limits.

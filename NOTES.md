@@ -19,6 +19,7 @@ SPEC.md is a short brief. These are the guesses that the owner should look at fi
 - A refused bundle keeps its turn once. After a second refusal it goes to the back and its wait starts again, so that it can't block its queue.
 - A refused bundle can be offered again at once, so send REFUSE when the cart has brought it back.
 - A tie goes to the older bundle, and then to the first station by name. Weights are rounded down to thousandths.
+- Of two stuck queues that are equally long, BOTTLENECKS lists first the one with the older bundle.
 - A change of style that a station reports starts a minimum run too. Its first report doesn't.
 - A station may report more than its capacity. Its room is then negative, and it gets nothing.
 - A ticket names one bundle for ever, and names are case-sensitive. ADD of a known bundle only says where it is.

@@ -20,9 +20,12 @@ data Cloth {
 
 data Trip { id: Int, cloth: Cloth, line: Int, cart: Int, made: Int }
 
+// How a trip ended, and what its line was told.
+data Ending { trip: Trip, was_accepted: Bool, reply: Text }
+
 data Line {
   capacity: Int = 0,
-  style: Text = "",
+  style: Text = "-",
   changed: Int = -1_000,
   reported: Int = -1_000,
   revision: Int = 0,
@@ -40,6 +43,7 @@ data Model {
   queued: List<Cloth> = [],
   open: List<Trip> = [],
   away: List<Trip> = [],
+  endings: List<Ending> = [],
   handoffs: List<Text> = [],
 }
 
@@ -93,7 +97,8 @@ fn Model.allows_style(self, line: Line, style: Str) -> Bool {
       and cloth.pieces <= line.room()
       and line.pile_for(cloth) is not none
   )
-  style == line.style or @has_passed(30, since: line.changed) or (line.work() == 0 and not has_more)
+  is_in_run = line.style != "-" and not @has_passed(30, since: line.changed)
+  style == line.style or not is_in_run or (line.work() == 0 and not has_more)
 }
 
 // The overdue bundle that the line has to take before any other.
@@ -178,17 +183,159 @@ fn Model.bottlenecks(self) -> List<Text> {
   stuck + unanswered.map(trip => "offer {trip.slip()}")
 }
 
+fn Trip.slip(self) -> Text {
+  "{@id} {@cloth.ticket} {@cloth.style} {@cloth.operation} {@cloth.pieces} line-{@line} c{@cart}"
+}
+
+// Each bundle, with its place.
+fn Model.places(self) -> List<(Cloth, Text)> {
+  @queued.map(cloth => (cloth, "queued"))
+    + @open.map(trip => (trip.cloth, "offered {trip.id} line-{trip.line}"))
+    + @away.map(trip => (trip.cloth, "handed_over {trip.id} line-{trip.line}"))
+}
+
+fn Model.locate(self, ticket: Str) -> (Cloth, Text)? {
+  @places().first_where(((cloth, _)) => cloth.ticket == ticket)
+}
+
+// ## The requests that write. Each returns its reply.
+
 fn Model.enqueue(edit self, cloth: Cloth) {
   @turns += 1
   @queued.push(Cloth { ..cloth, turn: @turns, arrived: @now, refusals: 0 })
 }
 
-// Each of a Shift's methods takes one random step on both sides.
-data Shift { rng: random.Rng, floor: Floor = Floor {}, model: Model = Model {} }
+fn Model.add(edit self, cloth: Cloth) -> Text {
+  (known, place) = @locate(cloth.ticket) else {
+    @enqueue(cloth)
+    return "OK queued"
+  }
 
+  is_same = known.style == cloth.style
+    and known.operation == cloth.operation
+    and known.pieces == cloth.pieces
+  if is_same { "OK {place}" } else { "ERR exists" }
+}
+
+// `counted` has the revision that the report quotes.
+fn Model.report(edit self, number: Int, counted: Line) -> Text {
+  edit line = @lines[number]
+  if counted.revision != line.revision { return "ERR stale" }
+  changed = if line.revision > 0 and counted.style != line.style { @now } else { line.changed }
+  line = Line { ..counted, changed, reported: @now, revision: line.revision + 1 }
+  "OK {line.revision}"
+}
+
+fn Model.load(edit self, cart: Int) -> Text {
+  if @open.first_where(trip => trip.cart == cart) is some(trip) { return "OK {trip.slip()}" }
+  choices = @choices_for(0) + @choices_for(1) + @choices_for(2)
+  best = choices.min_by(choice => choice.rank) else return "OK none"
+  @offers += 1
+  trip = Trip { id: @offers, cloth: best.cloth, line: best.line, cart, made: @now }
+  @queued.retain(cloth => cloth != best.cloth)
+  @open.push(trip)
+  "OK {trip.slip()}"
+}
+
+fn Model.settle(edit self, caller: Str, id: Int, accepts: Bool) -> Text {
+  ending = @endings.first_where(each => each.trip.id == id)
+  trip = ending?.trip else @open.first_where(each => each.id == id) else return "ERR missing"
+  if caller != "line-{trip.line}" and caller != "supervisor" { return "ERR not_yours" }
+  if ending is some(earlier) {
+    return if earlier.was_accepted == accepts { earlier.reply } else { "ERR settled" }
+  }
+
+  reply = if accepts { @accept(caller, trip) } else { @refuse(trip) }
+  if reply.starts_with("OK") {
+    @open.retain(each => each.id != id)
+    @endings.push(Ending { trip, was_accepted: accepts, reply })
+  }
+
+  reply
+}
+
+fn Model.accept(edit self, caller: Str, trip: Trip) -> Text {
+  edit line = @lines[trip.line]
+  if line.pile_for(trip.cloth) is none { return "ERR unable" }
+  if trip.cloth.pieces > line.room() { return "ERR no_room" }
+  line.receive(trip.cloth, @now)
+  line.revision += 1
+  @away.push(trip)
+  @handoffs.push("{@handoffs.size + 1} {Moment.epoch() + 1m * @now} {caller} {trip.slip()}")
+  "OK {line.revision}"
+}
+
+fn Model.refuse(edit self, trip: Trip) -> Text {
+  @lines[trip.line].has_refused = true
+  if trip.cloth.refusals == 0 {
+    @queued.push(Cloth { ..trip.cloth, refusals: 1 })
+  } else {
+    @enqueue(trip.cloth)
+  }
+
+  "OK"
+}
+
+fn Model.bring_back(edit self, id: Int, operation: Str) -> Text {
+  if @away.find_where(trip => trip.id == id) is some(index) {
+    trip = @away.remove(index)
+    @enqueue(Cloth { ..trip.cloth, operation })
+    return "OK queued"
+  }
+
+  ending =
+    @endings.first_where(each => each.trip.id == id and each.was_accepted) else return "ERR missing"
+  (cloth, place) = @locate(ending.trip.cloth.ticket) else panic("no bundle is lost")
+  if cloth.operation == operation { "OK {place}" } else { "ERR exists" }
+}
+
+// ## Random shifts
+
+type Request =
+  | add(Cloth)
+  | report(number: Int, counted: Line)
+  | cart(Int)
+  | settle(caller: Text, id: Int, accepts: Bool)
+  | bring_back(id: Int, operation: Text)
+
+data Shift {
+  rng: random.Rng,
+  floor: Floor = Floor {},
+  model: Model = Model {},
+  sent: List<Request> = [],
+}
+
+// Sends a request to both sides, which have to give the same reply.
+fn Shift.send(edit self, request: Request) {
+  match request {
+    :add(cloth) => {
+      line = "ADD {cloth.ticket} {cloth.style} {cloth.operation} {cloth.pieces}"
+      expect @floor.send("cutting", line) == @model.add(cloth)
+    }
+    :report(number, counted) => {
+      piles = counted.piles.map(p => "{p.style}:{p.operation}:{p.pieces}:{p.machines}:{p.setup}")
+      line = "REPORT {counted.revision} {counted.capacity} {counted.style} {piles.join(" ")}"
+      expect @floor.send("line-{number}", line) == @model.report(number, counted)
+    }
+    :cart(cart) => expect @floor.send("cutting", "CART c{cart}") == @model.load(cart)
+    :settle(caller, id, accepts) => {
+      line = if accepts { "ACCEPT {id}" } else { "REFUSE {id}" }
+      expect @floor.send(caller, line) == @model.settle(caller, id, accepts)
+    }
+    :bring_back(id, operation) =>
+      expect @floor.send("cutting", "RETURN {id} {operation}") == @model.bring_back(id, operation)
+  }
+
+  @sent.push(request)
+}
+
+fn Shift.one_in(edit self, times: Int) -> Bool { @rng.below(times) == 0 }
+
+// Now and then the ticket is one that's already known.
 fn Shift.add(edit self) {
+  number = if @one_in(8) { @rng.below(@model.turns + 1) } else { @model.turns }
   cloth = Cloth {
-    ticket: "b{@model.turns}",
+    ticket: "b{number}",
     style: styles[@rng.below(2)],
     operation: operations[@rng.below(2)],
     pieces: 1 + @rng.below(6),
@@ -196,16 +343,15 @@ fn Shift.add(edit self) {
     arrived: 0,
   }
 
-  @floor.add("{cloth.ticket} {cloth.style} {cloth.operation} {cloth.pieces}")
-  @model.enqueue(cloth)
+  @send(:add(cloth))
 }
 
 fn Shift.report(edit self) {
   var piles = List<Pile>()
   for style in styles {
     for operation in operations {
-      if @rng.below(5) == 0 { continue }
-      pieces = if @rng.below(3) == 0 { @rng.below(8) } else { 0 }
+      if @one_in(5) { continue }
+      pieces = if @one_in(3) { @rng.below(8) } else { 0 }
       piles.push(Pile {
         style,
         operation,
@@ -217,81 +363,39 @@ fn Shift.report(edit self) {
   }
 
   number = @rng.below(3)
-  style = styles[@rng.below(2)]
-  capacity = @rng.below(20)
-  edit line = @model.lines[number]
-  words = piles.map(p => "{p.style}:{p.operation}:{p.pieces}:{p.machines}:{p.setup}").join(" ")
-  request = "REPORT {line.revision} {capacity} {style} {words}"
-  changed = if line.revision > 0 and style != line.style { @model.now } else { line.changed }
-  line = Line { capacity, style, changed, reported: @model.now, revision: line.revision + 1, piles }
-  expect @floor.send("line-{number}", request) == "OK {line.revision}"
+  style: Text = if @one_in(6) { "-" } else { styles[@rng.below(2)] }
+  current = @model.lines[number].revision
+  revision = if @one_in(10) { @rng.below(current + 3) } else { current }
+  @send(:report(number, Line { capacity: @rng.below(20), style, revision, piles }))
 }
 
-fn Shift.free_cart(edit self) {
-  cart = @rng.below(4)
-  reply = @floor.send("cutting", "CART c{cart}")
-  choices = @model.choices_for(0) + @model.choices_for(1) + @model.choices_for(2)
-  if @model.open.all(trip => trip.cart != cart)
-      and choices.min_by(choice => choice.rank) is some(best) {
-    @model.offers += 1
-    @model.queued.retain(cloth => cloth != best.cloth)
-    @model.open.push(Trip {
-      id: @model.offers,
-      cloth: best.cloth,
-      line: best.line,
-      cart,
-      made: @model.now,
-    })
-  }
+// Any offer that has been made, or the next.
+fn Shift.any_id(edit self) -> Int { 1 + @rng.below(@model.offers + 1) }
 
-  expect reply == "OK {@model.open.first_where(trip => trip.cart == cart)?.slip() else "none"}"
-}
-
-fn Trip.slip(self) -> Text {
-  "{@id} {@cloth.ticket} {@cloth.style} {@cloth.operation} {@cloth.pieces} line-{@line} c{@cart}"
-}
-
-// The line tries to accept an offer, or now and then refuses it.
+// Usually an open offer's line or the supervisor answers it.
 fn Shift.answer(edit self) {
-  if @model.open.is_empty() { return }
-  index = @rng.below(@model.open.size)
-  if @rng.below(4) == 0 { @refuse(index) } else { @accept(index) }
-}
-
-fn Shift.accept(edit self, index: Int) {
-  trip = copy @model.open[index]
-  reply = @floor.send("line-{trip.line}", "ACCEPT {trip.id}")
-  edit line = @model.lines[trip.line]
-  if line.pile_for(trip.cloth) is none {
-    expect reply == "ERR unable"
-  } else if trip.cloth.pieces > line.room() {
-    expect reply == "ERR no_room"
+  accepts = not @one_in(4)
+  if not @model.open.is_empty() and not @one_in(6) {
+    trip = @model.open[@rng.below(@model.open.size)]
+    caller: Text = if @one_in(4) { "supervisor" } else { "line-{trip.line}" }
+    @send(:settle(caller, trip.id, accepts))
   } else {
-    line.receive(trip.cloth, @model.now)
-    line.revision += 1
-    expect reply == "OK {line.revision}"
-    @model.away.push(@model.open.remove(index))
-    @model.handoffs.push("{@model.handoffs.size + 1} {@floor.now} line-{trip.line} {trip.slip()}")
-  }
-}
-
-fn Shift.refuse(edit self, index: Int) {
-  trip = @model.open.remove(index)
-  expect @floor.send("line-{trip.line}", "REFUSE {trip.id}") == "OK"
-  @model.lines[trip.line].has_refused = true
-  if trip.cloth.refusals == 0 {
-    @model.queued.push(Cloth { ..trip.cloth, refusals: 1 })
-  } else {
-    @model.enqueue(trip.cloth)
+    caller: Text = if @one_in(4) { "supervisor" } else { "line-{@rng.below(4)}" }
+    @send(:settle(caller, @any_id(), accepts))
   }
 }
 
 fn Shift.bring_back(edit self) {
-  if @model.away.is_empty() { return }
-  trip = @model.away.remove(@rng.below(@model.away.size))
-  operation = operations[@rng.below(2)]
-  expect @floor.send("line-{trip.line}", "RETURN {trip.id} {operation}") == "OK queued"
-  @model.enqueue(Cloth { ..trip.cloth, operation })
+  has_strayed = @model.away.is_empty() or @one_in(6)
+  id = if has_strayed { @any_id() } else { @model.away[@rng.below(@model.away.size)].id }
+  @send(:bring_back(id, operations[@rng.below(2)]))
+}
+
+// A client that got no reply sends its request again, at once or much later.
+fn Shift.repeat(edit self) {
+  if @sent.is_empty() { return }
+  index = if @one_in(2) { @sent.size - 1 } else { @rng.below(@sent.size) }
+  @send(@sent[index])
 }
 
 fn Shift.expect_listing(edit self, request: Str, lines: List<Text>) {
@@ -319,21 +423,17 @@ fn Shift.read_line(edit self, number: Int) {
   }
 }
 
-fn Shift.expect_place(edit self, cloth: Cloth, place: Str) {
-  expect @floor.send("cutting", "BUNDLE {cloth.ticket}")
-    == "OK {cloth.style} {cloth.operation} {cloth.pieces} {place}"
-}
-
 test "the node agrees with the model through a shift" (seed: u32) {
   var shift = Shift { rng: random.new(seed) }
-  for _ in 0..450 {
-    match shift.rng.below(18) {
+  for _ in 0..550 {
+    match shift.rng.below(20) {
       0..=1 => shift.add()
       2..=5 => shift.report()
-      6..=9 => shift.free_cart()
+      6..=9 => shift.send(:cart(shift.rng.below(4)))
       10..=12 => shift.answer()
       13 => shift.bring_back()
-      14..=15 => shift.read_everything()
+      14..=15 => shift.repeat()
+      16..=17 => shift.read_everything()
       else => {
         shift.model.now += 5
         shift.floor.now += 5m
@@ -341,13 +441,8 @@ test "the node agrees with the model through a shift" (seed: u32) {
     }
   }
 
-  model = copy shift.model
-  for cloth in model.queued { shift.expect_place(cloth, "queued") }
-  for trip in model.open {
-    shift.expect_place(trip.cloth, "offered {trip.id} line-{trip.line}")
-  }
-
-  for trip in model.away {
-    shift.expect_place(trip.cloth, "handed_over {trip.id} line-{trip.line}")
+  for (cloth, place) in shift.model.places() {
+    expect shift.floor.send("cutting", "BUNDLE {cloth.ticket}")
+      == "OK {cloth.style} {cloth.operation} {cloth.pieces} {place}"
   }
 }

@@ -26,4 +26,4 @@ SPEC.md is a short brief. These are the guesses that the owner should look at fi
 - A ticket names one bundle for ever, and names are case-sensitive. ADD of a known bundle only says where it is.
 - No bundle or station can be deleted. To clear a damaged or mistyped bundle, have a repair station report its style and operation, and accept it.
 - Any caller that has signed in may add or return a bundle, call for a cart and read everything. A station reports only for itself.
-- If the clock is set back by more than a time limit, that limit counts as passed.
+- If the clock is set back by more than a time limit, that limit counts as passed. A run that starts afterward still holds in full.

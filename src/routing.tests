@@ -140,6 +140,20 @@ test "a change of style that a station reports starts a run too" {
   expect floor.next_move() == "none"
 }
 
+test "a run that began under a fast clock doesn't cancel the next one" {
+  var floor = Floor { now: Moment.epoch() + 24h }
+  floor.report("line-1", "2000 vest")
+  floor.report("line-1", "2000 tee")
+  floor.now -= 24h
+  floor.report("line-1", "2000 tee polo:collar:0:1:5 tee:hem:0:1:5")
+  floor.add("polos polo collar 20")
+  expect floor.send("line-1", "CART c1") == "OK 1 polos polo collar 20 line-1 c1"
+  floor.add("tees tee hem 1000")
+  expect floor.next_move() == "none"
+  expect floor.send("line-1", "ACCEPT 1") == "OK 4"
+  expect floor.next_move() == "none"
+}
+
 // ## Overdue bundles
 
 // A bundle of 30 vests has waited for an hour, and 1,000 polos have just come, in two bundles.

@@ -147,7 +147,7 @@ pub fn State.offers_to(self, name: Name) -> List<(Name, Offer)> {
 }
 
 // The station as it will be if it accepts all of its open offers. This is what reserves their room.
-pub fn State.station_with_offers(self, name: Name) -> Station {
+pub fn State.station_with_offers(self, name: Name, now: Moment) -> Station {
   claim if succeeds {
     @stations.row(name) is some(stored)
       and result.capacity == stored.capacity
@@ -156,13 +156,13 @@ pub fn State.station_with_offers(self, name: Name) -> Station {
   }
 
   var station = @stations.get(name) else fail Rejection.missing
-  for (_, offer) in @offers_to(name) { station.receive(offer.bundle, offer.made) }
+  for (_, offer) in @offers_to(name) { station.receive(offer.bundle, offer.made, now) }
   station
 }
 
-pub fn State.stations_with_offers(self) -> Map<Name, Station> {
+pub fn State.stations_with_offers(self, now: Moment) -> Map<Name, Station> {
   var by_name = Map<Name, Station>()
-  for name in @stations.all().keys() { by_name[name] = @station_with_offers(name) }
+  for name in @stations.all().keys() { by_name[name] = @station_with_offers(name, now) }
   by_name
 }
 
@@ -237,7 +237,7 @@ pub fn State.make_offer(edit self, ticket: Name, station: Name, cart: Name, now:
 
   if @offered.size() >= max_open_offers { fail Rejection.limit }
   bundle = @queued.get(ticket) else fail Rejection.missing
-  @station_with_offers(station).check_can_take(bundle)
+  @station_with_offers(station, now).check_can_take(bundle)
 
   @last_offer += 1
   offer = Offer { id: @last_offer, bundle, station, cart, made: now }
@@ -292,7 +292,7 @@ fn State.hand_over(edit self, ticket: Name, offer: Offer, now: Moment) -> Verdic
 
   // It may have reported less room or fewer machines since the offer was made.
   station.check_can_take(offer.bundle)
-  station.receive(offer.bundle, now)
+  station.receive(offer.bundle, now, now)
   station.revision += 1
   @stations.put(offer.station, station)
   @handed_over.insert(ticket, offer)

@@ -72,7 +72,7 @@ pub fn Station.check_can_take(self, bundle: Bundle) {
 }
 
 // A job that the station has stopped reporting still takes up room, in a queue with no machines.
-pub fn Station.receive(edit self, bundle: Bundle, at: Moment) {
+pub fn Station.receive(edit self, bundle: Bundle, at: Moment, now: Moment) {
   claim @pieces_held() == old @pieces_held() + bundle.pieces
   claim @capacity == old @capacity
   claim every job: Job { @machines_for(job) == (old self).machines_for(job) }
@@ -82,7 +82,9 @@ pub fn Station.receive(edit self, bundle: Bundle, at: Moment) {
   if not @is_set_up_for(bundle.job) {
     @style = bundle.job.style
 
-    // An open offer may be older than the station's last change of style.
-    @run_started = max(at, @run_started else at)
+    // An open offer may be older than the station's last change of style. The run counts from the
+    // nearer of the two and not the later, which is in the future if the clock has been set back.
+    last = @run_started else at
+    @run_started = if (now - last).abs() < (now - at).abs() { last } else { at }
   }
 }

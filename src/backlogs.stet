@@ -2,25 +2,27 @@
 import ./bundles { Bundle, BundleSize, Job }
 import ./names { Name }
 
-pub data Waiting { ticket: Name, pieces: BundleSize, turn: Int, arrived: Moment }
+pub data Waiting { ticket: Name, pieces: BundleSize, turn: Int, is_overdue: Bool }
 
 // The bundles that are queued for one job, oldest first.
-pub data Backlog { pieces: Int = 0, bundles: List<Waiting> = [] }
+pub data Backlog { pieces: Int = 0, overdue_bundles: Int = 0, bundles: List<Waiting> = [] }
 
 pub type Backlogs = Map<Job, Backlog>
 
 // Bundles have to be added in the order of their turns.
-pub fn add(edit backlogs: Backlogs, ticket: Name, bundle: Bundle) {
+pub fn add(edit backlogs: Backlogs, ticket: Name, bundle: Bundle, is_overdue: Bool) {
   edit backlog = backlogs.get_or_insert(bundle.job, Backlog {})
   backlog.pieces += bundle.pieces
-  backlog.bundles.push(Waiting {
-    ticket,
-    pieces: bundle.pieces,
-    turn: bundle.turn,
-    arrived: bundle.arrived,
-  })
+  backlog.overdue_bundles += Int(is_overdue)
+  backlog.bundles.push(Waiting { ticket, pieces: bundle.pieces, turn: bundle.turn, is_overdue })
 }
 
 pub fn Backlog.oldest_that_fits(self, room: Int) -> Waiting? {
   @bundles.first_where(bundle => bundle.pieces <= room)
+}
+
+// If the clock has been set back, an overdue bundle may be behind one that isn't.
+pub fn Backlog.oldest_overdue_that_fits(self, room: Int) -> Waiting? {
+  if @overdue_bundles == 0 { return none }
+  @bundles.first_where(bundle => bundle.pieces <= room and bundle.is_overdue)
 }

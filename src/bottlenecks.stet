@@ -20,7 +20,7 @@ type Cause =
 
 // Returns the lines of the report: queues, then stations, then offers.
 pub fn report(state: State, policy: Policy, now: Moment) -> List<Text> {
-  backlogs = state.backlogs()
+  backlogs = state.backlogs(policy, now)
   var causes = Map<Job, Cause>(), station_lines = List<Text>()
   for name, station in state.stations_with_offers(now) {
     intake = Intake(station, backlogs, policy, now)
@@ -41,7 +41,7 @@ pub fn report(state: State, policy: Policy, now: Moment) -> List<Text> {
     }
   }
 
-  queue_lines(backlogs, causes, policy, now) + station_lines + offer_lines(state, policy, now)
+  queue_lines(backlogs, causes) + station_lines + offer_lines(state, policy, now)
 }
 
 fn cause_at(
@@ -58,24 +58,16 @@ fn cause_at(
   if oldest.pieces > intake.room { return :no_room }
   if intake.promoted is some((_, promoted)) and promoted.pieces > intake.room { return :no_room }
   if not intake.is_open_to(job) { return :changeover }
-  if backlog.pieces <= queue.pieces and not policy.is_overdue(oldest.arrived, now) {
-    return :backed_up
-  }
-
+  if backlog.pieces <= queue.pieces and not oldest.is_overdue { return :backed_up }
   :no_cart
 }
 
 // The longest queues that are stuck, or that have overdue bundles for want of carts.
-fn queue_lines(
-  backlogs: Backlogs,
-  causes: Map<Job, Cause>,
-  policy: Policy,
-  now: Moment,
-) -> List<Text> {
+fn queue_lines(backlogs: Backlogs, causes: Map<Job, Cause>) -> List<Text> {
   var lines = List<Text>()
   for entry in backlogs.entry_list().sorted_by(entry => -entry.value.pieces) {
     cause = causes.get(entry.key) else :no_station
-    overdue = entry.value.bundles.count(bundle => policy.is_overdue(bundle.arrived, now))
+    overdue = entry.value.overdue_bundles
     if cause is :no_cart and overdue == 0 { continue }
     lines.push("queue {entry.key.describe()} {cause.name} {entry.value.pieces} {overdue}")
     if lines.size == max_lines_of_a_kind { break }

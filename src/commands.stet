@@ -36,7 +36,7 @@ fn load_cart(edit state: State, cart: Name, policy: Policy, now: Moment) -> Text
     return "OK {offer.slip(ticket)}"
   }
 
-  move = routing.choose(state.backlogs(), state.stations_with_offers(now), policy, now)
+  move = routing.choose(state.backlogs(policy, now), state.stations_with_offers(now), policy, now)
     else return "OK none"
   offer = state.make_offer(move.bundle.ticket, move.station, cart, now)
   "OK {offer.slip(move.bundle.ticket)}"

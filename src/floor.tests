@@ -40,6 +40,7 @@ pub fn Floor.add(edit self, bundle: Str) { expect @send("cutting", "ADD {bundle}
 // Says what a free cart would be given, without giving it.
 pub fn Floor.next_move(self) -> Text {
   stations = @state.stations_with_offers(@now)
-  move = routing.choose(@state.backlogs(), stations, Policy {}, @now) else return "none"
+  move =
+    routing.choose(@state.backlogs(Policy {}, @now), stations, Policy {}, @now) else return "none"
   "{move.bundle.ticket} to {move.station}"
 }

@@ -21,19 +21,19 @@ pub fn Intake.new(station: Station, backlogs: Backlogs, policy: Policy, now: Mom
     and (station.workable_load() > 0 or can_continue_style(station, backlogs))
 
   var intake = Intake { station, room: station.room(), keeps_style }
-  intake.promoted = intake.oldest_overdue(backlogs, policy, now)
+  intake.promoted = intake.oldest_overdue(backlogs)
   intake
 }
 
-fn Intake.oldest_overdue(self, backlogs: Backlogs, policy: Policy, now: Moment) -> (Job, Waiting)? {
+fn Intake.oldest_overdue(self, backlogs: Backlogs) -> (Job, Waiting)? {
   claim if result is some((job, _)) { @is_open_to(job) }
 
   room_when_done = @room + @station.workable_load()
   var overdue = List<(Job, Waiting)>()
   for job, _ in @station.queues {
     if not @is_open_to(job) { continue }
-    bundle = backlogs.get(job)?.oldest_that_fits(room_when_done) else continue
-    if policy.is_overdue(bundle.arrived, now) { overdue.push((job, bundle)) }
+    bundle = backlogs.get(job)?.oldest_overdue_that_fits(room_when_done) else continue
+    overdue.push((job, bundle))
   }
 
   overdue.min_by(((_, bundle)) => bundle.turn)

@@ -26,8 +26,8 @@ data Ending { trip: Trip, was_accepted: Bool, reply: Text }
 data Line {
   capacity: Int = 0,
   style: Text = "-",
-  changed: Int = -1_000,
-  reported: Int = -1_000,
+  changes: List<Int> = [],  // Its last change of style, and those that its open trips will make.
+  reported: Int = 0,
   revision: Int = 0,
   has_refused: Bool = false,  // Since its report.
   piles: List<Pile> = [],
@@ -49,7 +49,7 @@ data Model {
 
 fn Line.receive(edit self, cloth: Cloth, at: Int) {
   @received.push(cloth)
-  if cloth.style != @style { @changed = max(@changed, at) }
+  if cloth.style != @style { @changes.push(at) }
   @style = cloth.style
 }
 
@@ -85,7 +85,7 @@ fn Model.line_with_trips(self, number: Int) -> Line {
   line
 }
 
-fn Model.has_passed(self, minutes: Int, since: Int) -> Bool { @now - since >= minutes }
+fn Model.has_passed(self, minutes: Int, since: Int) -> Bool { (@now - since).abs() >= minutes }
 
 fn Model.is_overdue(self, cloth: Cloth) -> Bool { @has_passed(60, since: cloth.arrived) }
 
@@ -97,7 +97,7 @@ fn Model.allows_style(self, line: Line, style: Str) -> Bool {
       and cloth.pieces <= line.room()
       and line.pile_for(cloth) is not none
   )
-  is_in_run = line.style != "-" and not @has_passed(30, since: line.changed)
+  is_in_run = line.style != "-" and line.changes.any(at => not @has_passed(30, since: at))
   style == line.style or not is_in_run or (line.work() == 0 and not has_more)
 }
 
@@ -221,8 +221,13 @@ fn Model.add(edit self, cloth: Cloth) -> Text {
 fn Model.report(edit self, number: Int, counted: Line) -> Text {
   edit line = @lines[number]
   if counted.revision != line.revision { return "ERR stale" }
-  changed = if line.revision > 0 and counted.style != line.style { @now } else { line.changed }
-  line = Line { ..counted, changed, reported: @now, revision: line.revision + 1 }
+  changes: List<Int> = if line.revision > 0 and counted.style != line.style {
+    [@now]
+  } else {
+    line.changes
+  }
+
+  line = Line { ..counted, changes, reported: @now, revision: line.revision + 1 }
   "OK {line.revision}"
 }
 
@@ -258,6 +263,7 @@ fn Model.accept(edit self, caller: Str, trip: Trip) -> Text {
   edit line = @lines[trip.line]
   if line.pile_for(trip.cloth) is none { return "ERR unable" }
   if trip.cloth.pieces > line.room() { return "ERR no_room" }
+  if trip.cloth.style != line.style { line.changes.clear() }
   line.receive(trip.cloth, @now)
   line.revision += 1
   @away.push(trip)
@@ -398,6 +404,13 @@ fn Shift.repeat(edit self) {
   @send(@sent[index])
 }
 
+// Now and then the clock is set back.
+fn Shift.pass_time(edit self) {
+  minutes = if @one_in(25) { -5 * @rng.below(25) } else { 5 }
+  @model.now += minutes
+  @floor.now += 1m * minutes
+}
+
 fn Shift.expect_listing(edit self, request: Str, lines: List<Text>) {
   expect @floor.send("cutting", request)
     == "OK {lines.size}" + lines.map(line => "\n{line}").join("")
@@ -425,8 +438,8 @@ fn Shift.read_line(edit self, number: Int) {
 
 test "the node agrees with the model through a shift" (seed: u32) {
   var shift = Shift { rng: random.new(seed) }
-  for _ in 0..550 {
-    match shift.rng.below(20) {
+  for _ in 0..600 {
+    match shift.rng.below(21) {
       0..=1 => shift.add()
       2..=5 => shift.report()
       6..=9 => shift.send(:cart(shift.rng.below(4)))
@@ -434,10 +447,7 @@ test "the node agrees with the model through a shift" (seed: u32) {
       13 => shift.bring_back()
       14..=15 => shift.repeat()
       16..=17 => shift.read_everything()
-      else => {
-        shift.model.now += 5
-        shift.floor.now += 5m
-      }
+      else => shift.pass_time()
     }
   }
 

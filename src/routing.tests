@@ -220,3 +220,13 @@ test "an overdue bundle waits for the end of a minimum run" {
   floor.report("line-1", report)
   expect floor.next_move() == "vests to line-1"
 }
+
+test "a bundle that was stamped by a fast clock doesn't hide an overdue one behind it" {
+  var floor = Floor { now: Moment.epoch() + 1h }
+  floor.add("early polo collar 20")
+  floor.now -= 1h
+  floor.add("overdue polo collar 20")
+  floor.now += 1h
+  floor.report("line-1", "2000 polo polo:collar:500:1:0")
+  expect floor.next_move() == "overdue to line-1"
+}

@@ -5,6 +5,7 @@ import ./backlogs { Backlogs }
 import ./bundles { Bundle, BundleSize, Job }
 import ./names { Name }
 import ./offers { Answer, Offer, Outcome, Place, Verdict }
+import ./policy { Policy }
 import ./rejection { Rejection }
 import ./stations { Report, Station }
 
@@ -174,9 +175,13 @@ pub fn State.place_of(self, ticket: Name) -> Place? {
   :handed_over(try @handed_over.get(ticket))
 }
 
-pub fn State.backlogs(self) -> Backlogs {
+pub fn State.backlogs(self, policy: Policy, now: Moment) -> Backlogs {
   var by_job: Backlogs = Map()
-  for row in @queued.all_by(it => it.turn) { backlogs.add(edit by_job, row.key(), row.value()) }
+  for row in @queued.all_by(it => it.turn) {
+    bundle = row.value()
+    backlogs.add(edit by_job, row.key(), bundle, policy.is_overdue(bundle.arrived, now))
+  }
+
   by_job
 }
 

@@ -2,13 +2,15 @@
 import ./floor { Floor }
 
 // Returns the rule that an edit breaks. Before it, b1 is handed over to line-1 and b2 is offered
-// to it, which leaves no room there for b3. line-2 has room, but only for hems.
+// to it, which leaves no room there for b3. line-2 has room, but only for hems, and line-3 could
+// take b3.
 fn broken_rule(make_edit: fn(edit State)) -> Text {
   var floor = Floor {}
   for ticket in ["b1", "b2", "b3"] { floor.add("{ticket} polo collar 20") }
   floor.report("line-1", "59 polo polo:collar:0:1:0")
   floor.report("line-2", "100 polo polo:hem:0:1:0")
   for line in ["CART c1", "ACCEPT 1", "CART c1"] { _ = floor.send("line-1", line) }
+  floor.report("line-3", "100 polo polo:collar:0:1:0")
 
   var after = copy floor.state, tx = saved_state.fake_tx("", floor.now)
   make_edit(edit after)
@@ -53,4 +55,75 @@ test "an offer can't be withdrawn or redirected" {
 
 test "an outcome can't be forgotten" {
   expect broken_rule(state => state.outcomes.remove(1)) == "an outcome is final"
+}
+
+fn State.offered_b2(self) -> Offer { @offered.get("b2") else panic("b2 is offered") }
+
+fn State.save_outcome(edit self, ticket: Name, offer: Offer, verdict: Verdict) {
+  outcome = Outcome { ticket, offer, verdict, settled_by: "line-1", settled: Moment.epoch() }
+  @outcomes.insert(offer.id, outcome)
+}
+
+fn new_offer(bundle: Bundle, id: Int = 3) -> Offer {
+  Offer { id, bundle, station: "line-3", cart: "c2", made: Moment.epoch() }
+}
+
+const handoff_rule = "a bundle is handed over only when its offer is accepted"
+const outcome_rule = "an outcome ends its offer, and moves the bundle as it says"
+
+test "a queued bundle can't be handed over without an offer, even with an outcome" {
+  rule = broken_rule(state => {
+    offer = Offer { ..new_offer(state.queued_b3()), station: each("line-2", "line-3") }
+    state.queued.remove("b3")
+    state.handed_over.insert("b3", offer)
+    if each(false, true) { state.save_outcome("b3", offer, :accepted(2, 2)) }
+  })
+
+  expect rule == handoff_rule
+}
+
+test "a handoff can't be moved to another station" {
+  expect broken_rule(state => {
+    _ = state.handed_over.update("b1", offer => { offer.station = "line-3" })
+  }) == handoff_rule
+}
+
+test "a refused bundle can't be handed over" {
+  rule = broken_rule(state => {
+    offer = state.offered_b2()
+    state.offered.remove("b2")
+    state.handed_over.insert("b2", offer)
+    state.save_outcome("b2", offer, :refused)
+  })
+
+  expect rule == handoff_rule
+}
+
+test "an accepted bundle can't go back to its queue" {
+  rule = broken_rule(state => {
+    offer = state.offered_b2()
+    state.offered.remove("b2")
+    state.queued.insert("b2", offer.bundle)
+    state.save_outcome("b2", offer, :accepted(2, 3))
+  })
+
+  expect rule == outcome_rule
+}
+
+test "an outcome can't be saved while its offer stays open, or for one that wasn't made" {
+  verdict: Verdict = each(:refused, :accepted(2, 3))
+  expect broken_rule(state => state.save_outcome("b2", state.offered_b2(), verdict)) == outcome_rule
+  expect broken_rule(state => state.save_outcome("b3", new_offer(state.queued_b3()), verdict))
+    == outcome_rule
+}
+
+test "an offer can't skip the queue, or have the id of one that has ended" {
+  rule = "an offer is for a queued bundle, and has no outcome yet"
+  expect broken_rule(state => state.offered.insert("b4", new_offer(state.queued_b3()))) == rule
+  for (id, expected) in [(1, rule), (3, "none")] {
+    expect broken_rule(state => {
+      state.offered.insert("b3", new_offer(state.queued_b3(), id))
+      state.queued.remove("b3")
+    }) == expected
+  }
 }

@@ -32,6 +32,36 @@ pub State is saved_state.Stored {
     outcomes_are_final = after.outcomes.all_old_rows(before.outcomes, _ => false)
     kept_outcomes = tx.keeps_rule("an outcome is final", outcomes_are_final)
     proved require kept_outcomes
+
+    only_accepted = after.handed_over.all_changes(
+      before.handed_over,
+      (ticket, _, new_offer) => new_offer is not some(offer)
+        or is_accepted(before, after, ticket, offer),
+    )
+    kept_handoffs =
+      tx.keeps_rule("a bundle is handed over only when its offer is accepted", only_accepted)
+    proved require kept_handoffs
+
+    outcomes_hold = after.outcomes.all_changes(
+      before.outcomes,
+      (id, _, new_outcome) => new_outcome is not some(outcome)
+        or is_carried_out(before, after, id, outcome),
+    )
+    kept_verdicts =
+      tx.keeps_rule("an outcome ends its offer, and moves the bundle as it says", outcomes_hold)
+    proved require kept_verdicts
+
+    offers_are_new = after.offered.all_changes(
+      before.offered,
+      (ticket, _, new_offer) => new_offer is not some(offer)
+        or is_fresh(before, after, ticket, offer),
+    )
+    tx.guard_rule("an offer is for a queued bundle, and has no outcome yet", offers_are_new)
+
+    if not tx.skips_proof {
+      proved require if before.is_valid() { after.is_valid() }
+      proved require if before.is_valid() { offers_are_new }
+    }
   }
 }
 
@@ -53,4 +83,69 @@ fn State.can_honor(self, offer: Offer) -> Bool {
   station = @stations.get(offer.station) else return false
   station.can_do(offer.bundle.job)
     and @offered.sum_by(it => it.station, offer.station) <= station.room()
+}
+
+fn is_accepted(before: State, after: State, ticket: Name, offer: Offer) -> Bool {
+  outcome = after.outcomes.get(offer.id) else return false
+  before.offered.get(ticket) == offer
+    and outcome.ticket == ticket
+    and outcome.offer == offer
+    and outcome.verdict is :accepted(_, _)
+}
+
+fn is_carried_out(before: State, after: State, id: Int, outcome: Outcome) -> Bool {
+  has_moved = match outcome.verdict {
+    :accepted(_, _) => after.handed_over.get(outcome.ticket) == outcome.offer
+    :refused => after.queued.has(outcome.ticket)
+  }
+
+  has_moved
+    and id == outcome.offer.id
+    and before.offered.get(outcome.ticket) == outcome.offer
+    and not after.offered.has(outcome.ticket)
+}
+
+fn is_fresh(before: State, after: State, ticket: Name, offer: Offer) -> Bool {
+  before.queued.get(ticket) == offer.bundle and not after.outcomes.has(offer.id)
+}
+
+// ## What's true of every state that can be saved
+
+// A new store starts out like this, and every change is proved to keep it so.
+pub spec fn State.is_valid(self) -> Bool {
+  @has_one_place_each() and @has_unsettled_offers() and @has_accepted_handoffs()
+}
+
+pub proof fn new_state_is_valid() { claim State {}.is_valid() }
+
+spec fn State.has_one_place_each(self) -> Bool {
+  every ticket: Name {
+    Int(@queued.row(ticket) is not none)
+        + Int(@offered.row(ticket) is not none)
+        + Int(@handed_over.row(ticket) is not none)
+      <= 1
+  }
+}
+
+// Each open offer has a station and an id of its own, and no outcome.
+spec fn State.has_unsettled_offers(self) -> Bool {
+  (every id: Int { id <= @last_offer or @outcomes.row(id) is none }) and every ticket: Name {
+    if @offered.row(ticket) is some(offer) {
+      offer.id <= @last_offer
+        and @outcomes.row(offer.id) is none
+        and @stations.row(offer.station) is not none
+        and every other: Name { other == ticket or @offered.row(other)?.id != offer.id }
+    }
+  }
+}
+
+spec fn State.has_accepted_handoffs(self) -> Bool {
+  every ticket: Name {
+    if @handed_over.row(ticket) is some(offer) {
+      @outcomes.row(offer.id) is some(outcome)
+        and outcome.ticket == ticket
+        and outcome.offer == offer
+        and outcome.verdict is :accepted(_, _)
+    }
+  }
 }

@@ -7,6 +7,21 @@ import ./state { State }
 
 // Returns the reply.
 pub fn run(edit state: State, caller: Name, command: Command, policy: Policy, now: Moment) -> Text {
+  // Only a RETURN that names a bundle's latest handoff takes it back or changes its operation.
+  claim if succeeds and (old state).is_valid() {
+    every ticket: Name {
+      if (old state).handed_over.row(ticket) is some(offer) {
+        if command is :bring_back(id, operation) and id == offer.id {
+          state.queued.row(ticket) is some(bundle) and bundle.job.operation == operation
+        } else {
+          state.handed_over.row(ticket) == offer
+        }
+      } else if (old state).job_of(ticket) is some(job) {
+        state.job_of(ticket) == job
+      }
+    }
+  }
+
   match command {
     :add(ticket, job, pieces) => {
       state.add_bundle(ticket, job, pieces, now)

@@ -13,6 +13,9 @@ import ./policy { Policy }
 import ./state { database }
 import ./talk
 
+// The claims on `commands.run` are about all that's saved, since nothing else makes a change.
+claim never uses saved_state.Database.change except [talk.respond]
+
 data Options is cli.Cli {
   listen: net.Address,  // where stations connect
   policy: Policy,

@@ -121,6 +121,12 @@ pub fn State.place_of(self, ticket: Name) -> Place? {
   :handed_over(try @handed_over.get(ticket))
 }
 
+pub spec fn State.job_of(self, ticket: Name) -> Job? {
+  @queued.row(ticket)?.job
+    else @offered.row(ticket)?.bundle.job
+    else @handed_over.row(ticket)?.bundle.job
+}
+
 pub fn State.backlogs(self, policy: Policy, now: Moment) -> Backlogs {
   var by_job: Backlogs = Map()
   for row in @queued.all_by(it => it.turn) {

@@ -127,3 +127,32 @@ test "an offer can't skip the queue, or have the id of one that has ended" {
     }) == expected
   }
 }
+
+fn for_hems(bundle: Bundle) -> Bundle {
+  Bundle { ..bundle, job: Job { ..bundle.job, operation: "hem" } }
+}
+
+test "an operation changes only when its bundle comes back from a station" {
+  rule = "an operation changes only when its bundle comes back"
+  expect broken_rule(state => state.queued.put("b3", for_hems(state.queued_b3()))) == rule
+  expect broken_rule(state => {
+    offer = state.offered_b2()
+    state.offered.remove("b2")
+    state.queued.insert("b2", for_hems(offer.bundle))
+    state.save_outcome("b2", offer, :refused)
+  }) == rule
+
+  expect broken_rule(state => {
+    state.offered.insert("b3", Offer {
+      ..new_offer(for_hems(state.queued_b3())),
+      station: "line-2",
+    })
+
+    state.queued.remove("b3")
+  }) == "an offer is for a queued bundle, and has no outcome yet"
+
+  expect broken_rule(state => {
+    state.handed_over.remove("b1")
+    state.queued.insert("b1", for_hems(state.queued_b3()))
+  }) == "none"
+}

@@ -58,6 +58,16 @@ pub State is saved_state.Stored {
     )
     tx.guard_rule("an offer is for a queued bundle, and has no outcome yet", offers_are_new)
 
+    // The rules above don't let a bundle change on its way to the other two places.
+    operations_stay = after.queued.all_changes(
+      before.queued,
+      (ticket, _, new_bundle) => new_bundle is not some(bundle)
+        or may_queue(before, ticket, bundle.job),
+    )
+    kept_operations =
+      tx.keeps_rule("an operation changes only when its bundle comes back", operations_stay)
+    proved require kept_operations
+
     if not tx.skips_proof {
       proved require if before.is_valid() { after.is_valid() }
       proved require if before.is_valid() { offers_are_new }
@@ -107,6 +117,11 @@ fn is_carried_out(before: State, after: State, id: Int, outcome: Outcome) -> Boo
 
 fn is_fresh(before: State, after: State, ticket: Name, offer: Offer) -> Bool {
   before.queued.get(ticket) == offer.bundle and not after.outcomes.has(offer.id)
+}
+
+fn may_queue(before: State, ticket: Name, job: Job) -> Bool {
+  place = before.place_of(ticket) else return true
+  place is :handed_over(_) or place.bundle().job == job
 }
 
 // ## What's true of every state that can be saved

@@ -1,25 +1,30 @@
 // The requests that write. Each edits a draft of the State, which is discarded if it's rejected.
 import ./names { Name }
 import ./policy { Policy }
+import ./promises
 import ./protocol { Command }
 import ./routing
 import ./state { State }
 
 // Returns the reply.
 pub fn run(edit state: State, caller: Name, command: Command, policy: Policy, now: Moment) -> Text {
-  // Only a RETURN that names a bundle's latest handoff takes it back or changes its operation.
-  claim if succeeds and (old state).is_valid() {
-    every ticket: Name {
-      if (old state).handed_over.row(ticket) is some(offer) {
-        if command is :bring_back(id, operation) and id == offer.id {
-          state.queued.row(ticket) is some(bundle) and bundle.job.operation == operation
-        } else {
-          state.handed_over.row(ticket) == offer
-        }
-      } else if (old state).job_of(ticket) is some(job) {
-        state.job_of(ticket) == job
-      }
+  spec before = old state
+
+  claim if succeeds and before.is_valid() {
+    every ticket: Name { promises.keeps_operation(before, state, ticket, command) }
+  }
+
+  claim if succeeds and before.is_valid() {
+    every name: Name {
+      promises.keeps_record(before, state, name, caller, command, now)
     }
+  }
+
+  // A stale report is always rejected, and a current one only if there's no place for its station.
+  claim if command is :report(revision, _) {
+    succeeds
+      == (revision == before.revision_of(caller)
+        and (before.stations.row(caller) is not none or before.stations.contents().size() < 256))
   }
 
   match command {

@@ -63,6 +63,8 @@ pub fn State.new() -> State { State {} }
 
 // ## Stations
 
+pub spec fn State.revision_of(self, name: Name) -> Int { @stations.row(name)?.revision else 0 }
+
 // Returns the station's new revision. A report for an earlier one may have been counted before the
 // latest handoff, and so show room that's no longer there.
 pub fn State.record_report(

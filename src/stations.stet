@@ -60,9 +60,35 @@ pub fn Station.can_do(self, job: Job) -> Bool {
 
 pub fn Station.is_set_up_for(self, job: Job) -> Bool { @style == job.style }
 
-// These two are for claims, which share no arithmetic with the code that they check.
+// These are for claims, which share no arithmetic with the code that they check.
 pub spec fn Station.machines_for(self, job: Job) -> Int { @queues.get(job)?.machines else 0 }
+pub spec fn Station.pieces_for(self, job: Job) -> Int { @queues.get(job)?.pieces else 0 }
+pub spec fn Station.setup_for(self, job: Job) -> Int { @queues.get(job)?.setup_minutes else 0 }
 pub spec fn Station.pieces_held(self) -> Int { @queues.values().sum(queue => queue.pieces) }
+
+// Whether the record is just what the report says, and is believed from `now`.
+pub spec fn Station.repeats(self, report: Report, now: Moment) -> Bool {
+  @capacity == report.capacity
+    and @style == report.style
+    and identical(@queues, report.queues)
+    and @reported == now
+    and not @has_refused
+}
+
+// Whether the record is `earlier` with one more bundle, in the right queue.
+pub spec fn Station.has_gained(self, earlier: Station, bundle: Bundle) -> Bool {
+  @capacity == earlier.capacity
+    and @style == bundle.job.style
+    and @reported == earlier.reported
+    and @has_refused == earlier.has_refused
+    and @pieces_held() == earlier.pieces_held() + bundle.pieces
+    and every job: Job {
+      @pieces_for(job)
+          == earlier.pieces_for(job) + (if job == bundle.job { bundle.pieces } else { 0 })
+        and @machines_for(job) == earlier.machines_for(job)
+        and @setup_for(job) == earlier.setup_for(job)
+    }
+}
 
 pub fn Station.check_can_take(self, bundle: Bundle) {
   claim succeeds == (@machines_for(bundle.job) > 0 and @pieces_held() + bundle.pieces <= @capacity)
@@ -73,9 +99,7 @@ pub fn Station.check_can_take(self, bundle: Bundle) {
 
 // A job that the station has stopped reporting still takes up room, in a queue with no machines.
 pub fn Station.receive(edit self, bundle: Bundle, at: Moment, now: Moment) {
-  claim @pieces_held() == old @pieces_held() + bundle.pieces
-  claim @capacity == old @capacity
-  claim every job: Job { @machines_for(job) == (old self).machines_for(job) }
+  claim @has_gained(old self, bundle) and @revision == old @revision
 
   queue = @queues.get(bundle.job) else Queue { pieces: 0, machines: 0, setup_minutes: 0 }
   @queues[bundle.job] = Queue { ..queue, pieces: queue.pieces + bundle.pieces }

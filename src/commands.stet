@@ -20,6 +20,10 @@ pub fn run(edit state: State, caller: Name, command: Command, policy: Policy, no
     }
   }
 
+  claim if succeeds {
+    every name: Name { promises.times_run(before, state, name, now) }
+  }
+
   // A stale report is always rejected, and a current one only if there's no place for its station.
   claim if command is :report(revision, _) {
     succeeds

@@ -47,3 +47,14 @@ pub spec fn keeps_record(
 
   identical(station, earlier)
 }
+
+// A run starts when a report or a handoff changes a known station's style, and at no other time.
+pub spec fn times_run(before: State, after: State, name: Name, now: Moment) -> Bool {
+  station = after.stations.row(name) else return true
+  earlier = before.stations.row(name) else return station.run_started is none
+  if station.style == earlier.style {
+    station.run_started == earlier.run_started
+  } else {
+    station.run_started == now
+  }
+}

@@ -7,6 +7,7 @@ import ./backlogs { Backlogs }
 import ./bundles { Bundle, BundleSize, Job }
 import ./names { Name }
 import ./offers { Answer, Offer, Outcome, Place, Verdict }
+import ./outlook
 import ./policy { Policy }
 import ./rejection { Rejection }
 import ./stations { Report, Station }
@@ -82,31 +83,26 @@ pub fn State.record_report(
   station.revision
 }
 
-spec fn State.pieces_offered_to(self, name: Name) -> Int {
-  @offers_to(name).sum(((_, offer)) => offer.bundle.pieces)
-}
-
 // The station's open offers and their tickets, oldest first.
 pub fn State.offers_to(self, name: Name) -> List<(Name, Offer)> {
   claim every ticket: Name {
     if @offered.row(ticket) is some(offer) and offer.station == name { result.has((ticket, offer)) }
   }
 
+  claim every (ticket, offer) in result { @offered.row(ticket) == offer and offer.station == name }
+  claim every index in 1..result.size { result[index - 1].1.id <= result[index].1.id }
+
   @offered.all_with_key(it => it.station, name).to_list().sorted_by(((_, offer)) => offer.id)
 }
 
-// The station as it will be if it accepts all of its open offers. This is what reserves their room.
 pub fn State.station_with_offers(self, name: Name, now: Moment) -> Station {
+  claim succeeds == (@stations.row(name) is not none)
   claim if succeeds {
-    @stations.row(name) is some(stored)
-      and result.capacity == stored.capacity
-      and result.pieces_held() == stored.pieces_held() + @pieces_offered_to(name)
-      and every job: Job { result.machines_for(job) == stored.machines_for(job) }
+    @stations.row(name) is some(stored) and outlook.describes(result, stored, @offers_to(name), now)
   }
 
-  var station = @stations.get(name) else fail Rejection.missing
-  for (_, offer) in @offers_to(name) { station.receive(offer.bundle, offer.made, now) }
-  station
+  stored = @stations.get(name) else fail Rejection.missing
+  outlook.with_offers(stored, @offers_to(name), now)
 }
 
 pub fn State.stations_with_offers(self, now: Moment) -> Map<Name, Station> {
@@ -185,7 +181,7 @@ pub fn State.make_offer(edit self, ticket: Name, station: Name, cart: Name, now:
     @stations.row(result.station) is some(receiver)
       and receiver.machines_for(result.bundle.job) > 0
       and receiver.pieces_held()
-          + (old self).pieces_offered_to(result.station)
+          + outlook.pieces_in((old self).offers_to(result.station))
           + result.bundle.pieces
         <= receiver.capacity
   }

@@ -9,8 +9,21 @@ pub data Backlog { pieces: Int = 0, overdue_bundles: Int = 0, bundles: List<Wait
 
 pub type Backlogs = Map<Job, Backlog>
 
+pub spec fn lists(backlogs: Backlogs, job: Job, bundle: Waiting) -> Bool {
+  backlogs.get(job) is some(backlog) and backlog.bundles.has(bundle)
+}
+
 // Bundles have to be added in the order of their turns.
 pub fn add(edit backlogs: Backlogs, ticket: Name, bundle: Bundle, is_overdue: Bool) {
+  claim every job: Job {
+    every each: Waiting {
+      lists(backlogs, job, each)
+        == (lists(old backlogs, job, each)
+          or (job == bundle.job
+            and each == Waiting { ticket, pieces: bundle.pieces, turn: bundle.turn, is_overdue }))
+    }
+  }
+
   edit backlog = backlogs.get_or_insert(bundle.job, Backlog {})
   backlog.pieces += bundle.pieces
   backlog.overdue_bundles += Int(is_overdue)

@@ -24,6 +24,12 @@ pub fn run(edit state: State, caller: Name, command: Command, policy: Policy, no
     every name: Name { promises.times_run(before, state, name, now) }
   }
 
+  claim if succeeds {
+    every ticket: Name {
+      promises.offers_safely(before, state, ticket, command, policy, now)
+    }
+  }
+
   // A stale report is always rejected, and a current one only if there's no place for its station.
   claim if command is :report(revision, _) {
     succeeds
@@ -56,6 +62,12 @@ fn say_where(state: State, ticket: Name) -> Text {
 
 // A cart that has an open offer gets the same one again, in case the reply was lost.
 fn load_cart(edit state: State, cart: Name, policy: Policy, now: Moment) -> Text {
+  claim if succeeds {
+    every ticket: Name {
+      promises.offers_safely(old state, state, ticket, :cart(cart), policy, now)
+    }
+  }
+
   if state.offered.find(it => it.cart, cart) is some((ticket, offer)) {
     return "OK {offer.slip(ticket)}"
   }

@@ -1,5 +1,5 @@
 // What one station will take from this node at the moment.
-import ./backlogs { Backlogs, Waiting }
+import ./backlogs { Backlogs, Waiting, lists }
 import ./bundles { Job }
 import ./policy { Policy }
 import ./stations { Station }
@@ -26,7 +26,7 @@ pub fn Intake.new(station: Station, backlogs: Backlogs, policy: Policy, now: Mom
 }
 
 fn Intake.oldest_overdue(self, backlogs: Backlogs) -> (Job, Waiting)? {
-  claim if result is some((job, _)) { @is_open_to(job) }
+  claim if result is some((job, bundle)) { @is_open_to(job) and lists(backlogs, job, bundle) }
 
   room_when_done = @room + @station.workable_load()
   var overdue = List<(Job, Waiting)>()

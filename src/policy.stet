@@ -14,6 +14,11 @@ pub Policy is cli.Cli
 // A start in the far future means that the clock was set back, so it counts as long past.
 fn is_recent(start: Moment, limit: Duration, now: Moment) -> Bool { (now - start).abs() < limit }
 
+// The same for claims, which share no arithmetic with the code that they check.
+pub spec fn is_within(start: Moment, limit: Duration, now: Moment) -> Bool {
+  now - start < limit and start - now < limit
+}
+
 pub fn Policy.is_silent(self, station: Station, now: Moment) -> Bool {
   not is_recent(station.reported, @max_silence, now)
 }
@@ -21,6 +26,10 @@ pub fn Policy.is_silent(self, station: Station, now: Moment) -> Bool {
 // A refusal shows that the station's report was wrong, so it gets no offers until its next one.
 pub fn Policy.believes(self, station: Station, now: Moment) -> Bool {
   not station.has_refused and not @is_silent(station, now)
+}
+
+pub spec fn Policy.trusts(self, station: Station, now: Moment) -> Bool {
+  not station.has_refused and is_within(station.reported, @max_silence, now)
 }
 
 pub fn Policy.is_in_minimum_run(self, station: Station, now: Moment) -> Bool {

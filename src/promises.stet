@@ -1,6 +1,10 @@
 // What a request may do to the stored data. `commands.run` claims these of every request. They
 // aren't among the store's rules, because those can't see what was asked.
+import ./bundles { Job }
 import ./names { Name }
+import ./offers { Offer }
+import ./outlook
+import ./policy { Policy, is_within }
 import ./protocol { Command }
 import ./state { State }
 import ./stations { Station }
@@ -56,5 +60,42 @@ pub spec fn times_run(before: State, after: State, name: Name, now: Moment) -> B
     station.run_started == earlier.run_started
   } else {
     station.run_started == now
+  }
+}
+
+// An offer is made only by CART, to a station whose report is believed. The station has machines
+// for the bundle and room beside its other offers, and isn't kept to another style.
+pub spec fn offers_safely(
+  before: State,
+  after: State,
+  ticket: Name,
+  command: Command,
+  policy: Policy,
+  now: Moment,
+) -> Bool {
+  offer = after.offered.row(ticket) else return true
+  if before.offered.row(ticket) is not none { return true }
+  station = before.stations.row(offer.station) else return false
+  offers = before.offers_to(offer.station)
+  command is :cart(cart)
+    and offer.cart == cart
+    and offer.made == now
+    and policy.trusts(station, now)
+    and station.machines_for(offer.bundle.job) > 0
+    and station.pieces_held() + outlook.pieces_in(offers) + offer.bundle.pieces <= station.capacity
+    and (outlook.style_after(station, offers) == offer.bundle.job.style
+      or not (is_busy(station, offers) and is_in_run(station, offers, policy, now)))
+}
+
+// Whether the station has work that it can do, or has been offered some.
+spec fn is_busy(station: Station, offers: [(Name, Offer)]) -> Bool {
+  any job: Job {
+    station.machines_for(job) > 0 and station.pieces_for(job) + outlook.pieces_for(job, offers) > 0
+  }
+}
+
+spec fn is_in_run(station: Station, offers: [(Name, Offer)], policy: Policy, now: Moment) -> Bool {
+  outlook.style_after(station, offers) is not none and any at: Moment {
+    outlook.changes_at(station, offers, at) and is_within(at, policy.min_run, now)
   }
 }

@@ -1,9 +1,9 @@
 // Chooses what a free cart should carry, and where. Nothing here changes any state.
-import ./backlogs { Backlogs, Waiting }
+import ./backlogs { Backlogs, Waiting, lists }
 import ./bundles { Job }
 import ./intake { Intake }
 import ./names { Name }
-import ./policy { Policy }
+import ./policy { Policy, is_within }
 import ./stations { Machines, Queue, SetupMinutes, Station }
 
 // A bundle that could be sent to a station.
@@ -32,7 +32,21 @@ spec fn Move.respects_run(self, stations: Map<Name, Station>, policy: Policy, no
   style = station.style else return true
   start = station.run_started else return true
   has_work = any _, queue in station.queues { queue.pieces > 0 and queue.machines > 0 }
-  @job.style == style or not (has_work and 0s <= now - start < policy.min_run)
+  @job.style == style or not (has_work and is_within(start, policy.min_run, now))
+}
+
+spec fn Move.is_allowed(
+  self,
+  backlogs: Backlogs,
+  stations: Map<Name, Station>,
+  policy: Policy,
+  now: Moment,
+) -> Bool {
+  lists(backlogs, @job, @bundle)
+    and @fits(stations)
+    and @respects_run(stations, policy, now)
+    and stations.get(@station) is some(station)
+    and policy.trusts(station, now)
 }
 
 // Each of `stations` has to include the bundles that are already on their way to it.
@@ -42,15 +56,11 @@ pub fn choose(
   policy: Policy,
   now: Moment,
 ) -> Move? {
-  claim if result is some(move) {
-    move.fits(stations) and move.respects_run(stations, policy, now)
-  }
+  claim if result is some(move) { move.is_allowed(backlogs, stations, policy, now) }
 
   var moves = List<Move>()
   for name, station in stations {
-    invariant every move in moves {
-      move.fits(stations) and move.respects_run(stations, policy, now)
-    }
+    invariant every move in moves { move.is_allowed(backlogs, stations, policy, now) }
 
     if not policy.believes(station, now) { continue }
     moves.append(moves_to(name, Intake(station, backlogs, policy, now), backlogs))
@@ -64,6 +74,10 @@ pub fn choose(
 fn moves_to(name: Name, intake: Intake, backlogs: Backlogs) -> List<Move> {
   claim every move in result {
     move.station == name and intake.is_open_to(move.job) and move.bundle.pieces <= intake.room
+  }
+
+  claim every move in result {
+    intake.promoted == (move.job, move.bundle) or lists(backlogs, move.job, move.bundle)
   }
 
   if intake.promoted is some((job, bundle)) {

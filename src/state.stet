@@ -3,12 +3,12 @@ part state_rules
 
 import server/saved_state
 import server/store
-import ./backlogs { Backlogs }
+import ./backlogs { Backlogs, Waiting }
 import ./bundles { Bundle, BundleSize, Job }
 import ./names { Name }
 import ./offers { Answer, Offer, Outcome, Place, Verdict }
 import ./outlook
-import ./policy { Policy }
+import ./policy { Policy, is_within }
 import ./rejection { Rejection }
 import ./stations { Report, Station }
 
@@ -106,6 +106,12 @@ pub fn State.station_with_offers(self, name: Name, now: Moment) -> Station {
 }
 
 pub fn State.stations_with_offers(self, now: Moment) -> Map<Name, Station> {
+  claim succeeds and every name: Name { result.has(name) == (@stations.row(name) is not none) }
+  claim succeeds and every name, station in result {
+    @stations.row(name) is some(stored)
+      and outlook.describes(station, stored, @offers_to(name), now)
+  }
+
   var by_name = Map<Name, Station>()
   for name in @stations.all().keys() { by_name[name] = @station_with_offers(name, now) }
   by_name
@@ -125,11 +131,33 @@ pub spec fn State.job_of(self, ticket: Name) -> Job? {
     else @handed_over.row(ticket)?.bundle.job
 }
 
+// Whether a queued bundle is as `waiting` describes it.
+spec fn State.is_waiting(self, job: Job, waiting: Waiting, policy: Policy, now: Moment) -> Bool {
+  @queued.row(waiting.ticket) is some(bundle)
+    and bundle.job == job
+    and bundle.pieces == waiting.pieces
+    and bundle.turn == waiting.turn
+    and waiting.is_overdue == not is_within(bundle.arrived, policy.max_wait, now)
+}
+
 pub fn State.backlogs(self, policy: Policy, now: Moment) -> Backlogs {
+  claim every job: Job {
+    every each: Waiting {
+      backlogs.lists(result, job, each) == @is_waiting(job, each, policy, now)
+    }
+  }
+
   var by_job: Backlogs = Map()
-  for row in @queued.all_by(it => it.turn) {
-    bundle = row.value()
-    backlogs.add(edit by_job, row.key(), bundle, policy.is_overdue(bundle.arrived, now))
+  rows = @queued.all_by(it => it.turn).to_list()
+  for done, (ticket, bundle) in rows {
+    invariant every job: Job {
+      every each: Waiting {
+        backlogs.lists(by_job, job, each)
+          == (@is_waiting(job, each, policy, now) and rows[..done].any(row => row.0 == each.ticket))
+      }
+    }
+
+    backlogs.add(edit by_job, ticket, bundle, policy.is_overdue(bundle.arrived, now))
   }
 
   by_job

@@ -5,7 +5,16 @@ import ./names { Name }
 pub data Waiting { ticket: Name, pieces: BundleSize, turn: Int, is_overdue: Bool }
 
 // The bundles that are queued for one job, oldest first.
-pub data Backlog { pieces: Int = 0, overdue_bundles: Int = 0, bundles: List<Waiting> = [] }
+pub type Backlog {
+  pub readonly pieces: Int = 0,
+  pub readonly overdue_bundles: Int = 0,
+  pub readonly bundles: List<Waiting> = [],
+}
+  claim @pieces == @bundles.sum(bundle => bundle.pieces)
+  claim @overdue_bundles == @bundles.count(bundle => bundle.is_overdue)
+  claim every later in 0..@bundles.size {
+    every earlier in 0..later { @bundles[earlier].turn <= @bundles[later].turn }
+  }
 
 pub type Backlogs = Map<Job, Backlog>
 
@@ -13,8 +22,11 @@ pub spec fn lists(backlogs: Backlogs, job: Job, bundle: Waiting) -> Bool {
   backlogs.get(job) is some(backlog) and backlog.bundles.has(bundle)
 }
 
-// Bundles have to be added in the order of their turns.
 pub fn add(edit backlogs: Backlogs, ticket: Name, bundle: Bundle, is_overdue: Bool) {
+  proved require every each: Waiting {
+    if lists(backlogs, bundle.job, each) { each.turn <= bundle.turn }
+  }
+
   claim every job: Job {
     every each: Waiting {
       lists(backlogs, job, each)

@@ -90,6 +90,7 @@ pub fn State.offers_to(self, name: Name) -> List<(Name, Offer)> {
   }
 
   claim every (ticket, offer) in result { @offered.row(ticket) == offer and offer.station == name }
+  claim result.all_distinct(((ticket, _)) => ticket)
   claim every index in 1..result.size { result[index - 1].1.id <= result[index].1.id }
 
   @offered.all_with_key(it => it.station, name).to_list().sorted_by(((_, offer)) => offer.id)

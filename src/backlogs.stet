@@ -43,11 +43,26 @@ pub fn add(edit backlogs: Backlogs, ticket: Name, bundle: Bundle, is_overdue: Bo
 }
 
 pub fn Backlog.oldest_that_fits(self, room: Int) -> Waiting? {
+  claim if result is some(found) { @bundles.has(found) and found.pieces <= room }
+  claim every bundle in @bundles {
+    if bundle.pieces <= room { result is some(found) and found.turn <= bundle.turn }
+  }
+
   @bundles.first_where(bundle => bundle.pieces <= room)
 }
 
 // If the clock has been set back, an overdue bundle may be behind one that isn't.
 pub fn Backlog.oldest_overdue_that_fits(self, room: Int) -> Waiting? {
+  claim if result is some(found) {
+    @bundles.has(found) and found.pieces <= room and found.is_overdue
+  }
+
+  claim every bundle in @bundles {
+    if bundle.pieces <= room and bundle.is_overdue {
+      result is some(found) and found.turn <= bundle.turn
+    }
+  }
+
   if @overdue_bundles == 0 { return none }
   @bundles.first_where(bundle => bundle.pieces <= room and bundle.is_overdue)
 }

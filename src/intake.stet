@@ -1,7 +1,7 @@
 // What one station will take from this node at the moment.
 import ./backlogs { Backlogs, Waiting, lists }
 import ./bundles { Job }
-import ./policy { Policy }
+import ./policy { Policy, is_within }
 import ./stations { Station }
 
 pub type Intake {
@@ -15,7 +15,67 @@ pub type Intake {
 }
   claim if @promoted is some((job, _)) { @is_open_to(job) }
 
+// Whether the station has machines for the job, and no minimum run keeps it to another style.
+pub spec fn welcomes(
+  station: Station,
+  job: Job,
+  backlogs: Backlogs,
+  policy: Policy,
+  now: Moment,
+) -> Bool {
+  is_in_run = station.style is not none
+    and station.run_started is some(start)
+    and is_within(start, policy.min_run, now)
+  station.machines_for(job) > 0
+    and (station.style == job.style
+      or not is_in_run
+      or not (station.is_busy() or has_more_of_style(station, backlogs)))
+}
+
+spec fn has_more_of_style(station: Station, backlogs: Backlogs) -> Bool {
+  any job: Job {
+    station.style == job.style and station.machines_for(job) > 0 and any bundle: Waiting {
+      lists(backlogs, job, bundle) and station.pieces_held() + bundle.pieces <= station.capacity
+    }
+  }
+}
+
+// Whether this is an overdue bundle that the station can take, now or once it has sewn what it
+// holds.
+pub spec fn is_owed(
+  station: Station,
+  job: Job,
+  bundle: Waiting,
+  backlogs: Backlogs,
+  policy: Policy,
+  now: Moment,
+) -> Bool {
+  lists(backlogs, job, bundle)
+    and bundle.is_overdue
+    and welcomes(station, job, backlogs, policy, now)
+    and station.pieces_stuck() + bundle.pieces <= station.capacity
+}
+
 pub fn Intake.new(station: Station, backlogs: Backlogs, policy: Policy, now: Moment) -> Intake {
+  claim identical(result.station, station)
+    and result.room == station.capacity - station.pieces_held()
+  claim every job: Job {
+    result.is_open_to(job) == welcomes(station, job, backlogs, policy, now)
+  }
+
+  // The promoted bundle is the oldest that the station is owed.
+  claim if result.promoted is some((job, bundle)) {
+    is_owed(station, job, bundle, backlogs, policy, now)
+  }
+
+  claim every job: Job {
+    every bundle: Waiting {
+      if is_owed(station, job, bundle, backlogs, policy, now) {
+        result.promoted is some((_, first)) and first.turn <= bundle.turn
+      }
+    }
+  }
+
   // During its minimum run, a station changes style only if it would otherwise stand idle.
   keeps_style = policy.is_in_minimum_run(station, now)
     and (station.workable_load() > 0 or can_continue_style(station, backlogs))
@@ -25,12 +85,35 @@ pub fn Intake.new(station: Station, backlogs: Backlogs, policy: Policy, now: Mom
   intake
 }
 
+spec fn Intake.may_promote(self, job: Job, bundle: Waiting, backlogs: Backlogs) -> Bool {
+  lists(backlogs, job, bundle)
+    and bundle.is_overdue
+    and @is_open_to(job)
+    and bundle.pieces <= @room + @station.pieces_held() - @station.pieces_stuck()
+}
+
 fn Intake.oldest_overdue(self, backlogs: Backlogs) -> (Job, Waiting)? {
-  claim if result is some((job, bundle)) { @is_open_to(job) and lists(backlogs, job, bundle) }
+  claim if result is some((job, bundle)) { @may_promote(job, bundle, backlogs) }
+  claim every job: Job {
+    every bundle: Waiting {
+      if @may_promote(job, bundle, backlogs) {
+        result is some((_, first)) and first.turn <= bundle.turn
+      }
+    }
+  }
 
   room_when_done = @room + @station.workable_load()
   var overdue = List<(Job, Waiting)>()
   for job, _ in @station.queues {
+    invariant every (each, bundle) in overdue { @may_promote(each, bundle, backlogs) }
+    invariant every each: Job {
+      every bundle: Waiting {
+        if @may_promote(each, bundle, backlogs) and not _rest.has(each) {
+          any (_, first) in overdue { first.turn <= bundle.turn }
+        }
+      }
+    }
+
     if not @is_open_to(job) { continue }
     bundle = backlogs.get(job)?.oldest_overdue_that_fits(room_when_done) else continue
     overdue.push((job, bundle))
@@ -41,6 +124,8 @@ fn Intake.oldest_overdue(self, backlogs: Backlogs) -> (Job, Waiting)? {
 
 // Whether a bundle is queued here that the station could take with no change of style.
 fn can_continue_style(station: Station, backlogs: Backlogs) -> Bool {
+  claim result == has_more_of_style(station, backlogs)
+
   room = station.room()
   station.queues.any((job, _) => {
     station.is_set_up_for(job)

@@ -48,6 +48,9 @@ pub fn Station.load(self) -> Int { @queues.values().sum(queue => queue.pieces) }
 
 // The part of its load that it has machines for.
 pub fn Station.workable_load(self) -> Int {
+  claim result == @pieces_held() - @pieces_stuck()
+  claim (result > 0) == @is_busy()
+
   @queues.values().sum(queue => if queue.machines > 0 { queue.pieces } else { 0 })
 }
 
@@ -65,6 +68,15 @@ pub spec fn Station.machines_for(self, job: Job) -> Int { @queues.get(job)?.mach
 pub spec fn Station.pieces_for(self, job: Job) -> Int { @queues.get(job)?.pieces else 0 }
 pub spec fn Station.setup_for(self, job: Job) -> Int { @queues.get(job)?.setup_minutes else 0 }
 pub spec fn Station.pieces_held(self) -> Int { @queues.values().sum(queue => queue.pieces) }
+
+// What it would still hold after sewing all that it has machines for.
+pub spec fn Station.pieces_stuck(self) -> Int {
+  @queues.values().sum(queue => if queue.machines == 0 { queue.pieces } else { 0 })
+}
+
+pub spec fn Station.is_busy(self) -> Bool {
+  any job: Job { @machines_for(job) > 0 and @pieces_for(job) > 0 }
+}
 
 // Whether the record is just what the report says, and is believed from `now`.
 pub spec fn Station.repeats(self, report: Report, now: Moment) -> Bool {

@@ -35,7 +35,7 @@ pub spec fn welcomes(
 spec fn has_more_of_style(station: Station, backlogs: Backlogs) -> Bool {
   any job: Job {
     station.style == job.style and station.machines_for(job) > 0 and any bundle: Waiting {
-      lists(backlogs, job, bundle) and station.pieces_held() + bundle.pieces <= station.capacity
+      lists(backlogs, job, bundle) and station.has_room_for(bundle.pieces)
     }
   }
 }

@@ -1,7 +1,9 @@
 // Chooses what a free cart should carry, and where. Nothing here changes any state.
+part routing_rules
+
 import ./backlogs { Backlogs, Waiting, lists }
 import ./bundles { Job }
-import ./intake { Intake }
+import ./intake { Intake, is_owed, welcomes }
 import ./names { Name }
 import ./policy { Policy, is_within }
 import ./stations { Machines, Queue, SetupMinutes, Station }
@@ -19,36 +21,6 @@ fn Move.rank(self) -> (Int, Int, Int, Int) {
   }
 }
 
-// The station has the machines and the room for it.
-spec fn Move.fits(self, stations: Map<Name, Station>) -> Bool {
-  stations.get(@station) is some(station)
-    and station.machines_for(@job) > 0
-    and station.pieces_held() + @bundle.pieces <= station.capacity
-}
-
-// It doesn't bring another style to a station that has work to do and is in its minimum run.
-spec fn Move.respects_run(self, stations: Map<Name, Station>, policy: Policy, now: Moment) -> Bool {
-  station = stations.get(@station) else return false
-  style = station.style else return true
-  start = station.run_started else return true
-  has_work = any _, queue in station.queues { queue.pieces > 0 and queue.machines > 0 }
-  @job.style == style or not (has_work and is_within(start, policy.min_run, now))
-}
-
-spec fn Move.is_allowed(
-  self,
-  backlogs: Backlogs,
-  stations: Map<Name, Station>,
-  policy: Policy,
-  now: Moment,
-) -> Bool {
-  lists(backlogs, @job, @bundle)
-    and @fits(stations)
-    and @respects_run(stations, policy, now)
-    and stations.get(@station) is some(station)
-    and policy.trusts(station, now)
-}
-
 // Each of `stations` has to include the bundles that are already on their way to it.
 pub fn choose(
   backlogs: Backlogs,
@@ -58,12 +30,21 @@ pub fn choose(
 ) -> Move? {
   claim if result is some(move) { move.is_allowed(backlogs, stations, policy, now) }
 
+  // If any bundle can go, one does: the oldest that's overdue, or else one with the greatest
+  // weight.
+  claim every _, station in stations {
+    serves(if result is some(move) { [move] } else { [] }, station, backlogs, policy, now)
+  }
+
   var moves = List<Move>()
   for name, station in stations {
     invariant every move in moves { move.is_allowed(backlogs, stations, policy, now) }
+    invariant every other, done in stations {
+      _rest.has(other) or serves(moves, done, backlogs, policy, now)
+    }
 
     if not policy.believes(station, now) { continue }
-    moves.append(moves_to(name, Intake(station, backlogs, policy, now), backlogs))
+    moves.append(moves_to(name, station, backlogs, policy, now))
   }
 
   moves.min_by(move => move.rank())
@@ -71,28 +52,51 @@ pub fn choose(
 
 // Returns the move for the station's promoted bundle, if it has one. Otherwise there's a move for
 // each job that it will take, and has less of than this node.
-fn moves_to(name: Name, intake: Intake, backlogs: Backlogs) -> List<Move> {
-  claim every move in result {
-    move.station == name and intake.is_open_to(move.job) and move.bundle.pieces <= intake.room
-  }
+fn moves_to(
+  name: Name,
+  station: Station,
+  backlogs: Backlogs,
+  policy: Policy,
+  now: Moment,
+) -> List<Move> {
+  proved require policy.trusts(station, now)
 
   claim every move in result {
-    intake.promoted == (move.job, move.bundle) or lists(backlogs, move.job, move.bundle)
+    move.station == name
+      and station.has_room_for(move.bundle.pieces)
+      and move.is_in_turn(station, backlogs, policy, now)
   }
 
+  claim serves(result, station, backlogs, policy, now)
+
+  intake = Intake(station, backlogs, policy, now)
   if intake.promoted is some((job, bundle)) {
     if bundle.pieces > intake.room { return [] }
-    queue = intake.station.queues.get(job) else panic("a station has a queue for each job it takes")
-    priority = Priority.overdue(setup_for(intake.station, job, queue), crowding(queue))
+    queue = station.queues.get(job) else panic("a station has a queue for each job it takes")
+    priority = Priority.overdue(setup_for(station, job, queue), crowding(queue))
     return [Move { station: name, job, bundle, priority }]
   }
 
   var moves = List<Move>()
-  for job, queue in intake.station.queues {
+  for job, queue in station.queues {
+    invariant every move in moves {
+      move.station == name
+        and station.has_room_for(move.bundle.pieces)
+        and move.is_in_turn(station, backlogs, policy, now)
+    }
+
+    invariant every done: Job {
+      every each: Waiting {
+        if is_pulled(station, done, each, backlogs, policy, now) and not _rest.has(done) {
+          any move in moves { move.weighs_at_least(weight_at(station, done, backlogs)) }
+        }
+      }
+    }
+
     backlog = backlogs.get(job) else continue
     if not intake.is_open_to(job) or backlog.pieces <= queue.pieces { continue }
     bundle = backlog.oldest_that_fits(intake.room) else continue
-    setup = setup_for(intake.station, job, queue)
+    setup = setup_for(station, job, queue)
     weight = weigh(backlog.pieces - queue.pieces, queue.machines, setup)
     moves.push(Move { station: name, job, bundle, priority: :backpressure(weight) })
   }

@@ -68,6 +68,7 @@ pub spec fn Station.machines_for(self, job: Job) -> Int { @queues.get(job)?.mach
 pub spec fn Station.pieces_for(self, job: Job) -> Int { @queues.get(job)?.pieces else 0 }
 pub spec fn Station.setup_for(self, job: Job) -> Int { @queues.get(job)?.setup_minutes else 0 }
 pub spec fn Station.pieces_held(self) -> Int { @queues.values().sum(queue => queue.pieces) }
+pub spec fn Station.has_room_for(self, pieces: Int) -> Bool { @pieces_held() + pieces <= @capacity }
 
 // What it would still hold after sewing all that it has machines for.
 pub spec fn Station.pieces_stuck(self) -> Int {

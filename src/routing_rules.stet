@@ -1,0 +1,136 @@
+// README.md's "How it chooses", in the terms that routing's claims use.
+part of routing
+
+// The station has the machines and the room for it.
+spec fn Move.fits(self, stations: Map<Name, Station>) -> Bool {
+  stations.get(@station) is some(station)
+    and station.machines_for(@job) > 0
+    and station.pieces_held() + @bundle.pieces <= station.capacity
+}
+
+// It doesn't bring another style to a station that has work to do and is in its minimum run.
+spec fn Move.respects_run(self, stations: Map<Name, Station>, policy: Policy, now: Moment) -> Bool {
+  station = stations.get(@station) else return false
+  style = station.style else return true
+  start = station.run_started else return true
+  has_work = any _, queue in station.queues { queue.pieces > 0 and queue.machines > 0 }
+  @job.style == style or not (has_work and is_within(start, policy.min_run, now))
+}
+
+spec fn Move.is_allowed(
+  self,
+  backlogs: Backlogs,
+  stations: Map<Name, Station>,
+  policy: Policy,
+  now: Moment,
+) -> Bool {
+  lists(backlogs, @job, @bundle)
+    and @fits(stations)
+    and @respects_run(stations, policy, now)
+    and stations.get(@station) is some(station)
+    and policy.trusts(station, now)
+    and @is_in_turn(station, backlogs, policy, now)
+}
+
+// The oldest overdue bundle that the station is owed, if it fits now. Two bundles never share a
+// turn, but the claims don't rely on that.
+spec fn is_due(
+  station: Station,
+  job: Job,
+  bundle: Waiting,
+  backlogs: Backlogs,
+  policy: Policy,
+  now: Moment,
+) -> Bool {
+  policy.trusts(station, now)
+    and is_owed(station, job, bundle, backlogs, policy, now)
+    and every other_job: Job {
+      every other: Waiting {
+        if is_owed(station, other_job, other, backlogs, policy, now) and other.turn <= bundle.turn {
+          station.has_room_for(other.pieces)
+        }
+      }
+    }
+}
+
+// A bundle that fits at a station which is owed none, and has a shorter queue for it than this
+// node.
+spec fn is_pulled(
+  station: Station,
+  job: Job,
+  bundle: Waiting,
+  backlogs: Backlogs,
+  policy: Policy,
+  now: Moment,
+) -> Bool {
+  policy.trusts(station, now)
+    and welcomes(station, job, backlogs, policy, now)
+    and lists(backlogs, job, bundle)
+    and station.has_room_for(bundle.pieces)
+    and difference_at(station, job, backlogs) > 0
+    and every other_job: Job {
+      every other: Waiting {
+        not is_owed(station, other_job, other, backlogs, policy, now)
+      }
+    }
+}
+
+spec fn difference_at(station: Station, job: Job, backlogs: Backlogs) -> Int {
+  (backlogs.get(job)?.pieces else 0) - station.pieces_for(job)
+}
+
+// README.md's formula, in thousandths.
+spec fn weight_at(station: Station, job: Job, backlogs: Backlogs) -> Int {
+  setup = if station.style == job.style { 0 } else { station.setup_for(job) }
+  1_000 * difference_at(station, job, backlogs) * station.machines_for(job) * 60 / (60 + setup)
+}
+
+// It takes the oldest bundle that its station is owed, or else the oldest that a queue can send.
+spec fn Move.is_in_turn(
+  self,
+  station: Station,
+  backlogs: Backlogs,
+  policy: Policy,
+  now: Moment,
+) -> Bool {
+  match @priority {
+    :overdue(_, _) => is_owed(station, @job, @bundle, backlogs, policy, now) and every job: Job {
+      every other: Waiting {
+        if is_owed(station, job, other, backlogs, policy, now) { @bundle.turn <= other.turn }
+      }
+    }
+    :backpressure(weight) => is_pulled(station, @job, @bundle, backlogs, policy, now)
+      and weight == weight_at(station, @job, backlogs)
+      and every other: Waiting {
+        if lists(backlogs, @job, other) and station.has_room_for(other.pieces) {
+          @bundle.turn <= other.turn
+        }
+      }
+  }
+}
+
+spec fn Move.is_as_urgent_as(self, bundle: Waiting) -> Bool {
+  @priority is :overdue(_, _) and @bundle.turn <= bundle.turn
+}
+
+spec fn Move.weighs_at_least(self, least: Int) -> Bool {
+  @priority is not :backpressure(weight) or weight >= least
+}
+
+// Whether `moves` has one that's as good as any that could go to this station.
+spec fn serves(
+  moves: [Move],
+  station: Station,
+  backlogs: Backlogs,
+  policy: Policy,
+  now: Moment,
+) -> Bool {
+  every job: Job {
+    every bundle: Waiting {
+      (not is_due(station, job, bundle, backlogs, policy, now)
+          or any move in moves { move.is_as_urgent_as(bundle) })
+        and (not is_pulled(station, job, bundle, backlogs, policy, now)
+          or any move in moves { move.weighs_at_least(weight_at(station, job, backlogs)) })
+    }
+  }
+}

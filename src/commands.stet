@@ -1,9 +1,10 @@
 // The requests that write. Each edits a draft of the State, which is discarded if it's rejected.
+import ./backlogs { Waiting }
 import ./names { Name }
-import ./policy { Policy }
+import ./policy { Policy, is_within }
 import ./promises
 import ./protocol { Command }
-import ./routing
+import ./routing { Move }
 import ./state { State }
 
 // Returns the reply.
@@ -28,6 +29,17 @@ pub fn run(edit state: State, caller: Name, command: Command, policy: Policy, no
     every ticket: Name {
       promises.offers_safely(before, state, ticket, command, policy, now)
     }
+  }
+
+  // A free cart gets what routing chooses, and a cart that has an offer gets that one again.
+  claim if command is :cart(cart)
+      and before.is_free(cart)
+      and before.offered.contents().size() < 1_000 {
+    succeeds and promises.carries_out(before, state, cart, next_move(before, policy, now), result)
+  }
+
+  claim if command is :cart(cart) and not before.is_free(cart) {
+    succeeds and identical(state, before) and promises.repeats_offer(state, cart, result)
   }
 
   // A stale report is always rejected, and a current one only if there's no place for its station.
@@ -72,8 +84,42 @@ fn load_cart(edit state: State, cart: Name, policy: Policy, now: Moment) -> Text
     return "OK {offer.slip(ticket)}"
   }
 
-  move = routing.choose(state.backlogs(policy, now), state.stations_with_offers(now), policy, now)
-    else return "OK none"
+  move = next_move(state, policy, now) else return "OK none"
   offer = state.make_offer(move.bundle.ticket, move.station, cart, now)
   "OK {offer.slip(move.bundle.ticket)}"
+}
+
+pub fn next_move(state: State, policy: Policy, now: Moment) -> Move? {
+  claim succeeds
+    and result
+      == routing.choose(state.backlogs(policy, now), state.stations_with_offers(now), policy, now)
+  claim if succeeds and result is some(move) {
+    promises.may_send(state, move.bundle.ticket, move.station, policy, now)
+  }
+
+  claim if succeeds and result is none {
+    every name: Name {
+      every ticket: Name { not promises.is_starved(state, name, ticket, policy, now) }
+    }
+  }
+
+  queues = state.backlogs(policy, now)
+  stations = state.stations_with_offers(now)
+  prove every name: Name {
+    every ticket: Name {
+      if promises.is_starved(state, name, ticket, policy, now) {
+        state.queued.row(ticket) is some(bundle)
+          and backlogs.lists(queues, bundle.job, Waiting {
+            ticket,
+            pieces: bundle.pieces,
+            turn: bundle.turn,
+            is_overdue: not is_within(bundle.arrived, policy.max_wait, now),
+          })
+          and stations.get(name) is some(station)
+          and routing.is_left_empty(station, queues, policy, now)
+      }
+    }
+  }
+
+  routing.choose(queues, stations, policy, now)
 }

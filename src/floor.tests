@@ -5,7 +5,6 @@ import ./names { Name }
 import ./policy { Policy }
 import ./protocol
 import ./queries
-import ./routing
 import ./state { State }
 
 pub data Floor { state: State = State.new(), now: Moment = Moment.epoch() }
@@ -39,8 +38,6 @@ pub fn Floor.add(edit self, bundle: Str) { expect @send("cutting", "ADD {bundle}
 
 // Says what a free cart would be given, without giving it.
 pub fn Floor.next_move(self) -> Text {
-  stations = @state.stations_with_offers(@now)
-  move =
-    routing.choose(@state.backlogs(Policy {}, @now), stations, Policy {}, @now) else return "none"
+  move = commands.next_move(@state, Policy {}, @now) else return "none"
   "{move.bundle.ticket} to {move.station}"
 }

@@ -6,6 +6,7 @@ import ./offers { Offer }
 import ./outlook
 import ./policy { Policy, is_within }
 import ./protocol { Command }
+import ./routing { Move }
 import ./state { State }
 import ./stations { Station }
 
@@ -63,8 +64,7 @@ pub spec fn times_run(before: State, after: State, name: Name, now: Moment) -> B
   }
 }
 
-// An offer is made only by CART, to a station whose report is believed. The station has machines
-// for the bundle and room beside its other offers, and isn't kept to another style.
+// An offer is made only by CART, for a cart that has none, and to a station that may be sent it.
 pub spec fn offers_safely(
   before: State,
   after: State,
@@ -75,15 +75,24 @@ pub spec fn offers_safely(
 ) -> Bool {
   offer = after.offered.row(ticket) else return true
   if before.offered.row(ticket) is not none { return true }
-  station = before.stations.row(offer.station) else return false
-  offers = before.offers_to(offer.station)
   command is :cart(cart)
     and offer.cart == cart
+    and before.is_free(cart)
     and offer.made == now
-    and policy.trusts(station, now)
-    and station.machines_for(offer.bundle.job) > 0
-    and station.pieces_held() + outlook.pieces_in(offers) + offer.bundle.pieces <= station.capacity
-    and (outlook.style_after(station, offers) == offer.bundle.job.style
+    and before.queued.row(ticket) == offer.bundle
+    and may_send(before, ticket, offer.station, policy, now)
+}
+
+// The station's report is believed. It has machines for the bundle and room beside its open offers,
+// and no minimum run keeps it to another style.
+pub spec fn may_send(state: State, ticket: Name, name: Name, policy: Policy, now: Moment) -> Bool {
+  bundle = state.queued.row(ticket) else return false
+  station = state.stations.row(name) else return false
+  offers = state.offers_to(name)
+  policy.trusts(station, now)
+    and station.machines_for(bundle.job) > 0
+    and station.has_room_for(outlook.pieces_in(offers) + bundle.pieces)
+    and (outlook.style_after(station, offers) == bundle.job.style
       or not (is_busy(station, offers) and is_in_run(station, offers, policy, now)))
 }
 
@@ -98,4 +107,46 @@ spec fn is_in_run(station: Station, offers: [(Name, Offer)], policy: Policy, now
   outlook.style_after(station, offers) is not none and any at: Moment {
     outlook.changes_at(station, offers, at) and is_within(at, policy.min_run, now)
   }
+}
+
+// CART saves the move that routing chose, and tells the cart. With no move, it changes nothing.
+pub spec fn carries_out(
+  before: State,
+  after: State,
+  cart: Name,
+  choice: Move?,
+  reply: Str,
+) -> Bool {
+  move = choice else return reply == "OK none" and identical(after, before)
+  after.offered.row(move.bundle.ticket) is some(offer)
+    and offer.station == move.station
+    and offer.cart == cart
+    and before.queued.row(move.bundle.ticket) == offer.bundle
+    and reply == "OK {offer.slip(move.bundle.ticket)}"
+}
+
+pub spec fn repeats_offer(state: State, cart: Name, reply: Str) -> Bool {
+  any ticket: Name {
+    state.offered.row(ticket) is some(offer)
+      and offer.cart == cart
+      and reply == "OK {offer.slip(ticket)}"
+  }
+}
+
+// The harm that the node is there to prevent: a line stands empty while a bundle that it could sew
+// waits here.
+pub spec fn is_starved(
+  state: State,
+  name: Name,
+  ticket: Name,
+  policy: Policy,
+  now: Moment,
+) -> Bool {
+  station = state.stations.row(name) else return false
+  bundle = state.queued.row(ticket) else return false
+  policy.trusts(station, now)
+    and station.pieces_held() == 0
+    and state.offers_to(name).is_empty()
+    and station.machines_for(bundle.job) > 0
+    and bundle.pieces <= station.capacity
 }

@@ -36,6 +36,10 @@ pub fn choose(
     serves(if result is some(move) { [move] } else { [] }, station, backlogs, policy, now)
   }
 
+  claim if result is none {
+    every _, station in stations { not is_left_empty(station, backlogs, policy, now) }
+  }
+
   var moves = List<Move>()
   for name, station in stations {
     invariant every move in moves { move.is_allowed(backlogs, stations, policy, now) }
@@ -45,6 +49,12 @@ pub fn choose(
 
     if not policy.believes(station, now) { continue }
     moves.append(moves_to(name, station, backlogs, policy, now))
+  }
+
+  prove every _, station in stations {
+    not (moves.is_empty() and is_left_empty(station, backlogs, policy, now))
+  } by {
+    empty_station_has_a_move(station, backlogs, policy, now)
   }
 
   moves.min_by(move => move.rank())

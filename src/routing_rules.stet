@@ -134,3 +134,55 @@ spec fn serves(
     }
   }
 }
+
+// Whether a station that holds nothing could sew one of these bundles.
+pub spec fn is_left_empty(
+  station: Station,
+  backlogs: Backlogs,
+  policy: Policy,
+  now: Moment,
+) -> Bool {
+  policy.trusts(station, now) and station.pieces_held() == 0 and any job: Job {
+    station.machines_for(job) > 0 and any bundle: Waiting {
+      lists(backlogs, job, bundle) and bundle.pieces <= station.capacity
+    }
+  }
+}
+
+// Neither a minimum run nor an overdue bundle can keep an empty station waiting.
+proof fn empty_station_has_a_move(
+  station: Station,
+  backlogs: Backlogs,
+  policy: Policy,
+  now: Moment,
+) {
+  claim if is_left_empty(station, backlogs, policy, now) {
+    not serves([], station, backlogs, policy, now)
+  }
+
+  if not is_left_empty(station, backlogs, policy, now) { return }
+  prove station.pieces_stuck() == 0
+  prove every job: Job { station.pieces_for(job) == 0 }
+  prove not station.is_busy()
+  prove every job: Job {
+    every bundle: Waiting {
+      if lists(backlogs, job, bundle) { difference_at(station, job, backlogs) > 0 }
+    }
+  }
+
+  prove every job: Job {
+    every bundle: Waiting {
+      if is_owed(station, job, bundle, backlogs, policy, now) {
+        is_due(station, job, bundle, backlogs, policy, now)
+      }
+    }
+  }
+
+  prove any job: Job {
+    any bundle: Waiting {
+      welcomes(station, job, backlogs, policy, now)
+        and lists(backlogs, job, bundle)
+        and station.has_room_for(bundle.pieces)
+    }
+  }
+}

@@ -203,6 +203,10 @@ fn State.enqueue(edit self, ticket: Name, job: Job, pieces: BundleSize, now: Mom
 
 // ## Offers
 
+pub spec fn State.is_free(self, cart: Name) -> Bool {
+  every ticket: Name { @offered.row(ticket)?.cart != cart }
+}
+
 // Routing only proposes an offer, so this checks for itself that the station can take the bundle.
 pub fn State.make_offer(edit self, ticket: Name, station: Name, cart: Name, now: Moment) -> Offer {
   // The station can do the bundle's job, and has room for it beside its earlier offers.
@@ -217,6 +221,22 @@ pub fn State.make_offer(edit self, ticket: Name, station: Name, cart: Name, now:
 
   claim if succeeds {
     (old @queued).row(ticket) == result.bundle and @offered.row(ticket) == result
+  }
+
+  claim if succeeds {
+    result.station == station
+      and result.cart == cart
+      and result.made == now
+      and @offered.differs_only_at(old @offered, ticket)
+  }
+
+  // It's refused for no other reason, except that too many offers are open.
+  claim if (old @queued).row(ticket) is some(bundle)
+      and (old @stations).row(station) is some(receiver)
+      and receiver.machines_for(bundle.job) > 0
+      and receiver.has_room_for(outlook.pieces_in((old self).offers_to(station)) + bundle.pieces)
+      and (old @offered).contents().size() < 1_000 {
+    succeeds
   }
 
   if @offered.size() >= max_open_offers { fail Rejection.limit }

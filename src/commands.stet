@@ -42,12 +42,22 @@ pub fn run(edit state: State, caller: Name, command: Command, policy: Policy, no
     succeeds and identical(state, before) and promises.repeats_offer(state, cart, result)
   }
 
+  claim if succeeds {
+    every id: Int { promises.ends_when_told(before, state, id, caller, command) }
+  }
+
+  claim if succeeds {
+    every ticket: Name { promises.adds_as_asked(before, state, ticket, command, now) }
+  }
+
   // A stale report is always rejected, and a current one only if there's no place for its station.
   claim if command is :report(revision, _) {
     succeeds
       == (revision == before.revision_of(caller)
         and (before.stations.row(caller) is not none or before.stations.contents().size() < 256))
   }
+
+  claim if before.is_valid() and promises.has_to_succeed(before, caller, command) { succeeds }
 
   match command {
     :add(ticket, job, pieces) => {
@@ -79,6 +89,8 @@ fn load_cart(edit state: State, cart: Name, policy: Policy, now: Moment) -> Text
       promises.offers_safely(old state, state, ticket, :cart(cart), policy, now)
     }
   }
+
+  claim every ticket: Name { state.job_of(ticket) == (old state).job_of(ticket) }
 
   if state.offered.find(it => it.cart, cart) is some((ticket, offer)) {
     return "OK {offer.slip(ticket)}"

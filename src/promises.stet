@@ -10,6 +10,61 @@ import ./routing { Move }
 import ./state { State }
 import ./stations { Station }
 
+// A node that rejected everything would keep the other promises. REPORT and CART have claims of
+// their own.
+pub spec fn has_to_succeed(state: State, caller: Name, command: Command) -> Bool {
+  has_room_here = state.queued.contents().size() + state.offered.contents().size() < 50_000
+  match command {
+    :add(ticket, _, _) => state.job_of(ticket) is none and has_room_here
+    :bring_back(id, _) => has_room_here
+      and any ticket: Name { state.handed_over.row(ticket)?.id == id }
+    :settle(id, answer) => any ticket: Name {
+      state.offered.row(ticket) is some(offer)
+        and offer.id == id
+        and (caller == offer.station or caller == "supervisor")
+        and (answer is :refuse
+          or (state.stations.row(offer.station) is some(station)
+            and station.machines_for(offer.bundle.job) > 0
+            and station.has_room_for(offer.bundle.pieces)))
+    }
+    :report(_, _) | :cart(_) => false
+  }
+}
+
+// Only ADD brings a new bundle into being, and it's queued just as it was described.
+pub spec fn adds_as_asked(
+  before: State,
+  after: State,
+  ticket: Name,
+  command: Command,
+  now: Moment,
+) -> Bool {
+  if before.job_of(ticket) is not none { return true }
+  if command is :add(added, job, pieces) and added == ticket {
+    after.queued.row(ticket) is some(bundle)
+      and bundle.job == job
+      and bundle.pieces == pieces
+      and bundle.arrived == now
+  } else {
+    after.job_of(ticket) is none
+  }
+}
+
+// Nothing ends an offer but an answer from its station or the supervisor, and so time never does.
+pub spec fn ends_when_told(
+  before: State,
+  after: State,
+  id: Int,
+  caller: Name,
+  command: Command,
+) -> Bool {
+  outcome = after.outcomes.row(id) else return true
+  if before.outcomes.row(id) is not none { return true }
+  command == :settle(id, if outcome.verdict is :refused { :refuse } else { :accept })
+    and outcome.settled_by == caller
+    and (caller == outcome.offer.station or caller == "supervisor")
+}
+
 // Only a RETURN that names a bundle's latest handoff takes it back or changes its operation.
 pub spec fn keeps_operation(before: State, after: State, ticket: Name, command: Command) -> Bool {
   job = before.job_of(ticket) else return true

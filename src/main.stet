@@ -15,6 +15,7 @@ import ./talk
 
 // The claims on `commands.run` are about all that's saved, since nothing else makes a change.
 claim never uses saved_state.Database.change except [talk.respond]
+claim never uses talk.respond except [talk.handle_connection]
 
 data Options is cli.Cli {
   listen: net.Address,  // where stations connect

@@ -50,7 +50,9 @@ test "a queued bundle survives a power cut" {
 
 test "a caller without a valid token is turned away, and changes nothing" {
   with_server(() => {
-    for index, line in ["AUTH guess", "AUTH ", "AUTH", "ADD b1 polo collar 20"] {
+    token = token_of("supervisor")
+    near_misses: List<Text> = ["AUTH {token}x", "AUTH {token.first_bytes(token.size - 1)}", token]
+    for index, line in near_misses + ["AUTH guess", "AUTH ", "AUTH", "ADD b1 polo collar 20"] {
       reply = write_bytes("stranger-{index}", "{line}\nADD b1 polo collar 20\n", 10s)
       expect reply.bytes() == "ERR auth\n"
       expect reply.is_closed()

@@ -32,6 +32,15 @@ pub fn handle_connection(
   tokens: config.Tokens,
   policy: Policy,
 ) {
+  // Every request runs under the name that this connection's token belongs to.
+  claim before respond(name, _, limits) {
+    limits == policy and any auth_throttle.verify_token_text(_, _, _) returned outcome {
+      outcome is :valid(owner) and owner == name
+    }
+  }
+
+  claim auth_throttle.verify_token_text.calls.size <= 1
+
   caller = sign_in(edit connection, tokens) else return connection.send("ERR auth\n")
   connection.send("OK {caller}\n")
   loop {
@@ -66,6 +75,13 @@ fn sign_in(edit connection: listener.Connection, tokens: config.Tokens) -> Name?
 }
 
 fn respond(caller: Name, line: [u8], policy: Policy) -> Text {
+  claim before commands.run(_, name, command, limits, _) {
+    name == caller
+      and limits == policy
+      and protocol.parse(line) returns :command(parsed)
+      and identical(parsed, command)
+  }
+
   match protocol.parse(line) {
     :query(:bottlenecks) =>
       semaphore.with_permit(BottleneckReports, () => look_up(:bottlenecks, policy))

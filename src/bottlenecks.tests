@@ -56,3 +56,18 @@ test "only the 100 longest queues are listed" {
   expect lines(floor)
     == List.filled_by(100, i => "queue polo seam-{101 - i} no_station {101 - i} 0")
 }
+
+test "only the 100 oldest unanswered offers are listed" {
+  var floor = Floor {}
+  for id in 1..=101 { floor.add("b{id} polo collar 1") }
+  floor.now += 1h
+  floor.report("line-1", "101 polo polo:collar:0:1:0")
+  for id in 1..=101 {
+    expect floor.send("line-1", "CART c{id}").starts_with("OK {id} ")
+  }
+
+  floor.now += 10m
+  floor.report("line-1", "101 polo polo:collar:0:1:0")
+  expect lines(floor)
+    == List.filled_by(100, i => "offer {i + 1} b{i + 1} polo collar 1 line-1 c{i + 1}")
+}

@@ -167,6 +167,18 @@ test "each handoff is listed once, in the order of acceptance" {
   expect floor.send("cutting", "HANDOFFS {each(2, Int.max_value())}") == "OK 0"
 }
 
+test "handoffs are listed 100 at a time" {
+  var floor = Floor {}
+  for id in 1..=101 {
+    floor.add("b{id} polo collar 1")
+    floor.report("line-1", "1 polo polo:collar:0:1:0")
+    for line in ["CART c1", "ACCEPT {id}"] { expect floor.send("line-1", line).starts_with("OK") }
+  }
+
+  expect floor.send("cutting", "HANDOFFS 0").starts_with("OK 100\n1 ")
+  expect floor.send("cutting", "HANDOFFS 100").starts_with("OK 1\n101 ")
+}
+
 test "a bundle comes back for its next operation, and a late retry doesn't bring it back again" {
   var floor = floor_with_offer()
   expect floor.send("line-1", "ACCEPT 1") == "OK 2"

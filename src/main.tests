@@ -138,6 +138,23 @@ test "when a station accepts just as the supervisor refuses, only one of them is
   })
 }
 
+test "a report that races a handoff never frees the room that the bundle took" {
+  with_server(() => {
+    stock_the_floor()
+    expect send("line-1", "CART c1") == first_offer
+    replies = simulate(
+      only: [],
+      () => tasks.all(
+        () => send("line-1", "REPORT 1 40 polo polo:collar:0:1:0"),
+        () => send("supervisor", "ACCEPT 1"),
+      ),
+    )
+    station = send("cutting", "STATION line-1")
+    expect (replies == ("OK 2", "OK 3") and station == "OK 3 20 polo")
+      or (replies == ("ERR stale", "OK 2") and station == "OK 2 20 polo")
+  })
+}
+
 test "callers who ask for bottlenecks at once all get the report" {
   with_server(() => {
     expect send("cutting", "ADD b1 polo collar 20") == "OK queued"
@@ -190,5 +207,42 @@ test "whatever fails, what was confirmed is kept, and a retry hands the bundle o
     expect send("line-1", "ACCEPT 1") == "OK 2"
     expect send("cutting", "BUNDLE b1") == "OK polo collar 20 handed_over 1 line-1"
     expect send("line-1", "STATION line-1") == "OK 2 20 polo"
+  })
+}
+
+test "whatever fails, a confirmed refusal is final, and its bundle is queued once" {
+  with_server(() => {
+    stock_the_floor()
+    expect send("line-1", "CART c1") == first_offer
+    was_refused = simulate(() => send("line-1", "REFUSE 1") == "OK")
+
+    cut_power_and_restart()
+    if send("cutting", "BUNDLE b1") != "OK polo collar 20 queued" {
+      expect not was_refused
+      expect send("line-1", "CART c1") == first_offer
+      expect send("line-1", "REFUSE 1") == "OK"
+    }
+
+    expect send("supervisor", "ACCEPT 1") == "ERR settled"
+    expect send("supervisor", "BOTTLENECKS")
+      == "OK 2\nqueue polo collar no_report 60 0\nstation line-1 refused"
+  })
+}
+
+test "whatever fails, a confirmed return is kept, and so is the handoff before it" {
+  with_server(() => {
+    stock_the_floor()
+    expect send("line-1", "CART c1") == first_offer
+    expect send("line-1", "ACCEPT 1") == "OK 2"
+    handoffs = send("cutting", "HANDOFFS 0")
+    was_returned = simulate(() => send("line-1", "RETURN 1 hem") == "OK queued")
+
+    cut_power_and_restart()
+    place = send("cutting", "BUNDLE b1")
+    expect place == "OK polo hem 20 queued"
+      or (not was_returned and place == "OK polo collar 20 handed_over 1 line-1")
+    expect send("line-1", "RETURN 1 hem") == "OK queued"
+    expect send("cutting", "HANDOFFS 0") == handoffs
+    expect send("supervisor", "BOTTLENECKS") == "OK 1\nqueue polo hem no_station 20 0"
   })
 }

@@ -31,6 +31,10 @@ pub fn run(edit state: State, caller: Name, command: Command, policy: Policy, no
     }
   }
 
+  claim if succeeds {
+    every ticket: Name { promises.hands_over_safely(before, state, ticket) }
+  }
+
   // A free cart gets what routing chooses, and a cart that has an offer gets that one again.
   claim if command is :cart(cart)
       and before.is_free(cart)

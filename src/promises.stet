@@ -108,6 +108,15 @@ pub spec fn keeps_record(
   identical(station, earlier)
 }
 
+// A bundle is handed over only to a station that has machines and room for it at that moment.
+pub spec fn hands_over_safely(before: State, after: State, ticket: Name) -> Bool {
+  offer = after.handed_over.row(ticket) else return true
+  if before.handed_over.row(ticket) == offer { return true }
+  before.stations.row(offer.station) is some(station)
+    and station.machines_for(offer.bundle.job) > 0
+    and station.has_room_for(offer.bundle.pieces)
+}
+
 // A run starts when a report or a handoff changes a known station's style, and at no other time.
 pub spec fn times_run(before: State, after: State, name: Name, now: Moment) -> Bool {
   station = after.stations.row(name) else return true

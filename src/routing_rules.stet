@@ -163,26 +163,4 @@ proof fn empty_station_has_a_move(
   if not is_left_empty(station, backlogs, policy, now) { return }
   prove station.pieces_stuck() == 0
   prove every job: Job { station.pieces_for(job) == 0 }
-  prove not station.is_busy()
-  prove every job: Job {
-    every bundle: Waiting {
-      if lists(backlogs, job, bundle) { difference_at(station, job, backlogs) > 0 }
-    }
-  }
-
-  prove every job: Job {
-    every bundle: Waiting {
-      if is_owed(station, job, bundle, backlogs, policy, now) {
-        is_due(station, job, bundle, backlogs, policy, now)
-      }
-    }
-  }
-
-  prove any job: Job {
-    any bundle: Waiting {
-      welcomes(station, job, backlogs, policy, now)
-        and lists(backlogs, job, bundle)
-        and station.has_room_for(bundle.pieces)
-    }
-  }
 }

@@ -54,6 +54,10 @@ pub fn run(edit state: State, caller: Name, command: Command, policy: Policy, no
     every ticket: Name { promises.adds_as_asked(before, state, ticket, command, now) }
   }
 
+  claim if succeeds and before.is_valid() {
+    every ticket: Name { promises.keeps_wait(before, state, ticket, now) }
+  }
+
   // A stale report is always rejected, and a current one only if there's no place for its station.
   claim if command is :report(revision, _) {
     succeeds

@@ -1,6 +1,6 @@
 // What a request may do to the stored data. `commands.run` claims these of every request. They
 // aren't among the store's rules, because those can't see what was asked.
-import ./bundles { Job }
+import ./bundles { Bundle, Job }
 import ./names { Name }
 import ./offers { Offer }
 import ./outlook
@@ -74,6 +74,18 @@ pub spec fn keeps_operation(before: State, after: State, ticket: Name, command: 
   } else {
     after.handed_over.row(ticket) == offer
   }
+}
+
+// A bundle's wait starts when it's added, returned or refused again. Nothing else restarts it, or
+// the bundle might never become overdue.
+pub spec fn keeps_wait(before: State, after: State, ticket: Name, now: Moment) -> Bool {
+  bundle = after.queued.row(ticket) else return true
+  if before.queued.row(ticket) is some(earlier) { return bundle == earlier }
+  if before.offered.row(ticket) is some(offer) and not offer.bundle.was_refused {
+    return bundle == Bundle { ..offer.bundle, was_refused: true }
+  }
+
+  bundle.arrived == now and not bundle.was_refused
 }
 
 // A station's record is its own last report, plus what it has accepted since. Both raise its

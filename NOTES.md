@@ -14,6 +14,10 @@ SPEC.md is a short brief. These are the guesses that the owner should look at fi
 3. No bundle is lost, doubled or split. Each is queued here, offered or handed over, and only one of those.
 4. An offer keeps its bundle, its cart and its room until its station or the supervisor says how it ended.
 5. An outcome is final, and a confirmed one survives a crash or a power cut.
+6. A bundle's place agrees with its offer's outcome, and only RETURN changes its operation.
+7. A station's record is its last report plus what it has accepted since. A stale report never replaces it.
+8. A busy station is offered no other style during its minimum run.
+9. A free cart gets a bundle whenever one can go, and an overdue one first.
 
 ## Other rules
 - A refused bundle keeps its turn once. After a second refusal it goes to the back and its wait starts again, so that it can't block its queue.

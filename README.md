@@ -74,13 +74,37 @@ A station is counted as if it had accepted its open offers. It gets nothing if i
        (pieces here − pieces there) × machines × 60 / (60 + setup minutes)
 
 ## What's proved, and what's tested
-These are proved, taking the store library on trust:
-- No change loses a bundle, puts it in two places, or alters its size or style.
-- An offer is made only to a station that has machines for the bundle, and room for it beside its other open offers. A handoff never leaves a station over its capacity, or gives it work that it has no machines for. Both go by the node's record of the station. That the record matches its reports is only tested.
-- An offer stays unchanged until its outcome is saved, and an outcome is never changed or removed.
-- An offer is settled only in the name of its station or the supervisor. Signing in is only tested.
-- Routing sends no other style to a busy station during its minimum run. When a run starts is only tested.
+### Proved
+Of every change to the saved data (src/state_rules.stet):
+- No bundle is lost, put in two places, or altered in size or style.
+- Only a queued bundle is offered, and an offer stays unchanged until its outcome is saved.
+- A bundle is handed over only by the acceptance of its offer. An outcome ends its offer in the same change, and leaves the bundle handed over if it was accepted, or queued if it was refused.
+- An outcome is never changed or removed.
 
-The rules about bundles, new offers and outcomes are also checked before each change is saved.
+Of every request that writes (src/promises.stet):
+- Only ADD makes a bundle. Only a RETURN that names its latest handoff takes it back or changes its operation. Its wait starts again only then, or on a second refusal.
+- A station's record is its own last report, plus what it has accepted since. Each of those raises its revision, and a report for any other revision is rejected.
+- Only CART makes an offer, and only for a cart that has none. The station's report is recent, and it has refused nothing since. It has machines for the bundle, and room beside its other open offers. At the handoff it has machines and room for that bundle.
+- A run starts when a known station's report, a handoff or an open offer changes its style. CART offers no other style to a busy station during its minimum run.
+- Only an answer from the offer's station or the supervisor ends an offer.
+- Within the node's limits, these aren't rejected: the ADD of a new ticket, a current REPORT, any CART, the RETURN of a bundle that's away, and from its station or the supervisor, the REFUSE of an open offer or an ACCEPT that fits.
+- A request runs under the name that the library gave for its connection's token.
 
-The rest is only tested. Which bundle goes where, and that one goes at all, is compared with a plain model over random shifts. Crashes, power cuts, a bad disk and races are simulated. Parsing and bottleneck reports have examples, and test/run.stet fills the built server to its limits.
+Of what CART saves for a free cart, while there's a place for another offer (src/routing_rules.stet):
+- It follows the four steps of "How it chooses", from the saved bundles, stations and offers, except that ties and the choice of station for an overdue bundle are only tested. It answers `OK none` only if those steps let no bundle go.
+- An overdue bundle that can go is sent before any that's newer or isn't overdue. Otherwise the greatest weight wins.
+- It never answers `OK none` while a believed station has no work and no offers, and a bundle that it could sew and hold is queued.
+
+### Where the proofs stop
+- They take Stet's libraries on trust: the store, and the check of a token. That a queue's length counts each bundle only once rests on the store's index.
+- They start from a parsed request and the time that it's given, and from data that this program saved. They say nothing of a request that panics, which saves nothing.
+- They show what a request saves, and not that it reaches the disk.
+- "Older" means an earlier turn. That turns follow the order of arrival is only tested.
+
+### Checked at run time
+The rules in src/state_rules.stet are also checked before each change is saved. One of them adds up a station's open offers again, by the store's index. That sum is checked and not proved.
+
+### Only tested
+- Random shifts compare every reply with a plain model. They use every request but AUTH, with repeats, stale reports, wrong callers, the supervisor, the style `-` and a clock that's set back. They and the examples are what check the numbers of handoffs, repeats of requests other than CART, the wording of replies, and all the requests that only read.
+- Crashes, power cuts, a bad disk and races are simulated.
+- Parsing, wrong tokens and the lengths of listings have examples, and test/run.stet fills the built server to its limits.

@@ -13,7 +13,7 @@ import ./policy { Policy }
 import ./state { database }
 import ./talk
 
-// The claims on `commands.run` are about all that's saved, since nothing else makes a change.
+// The claims in talk and on `commands.run` would miss a change that was made anywhere else.
 claim never uses saved_state.Database.change except [talk.respond]
 claim never uses talk.respond except [talk.handle_connection]
 

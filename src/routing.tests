@@ -230,3 +230,49 @@ test "a bundle that was stamped by a fast clock doesn't hide an overdue one behi
   floor.report("line-1", "2000 polo polo:collar:500:1:0")
   expect floor.next_move() == "overdue to line-1"
 }
+
+// ## Offers that nobody answers
+
+// line-1 is on polos and holds nothing. A cart left for it ten minutes ago with 20 polos, and
+// hasn't been heard of since.
+fn floor_with_a_lost_cart() -> Floor {
+  var floor = Floor {}
+  floor.add("lost polo collar 20")
+  floor.report("line-1", "100 polo polo:collar:0:1:5 tee:hem:0:1:5")
+  expect floor.send("line-1", "CART c1") == "OK 1 lost polo collar 20 line-1 c1"
+  floor.now += 10m
+  floor.report("line-1", "100 polo polo:collar:0:1:5 tee:hem:0:1:5")
+  floor
+}
+
+test "a lost cart doesn't pull a line back to the style that it has just left" {
+  var floor = floor_with_a_lost_cart()
+  floor.add("tees tee hem 10")
+  expect floor.send("line-1", "CART c2") == "OK 2 tees tee hem 10 line-1 c2"
+  expect floor.send("line-1", "ACCEPT 2") == "OK 3"
+  floor.add("polos polo collar 60")
+  expect floor.next_move() == "none"
+  expect floor.send("line-1", "STATION line-1") == "OK 3 70 tee"
+}
+
+test "a lost cart doesn't keep a line from the style that it's set up for" {
+  var floor = floor_with_a_lost_cart()
+  floor.report("line-1", "100 tee polo:collar:0:1:5 tee:hem:0:1:5")
+  floor.add("tees tee hem 10")
+  expect floor.next_move() == "tees to line-1"
+}
+
+test "a lost cart's bundle isn't part of a line's backlog" {
+  var floor = floor_with_a_lost_cart()
+  floor.add("polos polo collar 20")
+  expect floor.next_move() == "polos to line-1"
+}
+
+test "an empty line doesn't wait for room that a lost cart is keeping" {
+  var floor = floor_with_a_lost_cart()
+  floor.add("large polo collar 81")
+  floor.now += 24h
+  floor.report("line-1", "100 polo polo:collar:0:1:5")
+  floor.add("small polo collar 80")
+  expect floor.next_move() == "small to line-1"
+}

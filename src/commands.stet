@@ -117,6 +117,10 @@ pub fn next_move(state: State, policy: Policy, now: Moment) -> Move? {
     promises.may_send(state, move.bundle.ticket, move.station, policy, now)
   }
 
+  claim if succeeds and result is some(move) {
+    not promises.breaks_run(state, move.bundle.ticket, move.station, policy, now)
+  }
+
   claim if succeeds and result is none {
     every name: Name {
       every ticket: Name { not promises.is_starved(state, name, ticket, policy, now) }

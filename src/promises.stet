@@ -209,8 +209,32 @@ pub spec fn repeats_offer(state: State, cart: Name, reply: Str) -> Bool {
   }
 }
 
-// The harm that the node is there to prevent: a line stands empty while a bundle that it could sew
-// waits here.
+// ## The two harms that the node is there to prevent
+// These go by what a station has itself reported or accepted, and not by routing's view of it.
+
+// A busy line has just changed its style, and is sent a bundle of another. That costs it no further
+// change only if a cart has lately left for it with that style.
+pub spec fn breaks_run(
+  state: State,
+  ticket: Name,
+  name: Name,
+  policy: Policy,
+  now: Moment,
+) -> Bool {
+  station = state.stations.row(name) else return false
+  bundle = state.queued.row(ticket) else return false
+  station.is_busy()
+    and station.style is not none
+    and station.style != bundle.job.style
+    and station.run_started is some(start)
+    and is_within(start, policy.min_run, now)
+    and not any (_, offer) in state.offers_to(name) {
+      offer.bundle.job.style == bundle.job.style and is_within(offer.made, policy.max_silence, now)
+    }
+}
+
+// A line stands empty, and no cart has lately left for it, while a bundle that it could sew waits
+// here.
 pub spec fn is_starved(
   state: State,
   name: Name,
@@ -220,9 +244,10 @@ pub spec fn is_starved(
 ) -> Bool {
   station = state.stations.row(name) else return false
   bundle = state.queued.row(ticket) else return false
+  offers = state.offers_to(name)
   policy.trusts(station, now)
     and station.pieces_held() == 0
-    and state.offers_to(name).is_empty()
+    and offers.all(((_, offer)) => not is_within(offer.made, policy.max_silence, now))
     and station.machines_for(bundle.job) > 0
-    and bundle.pieces <= station.capacity
+    and station.has_room_for(outlook.pieces_in(offers) + bundle.pieces)
 }

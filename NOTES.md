@@ -16,8 +16,8 @@ SPEC.md is a short brief. These are the guesses that the owner should look at fi
 5. An outcome is final, and a confirmed one survives a crash or a power cut.
 6. A bundle's place agrees with its offer's outcome, and only RETURN changes its operation.
 7. A station's record is its last report plus what it has accepted since. A stale report never replaces it.
-8. A busy station is offered no other style during its minimum run.
-9. A free cart gets a bundle whenever one can go, and an overdue one first.
+8. A busy station is offered no other style during its minimum run, unless that style is already on its way to it.
+9. A free cart gets a bundle whenever one can go, and an overdue one first. An unanswered offer costs its station only that offer's room.
 
 ## Other rules
 - A refused bundle keeps its turn once. After a second refusal it goes to the back and its wait starts again, so that it can't block its queue.

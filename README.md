@@ -9,7 +9,7 @@ A transfer station for garment bundles. Sewing lines report their queues to it o
 
 | Flag | Default | How long |
 |-|-|-|
-| `--max-silence` | `10m` | a station's report is believed |
+| `--max-silence` | `10m` | a station's report is believed, and an offer is expected to arrive |
 | `--min-run` | `30m` | a station keeps a style that it has changed to |
 | `--max-wait` | `1h` | a bundle waits before it's overdue |
 
@@ -65,7 +65,7 @@ src/rejection.stet explains most errors, and a rejected request changes nothing.
 A name is 1 to 40 ASCII letters, digits and `-_./`, but not a lone `-`. A bundle has up to 10,000 pieces. A report has up to 64 queues, with up to 10,000,000 pieces, 1,000 machines and 1,440 minutes of setup. The node holds 256 stations, 50,000 bundles and 1,000 open offers, and a choice then takes up to about 0.1 s. Its history is on disk, and has no limit.
 
 ## How it chooses
-A station is counted as if it had accepted its open offers. It gets nothing if its report is too old, or if it has refused an offer since.
+A station is counted as if it had accepted the offers that are on their way. One that has had no answer for `--max-silence` keeps its room, but no longer counts as the station's work or sets its style. A station gets nothing if its report is too old, or if it has refused an offer since.
 1. A bundle can go only where there are machines for its style and operation, and room for all of it.
 2. After a change of style, a station gets no other style for `--min-run`, unless it would otherwise stand idle.
 3. Overdue bundles go first, oldest first, whatever the backlogs. Each goes where the setup is shortest, and then the queue per machine. If one will fit once a station has sewn what it holds, that station saves its room for it.
@@ -85,7 +85,7 @@ Of every request that writes (src/promises.stet):
 - Only ADD makes a bundle. Only a RETURN that names its latest handoff takes it back or changes its operation. Its wait starts again only then, or on a second refusal.
 - A station's record is its own last report, plus what it has accepted since. Each of those raises its revision, and a report for any other revision is rejected.
 - Only CART makes an offer, and only for a cart that has none. The station's report is recent, and it has refused nothing since. It has machines for the bundle, and room beside its other open offers. At the handoff it has machines and room for that bundle.
-- A run starts when a known station's report, a handoff or an open offer changes its style. CART offers no other style to a busy station during its minimum run.
+- A run starts when a known station's report, a handoff or an offer that's on its way changes its style. During its minimum run, CART offers a busy station only the style that it will be on once those offers have arrived.
 - Only an answer from the offer's station or the supervisor ends an offer.
 - Within the node's limits, these aren't rejected: the ADD of a new ticket, a current REPORT, any CART, the RETURN of a bundle that's away, and from its station or the supervisor, the REFUSE of an open offer or an ACCEPT that fits.
 - A request runs under the name that the library gave for its connection's token.
@@ -93,7 +93,7 @@ Of every request that writes (src/promises.stet):
 Of what CART saves for a free cart, while there's a place for another offer (src/routing_rules.stet):
 - It follows the four steps of "How it chooses", from the saved bundles, stations and offers, except that ties and the choice of station for an overdue bundle are only tested. It answers `OK none` only if those steps let no bundle go.
 - An overdue bundle that can go is sent before any that's newer or isn't overdue. Otherwise the greatest weight wins.
-- It never answers `OK none` while a believed station has no work and no offers, and a bundle that it could sew and hold is queued.
+- It never answers `OK none` while a believed station holds nothing and has nothing on its way, and a bundle is queued that it could sew, and hold beside its unanswered offers.
 
 ### Where the proofs stop
 - They take Stet's libraries on trust: the store, and the check of a token. That a queue's length counts each bundle only once rests on the store's index.

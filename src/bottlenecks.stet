@@ -22,7 +22,7 @@ type Cause =
 pub fn report(state: State, policy: Policy, now: Moment) -> List<Text> {
   backlogs = state.backlogs(policy, now)
   var causes = Map<Job, Cause>(), station_lines = List<Text>()
-  for name, station in state.stations_with_offers(now) {
+  for name, station in state.stations_with_offers(policy, now) {
     intake = Intake(station, backlogs, policy, now)
     var is_full = false
     for job, queue in station.queues {

@@ -105,14 +105,18 @@ fn load_cart(edit state: State, cart: Name, policy: Policy, now: Moment) -> Text
   }
 
   move = next_move(state, policy, now) else return "OK none"
-  offer = state.make_offer(move.bundle.ticket, move.station, cart, now)
+  offer = state.make_offer(move.bundle.ticket, move.station, cart, policy, now)
   "OK {offer.slip(move.bundle.ticket)}"
 }
 
 pub fn next_move(state: State, policy: Policy, now: Moment) -> Move? {
   claim succeeds
-    and result
-      == routing.choose(state.backlogs(policy, now), state.stations_with_offers(now), policy, now)
+    and result == routing.choose(
+      state.backlogs(policy, now),
+      state.stations_with_offers(policy, now),
+      policy,
+      now,
+    )
   claim if succeeds and result is some(move) {
     promises.may_send(state, move.bundle.ticket, move.station, policy, now)
   }
@@ -128,7 +132,7 @@ pub fn next_move(state: State, policy: Policy, now: Moment) -> Move? {
   }
 
   queues = state.backlogs(policy, now)
-  stations = state.stations_with_offers(now)
+  stations = state.stations_with_offers(policy, now)
   prove every name: Name {
     every ticket: Name {
       if promises.is_starved(state, name, ticket, policy, now) {

@@ -79,7 +79,12 @@ fn Line.pile_for(self, cloth: Cloth) -> Pile? {
 fn Model.line_with_trips(self, number: Int) -> Line {
   var line = copy @lines[number]
   for trip in @open {
-    if trip.line == number { line.receive(trip.cloth, trip.made) }
+    if trip.line != number { continue }
+    if @has_passed(10, since: trip.made) {
+      line.capacity -= trip.cloth.pieces
+    } else {
+      line.receive(trip.cloth, trip.made)
+    }
   }
 
   line

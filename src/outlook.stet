@@ -1,15 +1,24 @@
-// A station as it will be if it accepts all of its open offers. This is what reserves their room.
+// A station as it will be once the offers that are on their way have arrived. An unanswered offer
+// may never arrive, so it only keeps its room.
 import ./bundles { Job }
 import ./names { Name }
 import ./offers { Offer }
 import ./stations { Station }
 
-// `offers` has the station's open offers and their tickets, oldest first.
-pub fn with_offers(stored: Station, offers: [(Name, Offer)], now: Moment) -> Station {
-  claim describes(result, stored, offers, now)
+// `offers` has those that are on their way and their tickets, oldest first. `reserved` is the room
+// that all of the station's open offers keep.
+pub fn with_offers(
+  stored: Station,
+  offers: [(Name, Offer)],
+  reserved: Int,
+  now: Moment,
+) -> Station {
+  claim describes(result, stored, offers, reserved, now)
 
   var station = copy stored
+  station.capacity -= reserved - offers.sum(((_, offer)) => offer.bundle.pieces)
   for done, (_, offer) in offers {
+    invariant station.capacity == stored.capacity - reserved + pieces_in(offers)
     invariant counts_pieces(station, stored, offers[..done])
     invariant follows_style(station, stored, offers[..done], now)
 
@@ -23,14 +32,16 @@ pub spec fn describes(
   station: Station,
   stored: Station,
   offers: [(Name, Offer)],
+  reserved: Int,
   now: Moment,
 ) -> Bool {
-  counts_pieces(station, stored, offers) and follows_style(station, stored, offers, now)
+  station.capacity - station.pieces_held() == stored.capacity - stored.pieces_held() - reserved
+    and counts_pieces(station, stored, offers)
+    and follows_style(station, stored, offers, now)
 }
 
 spec fn counts_pieces(station: Station, stored: Station, offers: [(Name, Offer)]) -> Bool {
-  station.capacity == stored.capacity
-    and station.reported == stored.reported
+  station.reported == stored.reported
     and station.has_refused == stored.has_refused
     and station.revision == stored.revision
     and station.pieces_held() == stored.pieces_held() + pieces_in(offers)

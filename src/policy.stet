@@ -42,7 +42,7 @@ pub fn Policy.is_overdue(self, arrived: Moment, now: Moment) -> Bool {
   not is_recent(arrived, @max_wait, now)
 }
 
-// Such an offer is only reported. It stays reserved.
+// Such an offer stays reserved, but its bundle is no longer expected at its station.
 pub fn Policy.is_unanswered(self, offer: Offer, now: Moment) -> Bool {
   not is_recent(offer.made, @max_silence, now)
 }

@@ -164,15 +164,15 @@ pub spec fn offers_safely(
 pub spec fn may_send(state: State, ticket: Name, name: Name, policy: Policy, now: Moment) -> Bool {
   bundle = state.queued.row(ticket) else return false
   station = state.stations.row(name) else return false
-  offers = state.offers_to(name)
+  coming = state.offers_on_the_way(name, policy, now)
   policy.trusts(station, now)
     and station.machines_for(bundle.job) > 0
-    and station.has_room_for(outlook.pieces_in(offers) + bundle.pieces)
-    and (outlook.style_after(station, offers) == bundle.job.style
-      or not (is_busy(station, offers) and is_in_run(station, offers, policy, now)))
+    and station.has_room_for(outlook.pieces_in(state.offers_to(name)) + bundle.pieces)
+    and (outlook.style_after(station, coming) == bundle.job.style
+      or not (is_busy(station, coming) and is_in_run(station, coming, policy, now)))
 }
 
-// Whether the station has work that it can do, or has been offered some.
+// Whether the station has work that it can do, or some on its way.
 spec fn is_busy(station: Station, offers: [(Name, Offer)]) -> Bool {
   any job: Job {
     station.machines_for(job) > 0 and station.pieces_for(job) + outlook.pieces_for(job, offers) > 0

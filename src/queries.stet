@@ -12,7 +12,7 @@ const page_size = 100
 // Returns the reply.
 pub fn run(state: State, query: Query, policy: Policy, now: Moment) -> Text {
   match query {
-    :station(name) => describe_station(state, name, now)
+    :station(name) => describe_station(state, name, policy, now)
     :offers(station) => list_offers(state, station)
     :bundle(ticket) => describe_bundle(state, ticket)
     :handoffs(after) => list_handoffs(state, after)
@@ -26,8 +26,8 @@ fn listing(lines: [Text]) -> Text {
   reply
 }
 
-fn describe_station(state: State, name: Name, now: Moment) -> Text {
-  station = state.station_with_offers(name, now)
+fn describe_station(state: State, name: Name, policy: Policy, now: Moment) -> Text {
+  station = state.station_with_offers(name, policy, now)
   "OK {station.revision} {station.room()} {station.style else protocol.no_style}"
 }
 

@@ -276,3 +276,11 @@ test "an empty line doesn't wait for room that a lost cart is keeping" {
   floor.add("small polo collar 80")
   expect floor.next_move() == "small to line-1"
 }
+
+test "a lost cart still keeps its room" {
+  var floor = floor_with_a_lost_cart()
+  floor.add("large polo collar 81")
+  expect floor.next_move() == "none"
+  floor.report("line-1", "5 polo polo:collar:0:1:5")
+  expect floor.send("line-1", "STATION line-1") == "OK 3 -15 polo"
+}

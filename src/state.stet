@@ -96,25 +96,46 @@ pub fn State.offers_to(self, name: Name) -> List<(Name, Offer)> {
   @offered.all_with_key(it => it.station, name).to_list().sorted_by(((_, offer)) => offer.id)
 }
 
-pub fn State.station_with_offers(self, name: Name, now: Moment) -> Station {
-  claim succeeds == (@stations.row(name) is not none)
-  claim if succeeds {
-    @stations.row(name) is some(stored) and outlook.describes(result, stored, @offers_to(name), now)
-  }
+// The same, without those that have gone unanswered.
+pub fn State.offers_on_the_way(
+  self,
+  name: Name,
+  policy: Policy,
+  now: Moment,
+) -> List<(Name, Offer)> {
+  claim result
+    == @offers_to(name).filter(((_, offer)) => is_within(offer.made, policy.max_silence, now))
 
-  stored = @stations.get(name) else fail Rejection.missing
-  outlook.with_offers(stored, @offers_to(name), now)
+  @offers_to(name).filter(((_, offer)) => not policy.is_unanswered(offer, now))
 }
 
-pub fn State.stations_with_offers(self, now: Moment) -> Map<Name, Station> {
+spec fn State.is_outlook_of(
+  self,
+  station: Station,
+  name: Name,
+  policy: Policy,
+  now: Moment,
+) -> Bool {
+  reserved = outlook.pieces_in(@offers_to(name))
+  @stations.row(name) is some(stored)
+    and outlook.describes(station, stored, @offers_on_the_way(name, policy, now), reserved, now)
+}
+
+pub fn State.station_with_offers(self, name: Name, policy: Policy, now: Moment) -> Station {
+  claim succeeds == (@stations.row(name) is not none)
+  claim if succeeds { @is_outlook_of(result, name, policy, now) }
+
+  stored = @stations.get(name) else fail Rejection.missing
+  reserved = @offers_to(name).sum(((_, offer)) => offer.bundle.pieces)
+  outlook.with_offers(stored, @offers_on_the_way(name, policy, now), reserved, now)
+}
+
+pub fn State.stations_with_offers(self, policy: Policy, now: Moment) -> Map<Name, Station> {
   claim succeeds and every name: Name { result.has(name) == (@stations.row(name) is not none) }
-  claim succeeds and every name, station in result {
-    @stations.row(name) is some(stored)
-      and outlook.describes(station, stored, @offers_to(name), now)
-  }
+  claim succeeds and every name, station in result { @is_outlook_of(station, name, policy, now) }
 
   var by_name = Map<Name, Station>()
-  for name in @stations.all().keys() { by_name[name] = @station_with_offers(name, now) }
+  for name in @stations.all().keys() { by_name[name] = @station_with_offers(name, policy, now) }
   by_name
 }
 
@@ -208,7 +229,14 @@ pub spec fn State.is_free(self, cart: Name) -> Bool {
 }
 
 // Routing only proposes an offer, so this checks for itself that the station can take the bundle.
-pub fn State.make_offer(edit self, ticket: Name, station: Name, cart: Name, now: Moment) -> Offer {
+pub fn State.make_offer(
+  edit self,
+  ticket: Name,
+  station: Name,
+  cart: Name,
+  policy: Policy,
+  now: Moment,
+) -> Offer {
   // The station can do the bundle's job, and has room for it beside its earlier offers.
   claim if succeeds {
     @stations.row(result.station) is some(receiver)
@@ -241,7 +269,7 @@ pub fn State.make_offer(edit self, ticket: Name, station: Name, cart: Name, now:
 
   if @offered.size() >= max_open_offers { fail Rejection.limit }
   bundle = @queued.get(ticket) else fail Rejection.missing
-  @station_with_offers(station, now).check_can_take(bundle)
+  @station_with_offers(station, policy, now).check_can_take(bundle)
 
   @last_offer += 1
   offer = Offer { id: @last_offer, bundle, station, cart, made: now }

@@ -24,7 +24,7 @@ pub data Report {
 
 // A station's latest report, with the bundles that it has received since.
 pub data Station {
-  capacity: Pieces,
+  capacity: Int,  // In its outlook, this leaves out the room that unanswered offers keep.
   style: Name?,
   run_started: Moment?,  // When it changed to that style, if this node saw it change.
   queues: Map<Job, Queue>,

@@ -140,6 +140,26 @@ test "a change of style that a station reports starts a run too" {
   expect floor.next_move() == "none"
 }
 
+test "a busy station keeps its style and its run through a report that names no style" {
+  var floor = floor_after_a_change()
+  expect floor.send("line-1", "ACCEPT 1") == "OK 2"
+  floor.now += 30m - 1ms
+  floor.report("line-1", "2000 - polo:collar:1:1:5 tee:hem:0:1:5")
+  expect floor.next_move() == "none"
+  expect floor.send("line-1", "STATION line-1") == "OK 3 1999 polo"
+  floor.now += 1ms
+  expect floor.next_move() == "tees to line-1"
+}
+
+test "an idle station that names no style has none" {
+  var floor = floor_after_a_change()
+  expect floor.send("line-1", "ACCEPT 1") == "OK 2"
+  floor.add("more-polos polo collar 1")
+  floor.report("line-1", "2000 - polo:collar:0:1:5 tee:hem:0:1:5 polo:cuff:50:0:5")
+  expect floor.next_move() == "tees to line-1"
+  expect floor.send("line-1", "STATION line-1") == "OK 3 1950 -"
+}
+
 test "a run that began under a fast clock doesn't cancel the next one" {
   var floor = Floor { now: Moment.epoch() + 24h }
   floor.report("line-1", "2000 vest")

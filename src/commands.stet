@@ -26,6 +26,10 @@ pub fn run(edit state: State, caller: Name, command: Command, policy: Policy, no
   }
 
   claim if succeeds {
+    every name: Name { promises.keeps_a_style(before, state, name) }
+  }
+
+  claim if succeeds {
     every ticket: Name {
       promises.offers_safely(before, state, ticket, command, policy, now)
     }

@@ -140,6 +140,13 @@ pub spec fn times_run(before: State, after: State, name: Name, now: Moment) -> B
   }
 }
 
+// A minimum run holds a station to its style, so one that has work to do never loses its style.
+pub spec fn keeps_a_style(before: State, after: State, name: Name) -> Bool {
+  station = after.stations.row(name) else return true
+  earlier = before.stations.row(name) else return true
+  earlier.style is none or station.style is not none or not station.is_busy()
+}
+
 // An offer is made only by CART, for a cart that has none, and to a station that may be sent it.
 pub spec fn offers_safely(
   before: State,

@@ -25,7 +25,7 @@ SPEC.md is a short brief. These are the guesses that the owner should look at fi
 - A tie goes to the older bundle, and then to the first station by name. Weights are rounded down to thousandths.
 - Of two stuck queues that are equally long, BOTTLENECKS lists first the one with the older bundle.
 - A change of style that a station reports starts a minimum run too. Its first report doesn't.
-- A station whose style is `-` is in no minimum run, and every bundle costs it a setup.
+- A station has no style if it has never had one, or has reported `-` while idle. It's then in no minimum run, and every bundle costs it a setup.
 - A station may report more than its capacity. Its room is then negative, and it gets nothing.
 - A ticket names one bundle for ever, and names are case-sensitive. ADD of a known bundle only says where it is.
 - No bundle or station can be deleted. To clear a damaged or mistyped bundle, have a repair station report its style and operation, and accept it.

@@ -51,7 +51,7 @@ A request is one line of words. The reply is `OK …` or `ERR word`, and a listi
 
 - A **place** is `queued`, `offered offer station` or `handed_over offer station`.
 - A **slip** is `offer ticket style operation pieces station cart`.
-- A report's **queue** is `style:operation:pieces:machines:setup-minutes`, and counts all that the station has accepted and not yet sewn. Its **capacity** is in pieces, for all queues together. Its **style** is what it will be set up for once it has sewn what it holds, or `-`.
+- A report's **queue** is `style:operation:pieces:machines:setup-minutes`, and counts all that the station has accepted and not yet sewn. Its **capacity** is in pieces, for all queues together. Its **style** is what it will be set up for once it has sewn what it holds, or `-` for none. While it has work to do, `-` leaves its style as it was.
 - A station's **revision** starts at 0, and rises with each report and handoff. A report has to quote the current one, so that a late report can't show room that's been filled. After `ERR stale`, ask `STATION`, count again and report.
 
 src/rejection.stet explains most errors, and a rejected request changes nothing. The connection is closed after `unknown`, `auth`, `too_long`, `busy` (too many connections) and `down` (the store failed), and after 15 idle minutes. After `down` or no reply, a write may have been saved, and it's safe to send it again. A cart that has an open offer always gets that same offer.
@@ -83,7 +83,7 @@ Of every change to the saved data (src/state_rules.stet):
 
 Of every request that writes (src/promises.stet):
 - Only ADD makes a bundle. Only a RETURN that names its latest handoff takes it back or changes its operation. Its wait starts again only then, or on a second refusal.
-- A station's record is its own last report, plus what it has accepted since. Each of those raises its revision, and a report for any other revision is rejected.
+- A station's record is its own last report, plus what it has accepted since. Each of those raises its revision, and a report for any other revision is rejected. A busy station that reports `-` keeps its style.
 - Only CART makes an offer, and only for a cart that has none. The station's report is recent, and it has refused nothing since. It has machines for the bundle, and room beside its other open offers. At the handoff it has machines and room for that bundle.
 - A run starts when a known station's report, a handoff or an offer that's on its way changes its style. During its minimum run, CART offers a busy station only the style that it will be on once those offers have arrived.
 - Only an answer from the offer's station or the supervisor ends an offer.

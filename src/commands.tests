@@ -2,13 +2,15 @@ import ./floor { Floor }
 
 // ## Reports
 
-test "a report replaces all of the last one" {
+test "a report replaces the last one, though a busy station keeps a style" {
   var floor = Floor {}
   expect floor.send("cutting", "STATION line-1") == "ERR missing"
   expect floor.send("line-1", "REPORT 0 100 polo polo:collar:30:4:15 tee:hem:5:1:0") == "OK 1"
   expect floor.send("cutting", "STATION line-1") == "OK 1 65 polo"
   expect floor.send("line-1", "REPORT 1 40 - tee:hem:50:1:0") == "OK 2"
-  expect floor.send("cutting", "STATION line-1") == "OK 2 -10 -"
+  expect floor.send("cutting", "STATION line-1") == "OK 2 -10 polo"
+  expect floor.send("line-1", "REPORT 2 40 -") == "OK 3"
+  expect floor.send("cutting", "STATION line-1") == "OK 3 40 -"
 }
 
 test "a report that arrives after a newer one is rejected" {

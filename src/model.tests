@@ -226,13 +226,9 @@ fn Model.add(edit self, cloth: Cloth) -> Text {
 fn Model.report(edit self, number: Int, counted: Line) -> Text {
   edit line = @lines[number]
   if counted.revision != line.revision { return "ERR stale" }
-  changes: List<Int> = if line.revision > 0 and counted.style != line.style {
-    [@now]
-  } else {
-    line.changes
-  }
-
-  line = Line { ..counted, changes, reported: @now, revision: line.revision + 1 }
+  style: Text = if counted.style == "-" and counted.work() > 0 { line.style } else { counted.style }
+  changes: List<Int> = if line.revision > 0 and style != line.style { [@now] } else { line.changes }
+  line = Line { ..counted, style, changes, reported: @now, revision: line.revision + 1 }
   "OK {line.revision}"
 }
 

@@ -103,7 +103,7 @@ pub spec fn keeps_record(
       and not (command is :report(_, _) and name == caller)
   has_advanced = station.revision == before.revision_of(name) + 1
   if command is :report(_, report) and name == caller {
-    return station.repeats(report, now) and has_advanced
+    return station.repeats(report, before.stations.row(name)?.style, now) and has_advanced
   }
 
   earlier = before.stations.row(name) else return false

@@ -38,6 +38,9 @@ pub fn Station.from_report(take report: Report, previous: Station?, now: Moment)
   var station = Station { capacity, style, run_started: none, queues, reported: now, revision: 1 }
   if previous is some(earlier) {
     station.revision = earlier.revision + 1
+
+    // Otherwise a busy station that doesn't name its style could change it with every cart.
+    if station.style is none and station.workable_load() > 0 { station.style = earlier.style }
     station.run_started = if station.style == earlier.style { earlier.run_started } else { now }
   }
 
@@ -79,10 +82,11 @@ pub spec fn Station.is_busy(self) -> Bool {
   any job: Job { @machines_for(job) > 0 and @pieces_for(job) > 0 }
 }
 
-// Whether the record is just what the report says, and is believed from `now`.
-pub spec fn Station.repeats(self, report: Report, now: Moment) -> Bool {
+// Whether the record is just what the report says, and is believed from `now`. A busy station that
+// names no style keeps its last.
+pub spec fn Station.repeats(self, report: Report, last_style: Name?, now: Moment) -> Bool {
   @capacity == report.capacity
-    and @style == report.style
+    and @style == (if report.style is none and @is_busy() { last_style } else { report.style })
     and identical(@queues, report.queues)
     and @reported == now
     and not @has_refused

@@ -39,6 +39,15 @@ test "room that's being saved for an overdue bundle holds up the other queues" {
     == ["queue polo collar no_room 20 1", "queue polo hem no_room 1 0", "station line-1 full"]
 }
 
+test "a station isn't full just because a bundle is larger than it could ever hold" {
+  var floor = floor_with_polos()
+  floor.add("b2 polo collar 5")
+  floor.report("line-1", "19 polo polo:collar:{each(0, 14)}:1:0")
+  expect lines(floor) == ["queue polo collar no_room 25 0"]
+  floor.report("line-1", "19 polo polo:collar:15:1:0")
+  expect lines(floor) == ["queue polo collar no_room 25 0", "station line-1 full"]
+}
+
 test "a silent station, its unanswered offer and a refusal are all reported" {
   var floor = floor_with_polos()
   floor.report("line-1", "100 polo polo:collar:0:1:0")

@@ -160,6 +160,12 @@ fn Model.queues(self) -> List<List<Cloth>> {
     .sorted_by(queue => -queue.sum(cloth => cloth.pieces))
 }
 
+// Whether what the line holds keeps out a bundle that would be next for it if it were empty.
+fn Model.is_full(self, line: Line) -> Bool {
+  next = @queues().filter_map(queue => queue.first_where(cloth => cloth.pieces <= line.capacity))
+  next.any(cloth => @holdup_at(line, cloth) is :no_room)
+}
+
 fn Model.bottlenecks(self) -> List<Text> {
   lines = List.filled_by(3, number => @line_with_trips(number))
   queues = @queues()
@@ -179,7 +185,7 @@ fn Model.bottlenecks(self) -> List<Text> {
       stuck.push("station line-{number} refused")
     } else if @is_silent(line) {
       stuck.push("station line-{number} silent")
-    } else if queues.any(queue => @holdup_at(line, queue[0]) is :no_room) {
+    } else if @is_full(line) {
       stuck.push("station line-{number} full")
     }
   }
@@ -418,7 +424,15 @@ fn Shift.expect_listing(edit self, request: Str, lines: List<Text>) {
 }
 
 fn Shift.read_everything(edit self) {
-  @expect_listing("BOTTLENECKS", @model.bottlenecks())
+  stuck = @model.bottlenecks()
+  @expect_listing("BOTTLENECKS", stuck)
+
+  // Whatever the rule, a line that holds nothing and expects nothing isn't called full.
+  for number in 0..3 {
+    line = @model.line_with_trips(number)
+    if line.room() == line.capacity { expect not stuck.has("station line-{number} full") }
+  }
+
   after = @rng.below(@model.handoffs.size + 1)
   @expect_listing("HANDOFFS {after}", copy @model.handoffs[after..].first_items(100))
   for number in 0..3 { @read_line(number) }

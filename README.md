@@ -58,7 +58,7 @@ src/rejection.stet explains most errors, and a rejected request changes nothing.
 
 ### Bottlenecks
 - `queue style operation cause pieces overdue-bundles`, for the 100 longest queues that are stuck. The cause is what holds up the oldest bundle: `no_station` has machines for it, `no_report` is recent and trusted, there's `no_room`, a `changeover` isn't allowed yet, or the stations are as `backed_up` as this node. With `no_cart`, it's overdue and could go now.
-- `station name silent`, `refused` or `full`.
+- `station name silent`, `refused` or `full`. It's full if what it holds, or has on its way, keeps out a bundle that would be next for it if it were empty.
 - `offer slip`, for the 100 oldest offers that have had no answer for `--max-silence`.
 
 ### Limits

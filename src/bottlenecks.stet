@@ -1,5 +1,5 @@
 // Finds where work is stuck, and why.
-import ./backlogs { Backlog, Backlogs }
+import ./backlogs { Backlog, Backlogs, Waiting }
 import ./bundles { Job }
 import ./intake { Intake }
 import ./policy { Policy }
@@ -28,7 +28,7 @@ pub fn report(state: State, policy: Policy, now: Moment) -> List<Text> {
     for job, queue in station.queues {
       backlog = backlogs.get(job) else continue
       cause = cause_at(intake, job, queue, backlog, policy, now)
-      if cause is :no_room { is_full = true }
+      if is_full_for(intake, job, backlog) { is_full = true }
       if Int(cause) > Int(causes.get(job) else :no_station) { causes[job] = cause }
     }
 
@@ -55,11 +55,22 @@ fn cause_at(
   oldest = backlog.bundles.first() else panic("a backlog has a bundle")
   if not intake.station.can_do(job) { return :no_station }
   if not policy.believes(intake.station, now) { return :no_report }
-  if oldest.pieces > intake.room { return :no_room }
-  if intake.promoted is some((_, promoted)) and promoted.pieces > intake.room { return :no_room }
+  if lacks_room(intake, oldest) { return :no_room }
   if not intake.is_open_to(job) { return :changeover }
   if backlog.pieces <= queue.pieces and not oldest.is_overdue { return :backed_up }
   :no_cart
+}
+
+fn lacks_room(intake: Intake, bundle: Waiting) -> Bool {
+  bundle.pieces > intake.room
+    or (intake.promoted is some((_, promoted)) and promoted.pieces > intake.room)
+}
+
+// A bundle that the station couldn't hold even if it were empty doesn't make it full.
+fn is_full_for(intake: Intake, job: Job, backlog: Backlog) -> Bool {
+  intake.station.can_do(job)
+    and backlog.oldest_that_fits(intake.station.capacity) is some(next)
+    and lacks_room(intake, next)
 }
 
 // The longest queues that are stuck, or that have overdue bundles for want of carts.

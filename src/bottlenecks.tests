@@ -22,6 +22,8 @@ test "a stuck queue is reported with the cause at the station that's nearest to 
   var floor = floor_with_polos()
   expect lines(floor) == ["queue polo collar no_station 20 0"]
   floor.report("line-2", "19 polo polo:collar:0:1:0")
+  expect lines(floor) == ["queue polo collar no_room 20 0"]
+  floor.report("line-2", "20 polo polo:collar:1:1:0")
   expect lines(floor) == ["queue polo collar no_room 20 0", "station line-2 full"]
   floor.report("line-1", "100 vest")
   floor.report("line-1", "100 tee polo:collar:0:1:0 tee:hem:5:1:0")

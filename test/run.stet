@@ -56,10 +56,12 @@ fn add_bundles(clients: [net.Conn], first: Int, end: Int, pieces: Int) {
   })
 }
 
-// Most of the bundles fit nowhere, so each choice has to look at all of them.
+// Most of the bundles fit nowhere, so each choice has to look at all of them. The one piece that
+// each station holds is what keeps them out.
 fn fill(clients: [net.Conn]) {
-  report = List.filled_by(queues, number => "polo:seam-{number}:0:1000:1440").join(" ")
-  for client in clients { ask(client, "REPORT 0 9999 polo {report}", "OK 1") }
+  report =
+    List.filled_by(queues, number => "polo:seam-{number}:{Int(number == 0)}:1000:1440").join(" ")
+  for client in clients { ask(client, "REPORT 0 10000 polo {report}", "OK 1") }
 
   add_bundles(clients, 0, carts + 1, pieces: 1)
   for cart in 1..=carts { ask(clients[0], "CART c{cart}", "OK {cart}") }

@@ -78,6 +78,16 @@ test "a line that's too long closes the connection" {
   })
 }
 
+test "a reply isn't held back while the request after it is saved" {
+  with_server(() => {
+    stock_the_floor()
+    expect send("line-1", "CART c1") == first_offer
+    set_disk_fault(:slow(2s))
+    expect send("line-1", "ACCEPT 1\nCART c1") == "OK 2"
+    expect write_bytes("line-1", "", 10s).bytes() == "OK 2 b2 polo collar 20 line-1 c1\n"
+  })
+}
+
 test "a shutdown doesn't wait for an idle client" {
   with_server(() => {
     expect send("cutting", "ADD b1 polo collar 20") == "OK queued"

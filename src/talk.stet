@@ -46,6 +46,7 @@ pub fn handle_connection(
   loop {
     connection.mark_idle()  // A shutdown doesn't wait for a connection that is between requests.
     line = connection.read_line(max_line_size)
+    connection.flush()  // Otherwise the last reply could be held back until this one is ready.
     reply = respond(caller, line, policy) catch e {
       match e {
         // The client may be speaking another protocol, so its later lines mustn't run as commands.

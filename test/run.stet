@@ -9,6 +9,7 @@ const stations = 256
 const queues = 64
 const bundles = 50_000
 const carts = 1_000
+const callers = 64  // In a rush.
 
 fn token_of(station: Int) -> Text { "the-test-token-of-line-{station}" }
 
@@ -70,6 +71,26 @@ fn fill(clients: [net.Conn]) {
   ask(clients[0], "CART extra", "ERR limit")
 }
 
+// Sends a request while `callers` others each have a slow one waiting. It has to be answered before
+// half of them are, however fast the machine is.
+fn ask_in_a_rush(clients: [net.Conn], request: Str, expected: Str) {
+  finished = tasks.map_index(callers + 1, station => {
+    if station < callers {
+      ask(clients[station + 1], "CART rush-{station}", "OK none")
+    } else {
+      _ = tasks.sleep(20ms)
+      ask(clients[0], request, expected)
+    }
+
+    Clock.monotonic()
+  })
+
+  ahead = finished.count(time => time < finished[callers])
+  if ahead >= callers / 2 {
+    panic("{request} waited for {ahead} of {callers} slow requests")
+  }
+}
+
 fn main() {
   port = settings.port("PORT") else panic("PORT isn't set")
   server = start_server(port)
@@ -80,6 +101,7 @@ fn main() {
   time_request(clients[0], "ACCEPT 1", "OK 2")
   time_request(clients[0], "CART c1", "OK 1001")
   time_request(clients[0], "BOTTLENECKS", "OK {queues + stations}", lines: queues + stations)
+  ask_in_a_rush(clients, "ACCEPT 1", "OK 2")
   _ = exec.stop(server, :kill, 10s)
 
   restarted = start_server(port)

@@ -11,6 +11,8 @@ const bundles = 50_000
 const carts = 1_000
 const callers = 64  // In a rush.
 
+data Exchange { request: Text, expected: Text, lines: Int = 0 }
+
 fn token_of(station: Int) -> Text { "the-test-token-of-line-{station}" }
 
 fn start_server(port: net.Port) -> exec.Child {
@@ -71,23 +73,34 @@ fn fill(clients: [net.Conn]) {
   ask(clients[0], "CART extra", "ERR limit")
 }
 
-// Sends a request while `callers` others each have a slow one waiting. It has to be answered before
-// half of them are, however fast the machine is.
-fn ask_in_a_rush(clients: [net.Conn], request: Str, expected: Str) {
-  finished = tasks.map_index(callers + 1, station => {
-    if station < callers {
-      ask(clients[station + 1], "CART rush-{station}", "OK none")
-    } else {
-      _ = tasks.sleep(20ms)
-      ask(clients[0], request, expected)
-    }
+// One of each request that doesn't read every queue. None of them changes the other replies.
+const quick_requests: List<Exchange> = [
+  Exchange { request: "ACCEPT 1", expected: "OK 2" },
+  Exchange { request: "ADD b0 tee hem 1", expected: "ERR exists" },
+  Exchange { request: "REPORT 0 0 -", expected: "ERR stale" },
+  Exchange { request: "REFUSE 2000", expected: "ERR missing" },
+  Exchange { request: "RETURN 2000 hem", expected: "ERR missing" },
+  Exchange { request: "BUNDLE extra", expected: "ERR missing" },
+  Exchange { request: "STATION line-0", expected: "OK 2" },
+  Exchange { request: "OFFERS extra", expected: "ERR missing" },
+  Exchange { request: "HANDOFFS 0", expected: "OK 1", lines: 1 },
+]
 
+// Sends the quick requests just after many callers have sent a slow one. Each has to be answered
+// before half of those are, however fast the machine is. The first clients send the quick ones.
+fn rush(clients: [net.Conn], slow: Exchange) {
+  finished = tasks.map_index(callers + quick_requests.size, station => {
+    if station < quick_requests.size { _ = tasks.sleep(20ms) }
+    exchange = quick_requests.get(station) else slow
+    ask(clients[station], exchange.request, exchange.expected, exchange.lines)
     Clock.monotonic()
   })
 
-  ahead = finished.count(time => time < finished[callers])
-  if ahead >= callers / 2 {
-    panic("{request} waited for {ahead} of {callers} slow requests")
+  for index, quick in quick_requests {
+    ahead = finished.last_items(callers).count(time => time < finished[index])
+    if ahead >= callers / 2 {
+      panic("{quick.request} waited for {ahead} of {slow.request}")
+    }
   }
 }
 
@@ -100,8 +113,10 @@ fn main() {
 
   time_request(clients[0], "ACCEPT 1", "OK 2")
   time_request(clients[0], "CART c1", "OK 1001")
-  time_request(clients[0], "BOTTLENECKS", "OK {queues + stations}", lines: queues + stations)
-  ask_in_a_rush(clients, "ACCEPT 1", "OK 2")
+  stuck = queues + stations
+  time_request(clients[0], "BOTTLENECKS", "OK {stuck}", lines: stuck)
+  rush(clients, Exchange { request: "BOTTLENECKS", expected: "OK {stuck}", lines: stuck })
+  rush(clients, Exchange { request: "CART extra", expected: "OK none" })
   _ = exec.stop(server, :kill, 10s)
 
   restarted = start_server(port)

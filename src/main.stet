@@ -50,7 +50,8 @@ fn main() {
   options = cli.read<Options>("sewing-node")
   tokens = read_tokens()
   with saved_state.Store = saved_state_disk.open(database),
-      talk.BottleneckReports = semaphore.Semaphore.new(1) {
+      talk.BottleneckReports = semaphore.Semaphore.new(1),
+      talk.FreeCarts = semaphore.Semaphore.new(1) {
     database.upkeep().run(() => serve(options.listen, tokens, options.policy))
   }
 }

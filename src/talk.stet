@@ -27,6 +27,10 @@ pub const options: listener.Options = listener.Options {
 // A report of bottlenecks copies every queue, so they take turns to limit the memory that they use.
 pub shared port BottleneckReports = semaphore.Semaphore
 
+// CART reads every queue too, and inside its change. Carts take turns before they get in line for
+// the store, so that another write waits for at most one of them.
+pub shared port FreeCarts = semaphore.Semaphore
+
 pub fn handle_connection(
   edit connection: listener.Connection,
   tokens: config.Tokens,
@@ -87,11 +91,17 @@ fn respond(caller: Name, line: [u8], policy: Policy) -> Text {
     :query(:bottlenecks) =>
       semaphore.with_permit(BottleneckReports, () => look_up(:bottlenecks, policy))
     :query(query) => look_up(query, policy)
-    :command(command) => database.change(
-      rules.no_caller(),
-      (state, tx) => commands.run(edit state, caller, command, policy, tx.now),
-    )
+    :command(command) if command is :cart(_) =>
+      semaphore.with_permit(FreeCarts, () => save(caller, command, policy))
+    :command(command) => save(caller, command, policy)
   }
+}
+
+fn save(caller: Name, command: protocol.Command, policy: Policy) -> Text {
+  database.change(
+    rules.no_caller(),
+    (state, tx) => commands.run(edit state, caller, command, policy, tx.now),
+  )
 }
 
 fn look_up(query: protocol.Query, policy: Policy) -> Text {

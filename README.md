@@ -93,7 +93,8 @@ Of every request that writes (src/promises.stet):
 Of what CART saves for a free cart, while there's a place for another offer (src/routing_rules.stet):
 - It follows the four steps of "How it chooses", from the saved bundles, stations and offers, except that ties and the choice of station for an overdue bundle are only tested. It answers `OK none` only if those steps let no bundle go.
 - An overdue bundle that can go is sent before any that's newer or isn't overdue. Otherwise the greatest weight wins.
-- It never answers `OK none` while a believed station holds nothing and has nothing on its way, and a bundle is queued that it could sew, and hold beside its unanswered offers.
+- It never answers `OK none` while a believed station has no work that it has machines for and nothing on its way, and a bundle is queued that it could sew and has room for. An unanswered offer only takes up room.
+- It never sends a busy station another style within `--min-run` of its last reported or accepted change, unless that style is already on its way there.
 
 ### Where the proofs stop
 - They take Stet's libraries on trust: the store, and the check of a token. That a queue's length counts each bundle only once rests on the store's index.

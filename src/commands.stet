@@ -148,7 +148,7 @@ pub fn next_move(state: State, policy: Policy, now: Moment) -> Move? {
             is_overdue: not is_within(bundle.arrived, policy.max_wait, now),
           })
           and stations.get(name) is some(station)
-          and routing.is_left_empty(station, queues, policy, now)
+          and routing.is_left_idle(station, queues, policy, now)
       }
     }
   }

@@ -240,7 +240,7 @@ pub spec fn breaks_run(
     }
 }
 
-// A line stands empty, and no cart has lately left for it, while a bundle that it could sew waits
+// A line stands idle, and no cart has lately left for it, while a bundle that it could sew waits
 // here.
 pub spec fn is_starved(
   state: State,
@@ -253,7 +253,7 @@ pub spec fn is_starved(
   bundle = state.queued.row(ticket) else return false
   offers = state.offers_to(name)
   policy.trusts(station, now)
-    and station.pieces_held() == 0
+    and not station.is_busy()
     and offers.all(((_, offer)) => not is_within(offer.made, policy.max_silence, now))
     and station.machines_for(bundle.job) > 0
     and station.has_room_for(outlook.pieces_in(offers) + bundle.pieces)

@@ -37,7 +37,7 @@ pub fn choose(
   }
 
   claim if result is none {
-    every _, station in stations { not is_left_empty(station, backlogs, policy, now) }
+    every _, station in stations { not is_left_idle(station, backlogs, policy, now) }
   }
 
   var moves = List<Move>()
@@ -52,9 +52,9 @@ pub fn choose(
   }
 
   prove every _, station in stations {
-    not (moves.is_empty() and is_left_empty(station, backlogs, policy, now))
+    not (moves.is_empty() and is_left_idle(station, backlogs, policy, now))
   } by {
-    empty_station_has_a_move(station, backlogs, policy, now)
+    idle_station_has_a_move(station, backlogs, policy, now)
   }
 
   moves.min_by(move => move.rank())

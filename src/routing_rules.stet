@@ -135,32 +135,32 @@ spec fn serves(
   }
 }
 
-// Whether a station that holds nothing could sew one of these bundles.
-pub spec fn is_left_empty(
+// Whether a station that has no work could sew one of these bundles.
+pub spec fn is_left_idle(
   station: Station,
   backlogs: Backlogs,
   policy: Policy,
   now: Moment,
 ) -> Bool {
-  policy.trusts(station, now) and station.pieces_held() == 0 and any job: Job {
+  policy.trusts(station, now) and not station.is_busy() and any job: Job {
     station.machines_for(job) > 0 and any bundle: Waiting {
-      lists(backlogs, job, bundle) and bundle.pieces <= station.capacity
+      lists(backlogs, job, bundle) and station.has_room_for(bundle.pieces)
     }
   }
 }
 
-// Neither a minimum run nor an overdue bundle can keep an empty station waiting.
-proof fn empty_station_has_a_move(
+// Neither a minimum run nor an overdue bundle can keep an idle station waiting.
+proof fn idle_station_has_a_move(
   station: Station,
   backlogs: Backlogs,
   policy: Policy,
   now: Moment,
 ) {
-  claim if is_left_empty(station, backlogs, policy, now) {
+  claim if is_left_idle(station, backlogs, policy, now) {
     not serves([], station, backlogs, policy, now)
   }
 
-  if not is_left_empty(station, backlogs, policy, now) { return }
-  prove station.pieces_stuck() == 0
-  prove every job: Job { station.pieces_for(job) == 0 }
+  if not is_left_idle(station, backlogs, policy, now) { return }
+  prove station.workable_load() == 0
+  prove station.pieces_stuck() == station.pieces_held()
 }

@@ -6,6 +6,11 @@ SPEC.md is a short brief. These are the guesses that the owner should look at fi
 - **Are backlog and room counted in pieces?** Assumed so, since bundles differ in size.
 - **What if a station loses the room or the machines while an offer is on its way?** Its report is believed, and it can't accept the offer until a later report allows it. It can always refuse.
 - **Who settles an offer if its station never answers?** A supervisor, who has found out where the bundle is. Time alone never does.
+- **When is a cart presumed lost?** Once its offer has had no answer for `--max-silence`. Until then its station is counted as on the cart's style, even if a later cart overtakes it. If a presumed-lost cart does arrive, it can cost a change of style, so raise the flag if trips take that long.
+- **Should a bundle avoid a station that keeps refusing it?** It doesn't. A station that refuses and then reports again can win the same bundle for ever, while another line is idle. Every second refusal restarts its wait, so it never becomes overdue, and BOTTLENECKS shows the station only until its next report. The alternative is to send it elsewhere first, or to list it as stuck.
+- **Should a refusal make earlier reports stale?** It doesn't, so a report that was already on its way lets the station be offered the bundle again. The alternative is to raise the revision, which changes REFUSE's reply.
+- **Who may return a bundle or call for a cart?** Any caller that has signed in. So a mistyped RETURN queues a bundle that another line still holds, and made-up cart names can reserve all the room until each offer is refused. The alternative is to keep RETURN to the holder and the supervisor, and to list the carts.
+- **Can the machine's clock be trusted?** Assumed so, mostly. After it's set back by an hour, a station that has since gone silent is believed again for 20 minutes, as the clock passes the time of its last report. The alternative is a saved clock of the node's own that never goes back.
 - **May an overdue bundle force a change of style?** Only once the station's minimum run is over. Otherwise a factory in which everything is late would change styles with every cart.
 
 ## Rules that must always hold
@@ -15,7 +20,7 @@ SPEC.md is a short brief. These are the guesses that the owner should look at fi
 4. An offer keeps its bundle, its cart and its room until its station or the supervisor says how it ended.
 5. An outcome is final, and a confirmed one survives a crash or a power cut.
 6. A bundle's place agrees with its offer's outcome, and only RETURN changes its operation.
-7. A station's record is its last report plus what it has accepted since. A stale report never replaces it.
+7. A station's record is its last report plus what it has accepted since, and a busy one never loses its style. A stale report never replaces it.
 8. A busy station is offered no other style during its minimum run, unless that style is already on its way to it.
 9. A free cart gets a bundle whenever one can go, and an overdue one first. An unanswered offer costs its station only that offer's room.
 
@@ -29,5 +34,5 @@ SPEC.md is a short brief. These are the guesses that the owner should look at fi
 - A station may report more than its capacity. Its room is then negative, and it gets nothing.
 - A ticket names one bundle for ever, and names are case-sensitive. ADD of a known bundle only says where it is.
 - No bundle or station can be deleted. To clear a damaged or mistyped bundle, have a repair station report its style and operation, and accept it.
-- Any caller that has signed in may add or return a bundle, call for a cart and read everything. A station reports only for itself.
-- If the clock is set back by more than a time limit, that limit counts as passed. A run that starts afterward still holds in full.
+- Any caller that has signed in may add a bundle and read everything. A station reports only for itself.
+- A time limit counts as passed while the clock is further than that from its start, in either direction. So setting the clock back can end a limit early, or bring one back. A run that starts afterward still holds in full.

@@ -44,7 +44,7 @@ A request is one line of words. The reply is `OK …` or `ERR word`, and a listi
 | `REFUSE offer` | `OK` | Puts the bundle back in its queue. |
 | `RETURN offer operation` | `OK place` | Queues the bundle that left on that offer, for its next operation. |
 | `BUNDLE ticket` | `OK style operation pieces place` | Says where a bundle is. |
-| `STATION name` | `OK revision room style` | Describes a station, counting its open offers. |
+| `STATION name` | `OK revision room style` | Describes a station, counting its open offers as in "How it chooses". |
 | `OFFERS station` | a listing of slips | Lists its open offers. |
 | `HANDOFFS after` | a listing of `number time settled-by slip` | Lists the next 100 handoffs. Start from 0. |
 | `BOTTLENECKS` | a listing | Lists what's stuck, as below. |
@@ -52,7 +52,7 @@ A request is one line of words. The reply is `OK …` or `ERR word`, and a listi
 - A **place** is `queued`, `offered offer station` or `handed_over offer station`.
 - A **slip** is `offer ticket style operation pieces station cart`.
 - A report's **queue** is `style:operation:pieces:machines:setup-minutes`, and counts all that the station has accepted and not yet sewn. Its **capacity** is in pieces, for all queues together. Its **style** is what it will be set up for once it has sewn what it holds, or `-` for none. While it has work to do, `-` leaves its style as it was.
-- A station's **revision** starts at 0, and rises with each report and handoff. A report has to quote the current one, so that a late report can't show room that's been filled. After `ERR stale`, ask `STATION`, count again and report.
+- A station's **revision** starts at 0, and rises with each report and handoff. A report has to quote the current one, so that a late report can't show room that's been filled. After `ERR stale`, repeat any `ACCEPT` that got no reply, so that its bundle is counted. Then ask `STATION`, count again and report.
 
 src/rejection.stet explains most errors, and a rejected request changes nothing. The connection is closed after `unknown`, `auth`, `too_long`, `busy` (too many connections) and `down` (the store failed), and after 15 idle minutes. After `down` or no reply, a write may have been saved, and it's safe to send it again. A cart that has an open offer always gets that same offer.
 
@@ -108,4 +108,4 @@ The rules in src/state_rules.stet are also checked before each change is saved. 
 ### Only tested
 - Random shifts compare every reply with a plain model. They use every request but AUTH, with repeats, stale reports, wrong callers, the supervisor, the style `-` and a clock that's set back. They and the examples are what check the numbers of handoffs, repeats of requests other than CART, the wording of replies, and all the requests that only read.
 - Crashes, power cuts, a bad disk and races are simulated.
-- Parsing, wrong tokens and the lengths of listings have examples, and test/run.stet fills the built server to its limits.
+- Parsing, wrong tokens and the lengths of listings have examples, and test/run.stet fills the built server to its limits, and checks that quick requests don't wait behind a rush of slow ones.

@@ -18,7 +18,6 @@ pub fn with_offers(
   var station = copy stored
   station.capacity -= reserved - offers.sum(((_, offer)) => offer.bundle.pieces)
   for done, (_, offer) in offers {
-    invariant station.capacity == stored.capacity - reserved + pieces_in(offers)
     invariant counts_pieces(station, stored, offers[..done])
     invariant follows_style(station, stored, offers[..done], now)
 

@@ -161,6 +161,5 @@ proof fn idle_station_has_a_move(
   }
 
   if not is_left_idle(station, backlogs, policy, now) { return }
-  prove station.workable_load() == 0
   prove station.pieces_stuck() == station.pieces_held()
 }

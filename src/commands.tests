@@ -199,3 +199,11 @@ test "only a bundle that was handed over can come back" {
   expect floor.send("line-1", "REFUSE 1") == "OK"
   expect floor.send("line-1", "RETURN 1 hem") == "ERR missing"
 }
+
+test "a line can't return a bundle that another line holds" {
+  var floor = floor_with_offer()
+  expect floor.send("line-1", "ACCEPT 1") == "OK 2"
+  expect floor.send(each("line-2", "cutting"), "RETURN 1 hem") == "ERR not_yours"
+  expect floor.send("cutting", "BUNDLE b1") == "OK polo collar 20 handed_over 1 line-1"
+  expect floor.send(each("line-1", "supervisor"), "RETURN 1 cuff") == "OK queued"
+}

@@ -16,6 +16,10 @@ pub fn run(edit state: State, caller: Name, command: Command, policy: Policy, no
   }
 
   claim if succeeds and before.is_valid() {
+    every ticket: Name { promises.stays_with_holder(before, state, ticket, caller) }
+  }
+
+  claim if succeeds and before.is_valid() {
     every name: Name {
       promises.keeps_record(before, state, name, caller, command, now)
     }

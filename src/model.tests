@@ -198,6 +198,8 @@ fn Trip.slip(self) -> Text {
   "{@id} {@cloth.ticket} {@cloth.style} {@cloth.operation} {@cloth.pieces} line-{@line} c{@cart}"
 }
 
+fn Trip.answers_to(self, caller: Str) -> Bool { caller == "line-{@line}" or caller == "supervisor" }
+
 // Each bundle, with its place.
 fn Model.places(self) -> List<(Cloth, Text)> {
   @queued.map(cloth => (cloth, "queued"))
@@ -252,7 +254,7 @@ fn Model.load(edit self, cart: Int) -> Text {
 fn Model.settle(edit self, caller: Str, id: Int, accepts: Bool) -> Text {
   ending = @endings.first_where(each => each.trip.id == id)
   trip = ending?.trip else @open.first_where(each => each.id == id) else return "ERR missing"
-  if caller != "line-{trip.line}" and caller != "supervisor" { return "ERR not_yours" }
+  if not trip.answers_to(caller) { return "ERR not_yours" }
   if ending is some(earlier) {
     return if earlier.was_accepted == accepts { earlier.reply } else { "ERR settled" }
   }
@@ -289,15 +291,16 @@ fn Model.refuse(edit self, trip: Trip) -> Text {
   "OK"
 }
 
-fn Model.bring_back(edit self, id: Int, operation: Str) -> Text {
+fn Model.bring_back(edit self, caller: Str, id: Int, operation: Str) -> Text {
+  ending =
+    @endings.first_where(each => each.trip.id == id and each.was_accepted) else return "ERR missing"
+  if not ending.trip.answers_to(caller) { return "ERR not_yours" }
   if @away.find_where(trip => trip.id == id) is some(index) {
     trip = @away.remove(index)
     @enqueue(Cloth { ..trip.cloth, operation })
     return "OK queued"
   }
 
-  ending =
-    @endings.first_where(each => each.trip.id == id and each.was_accepted) else return "ERR missing"
   (cloth, place) = @locate(ending.trip.cloth.ticket) else panic("no bundle is lost")
   if cloth.operation == operation { "OK {place}" } else { "ERR exists" }
 }
@@ -309,7 +312,7 @@ type Request =
   | report(number: Int, counted: Line)
   | cart(Int)
   | settle(caller: Text, id: Int, accepts: Bool)
-  | bring_back(id: Int, operation: Text)
+  | bring_back(caller: Text, id: Int, operation: Text)
 
 data Shift {
   rng: random.Rng,
@@ -335,8 +338,10 @@ fn Shift.send(edit self, request: Request) {
       line = if accepts { "ACCEPT {id}" } else { "REFUSE {id}" }
       expect @floor.send(caller, line) == @model.settle(caller, id, accepts)
     }
-    :bring_back(id, operation) =>
-      expect @floor.send("cutting", "RETURN {id} {operation}") == @model.bring_back(id, operation)
+    :bring_back(caller, id, operation) => {
+      line = "RETURN {id} {operation}"
+      expect @floor.send(caller, line) == @model.bring_back(caller, id, operation)
+    }
   }
 
   @sent.push(request)
@@ -385,23 +390,26 @@ fn Shift.report(edit self) {
 // Any offer that has been made, or the next.
 fn Shift.any_id(edit self) -> Int { 1 + @rng.below(@model.offers + 1) }
 
-// Usually an open offer's line or the supervisor answers it.
-fn Shift.answer(edit self) {
-  accepts = not @one_in(4)
-  if not @model.open.is_empty() and not @one_in(6) {
-    trip = @model.open[@rng.below(@model.open.size)]
-    caller: Text = if @one_in(4) { "supervisor" } else { "line-{trip.line}" }
-    @send(:settle(caller, trip.id, accepts))
-  } else {
-    caller: Text = if @one_in(4) { "supervisor" } else { "line-{@rng.below(4)}" }
-    @send(:settle(caller, @any_id(), accepts))
+// A caller, and the offer that it names. Usually that's one of these trips, and its own.
+fn Shift.pick(edit self, trips: [Trip]) -> (Text, Int) {
+  var id = @any_id(), line = @rng.below(4)
+  if not trips.is_empty() and not @one_in(6) {
+    trip = trips[@rng.below(trips.size)]
+    id = trip.id
+    if not @one_in(8) { line = trip.line }
   }
+
+  (if @one_in(4) { "supervisor" } else { "line-{line}" }, id)
+}
+
+fn Shift.answer(edit self) {
+  (caller, id) = @pick(@model.open)
+  @send(:settle(caller, id, accepts: not @one_in(4)))
 }
 
 fn Shift.bring_back(edit self) {
-  has_strayed = @model.away.is_empty() or @one_in(6)
-  id = if has_strayed { @any_id() } else { @model.away[@rng.below(@model.away.size)].id }
-  @send(:bring_back(id, operations[@rng.below(2)]))
+  (caller, id) = @pick(@model.away)
+  @send(:bring_back(caller, id, operations[@rng.below(2)]))
 }
 
 // A client that got no reply sends its request again, at once or much later.

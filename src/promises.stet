@@ -16,8 +16,11 @@ pub spec fn has_to_succeed(state: State, caller: Name, command: Command) -> Bool
   has_room_here = state.queued.contents().size() + state.offered.contents().size() < 50_000
   match command {
     :add(ticket, _, _) => state.job_of(ticket) is none and has_room_here
-    :bring_back(id, _) => has_room_here
-      and any ticket: Name { state.handed_over.row(ticket)?.id == id }
+    :bring_back(id, _) => has_room_here and any ticket: Name {
+      state.handed_over.row(ticket) is some(offer)
+        and offer.id == id
+        and (caller == offer.station or caller == "supervisor")
+    }
     :settle(id, answer) => any ticket: Name {
       state.offered.row(ticket) is some(offer)
         and offer.id == id
@@ -74,6 +77,12 @@ pub spec fn keeps_operation(before: State, after: State, ticket: Name, command: 
   } else {
     after.handed_over.row(ticket) == offer
   }
+}
+
+// Whatever the request, nobody but its holder or the supervisor takes a bundle back from a line.
+pub spec fn stays_with_holder(before: State, after: State, ticket: Name, caller: Name) -> Bool {
+  offer = before.handed_over.row(ticket) else return true
+  caller == offer.station or caller == "supervisor" or after.handed_over.row(ticket) == offer
 }
 
 // A bundle's wait starts when it's added, returned or refused again. Nothing else restarts it, or

@@ -5,7 +5,7 @@ A transfer station for garment bundles. Sewing lines report their queues to it o
     stet build
     TOKENS=line-1:change-me-to-a-random-token tmp/main --listen 127.0.0.1:7070
 
-`TOKENS` has a `name:token` for each caller, with commas between them. A station goes by that name, and the caller named `supervisor` may settle any offer. Data is kept in the folder `DATA`, or in ./data. Nothing is encrypted, so keep it on the factory's own network.
+`TOKENS` has a `name:token` for each caller, with commas between them. A station goes by that name, and the caller named `supervisor` may settle any offer and return any bundle. Data is kept in the folder `DATA`, or in ./data. Nothing is encrypted, so keep it on the factory's own network.
 
 | Flag | Default | How long |
 |-|-|-|
@@ -42,7 +42,7 @@ A request is one line of words. The reply is `OK …` or `ERR word`, and a listi
 | `CART name` | `OK slip` or `OK none` | Says that a cart is free, and gets the offer for it to carry. |
 | `ACCEPT offer` | `OK revision` | Records the handoff. Take the bundle off the cart only after the `OK`. |
 | `REFUSE offer` | `OK` | Puts the bundle back in its queue. |
-| `RETURN offer operation` | `OK place` | Queues the bundle that left on that offer, for its next operation. |
+| `RETURN offer operation` | `OK place` | Queues the bundle that left on that offer, for its next operation. Only that offer's station or the supervisor may. |
 | `BUNDLE ticket` | `OK style operation pieces place` | Says where a bundle is. |
 | `STATION name` | `OK revision room style` | Describes a station, counting its open offers as in "How it chooses". |
 | `OFFERS station` | a listing of slips | Lists its open offers. |
@@ -82,12 +82,13 @@ Of every change to the saved data (src/state_rules.stet):
 - An outcome is never changed or removed.
 
 Of every request that writes (src/promises.stet):
+- Nobody but its holder or the supervisor takes a bundle back from a station.
 - Only ADD makes a bundle. Only a RETURN that names its latest handoff takes it back or changes its operation. Its wait starts again only then, or on a second refusal.
 - A station's record is its own last report, plus what it has accepted since. Each of those raises its revision, and a report for any other revision is rejected. A busy station that reports `-` keeps its style.
 - Only CART makes an offer, and only for a cart that has none. The station's report is recent, and it has refused nothing since. It has machines for the bundle, and room beside its other open offers. At the handoff it has machines and room for that bundle.
 - A run starts when a known station's report, a handoff or an offer that's on its way changes its style. During its minimum run, CART offers a busy station only the style that it will be on once those offers have arrived.
 - Only an answer from the offer's station or the supervisor ends an offer.
-- Within the node's limits, these aren't rejected: the ADD of a new ticket, a current REPORT, any CART, the RETURN of a bundle that's away, and from its station or the supervisor, the REFUSE of an open offer or an ACCEPT that fits.
+- Within the node's limits, these aren't rejected: the ADD of a new ticket, a current REPORT, any CART, and from its station or the supervisor, the RETURN of a bundle that's away, the REFUSE of an open offer or an ACCEPT that fits.
 - A request runs under the name that the library gave for its connection's token.
 
 Of what CART saves for a free cart, while there's a place for another offer (src/routing_rules.stet):

@@ -81,7 +81,7 @@ pub fn run(edit state: State, caller: Name, command: Command, policy: Policy, no
       say_where(state, ticket)
     }
     :bring_back(offer, operation) => {
-      ticket = state.return_bundle(offer, operation, now)
+      ticket = state.return_bundle(caller, offer, operation, now)
       say_where(state, ticket)
     }
     :report(revision, report) => "OK {state.record_report(caller, revision, report, now)}"

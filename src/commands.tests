@@ -207,3 +207,23 @@ test "a line can't return a bundle that another line holds" {
   expect floor.send("cutting", "BUNDLE b1") == "OK polo collar 20 handed_over 1 line-1"
   expect floor.send(each("line-1", "supervisor"), "RETURN 1 cuff") == "OK queued"
 }
+
+test "a wrong line's return is rejected on a repeat too, after missing and before exists" {
+  var floor = floor_with_offer()
+  expect floor.send("line-2", "RETURN {each(1, 2)} hem") == "ERR missing"
+  expect floor.send("line-1", "ACCEPT 1") == "OK 2"
+  expect floor.send("line-1", "RETURN 1 hem") == "OK queued"
+  expect floor.send("line-2", "RETURN 1 {each("hem", "cuff")}") == "ERR not_yours"
+}
+
+test "a line that held a bundle before can't take it back from the next one" {
+  var floor = floor_with_offer()
+  for line in ["ACCEPT 1", "RETURN 1 hem"] { expect floor.send("line-1", line).starts_with("OK") }
+  floor.report("line-2", "40 polo polo:hem:0:9:0")
+  for line in ["CART c1", "ACCEPT 2"] { expect floor.send("line-2", line).starts_with("OK") }
+
+  expect floor.send("line-1", "RETURN 2 cuff") == "ERR not_yours"
+  expect floor.send("line-1", "RETURN 1 cuff") == "ERR exists"
+  expect floor.send("line-2", "RETURN 1 hem") == "ERR not_yours"
+  expect floor.send("cutting", "BUNDLE b1") == "OK polo hem 20 handed_over 2 line-2"
+}

@@ -3,12 +3,13 @@ import ./bundles { Bundle }
 import ./names { Name }
 import ./rejection { Rejection }
 
-// The caller who may settle any offer, for when its station can't.
+// The caller who may act on any offer, for when its station can't.
 pub const supervisor = "supervisor"
 
 pub data Offer { id: Int, bundle: Bundle, station: Name, cart: Name, made: Moment }
 
-pub fn Offer.check_may_settle(self, caller: Name) {
+// Only its station or the supervisor may settle an offer, or return the bundle that left on it.
+pub fn Offer.check_caller(self, caller: Name) {
   if caller != @station and caller != supervisor { fail Rejection.not_yours }
 }
 

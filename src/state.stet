@@ -198,9 +198,10 @@ pub fn State.add_bundle(edit self, ticket: Name, job: Job, pieces: BundleSize, n
 
 // Queues a bundle that has come back for its next operation, and returns its ticket. It's named by
 // the offer that it left on, so that a late retry can't bring it back from a later handoff.
-pub fn State.return_bundle(edit self, id: Int, operation: Name, now: Moment) -> Name {
+pub fn State.return_bundle(edit self, caller: Name, id: Int, operation: Name, now: Moment) -> Name {
   outcome = @outcomes.get(id) else fail Rejection.missing
   if outcome.verdict is :refused { fail Rejection.missing }
+  outcome.offer.check_caller(caller)
   place = @place_of(outcome.ticket) else panic("a bundle is never forgotten")
   if place is :handed_over(offer) and offer.id == id {
     @check_room_here()
@@ -298,13 +299,13 @@ pub fn State.settle(edit self, caller: Name, id: Int, answer: Answer, now: Momen
   }
 
   if @outcomes.get(id) is some(outcome) {
-    outcome.offer.check_may_settle(caller)
+    outcome.offer.check_caller(caller)
     if (outcome.verdict is :refused) != (answer is :refuse) { fail Rejection.settled }
     return outcome.verdict
   }
 
   (ticket, offer) = @offered.find(it => it.id, id) else fail Rejection.missing
-  offer.check_may_settle(caller)
+  offer.check_caller(caller)
   verdict = match answer {
     :accept => @hand_over(ticket, offer, now)
     :refuse => @take_back(ticket, offer, now)

@@ -125,5 +125,6 @@ fn main() {
   ask(client, "CART c1", "OK 1001")
   ask(client, "ADD extra polo seam-0 1", "OK queued")
   ask(client, "RETURN 1 hem", "ERR limit")
+  ask(sign_in(port, 1), "RETURN 1 hem", "ERR not_yours")
   if exec.stop(restarted, :term, 10s) is not :exited(0) { panic("the server didn't stop cleanly") }
 }

@@ -25,6 +25,12 @@ pub fn run(edit state: State, caller: Name, command: Command, policy: Policy, no
     }
   }
 
+  claim if succeeds and before.is_valid() {
+    every name: Name {
+      promises.counts_refusals_by(before, state, name, command, now)
+    }
+  }
+
   claim if succeeds {
     every name: Name { promises.times_run(before, state, name, now) }
   }

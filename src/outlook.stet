@@ -42,6 +42,7 @@ pub spec fn describes(
 spec fn counts_pieces(station: Station, stored: Station, offers: [(Name, Offer)]) -> Bool {
   station.reported == stored.reported
     and station.has_refused == stored.has_refused
+    and station.refusals == stored.refusals
     and station.revision == stored.revision
     and station.pieces_held() == stored.pieces_held() + pieces_in(offers)
     and every job: Job {

@@ -122,11 +122,35 @@ pub spec fn keeps_record(
       and outcome.offer.station == name {
     return match answer {
       :accept => station.has_gained(earlier, outcome.offer.bundle) and has_advanced
-      :refuse => identical(station, Station { ..earlier, has_refused: true })
+      :refuse =>
+        identical(station, Station { ..earlier, has_refused: true, refusals: station.refusals })
     }
   }
 
   identical(station, earlier)
+}
+
+// Each of a station's offers counts once, as it ends, whoever ends it. Nothing else changes the
+// count, so neither a report nor a repeated answer does.
+pub spec fn counts_refusals_by(
+  before: State,
+  after: State,
+  name: Name,
+  command: Command,
+  now: Moment,
+) -> Bool {
+  station = after.stations.row(name) else return true
+  earlier = before.stations.row(name) else return station.refusals is :zero
+  if command is :settle(id, answer)
+      and before.outcomes.row(id) is none
+      and after.outcomes.row(id)?.offer.station == name {
+    return match answer {
+      :accept => station.refusals is :zero
+      :refuse => station.refusals == (if earlier.refusals is :zero { :one } else { :several(now) })
+    }
+  }
+
+  station.refusals == earlier.refusals
 }
 
 // A bundle is handed over only to a station that has machines and room for it at that moment.

@@ -327,6 +327,7 @@ fn State.hand_over(edit self, ticket: Name, offer: Offer, now: Moment) -> Verdic
   station.check_can_take(offer.bundle)
   station.receive(offer.bundle, now, now)
   station.revision += 1
+  station.refusals = :zero
   @stations.put(offer.station, station)
   @handed_over.insert(ticket, offer)
   @last_handoff += 1
@@ -334,7 +335,9 @@ fn State.hand_over(edit self, ticket: Name, offer: Offer, now: Moment) -> Verdic
 }
 
 fn State.take_back(edit self, ticket: Name, offer: Offer, now: Moment) -> Verdict {
-  @stations.put(offer.station, Station { ..@receiver_of(offer), has_refused: true })
+  var station = @receiver_of(offer)
+  station.refuse(now)
+  @stations.put(offer.station, station)
 
   // A bundle keeps its turn only once, or one that nobody wants would block its queue.
   if offer.bundle.was_refused {

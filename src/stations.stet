@@ -22,6 +22,9 @@ pub data Report {
   queues: Map<Job, Queue>,
 }
 
+// How many offers a station has refused since its last handoff.
+pub type Refusals = zero | one | several(latest: Moment)
+
 // A station's latest report, with the bundles that it has received since.
 pub data Station {
   capacity: Int,  // In its outlook, this leaves out the room that unanswered offers keep.
@@ -31,6 +34,7 @@ pub data Station {
   reported: Moment,
   revision: Int,              // Counts its reports and handoffs.
   has_refused: Bool = false,  // Whether it has refused an offer since its report.
+  refusals: Refusals = :zero,
 }
 
 pub fn Station.from_report(take report: Report, previous: Station?, now: Moment) -> Station {
@@ -38,6 +42,7 @@ pub fn Station.from_report(take report: Report, previous: Station?, now: Moment)
   var station = Station { capacity, style, run_started: none, queues, reported: now, revision: 1 }
   if previous is some(earlier) {
     station.revision = earlier.revision + 1
+    station.refusals = earlier.refusals
 
     // Otherwise a busy station that doesn't name its style could change it with every cart.
     if station.style is none and station.workable_load() > 0 { station.style = earlier.style }
@@ -114,9 +119,14 @@ pub fn Station.check_can_take(self, bundle: Bundle) {
   if bundle.pieces > @room() { fail Rejection.no_room }
 }
 
+pub fn Station.refuse(edit self, now: Moment) {
+  @has_refused = true
+  @refusals = if @refusals is :zero { :one } else { :several(now) }
+}
+
 // A job that the station has stopped reporting still takes up room, in a queue with no machines.
 pub fn Station.receive(edit self, bundle: Bundle, at: Moment, now: Moment) {
-  claim @has_gained(old self, bundle) and @revision == old @revision
+  claim @has_gained(old self, bundle) and @revision == old @revision and @refusals == old @refusals
 
   queue = @queues.get(bundle.job) else Queue { pieces: 0, machines: 0, setup_minutes: 0 }
   @queues[bundle.job] = Queue { ..queue, pieces: queue.pieces + bundle.pieces }

@@ -145,6 +145,18 @@ pub fn next_move(state: State, policy: Policy, now: Moment) -> Move? {
     }
   }
 
+  // No cart goes to a line that keeps refusing while one that doesn't is left idle.
+  claim if succeeds
+      and result is some(move)
+      and promises.keeps_refusing(state, move.station, policy, now) {
+    every name: Name {
+      every ticket: Name {
+        promises.keeps_refusing(state, name, policy, now)
+          or not promises.is_starved(state, name, ticket, policy, now)
+      }
+    }
+  }
+
   queues = state.backlogs(policy, now)
   stations = state.stations_with_offers(policy, now)
   prove every name: Name {

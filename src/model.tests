@@ -21,7 +21,7 @@ data Cloth {
 data Trip { id: Int, cloth: Cloth, line: Int, cart: Int, made: Int }
 
 // How a trip ended, and what its line was told.
-data Ending { trip: Trip, was_accepted: Bool, reply: Text }
+data Ending { trip: Trip, was_accepted: Bool, at: Int, reply: Text }
 
 data Line {
   capacity: Int = 0,
@@ -95,6 +95,12 @@ fn Model.has_passed(self, minutes: Int, since: Int) -> Bool { (@now - since).abs
 fn Model.is_overdue(self, cloth: Cloth) -> Bool { @has_passed(60, since: cloth.arrived) }
 
 fn Model.is_silent(self, line: Line) -> Bool { @has_passed(10, since: line.reported) }
+
+fn Model.is_doubted(self, number: Int) -> Bool {
+  endings = @endings.filter(ending => ending.trip.line == number)
+  [earlier, later] = endings.last_items(2) else return false
+  not earlier.was_accepted and not later.was_accepted and not @has_passed(10, since: later.at)
+}
 
 fn Model.allows_style(self, line: Line, style: Str) -> Bool {
   has_more = @queued.any(
@@ -243,7 +249,7 @@ fn Model.report(edit self, number: Int, counted: Line) -> Text {
 fn Model.load(edit self, cart: Int) -> Text {
   if @open.first_where(trip => trip.cart == cart) is some(trip) { return "OK {trip.slip()}" }
   choices = @choices_for(0) + @choices_for(1) + @choices_for(2)
-  best = choices.min_by(choice => choice.rank) else return "OK none"
+  best = choices.min_by(choice => (@is_doubted(choice.line), choice.rank)) else return "OK none"
   @offers += 1
   trip = Trip { id: @offers, cloth: best.cloth, line: best.line, cart, made: @now }
   @queued.retain(cloth => cloth != best.cloth)
@@ -262,7 +268,7 @@ fn Model.settle(edit self, caller: Str, id: Int, accepts: Bool) -> Text {
   reply = if accepts { @accept(caller, trip) } else { @refuse(trip) }
   if reply.starts_with("OK") {
     @open.retain(each => each.id != id)
-    @endings.push(Ending { trip, was_accepted: accepts, reply })
+    @endings.push(Ending { trip, was_accepted: accepts, at: @now, reply })
   }
 
   reply
@@ -316,6 +322,7 @@ type Request =
 
 data Shift {
   rng: random.Rng,
+  refuses_one_in: Int,
   floor: Floor = Floor {},
   model: Model = Model {},
   sent: List<Request> = [],
@@ -404,7 +411,7 @@ fn Shift.pick(edit self, trips: [Trip]) -> (Text, Int) {
 
 fn Shift.answer(edit self) {
   (caller, id) = @pick(@model.open)
-  @send(:settle(caller, id, accepts: not @one_in(4)))
+  @send(:settle(caller, id, accepts: not @one_in(@refuses_one_in)))
 }
 
 fn Shift.bring_back(edit self) {
@@ -460,7 +467,7 @@ fn Shift.read_line(edit self, number: Int) {
 }
 
 test "the node agrees with the model through a shift" (seed: u32) {
-  var shift = Shift { rng: random.new(seed) }
+  var shift = Shift { rng: random.new(seed), refuses_one_in: each(4, 2) }
   for _ in 0..600 {
     match shift.rng.below(21) {
       0..=1 => shift.add()

@@ -32,6 +32,11 @@ pub spec fn Policy.trusts(self, station: Station, now: Moment) -> Bool {
   not station.has_refused and is_within(station.reported, @max_silence, now)
 }
 
+// Its last two offers to end were both refused, and the later one lately.
+pub spec fn Policy.doubts(self, station: Station, now: Moment) -> Bool {
+  station.refusals is :several(latest) and is_within(latest, @max_silence, now)
+}
+
 pub fn Policy.is_in_minimum_run(self, station: Station, now: Moment) -> Bool {
   station.style is not none
     and station.run_started is some(start)

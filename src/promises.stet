@@ -249,7 +249,7 @@ pub spec fn repeats_offer(state: State, cart: Name, reply: Str) -> Bool {
   }
 }
 
-// ## The two harms that the node is there to prevent
+// ## The harms that the node is there to prevent
 // These go by what a station has itself reported or accepted, and not by routing's view of it.
 
 // A busy line has just changed its style, and is sent a bundle of another. That costs it no further
@@ -290,4 +290,9 @@ pub spec fn is_starved(
     and offers.all(((_, offer)) => not is_within(offer.made, policy.max_silence, now))
     and station.machines_for(bundle.job) > 0
     and station.has_room_for(outlook.pieces_in(offers) + bundle.pieces)
+}
+
+// A cart that's sent to such a line is likely to come back with its bundle.
+pub spec fn keeps_refusing(state: State, name: Name, policy: Policy, now: Moment) -> Bool {
+  state.stations.row(name) is some(station) and policy.doubts(station, now)
 }

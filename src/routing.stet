@@ -30,14 +30,22 @@ pub fn choose(
 ) -> Move? {
   claim if result is some(move) { move.is_allowed(backlogs, stations, policy, now) }
 
-  // If any bundle can go, one does: the oldest that's overdue, or else one with the greatest
-  // weight.
+  // If any bundle can go, one does, and to a doubted station only if none can go to another.
   claim every _, station in stations {
-    serves(if result is some(move) { [move] } else { [] }, station, backlogs, policy, now)
+    if comes_after(result, station, stations, policy, now) {
+      serves([], station, backlogs, policy, now)
+        and not is_left_idle(station, backlogs, policy, now)
+    }
   }
 
-  claim if result is none {
-    every _, station in stations { not is_left_idle(station, backlogs, policy, now) }
+  // Among stations that are all doubted or all not, the oldest bundle that's overdue goes, or else
+  // one with the greatest weight.
+  claim if result is some(move) {
+    every _, station in stations {
+      if policy.doubts(station, now) == move.is_to_doubted(stations, policy, now) {
+        serves([move], station, backlogs, policy, now)
+      }
+    }
   }
 
   var moves = List<Move>()

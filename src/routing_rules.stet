@@ -32,6 +32,27 @@ spec fn Move.is_allowed(
     and @is_in_turn(station, backlogs, policy, now)
 }
 
+spec fn Move.is_to_doubted(
+  self,
+  stations: Map<Name, Station>,
+  policy: Policy,
+  now: Moment,
+) -> Bool {
+  stations.get(@station) is some(station) and policy.doubts(station, now)
+}
+
+// Whether any move to this station would have been a better choice.
+spec fn comes_after(
+  choice: Move?,
+  station: Station,
+  stations: Map<Name, Station>,
+  policy: Policy,
+  now: Moment,
+) -> Bool {
+  move = choice else return true
+  move.is_to_doubted(stations, policy, now) and not policy.doubts(station, now)
+}
+
 // The oldest overdue bundle that the station is owed, if it fits now. Two bundles never share a
 // turn, but the claims don't rely on that.
 spec fn is_due(

@@ -7,7 +7,6 @@ SPEC.md is a short brief. These are the guesses that the owner should look at fi
 - **What if a station loses the room or the machines while an offer is on its way?** Its report is believed, and it can't accept the offer until a later report allows it. It can always refuse.
 - **Who settles an offer if its station never answers?** A supervisor, who has found out where the bundle is. Time alone never does.
 - **When is a cart presumed lost?** Once its offer has had no answer for `--max-silence`. Until then its station is counted as on the cart's style, even if a later cart overtakes it. If a presumed-lost cart does arrive, it can cost a change of style, so raise the flag if trips take that long.
-- **Should a bundle avoid a station that keeps refusing it?** It doesn't. A station that refuses and then reports again can win the same bundle for ever, while another line is idle. Every second refusal restarts its wait, so it never becomes overdue, and BOTTLENECKS shows the station only until its next report. The alternative is to send it elsewhere first, or to list it as stuck.
 - **Should a refusal make earlier reports stale?** It doesn't, so a report that was already on its way lets the station be offered the bundle again. The alternative is to raise the revision, which changes REFUSE's reply.
 - **Who may call for a cart?** Any caller that has signed in. So made-up cart names can reserve all the room until each offer is refused. The alternative is to list the carts.
 - **Can the machine's clock be trusted?** Assumed so, mostly. After it's set back by an hour, a station that has since gone silent is believed again for 20 minutes, as the clock passes the time of its last report. The alternative is a saved clock of the node's own that never goes back.
@@ -22,12 +21,14 @@ SPEC.md is a short brief. These are the guesses that the owner should look at fi
 6. A bundle's place agrees with its offer's outcome, and only RETURN changes its operation.
 7. A station's record is its last report plus what it has accepted since, and a busy one never loses its style. A stale report never replaces it.
 8. A busy station is offered no other style during its minimum run, unless that style is already on its way to it.
-9. A free cart gets a bundle whenever one can go, and an overdue one first. An unanswered offer costs its station only that offer's room.
-10. Nobody but its holder or the supervisor takes a bundle back from a line.
+9. A free cart gets a bundle whenever one can go, even if only to a doubted line. An unanswered offer costs its station only that offer's room.
+10. A doubted line never gets a cart that could have taken a bundle to a line that isn't doubted. Apart from that, an overdue bundle goes first.
+11. Nobody but its holder or the supervisor takes a bundle back from a line.
 
 ## Other rules
 - A refused bundle keeps its turn once. After a second refusal it goes to the back and its wait starts again, so that it can't block its queue.
 - A refused bundle can be offered again at once, so send REFUSE when the cart has brought it back.
+- The two refusals that make a station doubted may be of different bundles. The supervisor's REFUSE counts like the station's own, and a repeated answer doesn't count again. A restart doesn't end a doubt, and once one has run out, a single refusal brings it back.
 - A RETURN from anyone but that offer's station or the supervisor gets `ERR not_yours`, even as a repeat. `missing` is checked before that, and `exists` and `limit` after it.
 - A tie goes to the older bundle, and then to the first station by name. Weights are rounded down to thousandths.
 - Of two stuck queues that are equally long, BOTTLENECKS lists first the one with the older bundle.

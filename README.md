@@ -9,7 +9,7 @@ A transfer station for garment bundles. Sewing lines report their queues to it o
 
 | Flag | Default | How long |
 |-|-|-|
-| `--max-silence` | `10m` | a station's report is believed, and an offer is expected to arrive |
+| `--max-silence` | `10m` | a station's report is believed, an offer is expected to arrive, and a station that keeps refusing is doubted |
 | `--min-run` | `30m` | a station keeps a style that it has changed to |
 | `--max-wait` | `1h` | a bundle waits before it's overdue |
 
@@ -73,6 +73,8 @@ A station is counted as if it had accepted the offers that are on their way. One
 
        (pieces here − pieces there) × machines × 60 / (60 + setup minutes)
 
+A station is **doubted** while its last two offers to end were both refused, and the later refusal was less than `--max-silence` ago. A handoff ends that, but a report doesn't. CART takes those four steps among the stations that aren't doubted. Only if that lets no bundle go, overdue or not, does it take them among the doubted ones.
+
 ## What's proved, and what's tested
 ### Proved
 Of every change to the saved data (src/state_rules.stet):
@@ -85,6 +87,7 @@ Of every request that writes (src/promises.stet):
 - Nobody but its holder or the supervisor takes a bundle back from a station.
 - Only ADD makes a bundle. Only a RETURN that names its latest handoff takes it back or changes its operation. Its wait starts again only then, or on a second refusal.
 - A station's record is its own last report, plus what it has accepted since. Each of those raises its revision, and a report for any other revision is rejected. A busy station that reports `-` keeps its style.
+- Each refusal counts once toward doubting its offer's station, whoever sends it. Only a handoff to that station clears the count.
 - Only CART makes an offer, and only for a cart that has none. The station's report is recent, and it has refused nothing since. It has machines for the bundle, and room beside its other open offers. At the handoff it has machines and room for that bundle.
 - A run starts when a known station's report, a handoff or an offer that's on its way changes its style. During its minimum run, CART offers a busy station only the style that it will be on once those offers have arrived.
 - Only an answer from the offer's station or the supervisor ends an offer.
@@ -93,8 +96,9 @@ Of every request that writes (src/promises.stet):
 
 Of what CART saves for a free cart, while there's a place for another offer (src/routing_rules.stet):
 - It follows the four steps of "How it chooses", from the saved bundles, stations and offers, except that ties and the choice of station for an overdue bundle are only tested. It answers `OK none` only if those steps let no bundle go.
-- An overdue bundle that can go is sent before any that's newer or isn't overdue. Otherwise the greatest weight wins.
-- It never answers `OK none` while a believed station has no work that it has machines for and nothing on its way, and a bundle is queued that it could sew and has room for. An unanswered offer only takes up room.
+- A doubted station gets the cart only if no bundle can go to one that isn't doubted. Doubt never leaves a cart empty.
+- Among the stations that it's choosing from, an overdue bundle that can go is sent before any that's newer or isn't overdue. Otherwise the greatest weight wins.
+- It never answers `OK none` while a believed station has no work that it has machines for and nothing on its way, and a bundle is queued that it could sew and has room for. Nor does it then choose a doubted station, unless that idle one is doubted too. An unanswered offer only takes up room.
 - It never sends a busy station another style within `--min-run` of its last reported or accepted change, unless that style is already on its way there.
 
 ### Where the proofs stop

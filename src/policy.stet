@@ -32,7 +32,12 @@ pub spec fn Policy.trusts(self, station: Station, now: Moment) -> Bool {
   not station.has_refused and is_within(station.reported, @max_silence, now)
 }
 
-// Its last two offers to end were both refused, and the later one lately.
+// Its last two offers to end were both refused, and the later one lately. Its reports have been no
+// guide to what it will take, so they don't end the doubt.
+pub fn Policy.is_doubted(self, station: Station, now: Moment) -> Bool {
+  station.refusals is :several(latest) and is_recent(latest, @max_silence, now)
+}
+
 pub spec fn Policy.doubts(self, station: Station, now: Moment) -> Bool {
   station.refusals is :several(latest) and is_within(latest, @max_silence, now)
 }

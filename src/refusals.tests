@@ -25,3 +25,73 @@ test "a bundle that one line keeps refusing goes to an idle one" {
   floor.report("line-2", small_line)
   expect floor.send("cutting", "CART c1") == "OK 3 b1 polo hem 20 line-2 c1"
 }
+
+test "a doubted line is the last resort, and a handoff clears it" {
+  var floor = floor_after_two_refusals()
+  expect floor.send("cutting", "CART c1") == "OK 3 b1 polo hem 20 line-1 c1"
+  expect floor.send("line-1", "ACCEPT 3") == "OK 4"
+  expect floor.send("cutting", "BOTTLENECKS") == "OK 0"
+  floor.report("line-2", small_line)
+  floor.add("b2 polo hem 60")
+  expect floor.send("cutting", "CART c1") == "OK 4 b2 polo hem 60 line-1 c1"
+}
+
+test "neither an offer on its way nor an ACCEPT that's rejected ends a doubt" {
+  var floor = floor_after_two_refusals()
+  expect floor.send("cutting", "CART c1") == "OK 3 b1 polo hem 20 line-1 c1"
+  floor.report("line-1", "0 polo polo:hem:0:8:15")
+  expect floor.send("line-1", "ACCEPT 3") == "ERR no_room"
+  floor.report("line-1", large_line)
+  floor.report("line-2", small_line)
+  floor.add("b2 polo hem 60")
+  expect floor.next_move() == "b2 to line-2"
+}
+
+test "doubt runs out, and one more refusal brings it back" {
+  var floor = floor_after_two_refusals()
+  floor.now += 9m
+  floor.report("line-1", large_line)
+  floor.report("line-2", small_line)
+  floor.now += 1m - 1ms
+  expect floor.next_move() == "b1 to line-2"
+  floor.now += 1ms
+  refuse_b1(edit floor, 3)
+  expect floor.send("cutting", "CART c1") == "OK 4 b1 polo hem 20 line-2 c1"
+}
+
+test "a refusal that was stamped by a fast clock doesn't keep a line in doubt" {
+  var floor = floor_after_two_refusals()
+  floor.now -= 24h
+  floor.report("line-1", large_line)
+  floor.report("line-2", small_line)
+  expect floor.next_move() == "b1 to line-1"
+}
+
+test "one refusal, sent twice, raises no doubt" {
+  var floor = Floor {}
+  floor.add("b1 polo hem 20")
+  floor.report("line-1", large_line)
+  floor.report("line-2", small_line)
+  expect floor.send("cutting", "CART c1") == "OK 1 b1 polo hem 20 line-1 c1"
+  for _ in 0..2 { expect floor.send("line-1", "REFUSE 1") == "OK" }
+  floor.report("line-1", large_line)
+  expect floor.send("cutting", "BOTTLENECKS") == "OK 0"
+  expect floor.send("cutting", "CART c1") == "OK 2 b1 polo hem 20 line-1 c1"
+}
+
+test "doubt outranks overdue" {
+  var floor = Floor {}
+  floor.add("b1 polo hem 20")
+  floor.add("b2 polo hem 20")
+  floor.now += 1h
+  floor.report("line-1", large_line)
+  expect floor.send("cutting", "CART c1") == "OK 1 b1 polo hem 20 line-1 c1"
+  expect floor.send("cutting", "CART c2") == "OK 2 b2 polo hem 20 line-1 c2"
+  expect floor.send("line-1", "REFUSE 1") == "OK"
+  expect floor.send("supervisor", "REFUSE 2") == "OK"
+  floor.report("line-1", large_line)
+  floor.add("b3 tee hem 20")
+  floor.report("line-2", "100 tee tee:hem:0:4:15")
+  expect floor.send("cutting", "CART c1") == "OK 3 b3 tee hem 20 line-2 c1"
+  expect floor.send("cutting", "CART c2") == "OK 4 b1 polo hem 20 line-1 c2"
+}

@@ -48,21 +48,54 @@ pub fn choose(
     }
   }
 
-  var moves = List<Move>()
-  for name, station in stations {
-    invariant every move in moves { move.is_allowed(backlogs, stations, policy, now) }
-    invariant every other, done in stations {
-      _rest.has(other) or serves(moves, done, backlogs, policy, now)
-    }
-
-    if not policy.believes(station, now) { continue }
-    moves.append(moves_to(name, station, backlogs, policy, now))
-  }
-
   prove every _, station in stations {
-    not (moves.is_empty() and is_left_idle(station, backlogs, policy, now))
+    not (serves([], station, backlogs, policy, now)
+      and is_left_idle(station, backlogs, policy, now))
   } by {
     idle_station_has_a_move(station, backlogs, policy, now)
+  }
+
+  best_move(backlogs, stations, policy, now, to_doubted: false)
+    else best_move(backlogs, stations, policy, now, to_doubted: true)
+}
+
+// Chooses among the doubted stations, or among the others.
+fn best_move(
+  backlogs: Backlogs,
+  stations: Map<Name, Station>,
+  policy: Policy,
+  now: Moment,
+  to_doubted: Bool,
+) -> Move? {
+  claim if result is some(move) {
+    move.is_allowed(backlogs, stations, policy, now)
+      and move.is_to_doubted(stations, policy, now) == to_doubted
+  }
+
+  claim every _, station in stations {
+    if policy.doubts(station, now) == to_doubted {
+      serves(if result is some(move) { [move] } else { [] }, station, backlogs, policy, now)
+    }
+  }
+
+  var moves = List<Move>()
+  for name, station in stations {
+    invariant every move in moves {
+      move.is_allowed(backlogs, stations, policy, now)
+        and move.is_to_doubted(stations, policy, now) == to_doubted
+    }
+
+    invariant every other, done in stations {
+      if not _rest.has(other) and policy.doubts(done, now) == to_doubted {
+        serves(moves, done, backlogs, policy, now)
+      }
+    }
+
+    if not policy.believes(station, now) or policy.is_doubted(station, now) != to_doubted {
+      continue
+    }
+
+    moves.append(moves_to(name, station, backlogs, policy, now))
   }
 
   moves.min_by(move => move.rank())

@@ -95,3 +95,10 @@ test "doubt outranks overdue" {
   expect floor.send("cutting", "CART c1") == "OK 3 b3 tee hem 20 line-2 c1"
   expect floor.send("cutting", "CART c2") == "OK 4 b1 polo hem 20 line-1 c2"
 }
+
+// ## What the supervisor sees
+
+test "a line that keeps refusing is listed after it has reported, and so is its bundle" {
+  var floor = floor_after_two_refusals()
+  expect floor.send("supervisor", "BOTTLENECKS") == "OK 2\nstation line-1 refused\nbundle b1 2"
+}

@@ -15,7 +15,7 @@ data Cloth {
   pieces: Int,
   turn: Int,
   arrived: Int,
-  refusals: Int = 0,
+  has_kept_turn: Bool = false,  // Through a refusal.
 }
 
 data Trip { id: Int, cloth: Cloth, line: Int, cart: Int, made: Int }
@@ -187,7 +187,7 @@ fn Model.bottlenecks(self) -> List<Text> {
 
   for number, line in lines {
     if line.revision == 0 { continue }
-    if line.has_refused {
+    if line.has_refused or @is_doubted(number) {
       stuck.push("station line-{number} refused")
     } else if @is_silent(line) {
       stuck.push("station line-{number} silent")
@@ -197,7 +197,26 @@ fn Model.bottlenecks(self) -> List<Text> {
   }
 
   unanswered = @open.filter(trip => @has_passed(10, since: trip.made))
-  stuck + unanswered.map(trip => "offer {trip.slip()}")
+  stuck + unanswered.map(trip => "offer {trip.slip()}") + @refused_bundles()
+}
+
+// A bundle that's here again after a handoff has been returned since.
+fn Model.refusals_of(self, cloth: Cloth) -> Int {
+  var refusals = 0
+  for ending in @endings {
+    if ending.trip.cloth.ticket != cloth.ticket { continue }
+    refusals = if ending.was_accepted { 0 } else { refusals + 1 }
+  }
+
+  refusals
+}
+
+fn Model.refused_bundles(self) -> List<Text> {
+  (@queued + @open.map(trip => trip.cloth))
+    .filter(cloth => @refusals_of(cloth) >= 2)
+    .sorted_by(cloth => cloth.ticket)
+    .sorted_by(cloth => -@refusals_of(cloth))
+    .map(cloth => "bundle {cloth.ticket} {@refusals_of(cloth)}")
 }
 
 fn Trip.slip(self) -> Text {
@@ -221,7 +240,7 @@ fn Model.locate(self, ticket: Str) -> (Cloth, Text)? {
 
 fn Model.enqueue(edit self, cloth: Cloth) {
   @turns += 1
-  @queued.push(Cloth { ..cloth, turn: @turns, arrived: @now, refusals: 0 })
+  @queued.push(Cloth { ..cloth, turn: @turns, arrived: @now, has_kept_turn: false })
 }
 
 fn Model.add(edit self, cloth: Cloth) -> Text {
@@ -288,10 +307,10 @@ fn Model.accept(edit self, caller: Str, trip: Trip) -> Text {
 
 fn Model.refuse(edit self, trip: Trip) -> Text {
   @lines[trip.line].has_refused = true
-  if trip.cloth.refusals == 0 {
-    @queued.push(Cloth { ..trip.cloth, refusals: 1 })
-  } else {
+  if trip.cloth.has_kept_turn {
     @enqueue(trip.cloth)
+  } else {
+    @queued.push(Cloth { ..trip.cloth, has_kept_turn: true })
   }
 
   "OK"

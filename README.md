@@ -58,8 +58,9 @@ src/rejection.stet explains most errors, and a rejected request changes nothing.
 
 ### Bottlenecks
 - `queue style operation cause pieces overdue-bundles`, for the 100 longest queues that are stuck. The cause is what holds up the oldest bundle: `no_station` has machines for it, `no_report` is recent and trusted, there's `no_room`, a `changeover` isn't allowed yet, or the stations are as `backed_up` as this node. With `no_cart`, it's overdue and could go now.
-- `station name silent`, `refused` or `full`. It's full if what it holds, or has on its way, keeps out a bundle that would be next for it if it were empty.
+- `station name silent`, `refused` or `full`. It's refused if it has refused an offer since its report, or is doubted. It's full if what it holds, or has on its way, keeps out a bundle that would be next for it if it were empty.
 - `offer slip`, for the 100 oldest offers that have had no answer for `--max-silence`.
+- `bundle ticket refusals`, for queued or offered bundles that have been refused at least twice since they were added or last returned. It lists 100 at most, the most refused first, and then by ticket.
 
 ### Limits
 A name is 1 to 40 ASCII letters, digits and `-_./`, but not a lone `-`. A bundle has up to 10,000 pieces. A report has up to 64 queues, with up to 10,000,000 pieces, 1,000 machines and 1,440 minutes of setup. The node holds 256 stations, 50,000 bundles and 1,000 open offers, and a choice then takes up to about 0.1 s. Free carts take turns, and other requests don't wait behind that line. Its history is on disk, and has no limit.
@@ -87,7 +88,7 @@ Of every request that writes (src/promises.stet):
 - Nobody but its holder or the supervisor takes a bundle back from a station.
 - Only ADD makes a bundle. Only a RETURN that names its latest handoff takes it back or changes its operation. Its wait starts again only then, or on a second refusal.
 - A station's record is its own last report, plus what it has accepted since. Each of those raises its revision, and a report for any other revision is rejected. A busy station that reports `-` keeps its style.
-- Each refusal counts once toward doubting its offer's station, whoever sends it. Only a handoff to that station clears the count.
+- Each refusal counts once toward doubting its offer's station, whoever sends it. Only a handoff to that station clears the count. It also counts once against its bundle, until that's returned.
 - Only CART makes an offer, and only for a cart that has none. The station's report is recent, and it has refused nothing since. It has machines for the bundle, and room beside its other open offers. At the handoff it has machines and room for that bundle.
 - A run starts when a known station's report, a handoff or an offer that's on its way changes its style. During its minimum run, CART offers a busy station only the style that it will be on once those offers have arrived.
 - Only an answer from the offer's station or the supervisor ends an offer.

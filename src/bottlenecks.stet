@@ -18,7 +18,7 @@ type Cause =
   | backed_up   // The station's own queue is at least as long.
   | no_cart     // It could go now.
 
-// Returns the lines of the report: queues, then stations, then offers.
+// Returns the lines of the report: queues, stations, offers and then bundles.
 pub fn report(state: State, policy: Policy, now: Moment) -> List<Text> {
   backlogs = state.backlogs(policy, now)
   var causes = Map<Job, Cause>(), station_lines = List<Text>()
@@ -32,7 +32,7 @@ pub fn report(state: State, policy: Policy, now: Moment) -> List<Text> {
       if Int(cause) > Int(causes.get(job) else :no_station) { causes[job] = cause }
     }
 
-    if station.has_refused {
+    if station.has_refused or policy.is_doubted(station, now) {
       station_lines.push("station {name} refused")
     } else if policy.is_silent(station, now) {
       station_lines.push("station {name} silent")
@@ -41,7 +41,10 @@ pub fn report(state: State, policy: Policy, now: Moment) -> List<Text> {
     }
   }
 
-  queue_lines(backlogs, causes) + station_lines + offer_lines(state, policy, now)
+  queue_lines(backlogs, causes)
+    + station_lines
+    + offer_lines(state, policy, now)
+    + bundle_lines(state)
 }
 
 fn cause_at(
@@ -94,4 +97,13 @@ fn offer_lines(state: State, policy: Policy, now: Moment) -> List<Text> {
     .to_list()
     .filter(((_, offer)) => policy.is_unanswered(offer, now))
   unanswered.first_items(max_lines_of_a_kind).map(((ticket, offer)) => "offer {offer.slip(ticket)}")
+}
+
+// The bundles here that have been refused the most, which may themselves be bad.
+fn bundle_lines(state: State) -> List<Text> {
+  var refused = state.queued.all().map(row => (row.key(), row.read(bundle => bundle.refusals)))
+    + state.offered.all().map(row => (row.key(), row.read(offer => offer.bundle.refusals)))
+  refused.retain(((_, refusals)) => refusals >= 2)
+  refused.sort_by(((ticket, refusals)) => (-refusals, ticket[..]))
+  refused.first_items(max_lines_of_a_kind).map(((ticket, refusals)) => "bundle {ticket} {refusals}")
 }

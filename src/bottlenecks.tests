@@ -82,3 +82,20 @@ test "only the 100 oldest unanswered offers are listed" {
   expect lines(floor)
     == List.filled_by(100, i => "offer {i + 1} b{i + 1} polo collar 1 line-1 c{i + 1}")
 }
+
+test "only the 100 most refused bundles are listed, and a tie goes by ticket" {
+  var floor = Floor {}, offer = 0
+  for number in reverse 100..=201 {
+    floor.add("b{number} polo seam-{number} 1")
+    for _ in 0..(if number == 150 { 3 } else { 2 }) {
+      offer += 1
+      floor.report("line-1", "1 polo polo:seam-{number}:0:1:0")
+      expect floor.send("line-1", "CART c1").starts_with("OK {offer} b{number} ")
+      expect floor.send("line-1", "REFUSE {offer}") == "OK"
+    }
+  }
+
+  tied = List.filled_by(100, i => 100 + i).filter(number => number != 150)
+  expect lines(floor).filter(line => line.starts_with("bundle "))
+    == ["bundle b150 3"] + tied.map(number => "bundle b{number} 2")
+}

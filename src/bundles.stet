@@ -13,5 +13,6 @@ pub data Bundle {
   pieces: BundleSize,
   turn: Int,  // Counts arrivals, so that their order doesn't depend on the clock.
   arrived: Moment,
-  was_refused: Bool = false,
+  was_refused: Bool = false,  // Since it got this turn.
+  refusals: Int = 0,          // Since it was added or last returned.
 }

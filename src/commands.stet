@@ -72,6 +72,10 @@ pub fn run(edit state: State, caller: Name, command: Command, policy: Policy, no
     every ticket: Name { promises.keeps_wait(before, state, ticket, now) }
   }
 
+  claim if succeeds and before.is_valid() {
+    every ticket: Name { promises.counts_refusals_of(before, state, ticket) }
+  }
+
   // A stale report is always rejected, and a current one only if there's no place for its station.
   claim if command is :report(revision, _) {
     succeeds

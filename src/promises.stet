@@ -91,10 +91,18 @@ pub spec fn keeps_wait(before: State, after: State, ticket: Name, now: Moment) -
   bundle = after.queued.row(ticket) else return true
   if before.queued.row(ticket) is some(earlier) { return bundle == earlier }
   if before.offered.row(ticket) is some(offer) and not offer.bundle.was_refused {
-    return bundle == Bundle { ..offer.bundle, was_refused: true }
+    return bundle == Bundle { ..offer.bundle, was_refused: true, refusals: bundle.refusals }
   }
 
   bundle.arrived == now and not bundle.was_refused
+}
+
+// A bundle's refusals are counted from when it's added or returned, even if it loses its turn.
+pub spec fn counts_refusals_of(before: State, after: State, ticket: Name) -> Bool {
+  bundle = after.queued.row(ticket) else return true
+  if before.queued.row(ticket) is some(earlier) { return bundle.refusals == earlier.refusals }
+  offer = before.offered.row(ticket) else return bundle.refusals == 0
+  bundle.refusals == offer.bundle.refusals + 1
 }
 
 // A station's record is its own last report, plus what it has accepted since. Both raise its

@@ -52,11 +52,14 @@ test "doubt runs out, and one more refusal brings it back" {
   floor.now += 9m
   floor.report("line-1", large_line)
   floor.report("line-2", small_line)
+  expect floor.send("cutting", "BOTTLENECKS") == "OK 2\nstation line-1 refused\nbundle b1 2"
   floor.now += 1m - 1ms
   expect floor.next_move() == "b1 to line-2"
   floor.now += 1ms
+  expect floor.send("cutting", "BOTTLENECKS") == "OK 1\nbundle b1 2"
   refuse_b1(edit floor, 3)
   expect floor.send("cutting", "CART c1") == "OK 4 b1 polo hem 20 line-2 c1"
+  expect floor.send("cutting", "BOTTLENECKS") == "OK 2\nstation line-1 refused\nbundle b1 3"
 }
 
 test "a refusal that was stamped by a fast clock doesn't keep a line in doubt" {
@@ -92,6 +95,8 @@ test "doubt outranks overdue" {
   floor.report("line-1", large_line)
   floor.add("b3 tee hem 20")
   floor.report("line-2", "100 tee tee:hem:0:4:15")
+  expect floor.send("cutting", "BOTTLENECKS")
+    == "OK 2\nqueue polo hem no_cart 40 2\nstation line-1 refused"
   expect floor.send("cutting", "CART c1") == "OK 3 b3 tee hem 20 line-2 c1"
   expect floor.send("cutting", "CART c2") == "OK 4 b1 polo hem 20 line-1 c2"
 }
@@ -101,4 +106,17 @@ test "doubt outranks overdue" {
 test "a line that keeps refusing is listed after it has reported, and so is its bundle" {
   var floor = floor_after_two_refusals()
   expect floor.send("supervisor", "BOTTLENECKS") == "OK 2\nstation line-1 refused\nbundle b1 2"
+}
+
+test "a bundle's refusals are forgotten once its holder has returned it" {
+  var floor = floor_after_two_refusals()
+  expect floor.send("cutting", "CART c1") == "OK 3 b1 polo hem 20 line-1 c1"
+  expect floor.send("line-1", "ACCEPT 3") == "OK 4"
+  expect floor.send("line-2", "RETURN 3 cuff") == "ERR not_yours"
+  expect floor.send("cutting", "BUNDLE b1") == "OK polo hem 20 handed_over 3 line-1"
+  expect floor.send("line-2", "RETURN 2 cuff") == "ERR missing"
+  expect floor.send("line-1", "RETURN 3 cuff") == "OK queued"
+  expect floor.send("line-2", "RETURN 3 cuff") == "ERR not_yours"
+  expect floor.send("supervisor", "RETURN 3 cuff") == "OK queued"
+  expect floor.send("cutting", "BOTTLENECKS") == "OK 1\nqueue polo cuff no_station 20 0"
 }

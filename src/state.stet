@@ -218,9 +218,16 @@ fn State.check_room_here(self) {
   if @queued.size() + @offered.size() >= max_bundles { fail Rejection.limit }
 }
 
-fn State.enqueue(edit self, ticket: Name, job: Job, pieces: BundleSize, now: Moment) {
+fn State.enqueue(
+  edit self,
+  ticket: Name,
+  job: Job,
+  pieces: BundleSize,
+  now: Moment,
+  refusals: Int = 0,
+) {
   @last_turn += 1
-  @queued.insert(ticket, Bundle { job, pieces, turn: @last_turn, arrived: now })
+  @queued.insert(ticket, Bundle { job, pieces, turn: @last_turn, arrived: now, refusals })
 }
 
 // ## Offers
@@ -340,10 +347,11 @@ fn State.take_back(edit self, ticket: Name, offer: Offer, now: Moment) -> Verdic
   @stations.put(offer.station, station)
 
   // A bundle keeps its turn only once, or one that nobody wants would block its queue.
+  refusals = offer.bundle.refusals + 1
   if offer.bundle.was_refused {
-    @enqueue(ticket, offer.bundle.job, offer.bundle.pieces, now)
+    @enqueue(ticket, offer.bundle.job, offer.bundle.pieces, now, refusals)
   } else {
-    @queued.insert(ticket, Bundle { ..offer.bundle, was_refused: true })
+    @queued.insert(ticket, Bundle { ..offer.bundle, was_refused: true, refusals })
   }
 
   :refused

@@ -256,3 +256,46 @@ test "whatever fails, a confirmed return is kept, and so is the handoff before i
     expect send("supervisor", "BOTTLENECKS") == "OK 1\nqueue polo hem no_station 20 0"
   })
 }
+
+// ## Refusals
+
+// line-1 has refused b1 once, and b1 is on its way there again as offer 2.
+fn offer_b1_again() {
+  expect send("cutting", "ADD b1 polo hem 20") == "OK queued"
+  expect send("line-1", "REPORT 0 100 polo polo:hem:0:8:15") == "OK 1"
+  expect send("cutting", "CART c1") == "OK 1 b1 polo hem 20 line-1 c1"
+  expect send("line-1", "REFUSE 1") == "OK"
+  expect send("line-1", "REPORT 1 100 polo polo:hem:0:8:15") == "OK 2"
+  expect send("cutting", "CART c1") == "OK 2 b1 polo hem 20 line-1 c1"
+}
+
+const refused_twice = "OK 2\nstation line-1 refused\nbundle b1 2"
+
+test "a line is still doubted after a restart, so the idle one gets the bundle" {
+  with_server(() => {
+    offer_b1_again()
+    expect send("line-1", "REFUSE 2") == "OK"
+    expect send("line-1", "REPORT 2 100 polo polo:hem:0:8:15") == "OK 3"
+    expect send("line-2", "REPORT 0 100 polo polo:hem:0:4:15") == "OK 1"
+    cut_power_and_restart()
+    expect send("cutting", "BOTTLENECKS") == refused_twice
+    expect send("cutting", "CART c1") == "OK 3 b1 polo hem 20 line-2 c1"
+    expect send("cutting", "BOTTLENECKS") == refused_twice
+    expect send("line-2", "ACCEPT 3") == "OK 2"
+    expect send("cutting", "BOTTLENECKS") == "OK 1\nstation line-1 refused"
+  })
+}
+
+test "whatever fails, a refusal that a line and the supervisor send at once counts once" {
+  with_server(() => {
+    offer_b1_again()
+    _ = simulate(
+      () => tasks.all(() => send("line-1", "REFUSE 2"), () => send("supervisor", "REFUSE 2"))
+    )
+
+    cut_power_and_restart()
+    expect send("line-1", "REFUSE 2") == "OK"
+    expect send("line-1", "REPORT 2 100 polo polo:hem:0:8:15") == "OK 3"
+    expect send("cutting", "BOTTLENECKS") == refused_twice
+  })
+}

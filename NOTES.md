@@ -1,16 +1,7 @@
 # Notes
 
 ## Open questions
-SPEC.md is a short brief. These are the guesses that the owner should look at first.
-- **Does a cart carry one bundle?** Assumed so. A larger cart can use a name for each of its slots.
-- **Are backlog and room counted in pieces?** Assumed so, since bundles differ in size.
-- **What if a station loses the room or the machines while an offer is on its way?** Its report is believed, and it can't accept the offer until a later report allows it. It can always refuse.
-- **Who settles an offer if its station never answers?** A supervisor, who has found out where the bundle is. Time alone never does.
-- **When is a cart presumed lost?** Once its offer has had no answer for `--max-silence`. Until then its station is counted as on the cart's style, even if a later cart overtakes it. If a presumed-lost cart does arrive, it can cost a change of style, so raise the flag if trips take that long.
-- **Should a refusal make earlier reports stale?** It doesn't, so a report that was already on its way lets the station be offered the bundle again. The alternative is to raise the revision, which changes REFUSE's reply.
-- **Who may call for a cart?** Any caller that has signed in. So made-up cart names can reserve all the room until each offer is refused. The alternative is to list the carts.
-- **Can the machine's clock be trusted?** Assumed so, mostly. After it's set back by an hour, a station that has since gone silent is believed again for 20 minutes, as the clock passes the time of its last report. The alternative is a saved clock of the node's own that never goes back.
-- **May an overdue bundle force a change of style?** Only once the station's minimum run is over. Otherwise a factory in which everything is late would change styles with every cart.
+None.
 
 ## Rules that must always hold
 1. A bundle goes only to a station that can do its next operation.
@@ -26,9 +17,16 @@ SPEC.md is a short brief. These are the guesses that the owner should look at fi
 11. Nobody but its holder or the supervisor takes a bundle back from a line.
 
 ## Other rules
-- A refused bundle keeps its turn once. After a second refusal it goes to the back and its wait starts again, so that it can't block its queue.
+- A cart carries one bundle, and any caller that has signed in may call for one, by any name. A larger cart can use a name for each of its slots.
+- Backlog and room are counted in pieces.
+- A report that takes away room or machines is believed, even with an offer on its way. The station can't accept that offer until a later report allows it, and can always refuse it.
+- A cart is presumed lost after `--max-silence`, but only its station or the supervisor settles its offer. If it does arrive, it can cost a change of style.
+- An overdue bundle doesn't break a minimum run. The run limits offers, and carts that arrive out of order may still be accepted.
+- A refusal doesn't raise a station's revision, so a report that was already on its way counts as its next one.
+- A refused bundle keeps its turn once. After every second refusal it goes to the back and its wait starts again, so that it can't block its queue.
 - A refused bundle can be offered again at once, so send REFUSE when the cart has brought it back.
 - The two refusals that make a station doubted may be of different bundles. The supervisor's REFUSE counts like the station's own, and a repeated answer doesn't count again. A restart doesn't end a doubt, and once one has run out, a single refusal brings it back.
+- Refusals that were saved by a build that didn't count them count neither against a station nor against a bundle.
 - A RETURN from anyone but that offer's station or the supervisor gets `ERR not_yours`, even as a repeat. `missing` is checked before that, and `exists` and `limit` after it.
 - A tie goes to the older bundle, and then to the first station by name. Weights are rounded down to thousandths.
 - Of two stuck queues that are equally long, BOTTLENECKS lists first the one with the older bundle.
@@ -38,4 +36,4 @@ SPEC.md is a short brief. These are the guesses that the owner should look at fi
 - A ticket names one bundle for ever, and names are case-sensitive. ADD of a known bundle only says where it is.
 - No bundle or station can be deleted. To clear a damaged or mistyped bundle, have a repair station report its style and operation, and accept it.
 - Any caller that has signed in may add a bundle and read everything. A station reports only for itself.
-- A time limit counts as passed while the clock is further than that from its start, in either direction. So setting the clock back can end a limit early, or bring one back. A run that starts afterward still holds in full.
+- The machine's clock is trusted. A time limit counts as passed while the clock is further than that from its start, in either direction. So setting the clock back can end a limit early, or bring one back. A run that starts afterward still holds in full.

@@ -112,6 +112,6 @@ Of what CART saves for a free cart, while there's a place for another offer (src
 The rules in src/state_rules.stet are also checked before each change is saved. One of them adds up a station's open offers again, by the store's index. That sum is checked and not proved.
 
 ### Only tested
-- Random shifts compare every reply with a plain model. They use every request but AUTH, with repeats, stale reports, wrong callers, the supervisor, the style `-` and a clock that's set back. They and the examples are what check the numbers of handoffs, repeats of requests other than CART, the wording of replies, and all the requests that only read.
+- Random shifts compare every reply with a plain model. They use every request but AUTH, with repeats, stale reports, wrong callers, the supervisor, the style `-` and a clock that's set back. They and the examples are what check the numbers of handoffs, repeats of requests other than CART, the wording of replies, which error comes first, and all the requests that only read.
 - Crashes, power cuts, a bad disk and races are simulated.
 - Parsing, wrong tokens and the lengths of listings have examples, and test/run.stet fills the built server to its limits, and checks that quick requests don't wait behind a rush of slow ones.

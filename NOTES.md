@@ -1,7 +1,7 @@
 # Notes
 
 ## Open questions
-None.
+- Should a bundle that a station's plan keeps out still make that station `full`? The ticket on plans doesn't name that line, and ranks `no_room` before `planned`, so for now it does, just as one that a minimum run keeps out does.
 
 ## Rules that must always hold
 1. A bundle goes only to a station that can do its next operation.
@@ -13,8 +13,11 @@ None.
 7. A station's record is its last report plus what it has accepted since, and a busy one never loses its style. A stale report never replaces it.
 8. A busy station is offered no other style during its minimum run, unless that style is already on its way to it.
 9. A free cart gets a bundle whenever one can go, even if only to a doubted line. An unanswered offer costs its station only that offer's room.
-10. A doubted line never gets a cart that could have taken a bundle to a line that isn't doubted. Apart from that, an overdue bundle goes first.
+10. A doubted line never gets a cart that could have taken a bundle to a line that isn't doubted. Apart from that, an overdue bundle goes first, wherever plans let it go.
 11. Nobody but its holder or the supervisor takes a bundle back from a line.
+12. A fed line is offered no style but its planned one, and a busy line that has a planned style is offered no change to any other.
+13. A plan never leaves a cart empty while a believed line stands idle that could take a queued bundle.
+14. Only the supervisor's PLAN or a handoff to that line changes its plan, and each handoff counts exactly once.
 
 ## Other rules
 - A cart carries one bundle, and any caller that has signed in may call for one, by any name. A larger cart can use a name for each of its slots.
@@ -32,6 +35,9 @@ None.
 - Of two stuck queues that are equally long, BOTTLENECKS lists first the one with the older bundle.
 - A change of style that a station reports starts a minimum run too. Its first report doesn't.
 - A station has no style if it has never had one, or has reported `-` while idle. It's then in no minimum run, and every bundle costs it a setup.
+- A busy station that has a planned style, isn't fed and has no style of its own is offered nothing.
+- A handoff counts against the plan that its station has at the ACCEPT, even if the offer was made before that plan. A RETURN gives no pieces back to a plan.
+- A station can be fed by a bundle that other stations are planned for too, or that it isn't offered yet because its own queue is as long as this node's. It isn't fed by one that needs the room of an unanswered offer, or of pieces that it has no machines for.
 - A station may report more than its capacity. Its room is then negative, and it gets nothing.
 - A ticket names one bundle for ever, and names are case-sensitive. ADD of a known bundle only says where it is.
 - No bundle or station can be deleted. To clear a damaged or mistyped bundle, have a repair station report its style and operation, and accept it.

@@ -100,6 +100,7 @@ pub fn run(edit state: State, caller: Name, command: Command, policy: Policy, no
       :accepted(_, revision) => "OK {revision}"
       :refused => "OK"
     }
+    :plan(station, number, steps) => "OK {state.set_plan(caller, station, number, steps)}"
   }
 }
 

@@ -34,6 +34,12 @@ pub fn Floor.report(edit self, station: Name, report: Str) {
   expect @send(station, "REPORT {revision} {report}") == "OK {revision + 1}"
 }
 
+// Has the supervisor replace the station's current plan.
+pub fn Floor.plan(edit self, station: Name, steps: Str) {
+  number = @state.stations.get(station)?.plan.number else panic("the station has reported")
+  expect @send("supervisor", "PLAN {station} {number} {steps}") == "OK {number + 1}"
+}
+
 pub fn Floor.add(edit self, bundle: Str) { expect @send("cutting", "ADD {bundle}") == "OK queued" }
 
 // Says what a free cart would be given, without giving it.

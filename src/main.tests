@@ -299,3 +299,18 @@ test "whatever fails, a refusal that a line and the supervisor send at once coun
     expect send("cutting", "BOTTLENECKS") == refused_twice
   })
 }
+
+// ## Plans
+
+test "a plan and its number survive a report and a restart" {
+  with_server(() => {
+    report = "100 polo polo:hem:0:4:15 tee:hem:0:4:15"
+    expect send("line-1", "REPORT 0 {report}") == "OK 1"
+    expect send("supervisor", "PLAN line-1 0 tee:40 polo:100 tee:60") == "OK 1"
+    expect send("line-1", "REPORT 1 {report}") == "OK 2"
+    cut_power_and_restart()
+    expect send("cutting", "PLANS") == "OK 1\nline-1 1 tee:40 polo:100 tee:60"
+    expect send("supervisor", "PLAN line-1 1") == "OK 2"
+    expect send("cutting", "PLANS") == "OK 1\nline-1 2"
+  })
+}

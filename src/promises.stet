@@ -30,6 +30,8 @@ pub spec fn has_to_succeed(state: State, caller: Name, command: Command) -> Bool
             and station.machines_for(offer.bundle.job) > 0
             and station.has_room_for(offer.bundle.pieces)))
     }
+    :plan(name, number, _) =>
+      caller == "supervisor" and state.stations.row(name)?.plan.number == number
     :report(_, _) | :cart(_) => false
   }
 }
@@ -133,6 +135,10 @@ pub spec fn keeps_record(
       :refuse =>
         identical(station, Station { ..earlier, has_refused: true, refusals: station.refusals })
     }
+  }
+
+  if command is :plan(planned, _, _) and planned == name {
+    return identical(station, Station { ..earlier, plan: station.plan })
   }
 
   identical(station, earlier)

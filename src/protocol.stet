@@ -2,6 +2,7 @@
 import ./bundles { BundleSize, Job }
 import ./names { Name }
 import ./offers { Answer }
+import ./plans { Step, StepSize }
 import ./rejection { Rejection }
 import ./stations { Machines, Pieces, Queue, Report, SetupMinutes }
 
@@ -15,6 +16,7 @@ pub type Query =
   | bundle(ticket: Name)
   | handoffs(after: Int)
   | bottlenecks
+  | plans
 
 pub type Command =
   | add(ticket: Name, job: Job, pieces: BundleSize)
@@ -22,6 +24,7 @@ pub type Command =
   | report(revision: Int, report: Report)
   | cart(name: Name)
   | settle(offer: Int, answer: Answer)
+  | plan(station: Name, number: Int, steps: List<Step>)
 
 // Returns the token of an `AUTH token` line.
 pub fn parse_sign_in(line: [u8]) -> Str? { (try line.utf8()).strip_prefix("AUTH ") }
@@ -39,11 +42,14 @@ pub fn parse(line: [u8]) -> Request {
     ["CART", name] => :command(:cart(parse_name(name)))
     ["ACCEPT", offer] => :command(:settle(parse_number(offer), :accept))
     ["REFUSE", offer] => :command(:settle(parse_number(offer), :refuse))
+    ["PLAN", station, number, ..] =>
+      :command(:plan(parse_name(station), parse_number(number), parse_steps(words[3..])))
     ["STATION", name] => :query(:station(parse_name(name)))
     ["OFFERS", station] => :query(:offers(parse_name(station)))
     ["BUNDLE", ticket] => :query(:bundle(parse_name(ticket)))
     ["HANDOFFS", after] => :query(:handoffs(parse_number(after)))
     ["BOTTLENECKS"] => :query(:bottlenecks)
+    ["PLANS"] => :query(:plans)
     [word, ..] if is_command(word) => fail Rejection.bad
     else => fail Rejection.unknown
   }
@@ -51,7 +57,7 @@ pub fn parse(line: [u8]) -> Request {
 
 fn is_command(word: Str) -> Bool {
   word is "ADD" | "RETURN" | "REPORT" | "CART" | "ACCEPT" | "REFUSE" | "STATION" | "OFFERS"
-    | "BUNDLE" | "HANDOFFS" | "BOTTLENECKS"
+    | "BUNDLE" | "HANDOFFS" | "BOTTLENECKS" | "PLAN" | "PLANS"
 }
 
 fn parse_name(word: Str) -> Name { Name.of(word) else fail Rejection.bad }
@@ -93,4 +99,19 @@ fn parse_queue(word: Str) -> (Job, Queue) {
   }
 
   (parse_job(style, operation), queue)
+}
+
+// A bad step is reported even if there are too many.
+fn parse_steps(words: [Str]) -> List<Step> {
+  steps = words.map(parse_step)
+  if steps.size > plans.max_steps { fail Rejection.limit }
+  steps
+}
+
+fn parse_step(word: Str) -> Step {
+  [style, pieces] = word.split(':').list()[..] else fail Rejection.bad
+  Step {
+    style: parse_name(style),
+    pieces: StepSize.of(parse_number(pieces)) else fail Rejection.bad,
+  }
 }

@@ -34,3 +34,22 @@ test "a report has at most 64 queues" {
   expect parse("REPORT 0 100 polo {queues}") is :command(_)
   expect parse("REPORT 0 100 polo {queues} tee:hem:0:1:0") fails :limit
 }
+
+expect parse("PLANS line-1") fails :bad
+
+test "a plan needs a station, a number, and steps that are whole and in range" {
+  arguments = each(
+    "",
+    "line-1",
+    "line-1 tee:1",
+    "line-1 -1",
+    "- 0",
+    "line-1 0 tee",
+    "line-1 0 tee:",
+    "line-1 0 :1",
+    "line-1 0 -:1",
+    "line-1 0 tee:1:1",
+    "line-1 0 tee:10000001",
+  )
+  expect parse("PLAN {arguments}") fails :bad
+}

@@ -17,6 +17,7 @@ pub fn run(state: State, query: Query, policy: Policy, now: Moment) -> Text {
     :bundle(ticket) => describe_bundle(state, ticket)
     :handoffs(after) => list_handoffs(state, after)
     :bottlenecks => listing(bottlenecks.report(state, policy, now))
+    :plans => list_plans(state)
   }
 }
 
@@ -50,4 +51,9 @@ fn list_handoffs(state: State, after: Int) -> Text {
 fn describe_handoff(outcome: Outcome) -> Text {
   :accepted(number, _) = outcome.verdict else panic("only handoffs are in the index")
   "{number} {outcome.settled} {outcome.settled_by} {outcome.offer.slip(outcome.ticket)}"
+}
+
+fn list_plans(state: State) -> Text {
+  planned = state.stations.all().to_list().filter(((_, station)) => station.plan.number > 0)
+  listing(planned.map(((name, station)) => "{name} {station.plan.describe()}"))
 }

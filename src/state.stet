@@ -6,8 +6,9 @@ import server/store
 import ./backlogs { Backlogs, Waiting }
 import ./bundles { Bundle, BundleSize, Job }
 import ./names { Name }
-import ./offers { Answer, Offer, Outcome, Place, Verdict }
+import ./offers { Answer, Offer, Outcome, Place, Verdict, supervisor }
 import ./outlook
+import ./plans { Plan, Step }
 import ./policy { Policy, is_within }
 import ./rejection { Rejection }
 import ./stations { Report, Station }
@@ -81,6 +82,16 @@ pub fn State.record_report(
   station = Station.from_report(report, previous, now)
   @stations.put(name, station)
   station.revision
+}
+
+// Returns the plan's new number. A late repeat is stale, or it would bring back finished steps.
+pub fn State.set_plan(edit self, caller: Name, name: Name, number: Int, steps: List<Step>) -> Int {
+  if caller != supervisor { fail Rejection.not_yours }
+  var station = @stations.get(name) else fail Rejection.missing
+  if number != station.plan.number { fail Rejection.stale }
+  station.plan = Plan { number: number + 1, steps }
+  @stations.put(name, station)
+  station.plan.number
 }
 
 // The station's open offers and their tickets, oldest first.

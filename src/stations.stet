@@ -1,6 +1,7 @@
 // What this node knows about a neighboring station.
 import ./bundles { Bundle, Job }
 import ./names { Name }
+import ./plans { Plan }
 import ./rejection { Rejection }
 
 pub const max_queues = 64
@@ -25,7 +26,7 @@ pub data Report {
 // How many offers a station has refused since its last handoff.
 pub type Refusals = zero | one | several(latest: Moment)
 
-// A station's latest report, with the bundles that it has received since.
+// A station's latest report, with the bundles that it has received since, and its plan.
 pub data Station {
   capacity: Int,  // In its outlook, this leaves out the room that unanswered offers keep.
   style: Name?,
@@ -35,6 +36,7 @@ pub data Station {
   revision: Int,              // Counts its reports and handoffs.
   has_refused: Bool = false,  // Whether it has refused an offer since its report.
   refusals: Refusals = :zero,
+  plan: Plan = Plan {},
 }
 
 pub fn Station.from_report(take report: Report, previous: Station?, now: Moment) -> Station {
@@ -43,6 +45,7 @@ pub fn Station.from_report(take report: Report, previous: Station?, now: Moment)
   if previous is some(earlier) {
     station.revision = earlier.revision + 1
     station.refusals = earlier.refusals
+    station.plan = earlier.plan
 
     // Otherwise a busy station that doesn't name its style could change it with every cart.
     if station.style is none and station.workable_load() > 0 { station.style = earlier.style }

@@ -1,0 +1,49 @@
+import ./floor { Floor }
+
+// line-1 has room for 100 pieces, and can hem polos and tees.
+fn Floor.line_1_reports(edit self, style: Str, polos: Int, tees: Int) {
+  @report("line-1", "100 {style} polo:hem:{polos}:4:15 tee:hem:{tees}:4:15")
+}
+
+fn Floor.plans(edit self) -> Text { @send("cutting", "PLANS") }
+
+// ## Setting a plan
+
+test "a plan is set and cleared by its number, and outlasts a report" {
+  var floor = Floor {}
+  floor.line_1_reports("polo", 0, 0)
+  expect floor.plans() == "OK 0"
+  expect floor.send("line-1", "PLAN line-9 0 tee:40") == "ERR not_yours"
+  expect floor.send("supervisor", "PLAN line-9 0 tee:40") == "ERR missing"
+  expect floor.send("supervisor", "PLAN line-1 0 tee:0") == "ERR bad"
+  expect floor.send("supervisor", "PLAN line-1 0{" tee:1".repeat(17)}") == "ERR limit"
+  expect floor.send("supervisor", "PLAN line-1 0 tee:40 polo:100 tee:60") == "OK 1"
+  expect floor.send("supervisor", "PLAN line-1 0 tee:40 polo:100 tee:60") == "ERR stale"
+  expect floor.send("cutting", "STATION line-1") == "OK 1 100 polo"
+  floor.line_1_reports("polo", 0, 0)
+  expect floor.plans() == "OK 1\nline-1 1 tee:40 polo:100 tee:60"
+  expect floor.send("supervisor", "PLAN line-1 1") == "OK 2"
+  expect floor.plans() == "OK 1\nline-1 2"
+}
+
+test "a PLAN with several faults gets the first of bad, limit, not_yours, missing and stale" {
+  var floor = Floor {}
+  floor.line_1_reports("polo", 0, 0)
+  steps = " tee:1".repeat(16)
+  expect floor.send("line-1", "PLAN line-9 7{steps} tee:1 tee:0") == "ERR bad"
+  expect floor.send("line-1", "PLAN line-9 x{steps} tee:1") == "ERR bad"
+  expect floor.send("line-1", "PLAN line-9 7{steps} tee:1") == "ERR limit"
+  expect floor.send("line-1", "PLAN line-9 7{steps}") == "ERR not_yours"
+  expect floor.send("line-1", "PLAN line-1 0{steps}") == "ERR not_yours"
+  expect floor.send("supervisor", "PLAN line-9 7{steps}") == "ERR missing"
+  expect floor.send("supervisor", "PLAN line-1 7{steps}") == "ERR stale"
+  expect floor.send("supervisor", "PLAN line-1 0{steps}") == "OK 1"
+}
+
+test "PLANS lists by name the stations that have ever had a plan" {
+  var floor = Floor {}
+  for line in ["line-2", "line-3", "line-10"] { floor.report(line, "0 -") }
+  floor.plan("line-2", "cap:10000000")
+  floor.plan("line-10", "")
+  expect floor.plans() == "OK 2\nline-10 1\nline-2 1 cap:10000000"
+}

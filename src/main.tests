@@ -314,3 +314,47 @@ test "a plan and its number survive a report and a restart" {
     expect send("cutting", "PLANS") == "OK 1\nline-1 2"
   })
 }
+
+test "of two PLANs with the same number, only one is kept" {
+  with_server(() => {
+    stock_the_floor()
+    expect send("desk", "AUTH {token_of("supervisor")}") == "OK supervisor"
+    replies = simulate(
+      only: [],
+      () => tasks.all(
+        () => send("supervisor", "PLAN line-1 0 polo:50"),
+        () => send("desk", "PLAN line-1 0 tee:50"),
+      ),
+    )
+    listed = send("cutting", "PLANS")
+    expect (replies == ("OK 1", "ERR stale") and listed == "OK 1\nline-1 1 polo:50")
+      or (replies == ("ERR stale", "OK 1") and listed == "OK 1\nline-1 1 tee:50")
+  })
+}
+
+test "whatever fails, a confirmed plan is kept, and a retry sets it once" {
+  with_server(() => {
+    stock_the_floor()
+    was_set = simulate(() => send("supervisor", "PLAN line-1 0 polo:50") == "OK 1")
+
+    cut_power_and_restart()
+    retry = send("supervisor", "PLAN line-1 0 polo:50")
+    expect retry == "ERR stale" or (not was_set and retry == "OK 1")
+    expect send("cutting", "PLANS") == "OK 1\nline-1 1 polo:50"
+  })
+}
+
+test "whatever fails, a handoff that a line and the supervisor send at once counts once" {
+  with_server(() => {
+    stock_the_floor()
+    expect send("supervisor", "PLAN line-1 0 polo:50") == "OK 1"
+    expect send("line-1", "CART c1") == first_offer
+    _ = simulate(
+      () => tasks.all(() => send("line-1", "ACCEPT 1"), () => send("supervisor", "ACCEPT 1"))
+    )
+
+    cut_power_and_restart()
+    expect send("line-1", "ACCEPT 1") == "OK 2"
+    expect send("cutting", "PLANS") == "OK 1\nline-1 1 polo:30"
+  })
+}

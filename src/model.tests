@@ -23,6 +23,8 @@ data Trip { id: Int, cloth: Cloth, line: Int, cart: Int, made: Int }
 // How a trip ended, and what its line was told.
 data Ending { trip: Trip, was_accepted: Bool, at: Int, reply: Text }
 
+data Target { style: Text, pieces: Int }  // A step of a plan.
+
 data Line {
   capacity: Int = 0,
   style: Text = "-",
@@ -32,6 +34,8 @@ data Line {
   has_refused: Bool = false,  // Since its report.
   piles: List<Pile> = [],
   received: List<Cloth> = [],  // Since its report.
+  plan_number: Int = 0,
+  targets: List<Target> = [],
 }
 
 // Times are in minutes.
@@ -51,6 +55,11 @@ fn Line.receive(edit self, cloth: Cloth, at: Int) {
   @received.push(cloth)
   if cloth.style != @style { @changes.push(at) }
   @style = cloth.style
+  if edit @targets.first_where(each => each.style == cloth.style) is some(target) {
+    target.pieces -= cloth.pieces
+  }
+
+  @targets.retain(target => target.pieces > 0)
 }
 
 fn Pile.is_for(self, cloth: Cloth) -> Bool {
@@ -219,6 +228,21 @@ fn Model.refused_bundles(self) -> List<Text> {
     .map(cloth => "bundle {cloth.ticket} {@refusals_of(cloth)}")
 }
 
+fn spell_out(targets: [Target]) -> Text {
+  targets.map(target => " {target.style}:{target.pieces}").join("")
+}
+
+fn Model.plans(self) -> List<Text> {
+  var plans = List<Text>()
+  for number, line in @lines {
+    if line.plan_number > 0 {
+      plans.push("line-{number} {line.plan_number}{spell_out(line.targets)}")
+    }
+  }
+
+  plans
+}
+
 fn Trip.slip(self) -> Text {
   "{@id} {@cloth.ticket} {@cloth.style} {@cloth.operation} {@cloth.pieces} line-{@line} c{@cart}"
 }
@@ -261,8 +285,27 @@ fn Model.report(edit self, number: Int, counted: Line) -> Text {
   if counted.revision != line.revision { return "ERR stale" }
   style: Text = if counted.style == "-" and counted.work() > 0 { line.style } else { counted.style }
   changes: List<Int> = if line.revision > 0 and style != line.style { [@now] } else { line.changes }
-  line = Line { ..counted, style, changes, reported: @now, revision: line.revision + 1 }
+  line = Line {
+    ..counted,
+    style,
+    changes,
+    reported: @now,
+    revision: line.revision + 1,
+    plan_number: line.plan_number,
+    targets: line.targets,
+  }
+
   "OK {line.revision}"
+}
+
+fn Model.plan(edit self, caller: Str, number: Int, quoted: Int, targets: List<Target>) -> Text {
+  edit line = @lines[number]
+  if caller != "supervisor" { return "ERR not_yours" }
+  if line.revision == 0 { return "ERR missing" }
+  if quoted != line.plan_number { return "ERR stale" }
+  line.targets = targets
+  line.plan_number += 1
+  "OK {line.plan_number}"
 }
 
 fn Model.load(edit self, cart: Int) -> Text {
@@ -338,6 +381,7 @@ type Request =
   | cart(Int)
   | settle(caller: Text, id: Int, accepts: Bool)
   | bring_back(caller: Text, id: Int, operation: Text)
+  | plan(caller: Text, number: Int, quoted: Int, targets: List<Target>)
 
 data Shift {
   rng: random.Rng,
@@ -367,6 +411,10 @@ fn Shift.send(edit self, request: Request) {
     :bring_back(caller, id, operation) => {
       line = "RETURN {id} {operation}"
       expect @floor.send(caller, line) == @model.bring_back(caller, id, operation)
+    }
+    :plan(caller, number, quoted, targets) => {
+      line = "PLAN line-{number} {quoted}{spell_out(targets)}"
+      expect @floor.send(caller, line) == @model.plan(caller, number, quoted, targets)
     }
   }
 
@@ -438,6 +486,21 @@ fn Shift.bring_back(edit self) {
   @send(:bring_back(caller, id, operations[@rng.below(2)]))
 }
 
+// Now and then a step is for caps, which are never cut.
+fn Shift.plan(edit self) {
+  var targets = List<Target>()
+  for _ in 0..@rng.below(5) {
+    style: Text = if @one_in(8) { "cap" } else { styles[@rng.below(2)] }
+    targets.push(Target { style, pieces: 1 + @rng.below(12) })
+  }
+
+  number = @rng.below(3)
+  current = @model.lines[number].plan_number
+  quoted = if @one_in(10) { @rng.below(current + 3) } else { current }
+  caller: Text = if @one_in(10) { "line-{number}" } else { "supervisor" }
+  @send(:plan(caller, number, quoted, targets))
+}
+
 // A client that got no reply sends its request again, at once or much later.
 fn Shift.repeat(edit self) {
   if @sent.is_empty() { return }
@@ -467,6 +530,7 @@ fn Shift.read_everything(edit self) {
     if line.room() == line.capacity { expect not stuck.has("station line-{number} full") }
   }
 
+  @expect_listing("PLANS", @model.plans())
   after = @rng.below(@model.handoffs.size + 1)
   @expect_listing("HANDOFFS {after}", copy @model.handoffs[after..].first_items(100))
   for number in 0..3 { @read_line(number) }
@@ -487,7 +551,9 @@ fn Shift.read_line(edit self, number: Int) {
 
 test "the node agrees with the model through a shift" (seed: u32) {
   var shift = Shift { rng: random.new(seed), refuses_one_in: each(4, 2) }
+  has_plans = each(false, true)
   for _ in 0..600 {
+    if has_plans and shift.one_in(20) { shift.plan() }
     match shift.rng.below(21) {
       0..=1 => shift.add()
       2..=5 => shift.report()

@@ -1,4 +1,5 @@
 // What the supervisor wants a station to sew, in order.
+import ./bundles { Bundle }
 import ./names { Name }
 
 pub const max_steps = 16
@@ -14,4 +15,14 @@ pub data Plan {
 
 pub fn Plan.describe(self) -> Text {
   "{@number}" + @steps.map(step => " {step.style}:{step.pieces}").join("")
+}
+
+// Takes the bundle's pieces off the first step of its style. Any excess is dropped.
+pub fn Plan.count(edit self, bundle: Bundle) {
+  index = @steps.find_where(step => step.style == bundle.job.style) else return
+  if @steps[index].pieces > bundle.pieces {
+    @steps[index].pieces -= bundle.pieces
+  } else {
+    @steps.remove(index)
+  }
 }

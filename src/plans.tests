@@ -7,6 +7,12 @@ fn Floor.line_1_reports(edit self, style: Str, polos: Int, tees: Int) {
 
 fn Floor.plans(edit self) -> Text { @send("cutting", "PLANS") }
 
+fn Floor.cart(edit self, name: Str) -> Text { @send("cutting", "CART {name}") }
+
+fn Floor.accept(edit self, offer: Int) {
+  expect @send("line-1", "ACCEPT {offer}").starts_with("OK ")
+}
+
 // ## Setting a plan
 
 test "a plan is set and cleared by its number, and outlasts a report" {
@@ -46,4 +52,44 @@ test "PLANS lists by name the stations that have ever had a plan" {
   floor.plan("line-2", "cap:10000000")
   floor.plan("line-10", "")
   expect floor.plans() == "OK 2\nline-10 1\nline-2 1 cap:10000000"
+}
+
+// ## Working through it
+
+// A cart has left for line-1 with 20 tees, as offer 1.
+fn floor_with_tees_coming() -> Floor {
+  var floor = Floor {}
+  floor.line_1_reports("polo", 0, 0)
+  floor.add("t1 tee hem 20")
+  expect floor.cart("c1") == "OK 1 t1 tee hem 20 line-1 c1"
+  floor
+}
+
+fn plans_after_20_tees(steps: Str) -> Text {
+  var floor = floor_with_tees_coming()
+  floor.plan("line-1", steps)
+  floor.accept(1)
+  floor.plans()
+}
+
+test plans_after_20_tees {
+  "tee:21"                     => "OK 1\nline-1 1 tee:1"
+  "tee:20"                     => "OK 1\nline-1 1"
+  "tee:5 tee:50"               => "OK 1\nline-1 1 tee:50"
+  "polo:9 tee:50 cap:9 tee:50" => "OK 1\nline-1 1 polo:9 tee:30 cap:9 tee:50"
+  "polo:9 tee:5 polo:8 cap:7"  => "OK 1\nline-1 1 polo:9 polo:8 cap:7"
+  "polo:9"                     => "OK 1\nline-1 1 polo:9"
+}
+
+test "a returned bundle counts again only when it's handed over again" {
+  var floor = floor_with_tees_coming()
+  floor.plan("line-1", "tee:50")
+  floor.accept(1)
+  expect floor.send("line-1", "RETURN 1 hem") == "OK queued"
+  floor.line_1_reports("tee", 0, 0)
+  expect floor.cart("c1") == "OK 2 t1 tee hem 20 line-1 c1"
+  floor.accept(1)
+  expect floor.plans() == "OK 1\nline-1 1 tee:30"
+  floor.accept(2)
+  expect floor.plans() == "OK 1\nline-1 1 tee:10"
 }

@@ -133,6 +133,7 @@ pub fn Station.receive(edit self, bundle: Bundle, at: Moment, now: Moment) {
 
   queue = @queues.get(bundle.job) else Queue { pieces: 0, machines: 0, setup_minutes: 0 }
   @queues[bundle.job] = Queue { ..queue, pieces: queue.pieces + bundle.pieces }
+  @plan.count(bundle)
   if not @is_set_up_for(bundle.job) {
     @style = bundle.job.style
 

@@ -1,13 +1,21 @@
 // What one station will take from this node at the moment.
 import ./backlogs { Backlogs, Waiting, lists }
 import ./bundles { Job }
+import ./names { Name }
 import ./policy { Policy, is_within }
 import ./stations { Station }
+
+// Which styles a station's plan lets in.
+pub type Allowed =
+  | any_style            // It has no step left, or it's idle and isn't fed.
+  | planned_style(Name)  // It's fed.
+  | current_style        // It's busy and isn't fed.
 
 pub type Intake {
   pub readonly station: read Station,
   pub readonly room: Int,
   pub readonly keeps_style: Bool,
+  pub readonly allowed: Allowed,
 
   // The oldest overdue bundle that it can take, now or once it has sewn what it holds. It takes
   // nothing else first, or small bundles could keep a large one out for ever.
@@ -15,7 +23,8 @@ pub type Intake {
 }
   claim if @promoted is some((job, _)) { @is_open_to(job) }
 
-// Whether the station has machines for the job, and no minimum run keeps it to another style.
+// Whether the station has machines for the job, and neither its plan nor a minimum run keeps it to
+// another style.
 pub spec fn welcomes(
   station: Station,
   job: Job,
@@ -27,9 +36,26 @@ pub spec fn welcomes(
     and station.run_started is some(start)
     and is_within(start, policy.min_run, now)
   station.machines_for(job) > 0
+    and suits_plan(station, job, backlogs)
     and (station.style == job.style
       or not is_in_run
-      or not (station.is_busy() or has_more_of_style(station, backlogs)))
+      or (not station.is_busy()
+        and (is_fed(station, backlogs) or not has_more_of_style(station, backlogs))))
+}
+
+pub spec fn suits_plan(station: Station, job: Job, backlogs: Backlogs) -> Bool {
+  if is_fed(station, backlogs) { return station.planned_style() == job.style }
+  station.planned_style() is none or not station.is_busy() or station.style == job.style
+}
+
+// Whether a bundle of its planned style is queued that it can take, now or once it has sewn what it
+// holds.
+pub spec fn is_fed(station: Station, backlogs: Backlogs) -> Bool {
+  any job: Job {
+    station.planned_style() == job.style and station.machines_for(job) > 0 and any bundle: Waiting {
+      lists(backlogs, job, bundle) and station.pieces_stuck() + bundle.pieces <= station.capacity
+    }
+  }
 }
 
 spec fn has_more_of_style(station: Station, backlogs: Backlogs) -> Bool {
@@ -76,11 +102,15 @@ pub fn Intake.new(station: Station, backlogs: Backlogs, policy: Policy, now: Mom
     }
   }
 
-  // During its minimum run, a station changes style only if it would otherwise stand idle.
-  keeps_style = policy.is_in_minimum_run(station, now)
-    and (station.workable_load() > 0 or can_continue_style(station, backlogs))
+  allowed = allowed_by_plan(station, backlogs)
 
-  var intake = Intake { station, room: station.room(), keeps_style }
+  // During its minimum run, only an idle station changes style: to follow its plan, or if it would
+  // otherwise stay idle.
+  keeps_style = policy.is_in_minimum_run(station, now)
+    and (station.workable_load() > 0
+      or (allowed is not :planned_style(_) and can_continue_style(station, backlogs)))
+
+  var intake = Intake { station, room: station.room(), keeps_style, allowed }
   intake.promoted = intake.oldest_overdue(backlogs)
   intake
 }
@@ -126,14 +156,38 @@ fn Intake.oldest_overdue(self, backlogs: Backlogs) -> (Job, Waiting)? {
 fn can_continue_style(station: Station, backlogs: Backlogs) -> Bool {
   claim result == has_more_of_style(station, backlogs)
 
-  room = station.room()
+  station.style is some(style) and has_bundle_for(station, style, station.room(), backlogs)
+}
+
+fn allowed_by_plan(station: Station, backlogs: Backlogs) -> Allowed {
+  claim (result is :planned_style(_)) == is_fed(station, backlogs)
+
+  style = station.plan.style() else return :any_style
+  work = station.workable_load()
+  if has_bundle_for(station, style, station.room() + work, backlogs) {
+    return :planned_style(style)
+  }
+
+  if work > 0 { :current_style } else { :any_style }
+}
+
+// Whether a bundle of that style is queued that fits in `room`, and that the station can sew.
+fn has_bundle_for(station: Station, style: Name, room: Int, backlogs: Backlogs) -> Bool {
   station.queues.any((job, _) => {
-    station.is_set_up_for(job)
+    job.style == style
       and station.can_do(job)
       and backlogs.get(job)?.oldest_that_fits(room) is not none
   })
 }
 
+pub fn Intake.plan_allows(self, job: Job) -> Bool {
+  match @allowed {
+    :any_style => true
+    :planned_style(style) => job.style == style
+    :current_style => @station.is_set_up_for(job)
+  }
+}
+
 pub fn Intake.is_open_to(self, job: Job) -> Bool {
-  @station.can_do(job) and (@station.is_set_up_for(job) or not @keeps_style)
+  @station.can_do(job) and @plan_allows(job) and (@station.is_set_up_for(job) or not @keeps_style)
 }

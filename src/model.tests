@@ -111,7 +111,23 @@ fn Model.is_doubted(self, number: Int) -> Bool {
   not earlier.was_accepted and not later.was_accepted and not @has_passed(10, since: later.at)
 }
 
+fn Model.is_fed(self, line: Line) -> Bool {
+  target = line.targets.first() else return false
+  @queued.any(
+    cloth => cloth.style == target.style
+      and cloth.pieces <= line.room() + line.work()
+      and line.pile_for(cloth) is not none
+  )
+}
+
+fn Model.plan_keeps_out(self, line: Line, style: Str) -> Bool {
+  target = line.targets.first() else return false
+  if @is_fed(line) { style != target.style } else { line.work() > 0 and style != line.style }
+}
+
 fn Model.allows_style(self, line: Line, style: Str) -> Bool {
+  if @plan_keeps_out(line, style) { return false }
+  if line.work() == 0 and @is_fed(line) { return true }
   has_more = @queued.any(
     cloth => cloth.style == line.style
       and cloth.pieces <= line.room()

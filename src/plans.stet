@@ -13,6 +13,8 @@ pub data Plan {
   steps: List<Step> = [],  // What's left of them.
 }
 
+pub fn Plan.style(self) -> Name? { @steps.first()?.style }
+
 pub fn Plan.describe(self) -> Text {
   "{@number}" + @steps.map(step => " {step.style}:{step.pieces}").join("")
 }

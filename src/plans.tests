@@ -93,3 +93,132 @@ test "a returned bundle counts again only when it's handed over again" {
   floor.accept(2)
   expect floor.plans() == "OK 1\nline-1 1 tee:10"
 }
+
+test "routing counts the offers that are on their way, and PLANS only handoffs" {
+  var floor = Floor {}
+  floor.line_1_reports("polo", 0, 0)
+  floor.plan("line-1", "polo:30 tee:20")
+  for bundle in ["p1 polo hem 20", "p2 polo hem 20", "p3 polo hem 60", "t1 tee hem 10"] {
+    floor.add(bundle)
+  }
+
+  expect floor.cart("c1") == "OK 1 p1 polo hem 20 line-1 c1"
+  expect floor.cart("c2") == "OK 2 p2 polo hem 20 line-1 c2"
+  expect floor.cart("c3") == "OK 3 t1 tee hem 10 line-1 c3"
+  expect floor.plans() == "OK 1\nline-1 1 polo:30 tee:20"
+  for _ in 0..2 { floor.accept(1) }
+  expect floor.plans() == "OK 1\nline-1 1 polo:10 tee:20"
+  floor.accept(2)
+  expect floor.send("line-1", "REFUSE 3") == "OK"
+  expect floor.plans() == "OK 1\nline-1 1 tee:20"
+}
+
+test "a lost cart doesn't finish a step" {
+  var floor = Floor {}
+  floor.line_1_reports("polo", 0, 0)
+  floor.plan("line-1", "polo:20 tee:50")
+  for bundle in ["p1 polo hem 20", "p2 polo hem 20", "t1 tee hem 50"] { floor.add(bundle) }
+  expect floor.cart("c1") == "OK 1 p1 polo hem 20 line-1 c1"
+  floor.now += 10m
+  floor.line_1_reports("polo", 0, 0)
+  expect floor.cart("c2") == "OK 2 p2 polo hem 20 line-1 c2"
+  floor.accept(2)
+  floor.accept(1)
+  expect floor.plans() == "OK 1\nline-1 1 tee:50"
+}
+
+// ## Routing
+
+test "no room is saved for an overdue bundle that the plan keeps out" {
+  var floor = Floor {}
+  floor.add("t1 tee hem 90")
+  floor.now += 1h
+  floor.line_1_reports("polo", 20, 0)
+  floor.add("p1 polo hem 30")
+  expect floor.cart("c1") == "OK none"
+  floor.plan("line-1", "polo:500")
+  expect floor.cart("c1") == "OK 1 p1 polo hem 30 line-1 c1"
+}
+
+test "a line that isn't fed keeps its style while it's busy, and takes any once it's idle" {
+  var floor = Floor {}
+  floor.add("t1 tee hem 20")
+  floor.now += 1h
+  floor.line_1_reports("polo", 10, 0)
+  floor.plan("line-1", "cap:500 tee:50")
+  floor.add("p1 polo hem 20")
+  expect floor.cart("c1") == "OK 1 p1 polo hem 20 line-1 c1"
+  expect floor.cart("c2") == "OK none"
+  floor.accept(1)
+  floor.line_1_reports("polo", 0, 0)
+  expect floor.cart("c2") == "OK 2 t1 tee hem 20 line-1 c2"
+  floor.accept(2)
+  expect floor.plans() == "OK 1\nline-1 1 cap:500 tee:30"
+}
+
+test "a minimum run holds a fed line only while it's busy" {
+  var floor = Floor {}
+  floor.line_1_reports("polo", 0, 0)
+  floor.line_1_reports("tee", 0, 10)
+  floor.plan("line-1", "polo:500")
+  floor.add("p1 polo hem 20")
+  floor.add("t1 tee hem 30")
+  expect floor.cart("c1") == "OK none"
+  floor.line_1_reports("tee", 0, 0)
+  expect floor.cart("c1") == "OK 1 p1 polo hem 20 line-1 c1"
+}
+
+test "a line waits for a planned bundle that will fit later" {
+  var floor = Floor {}
+  floor.line_1_reports("tee", 0, 10)
+  floor.plan("line-1", "polo:500")
+  floor.add("p1 polo hem 95")
+  floor.add("t1 tee hem 20")
+  expect floor.cart("c1") == "OK none"
+  floor.line_1_reports("tee", 0, 5)
+  expect floor.cart("c1") == "OK 1 p1 polo hem 95 line-1 c1"
+}
+
+test "a line doesn't wait for a planned bundle that it could never take" {
+  var floor = Floor {}
+  report = each(
+    "94 tee polo:hem:0:4:15",
+    "100 tee polo:hem:0:0:15",
+    "100 tee polo:cuff:0:4:15",
+    "100 tee polo:hem:0:4:15 cap:hem:6:0:0",
+  )
+  floor.report("line-1", "{report} tee:hem:{each(0, 10)}:4:15")
+  floor.plan("line-1", "polo:500")
+  floor.add("p1 polo hem 95")
+  floor.add("t1 tee hem 20")
+  expect floor.next_move() == "t1 to line-1"
+}
+
+test "a line doesn't wait for a planned bundle that needs a lost cart's room" {
+  var floor = floor_with_tees_coming()
+  floor.now += 10m
+  floor.line_1_reports("polo", 0, 0)
+  floor.plan("line-1", "polo:500")
+  floor.add("p1 polo hem 81")
+  floor.add("t2 tee hem 20")
+  expect floor.next_move() == "t2 to line-1"
+}
+
+test "a busy line with no style is offered only its planned one" {
+  var floor = Floor {}
+  floor.line_1_reports("-", 0, 10)
+  floor.plan("line-1", "polo:500")
+  floor.add("t1 tee hem 90")
+  expect floor.next_move() == "none"
+  floor.add("p1 polo hem 1")
+  expect floor.next_move() == "p1 to line-1"
+}
+
+test "a plan gives its line no priority" {
+  var floor = Floor {}
+  floor.line_1_reports("polo", 0, 0)
+  floor.report("line-2", "100 polo polo:hem:0:5:15")
+  floor.plan("line-1", "polo:500")
+  floor.add("p1 polo hem 20")
+  expect floor.next_move() == "p1 to line-2"
+}

@@ -170,7 +170,7 @@ pub spec fn is_left_idle(
   }
 }
 
-// Neither a minimum run nor an overdue bundle can keep an idle station waiting.
+// No minimum run, overdue bundle or plan can keep an idle station waiting.
 proof fn idle_station_has_a_move(
   station: Station,
   backlogs: Backlogs,

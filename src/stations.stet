@@ -86,6 +86,10 @@ pub spec fn Station.pieces_stuck(self) -> Int {
   @queues.values().sum(queue => if queue.machines == 0 { queue.pieces } else { 0 })
 }
 
+pub spec fn Station.planned_style(self) -> Name? {
+  if @plan.steps.size == 0 { none } else { @plan.steps[0].style }
+}
+
 pub spec fn Station.is_busy(self) -> Bool {
   any job: Job { @machines_for(job) > 0 and @pieces_for(job) > 0 }
 }

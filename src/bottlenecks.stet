@@ -14,14 +14,15 @@ type Cause =
   | no_station  // The station has no machines for it.
   | no_report   // The station has to report again before it gets offers.
   | no_room     // The bundle doesn't fit, or the room is being saved for an overdue one.
+  | planned     // The station's plan keeps that style out.
   | changeover  // The station is in its minimum run of another style.
   | backed_up   // The station's own queue is at least as long.
   | no_cart     // It could go now.
 
-// Returns the lines of the report: queues, stations, offers and then bundles.
+// Returns the lines of the report: queues, stations, offers, bundles and then unfed stations.
 pub fn report(state: State, policy: Policy, now: Moment) -> List<Text> {
   backlogs = state.backlogs(policy, now)
-  var causes = Map<Job, Cause>(), station_lines = List<Text>()
+  var causes = Map<Job, Cause>(), station_lines = List<Text>(), unfed_lines = List<Text>()
   for name, station in state.stations_with_offers(policy, now) {
     intake = Intake(station, backlogs, policy, now)
     var is_full = false
@@ -39,12 +40,17 @@ pub fn report(state: State, policy: Policy, now: Moment) -> List<Text> {
     } else if is_full {
       station_lines.push("station {name} full")
     }
+
+    if station.plan.style() is some(style) and intake.allowed is not :planned_style(_) {
+      unfed_lines.push("unfed {name} {style}")
+    }
   }
 
   queue_lines(backlogs, causes)
     + station_lines
     + offer_lines(state, policy, now)
     + bundle_lines(state)
+    + unfed_lines
 }
 
 fn cause_at(
@@ -59,6 +65,7 @@ fn cause_at(
   if not intake.station.can_do(job) { return :no_station }
   if not policy.believes(intake.station, now) { return :no_report }
   if lacks_room(intake, oldest) { return :no_room }
+  if not intake.plan_allows(job) { return :planned }
   if not intake.is_open_to(job) { return :changeover }
   if backlog.pieces <= queue.pieces and not oldest.is_overdue { return :backed_up }
   :no_cart

@@ -171,12 +171,13 @@ fn Model.choices_for(self, number: Int) -> List<Choice> {
 }
 
 // From the furthest from going to the nearest.
-type Holdup = no_station | no_report | no_room | changeover | backed_up | no_cart
+type Holdup = no_station | no_report | no_room | planned | changeover | backed_up | no_cart
 
 fn Model.holdup_at(self, line: Line, cloth: Cloth) -> Holdup {
   pile = line.pile_for(cloth) else return :no_station
   if line.has_refused or @is_silent(line) { return :no_report }
   if max(cloth.pieces, @promoted_at(line)?.pieces else 0) > line.room() { return :no_room }
+  if @plan_keeps_out(line, cloth.style) { return :planned }
   if not @allows_style(line, cloth.style) { return :changeover }
   if @is_overdue(cloth) or pile.pieces_among(@queued) > line.length_of(pile) { return :no_cart }
   :backed_up
@@ -221,8 +222,14 @@ fn Model.bottlenecks(self) -> List<Text> {
     }
   }
 
+  var unfed = List<Text>()
+  for number, line in lines {
+    target = line.targets.first() else continue
+    if not @is_fed(line) { unfed.push("unfed line-{number} {target.style}") }
+  }
+
   unanswered = @open.filter(trip => @has_passed(10, since: trip.made))
-  stuck + unanswered.map(trip => "offer {trip.slip()}") + @refused_bundles()
+  stuck + unanswered.map(trip => "offer {trip.slip()}") + @refused_bundles() + unfed
 }
 
 // A bundle that's here again after a handoff has been returned since.

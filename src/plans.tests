@@ -7,6 +7,8 @@ fn Floor.line_1_reports(edit self, style: Str, polos: Int, tees: Int) {
 
 fn Floor.plans(edit self) -> Text { @send("cutting", "PLANS") }
 
+fn Floor.stuck(edit self) -> Text { @send("cutting", "BOTTLENECKS") }
+
 fn Floor.cart(edit self, name: Str) -> Text { @send("cutting", "CART {name}") }
 
 fn Floor.accept(edit self, offer: Int) {
@@ -147,6 +149,7 @@ test "a line that isn't fed keeps its style while it's busy, and takes any once 
   floor.line_1_reports("polo", 10, 0)
   floor.plan("line-1", "cap:500 tee:50")
   floor.add("p1 polo hem 20")
+  expect floor.stuck() == "OK 2\nqueue tee hem planned 20 1\nunfed line-1 cap"
   expect floor.cart("c1") == "OK 1 p1 polo hem 20 line-1 c1"
   expect floor.cart("c2") == "OK none"
   floor.accept(1)
@@ -164,6 +167,7 @@ test "a minimum run holds a fed line only while it's busy" {
   floor.add("p1 polo hem 20")
   floor.add("t1 tee hem 30")
   expect floor.cart("c1") == "OK none"
+  expect floor.stuck() == "OK 2\nqueue tee hem planned 30 0\nqueue polo hem changeover 20 0"
   floor.line_1_reports("tee", 0, 0)
   expect floor.cart("c1") == "OK 1 p1 polo hem 20 line-1 c1"
 }
@@ -175,6 +179,8 @@ test "a line waits for a planned bundle that will fit later" {
   floor.add("p1 polo hem 95")
   floor.add("t1 tee hem 20")
   expect floor.cart("c1") == "OK none"
+  expect floor.stuck()
+    == "OK 3\nqueue polo hem no_room 95 0\nqueue tee hem planned 20 0\nstation line-1 full"
   floor.line_1_reports("tee", 0, 5)
   expect floor.cart("c1") == "OK 1 p1 polo hem 95 line-1 c1"
 }
@@ -221,4 +227,38 @@ test "a plan gives its line no priority" {
   floor.plan("line-1", "polo:500")
   floor.add("p1 polo hem 20")
   expect floor.next_move() == "p1 to line-2"
+}
+
+// ## Bottlenecks
+
+test "planned ranks between no_room and changeover, at one station and among several" {
+  var floor = Floor {}
+  floor.add("t1 tee hem 20")
+  floor.line_1_reports("polo", 81, 0)
+  floor.plan("line-1", "cap:500")
+  expect floor.stuck() == "OK 3\nqueue tee hem no_room 20 0\nstation line-1 full\nunfed line-1 cap"
+  floor.line_1_reports("vest", 80, 0)
+  floor.report("line-2", "19 tee tee:hem:0:4:15")
+  expect floor.stuck() == "OK 2\nqueue tee hem planned 20 0\nunfed line-1 cap"
+  floor.report("line-2", "100 polo polo:hem:5:4:15 tee:hem:0:4:15")
+  expect floor.stuck() == "OK 2\nqueue tee hem changeover 20 0\nunfed line-1 cap"
+}
+
+test "a line is unfed for the step after those that its carts will finish" {
+  var floor = floor_with_tees_coming()
+  floor.plan("line-1", "tee:20 cap:500")
+  expect floor.stuck() == "OK 1\nunfed line-1 cap"
+  floor.now += 10m
+  expect floor.stuck()
+    == "OK 3\nstation line-1 silent\noffer 1 t1 tee hem 20 line-1 c1\nunfed line-1 tee"
+}
+
+test "every unfed line is listed, by name, even past 100" {
+  var floor = Floor {}
+  for number in reverse 100..=200 {
+    floor.report("line-{number}", "0 -")
+    floor.plan("line-{number}", "cap:1")
+  }
+
+  expect floor.stuck() == "OK 101" + List.filled_by(101, i => "\nunfed line-{100 + i} cap").join("")
 }

@@ -10,6 +10,7 @@ const queues = 64
 const bundles = 50_000
 const carts = 1_000
 const callers = 64  // In a rush.
+const supervisor_token = "the-test-token-of-supervisor"
 
 data Exchange { request: Text, expected: Text, lines: Int = 0 }
 
@@ -22,7 +23,7 @@ fn start_server(port: net.Port) -> exec.Child {
   options = exec.Start {
     output: :pipe,
     error: :inherit,
-    env: [exec.Variable { name: "TOKENS", value: tokens }],
+    env: [exec.Variable { name: "TOKENS", value: "{tokens},supervisor:{supervisor_token}" }],
   }
 
   :started(server) = exec.start(command, options) else panic("the server didn't start")
@@ -73,6 +74,12 @@ fn fill(clients: [net.Conn]) {
   ask(clients[0], "CART extra", "ERR limit")
 }
 
+// Gives each station the longest plan that there can be, of a style that isn't queued.
+fn set_plans(supervisor: net.Conn) {
+  steps = " {"x".repeat(40)}:10000000".repeat(16)
+  for station in 0..stations { ask(supervisor, "PLAN line-{station} 0{steps}", "OK 1") }
+}
+
 // One of each request that doesn't read every queue. None of them changes the other replies.
 const quick_requests: List<Exchange> = [
   Exchange { request: "ACCEPT 1", expected: "OK 2" },
@@ -84,6 +91,8 @@ const quick_requests: List<Exchange> = [
   Exchange { request: "STATION line-0", expected: "OK 2" },
   Exchange { request: "OFFERS extra", expected: "ERR missing" },
   Exchange { request: "HANDOFFS 0", expected: "OK 1", lines: 1 },
+  Exchange { request: "PLAN line-0 0", expected: "ERR not_yours" },
+  Exchange { request: "PLANS", expected: "OK 0" },
 ]
 
 // Sends the quick requests just after many callers have sent a slow one. Each has to be answered
@@ -117,11 +126,18 @@ fn main() {
   time_request(clients[0], "BOTTLENECKS", "OK {stuck}", lines: stuck)
   rush(clients, Exchange { request: "BOTTLENECKS", expected: "OK {stuck}", lines: stuck })
   rush(clients, Exchange { request: "CART extra", expected: "OK none" })
+
+  supervisor = net.connect("127.0.0.1", port)
+  ask(supervisor, "AUTH {supervisor_token}", "OK supervisor")
+  set_plans(supervisor)
+  time_request(supervisor, "CART extra", "OK none")
+  time_request(supervisor, "BOTTLENECKS", "OK {stuck + stations}", lines: stuck + stations)
   _ = exec.stop(server, :kill, 10s)
 
   restarted = start_server(port)
   client = sign_in(port, 0)
   ask(client, "HANDOFFS 0", "OK 1", lines: 1)
+  time_request(client, "PLANS", "OK {stations}", lines: stations)
   ask(client, "CART c1", "OK 1001")
   ask(client, "ADD extra polo seam-0 1", "OK queued")
   ask(client, "RETURN 1 hem", "ERR limit")

@@ -1,5 +1,7 @@
 // The requests that write. Each edits a draft of the State, which is discarded if it's rejected.
 import ./backlogs { Waiting }
+import ./bundles { Bundle }
+import ./intake
 import ./names { Name }
 import ./policy { Policy, is_within }
 import ./promises
@@ -29,6 +31,10 @@ pub fn run(edit state: State, caller: Name, command: Command, policy: Policy, no
     every name: Name {
       promises.counts_refusals_by(before, state, name, command, now)
     }
+  }
+
+  claim if succeeds and before.is_valid() {
+    every name: Name { promises.keeps_plan(before, state, name, caller, command) }
   }
 
   claim if succeeds {
@@ -144,6 +150,10 @@ pub fn next_move(state: State, policy: Policy, now: Moment) -> Move? {
     not promises.breaks_run(state, move.bundle.ticket, move.station, policy, now)
   }
 
+  claim if succeeds and result is some(move) {
+    not promises.breaks_plan(state, move.bundle.ticket, move.station, policy, now)
+  }
+
   claim if succeeds and result is none {
     every name: Name {
       every ticket: Name { not promises.is_starved(state, name, ticket, policy, now) }
@@ -168,17 +178,28 @@ pub fn next_move(state: State, policy: Policy, now: Moment) -> Move? {
     every ticket: Name {
       if promises.is_starved(state, name, ticket, policy, now) {
         state.queued.row(ticket) is some(bundle)
-          and backlogs.lists(queues, bundle.job, Waiting {
-            ticket,
-            pieces: bundle.pieces,
-            turn: bundle.turn,
-            is_overdue: not is_within(bundle.arrived, policy.max_wait, now),
-          })
+          and backlogs.lists(queues, bundle.job, as_waiting(ticket, bundle, policy, now))
           and stations.get(name) is some(station)
           and routing.is_left_idle(station, queues, policy, now)
       }
     }
   }
 
+  prove every name: Name {
+    every ticket: Name {
+      if promises.feeds(state, ticket, name, policy, now) {
+        state.queued.row(ticket) is some(bundle)
+          and backlogs.lists(queues, bundle.job, as_waiting(ticket, bundle, policy, now))
+          and stations.get(name) is some(station)
+          and intake.is_fed(station, queues)
+      }
+    }
+  }
+
   routing.choose(queues, stations, policy, now)
+}
+
+spec fn as_waiting(ticket: Name, bundle: Bundle, policy: Policy, now: Moment) -> Waiting {
+  is_overdue = not is_within(bundle.arrived, policy.max_wait, now)
+  Waiting { ticket, pieces: bundle.pieces, turn: bundle.turn, is_overdue }
 }

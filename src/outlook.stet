@@ -3,6 +3,7 @@
 import ./bundles { Job }
 import ./names { Name }
 import ./offers { Offer }
+import ./plans { Step }
 import ./stations { Station }
 
 // `offers` has those that are on their way and their tickets, oldest first. `reserved` is the room
@@ -20,6 +21,7 @@ pub fn with_offers(
   for done, (_, offer) in offers {
     invariant counts_pieces(station, stored, offers[..done])
     invariant follows_style(station, stored, offers[..done], now)
+    invariant station.plan.steps == steps_left(stored, offers[..done])
 
     station.receive(offer.bundle, offer.made, now)
   }
@@ -37,6 +39,7 @@ pub spec fn describes(
   station.capacity - station.pieces_held() == stored.capacity - stored.pieces_held() - reserved
     and counts_pieces(station, stored, offers)
     and follows_style(station, stored, offers, now)
+    and station.plan.steps == steps_left(stored, offers)
 }
 
 spec fn counts_pieces(station: Station, stored: Station, offers: [(Name, Offer)]) -> Bool {
@@ -45,6 +48,7 @@ spec fn counts_pieces(station: Station, stored: Station, offers: [(Name, Offer)]
     and station.refusals == stored.refusals
     and station.revision == stored.revision
     and station.pieces_held() == stored.pieces_held() + pieces_in(offers)
+    and station.pieces_stuck() == stored.pieces_stuck() + pieces_stuck(stored, offers)
     and every job: Job {
       station.pieces_for(job) == stored.pieces_for(job) + pieces_for(job, offers)
         and station.machines_for(job) == stored.machines_for(job)
@@ -58,6 +62,21 @@ pub spec fn pieces_in(offers: [(Name, Offer)]) -> Int {
 
 pub spec fn pieces_for(job: Job, offers: [(Name, Offer)]) -> Int {
   offers.sum(((_, offer)) => if offer.bundle.job == job { offer.bundle.pieces } else { 0 })
+}
+
+// The pieces that the station has no machines for.
+pub spec fn pieces_stuck(stored: Station, offers: [(Name, Offer)]) -> Int {
+  offers.sum(((_, offer)) => if stored.machines_for(offer.bundle.job) == 0 {
+    offer.bundle.pieces
+  } else {
+    0
+  })
+}
+
+// What's left of its plan once it has accepted the offers, oldest first.
+pub spec fn steps_left(stored: Station, offers: [(Name, Offer)]) -> [Step] {
+  (_, latest) = offers.last() else return stored.plan.steps
+  plans.steps_after(steps_left(stored, offers[..offers.size - 1]), latest.bundle)
 }
 
 // Its run starts at whichever of its changes of style is nearest to now.

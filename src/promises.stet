@@ -4,6 +4,7 @@ import ./bundles { Bundle, Job }
 import ./names { Name }
 import ./offers { Offer }
 import ./outlook
+import ./plans
 import ./policy { Policy, is_within }
 import ./protocol { Command }
 import ./routing { Move }
@@ -167,6 +168,35 @@ pub spec fn counts_refusals_by(
   station.refusals == earlier.refusals
 }
 
+// Only the supervisor's PLAN or a handoff to that station changes its plan. An offer ends only
+// once, so each handoff counts once.
+pub spec fn keeps_plan(
+  before: State,
+  after: State,
+  name: Name,
+  caller: Name,
+  command: Command,
+) -> Bool {
+  plan = after.stations.row(name)?.plan else return true
+  earlier = before.stations.row(name)?.plan else return plan.number == 0 and plan.steps.size == 0
+  if command is :plan(planned, number, steps) and planned == name {
+    return caller == "supervisor"
+      and number == earlier.number
+      and plan.number == number + 1
+      and plan.steps == steps
+  }
+
+  if command is :settle(id, :accept)
+      and before.outcomes.row(id) is none
+      and after.outcomes.row(id) is some(outcome)
+      and outcome.offer.station == name {
+    return plan.number == earlier.number
+      and plan.steps == plans.steps_after(earlier.steps, outcome.offer.bundle)
+  }
+
+  plan == earlier
+}
+
 // A bundle is handed over only to a station that has machines and room for it at that moment.
 pub spec fn hands_over_safely(before: State, after: State, ticket: Name) -> Bool {
   offer = after.handed_over.row(ticket) else return true
@@ -285,6 +315,36 @@ pub spec fn breaks_run(
     and not any (_, offer) in state.offers_to(name) {
       offer.bundle.job.style == bundle.job.style and is_within(offer.made, policy.max_silence, now)
     }
+}
+
+// A line is sent a style that isn't its planned one, though it's fed, or though it's busy and would
+// have to change to that style.
+pub spec fn breaks_plan(
+  state: State,
+  ticket: Name,
+  name: Name,
+  policy: Policy,
+  now: Moment,
+) -> Bool {
+  station = state.stations.row(name) else return false
+  bundle = state.queued.row(ticket) else return false
+  coming = state.offers_on_the_way(name, policy, now)
+  step = outlook.steps_left(station, coming).first() else return false
+  bundle.job.style != step.style
+    and ((is_busy(station, coming) and outlook.style_after(station, coming) != bundle.job.style)
+      or any other: Name { feeds(state, other, name, policy, now) })
+}
+
+// The bundle is of the line's planned style, and will fit once the line has sewn all that it can.
+pub spec fn feeds(state: State, ticket: Name, name: Name, policy: Policy, now: Moment) -> Bool {
+  station = state.stations.row(name) else return false
+  bundle = state.queued.row(ticket) else return false
+  coming = state.offers_on_the_way(name, policy, now)
+  unanswered = outlook.pieces_in(state.offers_to(name)) - outlook.pieces_in(coming)
+  stuck = station.pieces_stuck() + outlook.pieces_stuck(station, coming)
+  outlook.steps_left(station, coming).first()?.style == bundle.job.style
+    and station.machines_for(bundle.job) > 0
+    and unanswered + stuck + bundle.pieces <= station.capacity
 }
 
 // A line stands idle, and no cart has lately left for it, while a bundle that it could sew waits

@@ -134,6 +134,8 @@ pub fn Station.refuse(edit self, now: Moment) {
 // A job that the station has stopped reporting still takes up room, in a queue with no machines.
 pub fn Station.receive(edit self, bundle: Bundle, at: Moment, now: Moment) {
   claim @has_gained(old self, bundle) and @revision == old @revision and @refusals == old @refusals
+  claim @plan.number == (old @plan).number
+    and @plan.steps == plans.steps_after((old @plan).steps, bundle)
 
   queue = @queues.get(bundle.job) else Queue { pieces: 0, machines: 0, setup_minutes: 0 }
   @queues[bundle.job] = Queue { ..queue, pieces: queue.pieces + bundle.pieces }

@@ -1,11 +1,11 @@
 # Sewing line backpressure node
-A transfer station for garment bundles. Sewing lines report their queues to it over TCP, and say when a cart is free. It picks the bundle and the line with the biggest difference in backlog, limits changes of style, promotes bundles that have waited too long, records handoffs and reports bottlenecks.
+A transfer station for garment bundles. Sewing lines report their queues to it over TCP, and say when a cart is free. It picks the bundle and the line with the biggest difference in backlog, follows the supervisor's plans, limits changes of style, promotes bundles that have waited too long, records handoffs and reports bottlenecks.
 
 ## Running it
     stet build
     TOKENS=line-1:change-me-to-a-random-token tmp/main --listen 127.0.0.1:7070
 
-`TOKENS` has a `name:token` for each caller, with commas between them. A station goes by that name, and the caller named `supervisor` may settle any offer and return any bundle. Data is kept in the folder `DATA`, or in ./data. Nothing is encrypted, so keep it on the factory's own network.
+`TOKENS` has a `name:token` for each caller, with commas between them. A station goes by that name, and the caller named `supervisor` sets plans, and may settle any offer and return any bundle. Data is kept in the folder `DATA`, or in ./data. Nothing is encrypted, so keep it on the factory's own network.
 
 | Flag | Default | How long |
 |-|-|-|
@@ -43,6 +43,8 @@ A request is one line of words. The reply is `OK …` or `ERR word`, and a listi
 | `ACCEPT offer` | `OK revision` | Records the handoff. Take the bundle off the cart only after the `OK`. |
 | `REFUSE offer` | `OK` | Puts the bundle back in its queue. |
 | `RETURN offer operation` | `OK place` | Queues the bundle that left on that offer, for its next operation. Only that offer's station or the supervisor may. |
+| `PLAN station number style:pieces…` | `OK number` | Replaces the station's plan with those steps, or clears it if there are none. Only the supervisor may. |
+| `PLANS` | a listing of `station number style:pieces…` | Lists each station that has a plan number above 0, by name, with what handoffs have left of its steps. |
 | `BUNDLE ticket` | `OK style operation pieces place` | Says where a bundle is. |
 | `STATION name` | `OK revision room style` | Describes a station, counting its open offers as in "How it chooses". |
 | `OFFERS station` | a listing of slips | Lists its open offers. |
@@ -53,28 +55,43 @@ A request is one line of words. The reply is `OK …` or `ERR word`, and a listi
 - A **slip** is `offer ticket style operation pieces station cart`.
 - A report's **queue** is `style:operation:pieces:machines:setup-minutes`, and counts all that the station has accepted and not yet sewn. Its **capacity** is in pieces, for all queues together. Its **style** is what it will be set up for once it has sewn what it holds, or `-` for none. While it has work to do, `-` leaves its style as it was.
 - A station's **revision** starts at 0, and rises with each report and handoff. A report has to quote the current one, so that a late report can't show room that's been filled. After `ERR stale`, repeat any `ACCEPT` that got no reply, so that its bundle is counted. Then ask `STATION`, count again and report.
+- A station's plan **number** starts at 0. PLAN has to quote it and raises it by one, and nothing else changes it. PLAN's errors come in the order `bad`, `limit`, `not_yours`, `missing` (the station has never reported) and `stale`. A repeat of one that was saved is `stale`, so ask `PLANS`.
 
 src/rejection.stet explains most errors, and a rejected request changes nothing. The connection is closed after `unknown`, `auth`, `too_long`, `busy` (too many connections) and `down` (the store failed), and after 15 idle minutes. After `down` or no reply, a write may have been saved, and it's safe to send it again. A cart that has an open offer always gets that same offer.
 
 ### Bottlenecks
-- `queue style operation cause pieces overdue-bundles`, for the 100 longest queues that are stuck. The cause is what holds up the oldest bundle: `no_station` has machines for it, `no_report` is recent and trusted, there's `no_room`, a `changeover` isn't allowed yet, or the stations are as `backed_up` as this node. With `no_cart`, it's overdue and could go now.
-- `station name silent`, `refused` or `full`. It's refused if it has refused an offer since its report, or is doubted. It's full if what it holds, or has on its way, keeps out a bundle that would be next for it if it were empty.
+- `queue style operation cause pieces overdue-bundles`, for the 100 longest queues that are stuck. The cause is what holds up the oldest bundle: `no_station` has machines for it, `no_report` is recent and trusted, there's `no_room`, another style is `planned`, a `changeover` isn't allowed yet, or the stations are as `backed_up` as this node. With `no_cart`, it's overdue and could go now.
+- `station name silent`, `refused` or `full`. It's refused if it has refused an offer since its report, or is doubted. It's full if what it holds, or has on its way, keeps out a bundle that would be next from its queue if the station were empty, whatever its plan.
 - `offer slip`, for the 100 oldest offers that have had no answer for `--max-silence`.
 - `bundle ticket refusals`, for queued or offered bundles that have been refused at least twice since they were added or last returned. It lists 100 at most, the most refused first, and then by ticket.
+- `unfed station style`, for every station that has a planned style and isn't fed, even a silent one, by name. That's what to cut.
 
 ### Limits
-A name is 1 to 40 ASCII letters, digits and `-_./`, but not a lone `-`. A bundle has up to 10,000 pieces. A report has up to 64 queues, with up to 10,000,000 pieces, 1,000 machines and 1,440 minutes of setup. The node holds 256 stations, 50,000 bundles and 1,000 open offers, and a choice then takes up to about 0.1 s. Free carts take turns, and other requests don't wait behind that line. Its history is on disk, and has no limit.
+A name is 1 to 40 ASCII letters, digits and `-_./`, but not a lone `-`. A bundle has up to 10,000 pieces. A report has up to 64 queues, with up to 10,000,000 pieces, 1,000 machines and 1,440 minutes of setup. A plan has up to 16 steps, each of 1 to 10,000,000 pieces. The node holds 256 stations, 50,000 bundles and 1,000 open offers, and a choice then takes up to about 0.1 s, or 0.15 s if every station has a plan. Free carts take turns, and other requests don't wait behind that line. Its history is on disk, and has no limit.
 
 ## How it chooses
 A station is counted as if it had accepted the offers that are on their way. One that has had no answer for `--max-silence` keeps its room, but no longer counts as the station's work or sets its style. A station gets nothing if its report is too old, or if it has refused an offer since.
-1. A bundle can go only where there are machines for its style and operation, and room for all of it.
-2. After a change of style, a station gets no other style for `--min-run`, unless it would otherwise stand idle.
+1. A bundle can go only where there are machines for its style and operation, and room for all of it, and where no plan keeps it out.
+2. After a change of style, a station gets no other style for `--min-run`, unless it would otherwise stand idle, or it's idle and fed.
 3. Overdue bundles go first, oldest first, whatever the backlogs. Each goes where the setup is shortest, and then the queue per machine. If one will fit once a station has sewn what it holds, that station saves its room for it.
 4. Otherwise the greatest positive weight wins, and that queue sends its oldest bundle that fits. Setup is 0 for the style that the station is on.
 
        (pieces here − pieces there) × machines × 60 / (60 + setup minutes)
 
 A station is **doubted** while its last two offers to end were both refused, and the later refusal was less than `--max-silence` ago. A handoff ends that, but a report doesn't. CART takes those four steps among the stations that aren't doubted. Only if that lets no bundle go, overdue or not, does it take them among the doubted ones.
+
+### Plans
+Each handoff takes its pieces off its station's first step of that style, even when other steps come before it. A step with nothing left goes, and any excess is dropped. Plans survive reports and restarts.
+
+A station's **planned style** is that of its first step, counting the offers on their way as accepted, oldest first. It's **fed** if a bundle of that style is queued for which it has machines, and room now or once it has sewn what it holds. It's **busy** if it has work that it has machines for, counting what's on its way.
+
+| A station that | Its plan lets in |
+|-|-|
+| is fed | only its planned style |
+| has a planned style, is busy and isn't fed | only the style that it's on |
+| is idle and isn't fed, or has no step left | any style |
+
+So a fed station that's busy in a minimum run of another style gets nothing. An overdue bundle doesn't break a plan, and no room is saved for one that a plan keeps out. A plan gives its station no priority, and never stops an ACCEPT.
 
 ## What's proved, and what's tested
 ### Proved
@@ -89,18 +106,20 @@ Of every request that writes (src/promises.stet):
 - Only ADD makes a bundle. Only a RETURN that names its latest handoff takes it back or changes its operation. Its wait starts again only then, or on a second refusal.
 - A station's record is its own last report, plus what it has accepted since. Each of those raises its revision, and a report for any other revision is rejected. A busy station that reports `-` keeps its style.
 - Each refusal counts once toward doubting its offer's station, whoever sends it. Only a handoff to that station clears the count. It also counts once against its bundle, until that's returned.
+- Only the supervisor's PLAN or a handoff to that station changes its plan. PLAN has to quote the plan's number, raises it by one, saves just its steps and leaves the rest of the station's record alone. Each handoff counts exactly once, as in "Plans".
 - Only CART makes an offer, and only for a cart that has none. The station's report is recent, and it has refused nothing since. It has machines for the bundle, and room beside its other open offers. At the handoff it has machines and room for that bundle.
 - A run starts when a known station's report, a handoff or an offer that's on its way changes its style. During its minimum run, CART offers a busy station only the style that it will be on once those offers have arrived.
 - Only an answer from the offer's station or the supervisor ends an offer.
-- Within the node's limits, these aren't rejected: the ADD of a new ticket, a current REPORT, any CART, and from its station or the supervisor, the RETURN of a bundle that's away, the REFUSE of an open offer or an ACCEPT that fits.
+- Within the node's limits, these aren't rejected: the ADD of a new ticket, a current REPORT, the supervisor's current PLAN for a known station, any CART, and from its station or the supervisor, the RETURN of a bundle that's away, the REFUSE of an open offer or an ACCEPT that fits.
 - A request runs under the name that the library gave for its connection's token.
 
 Of what CART saves for a free cart, while there's a place for another offer (src/routing_rules.stet):
-- It follows the four steps of "How it chooses", from the saved bundles, stations and offers, except that ties and the choice of station for an overdue bundle are only tested. It answers `OK none` only if those steps let no bundle go.
+- It follows the four steps of "How it chooses", from the saved bundles, stations, plans and offers, except that ties and the choice of station for an overdue bundle are only tested. It answers `OK none` only if those steps let no bundle go.
 - A doubted station gets the cart only if no bundle can go to one that isn't doubted. Doubt never leaves a cart empty.
 - Among the stations that it's choosing from, an overdue bundle that can go is sent before any that's newer or isn't overdue. Otherwise the greatest weight wins.
-- It never answers `OK none` while a believed station has no work that it has machines for and nothing on its way, and a bundle is queued that it could sew and has room for. Nor does it then choose a doubted station, unless that idle one is doubted too. An unanswered offer only takes up room.
+- Whatever the plans, it never answers `OK none` while a believed station has no work that it has machines for and nothing on its way, and a bundle is queued that it could sew and has room for. Nor does it then choose a doubted station, unless that idle one is doubted too. An unanswered offer only takes up room.
 - It never sends a busy station another style within `--min-run` of its last reported or accepted change, unless that style is already on its way there.
+- It offers a fed station no style but its planned one, and a busy station that has a planned style no change to any other.
 
 ### Where the proofs stop
 - They take Stet's libraries on trust: the store, and the check of a token. That a queue's length counts each bundle only once rests on the store's index.
@@ -112,6 +131,6 @@ Of what CART saves for a free cart, while there's a place for another offer (src
 The rules in src/state_rules.stet are also checked before each change is saved. One of them adds up a station's open offers again, by the store's index. That sum is checked and not proved.
 
 ### Only tested
-- Random shifts compare every reply with a plain model. They use every request but AUTH, with repeats, stale reports, wrong callers, the supervisor, the style `-` and a clock that's set back. They and the examples are what check the numbers of handoffs, repeats of requests other than CART, the wording of replies, which error comes first, and all the requests that only read.
+- Random shifts compare every reply with a plain model. They use every request but AUTH, with and without plans, and with repeats, stale reports, wrong callers, the supervisor, the style `-` and a clock that's set back. They and the examples are what check the numbers of handoffs, repeats of requests other than CART, the wording of replies, which error comes first, and all the requests that only read, such as PLANS and BOTTLENECKS.
 - Crashes, power cuts, a bad disk and races are simulated.
 - Parsing, wrong tokens and the lengths of listings have examples, and test/run.stet fills the built server to its limits, and checks that quick requests don't wait behind a rush of slow ones.

@@ -1,7 +1,7 @@
 # Notes
 
 ## Open questions
-- Should a bundle that a station's plan keeps out still make that station `full`? The ticket on plans doesn't name that line, and ranks `no_room` before `planned`, so for now it does, just as one that a minimum run keeps out does.
+- Should the supervisor be able to correct an offered bundle into one that its station couldn't be offered? The ticket allows a correction up to the handoff, but that one would break rule 1, 2, 8 or 12, and withdrawing the offer would break rule 4. So for now it's rejected, and can be made once the offer has been refused. That refusal counts like any other, so a second one costs the bundle its turn.
 
 ## Rules that must always hold
 1. A bundle goes only to a station that can do its next operation.
@@ -9,7 +9,7 @@
 3. No bundle is lost, doubled or split. Each is queued here, offered or handed over, and only one of those.
 4. An offer keeps its bundle, its cart and its room until its station or the supervisor says how it ended.
 5. An outcome is final, and a confirmed one survives a crash or a power cut.
-6. A bundle's place agrees with its offer's outcome, and only RETURN changes its operation.
+6. A bundle's place agrees with its offer's outcome, and only RETURN or the supervisor's CORRECT changes its operation.
 7. A station's record is its last report plus what it has accepted since, and a busy one never loses its style. A stale report never replaces it.
 8. A busy station is offered no other style during its minimum run, unless that style is already on its way to it.
 9. A free cart gets a bundle whenever one can go, even if only to a doubted line. An unanswered offer costs its station only that offer's room.
@@ -18,6 +18,8 @@
 12. A fed line is offered no style but its planned one, and a busy line that has a planned style is offered no change to any other.
 13. A plan never leaves a cart empty while a believed line stands idle that could take a queued bundle.
 14. Only the supervisor's PLAN or a handoff to that line changes its plan, and each handoff counts exactly once.
+15. Only the supervisor's CORRECT changes a bundle's style or size, and only from the values that it quotes.
+16. A correction touches no other bundle, and never costs this one its turn or its wait.
 
 ## Other rules
 - A cart carries one bundle, and any caller that has signed in may call for one, by any name. A larger cart can use a name for each of its slots.
@@ -38,8 +40,12 @@
 - A busy station that has a planned style, isn't fed and has no style of its own is offered nothing.
 - A handoff counts against the plan that its station has at the ACCEPT, even if the offer was made before that plan. A RETURN gives no pieces back to a plan.
 - A station can be fed by a bundle that other stations are planned for too, or that it isn't offered yet because its own queue is as long as this node's. It isn't fed by one that needs the room of an unanswered offer, or of pieces that it has no machines for.
+- A bundle that a station's plan keeps out can still make that station `full`.
+- A correction leaves a station's other offers standing, even if they wouldn't have been made after it. It doesn't raise the station's revision, or start an offer's `--max-silence` again.
+- A correction of an offered bundle goes by its station's last report, even if that's too old for a new offer, or the station has refused one since.
+- A late repeat of a CORRECT is carried out again if the bundle has gone back to its `old` values since.
 - A station may report more than its capacity. Its room is then negative, and it gets nothing.
 - A ticket names one bundle for ever, and names are case-sensitive. ADD of a known bundle only says where it is.
-- No bundle or station can be deleted. To clear a damaged or mistyped bundle, have a repair station report its style and operation, and accept it.
+- No bundle or station can be deleted. To clear a damaged bundle, or one with a mistyped ticket, have a repair station report its style and operation, and accept it.
 - Any caller that has signed in may add a bundle and read everything. A station reports only for itself.
 - The machine's clock is trusted. A time limit counts as passed while the clock is further than that from its start, in either direction. So setting the clock back can end a limit early, or bring one back. A run that starts afterward still holds in full.

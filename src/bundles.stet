@@ -8,6 +8,9 @@ pub data Job { style: Name, operation: Name }
 
 pub fn Job.describe(self) -> Text { "{@style} {@operation}" }
 
+// What's keyed in for a bundle, and so what the supervisor can correct.
+pub data Label { job: Job, pieces: BundleSize }
+
 pub data Bundle {
   job: Job,
   pieces: BundleSize,
@@ -15,4 +18,10 @@ pub data Bundle {
   arrived: Moment,
   was_refused: Bool = false,  // Since it got this turn.
   refusals: Int = 0,          // Since it was added or last returned.
+}
+
+pub fn Bundle.label(self) -> Label { Label { job: @job, pieces: @pieces } }
+
+pub fn Bundle.with_label(self, label: Label) -> Bundle {
+  Bundle { ..self, job: label.job, pieces: label.pieces }
 }

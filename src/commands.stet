@@ -100,6 +100,10 @@ pub fn run(edit state: State, caller: Name, command: Command, policy: Policy, no
       ticket = state.return_bundle(caller, offer, operation, now)
       say_where(state, ticket)
     }
+    :correct(ticket, quoted, label) => {
+      state.correct_bundle(caller, ticket, quoted, label)
+      say_where(state, ticket)
+    }
     :report(revision, report) => "OK {state.record_report(caller, revision, report, now)}"
     :cart(name) => load_cart(edit state, name, policy, now)
     :settle(offer, answer) => match state.settle(caller, offer, answer, now) {

@@ -3,7 +3,8 @@ import ./bundles { Bundle }
 import ./names { Name }
 import ./rejection { Rejection }
 
-// The caller who sets plans, and may act on any offer, for when its station can't.
+// The caller who sets plans and corrects bundles, and may act on any offer, for when its station
+// can't.
 pub const supervisor = "supervisor"
 
 pub data Offer { id: Int, bundle: Bundle, station: Name, cart: Name, made: Moment }

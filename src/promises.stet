@@ -33,7 +33,7 @@ pub spec fn has_to_succeed(state: State, caller: Name, command: Command) -> Bool
     }
     :plan(name, number, _) =>
       caller == "supervisor" and state.stations.row(name)?.plan.number == number
-    :report(_, _) | :cart(_) => false
+    :report(_, _) | :cart(_) | :correct(_, _, _) => false
   }
 }
 

@@ -1,5 +1,5 @@
 // Parses a line into a request. README.md lists the commands.
-import ./bundles { BundleSize, Job }
+import ./bundles { BundleSize, Job, Label }
 import ./names { Name }
 import ./offers { Answer }
 import ./plans { Step, StepSize }
@@ -21,6 +21,7 @@ pub type Query =
 pub type Command =
   | add(ticket: Name, job: Job, pieces: BundleSize)
   | bring_back(offer: Int, operation: Name)
+  | correct(ticket: Name, quoted: Label, label: Label)
   | report(revision: Int, report: Report)
   | cart(name: Name)
   | settle(offer: Int, answer: Answer)
@@ -37,6 +38,8 @@ pub fn parse(line: [u8]) -> Request {
       :command(:add(parse_name(ticket), parse_job(style, operation), parse_bundle_size(pieces)))
     ["RETURN", offer, operation] =>
       :command(:bring_back(parse_number(offer), parse_name(operation)))
+    ["CORRECT", ticket, quoted, label] =>
+      :command(:correct(parse_name(ticket), parse_label(quoted), parse_label(label)))
     ["REPORT", revision, capacity, style, ..] =>
       :command(:report(parse_number(revision), parse_report(capacity, style, words[4..])))
     ["CART", name] => :command(:cart(parse_name(name)))
@@ -57,7 +60,7 @@ pub fn parse(line: [u8]) -> Request {
 
 fn is_command(word: Str) -> Bool {
   word is "ADD" | "RETURN" | "REPORT" | "CART" | "ACCEPT" | "REFUSE" | "STATION" | "OFFERS"
-    | "BUNDLE" | "HANDOFFS" | "BOTTLENECKS" | "PLAN" | "PLANS"
+    | "BUNDLE" | "HANDOFFS" | "BOTTLENECKS" | "PLAN" | "PLANS" | "CORRECT"
 }
 
 fn parse_name(word: Str) -> Name { Name.of(word) else fail Rejection.bad }
@@ -70,6 +73,11 @@ fn parse_job(style: Str, operation: Str) -> Job {
 
 fn parse_bundle_size(word: Str) -> BundleSize {
   BundleSize.of(parse_number(word)) else fail Rejection.bad
+}
+
+fn parse_label(word: Str) -> Label {
+  [style, operation, pieces] = word.split(':').list()[..] else fail Rejection.bad
+  Label { job: parse_job(style, operation), pieces: parse_bundle_size(pieces) }
 }
 
 fn parse_pieces(word: Str) -> Pieces { Pieces.of(parse_number(word)) else fail Rejection.bad }

@@ -53,3 +53,22 @@ test "a plan needs a station, a number, and steps that are whole and in range" {
   )
   expect parse("PLAN {arguments}") fails :bad
 }
+
+test "a correction needs a ticket, and two labels that are whole and in range" {
+  label = each(
+    "",
+    "polo:hem",
+    "polo:hem:20:1",
+    "polo::20",
+    "-:hem:20",
+    "polo:hem:0",
+    "polo:hem:-1",
+    "polo:hem:10001",
+    "polo:hem:20 polo:hem:20",
+  )
+  expect parse("CORRECT b1 {label} polo:hem:20") fails :bad
+  expect parse("CORRECT b1 polo:hem:20 {label}") fails :bad
+}
+
+expect parse("CORRECT - polo:hem:20 polo:hem:25") fails :bad
+expect parse("CORRECT b1 polo:hem:1 polo:hem:10000") is :command(_)

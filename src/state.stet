@@ -4,7 +4,7 @@ part state_rules
 import server/saved_state
 import server/store
 import ./backlogs { Backlogs, Waiting }
-import ./bundles { Bundle, BundleSize, Job }
+import ./bundles { Bundle, BundleSize, Job, Label }
 import ./names { Name }
 import ./offers { Answer, Offer, Outcome, Place, Verdict, supervisor }
 import ./outlook
@@ -223,6 +223,16 @@ pub fn State.return_bundle(edit self, caller: Name, id: Int, operation: Name, no
   }
 
   outcome.ticket
+}
+
+// A bundle that already has the new label is left alone, so a client that got no reply can retry.
+pub fn State.correct_bundle(edit self, caller: Name, ticket: Name, quoted: Label, label: Label) {
+  if caller != supervisor { fail Rejection.not_yours }
+  place = @place_of(ticket) else fail Rejection.missing
+  if place.bundle().label() == label { return }
+  :queued(bundle) = place else fail Rejection.away
+  if bundle.label() != quoted { fail Rejection.stale }
+  @queued.put(ticket, bundle.with_label(label))
 }
 
 fn State.check_room_here(self) {

@@ -25,8 +25,25 @@ test "a bundle can't be lost, doubled or split" {
   expect broken_rule(state => state.queued.remove("b3")) == rule
   expect broken_rule(state => state.handed_over.remove("b1")) == rule
   expect broken_rule(state => state.queued.insert("b1", state.queued_b3())) == rule
-  expect broken_rule(state => state.queued.put("b3", Bundle { ..state.queued_b3(), pieces: 10 }))
-    == rule
+  expect broken_rule(state => {
+    state.handed_over.remove("b1")
+    state.queued.insert("b1", Bundle { ..state.queued_b3(), pieces: 10 })
+  }) == rule
+}
+
+test "a queued bundle's style or size can change only if the rest of it stays as it is" {
+  job = Job { style: "tee", operation: "collar" }
+  label = each(Label { job, pieces: 20 }, Label { job: Job { ..job, style: "polo" }, pieces: 10 })
+  change = each("nothing", "turn", "wait", "refusals")
+  rule = broken_rule(state => {
+    var bundle = state.queued_b3().with_label(label)
+    if change == "turn" { bundle.turn += 1 }
+    if change == "wait" { bundle.arrived += 1s }
+    if change == "refusals" { bundle.refusals += 1 }
+    state.queued.put("b3", bundle)
+  })
+
+  expect rule == if change == "nothing" { "none" } else { "each bundle is whole, and in one place" }
 }
 
 test "an offer can't go to a station without the machines or the room" {
@@ -132,9 +149,13 @@ fn for_hems(bundle: Bundle) -> Bundle {
   Bundle { ..bundle, job: Job { ..bundle.job, operation: "hem" } }
 }
 
-test "an operation changes only when its bundle comes back from a station" {
-  rule = "an operation changes only when its bundle comes back"
-  expect broken_rule(state => state.queued.put("b3", for_hems(state.queued_b3()))) == rule
+test "an operation changes only when its bundle comes back from a station, or is corrected" {
+  rule = "an operation changes only on a return or a correction"
+  expect broken_rule(state => state.queued.put("b3", for_hems(state.queued_b3()))) == "none"
+  expect broken_rule(state => {
+    state.queued.put("b3", Bundle { ..for_hems(state.queued_b3()), turn: 9 })
+  }) == rule
+
   expect broken_rule(state => {
     offer = state.offered_b2()
     state.offered.remove("b2")

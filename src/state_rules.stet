@@ -62,10 +62,11 @@ pub State is saved_state.Stored {
     operations_stay = after.queued.all_changes(
       before.queued,
       (ticket, _, new_bundle) => new_bundle is not some(bundle)
-        or may_queue(before, ticket, bundle.job),
+        or may_queue(before, ticket, bundle.job)
+        or is_correction(before, after, ticket),
     )
     kept_operations =
-      tx.keeps_rule("an operation changes only when its bundle comes back", operations_stay)
+      tx.keeps_rule("an operation changes only on a return or a correction", operations_stay)
     proved require kept_operations
 
     if not tx.skips_proof {
@@ -79,9 +80,17 @@ pub State is saved_state.Stored {
 fn is_kept(before: State, after: State, ticket: Name) -> Bool {
   bundle = after.place_of(ticket)?.bundle() else return false
   earlier = before.place_of(ticket)?.bundle() else return after.count_places(ticket) == 1
+  is_same_cloth = bundle.pieces == earlier.pieces and bundle.job.style == earlier.job.style
   after.count_places(ticket) == before.count_places(ticket)
-    and bundle.pieces == earlier.pieces
-    and bundle.job.style == earlier.job.style
+    and (is_same_cloth or is_correction(before, after, ticket))
+}
+
+// Whether the bundle stays where it is, and nothing about it changes but its label. These rules
+// can't see who asked for that, so it's left to promises.stet.
+fn is_correction(before: State, after: State, ticket: Name) -> Bool {
+  before.queued.get(ticket) is some(earlier)
+    and after.queued.get(ticket) is some(bundle)
+    and bundle == Bundle { ..earlier, job: bundle.job, pieces: bundle.pieces }
 }
 
 fn State.count_places(self, ticket: Name) -> Int {

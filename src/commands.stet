@@ -101,7 +101,7 @@ pub fn run(edit state: State, caller: Name, command: Command, policy: Policy, no
       say_where(state, ticket)
     }
     :correct(ticket, quoted, label) => {
-      state.correct_bundle(caller, ticket, quoted, label)
+      state.correct_bundle(caller, ticket, quoted, label, policy, now)
       say_where(state, ticket)
     }
     :report(revision, report) => "OK {state.record_report(caller, revision, report, now)}"

@@ -125,6 +125,10 @@ fn Model.plan_keeps_out(self, line: Line, style: Str) -> Bool {
   if @is_fed(line) { style != target.style } else { line.work() > 0 and style != line.style }
 }
 
+fn Model.is_in_run(self, line: Line) -> Bool {
+  line.style != "-" and line.changes.any(at => not @has_passed(30, since: at))
+}
+
 fn Model.allows_style(self, line: Line, style: Str) -> Bool {
   if @plan_keeps_out(line, style) { return false }
   if line.work() == 0 and @is_fed(line) { return true }
@@ -133,8 +137,7 @@ fn Model.allows_style(self, line: Line, style: Str) -> Bool {
       and cloth.pieces <= line.room()
       and line.pile_for(cloth) is not none
   )
-  is_in_run = line.style != "-" and line.changes.any(at => not @has_passed(30, since: at))
-  style == line.style or not is_in_run or (line.work() == 0 and not has_more)
+  style == line.style or not @is_in_run(line) or (line.work() == 0 and not has_more)
 }
 
 // The overdue bundle that the line has to take before any other.
@@ -396,6 +399,47 @@ fn Model.bring_back(edit self, caller: Str, id: Int, operation: Str) -> Text {
   if cloth.operation == operation { "OK {place}" } else { "ERR exists" }
 }
 
+fn Cloth.label(self) -> Text { "{@style}:{@operation}:{@pieces}" }
+
+// Only the label of `wanted` matters.
+fn Model.correct(edit self, caller: Str, quoted: Cloth, wanted: Cloth) -> Text {
+  if caller != "supervisor" { return "ERR not_yours" }
+  (known, place) = @locate(quoted.ticket) else return "ERR missing"
+  if known.label() == wanted.label() { return "OK {place}" }
+  if place.starts_with("handed_over") { return "ERR away" }
+  if known.label() != quoted.label() { return "ERR stale" }
+
+  cloth = Cloth { ..known, style: wanted.style, operation: wanted.operation, pieces: wanted.pieces }
+  if @open.find_where(trip => trip.cloth == known) is some(index) {
+    if @objection(index, cloth) is some(word) { return "ERR {word}" }
+    @open[index].cloth = cloth
+  } else {
+    @queued.retain(each => each != known)
+    @queued.push(cloth)
+  }
+
+  "OK {place}"
+}
+
+// Why that open trip couldn't carry this instead. It's judged as if it were queued here again.
+fn Model.objection(self, index: Int, cloth: Cloth) -> Text? {
+  var model = copy self
+  trip = model.open.remove(index)
+  model.queued.push(cloth)
+  line = model.line_with_trips(trip.line)
+  has_new_style = cloth.style != trip.cloth.style
+  has_new_job = has_new_style or cloth.operation != trip.cloth.operation
+  if has_new_job and line.pile_for(cloth) is none { return "unable" }
+  if cloth.pieces > max(trip.cloth.pieces, line.room()) { return "no_room" }
+  if not has_new_style { return none }
+  if line.targets.first()?.style != cloth.style and model.plan_keeps_out(line, cloth.style) {
+    return "planned"
+  }
+
+  if cloth.style != line.style and line.work() > 0 and @is_in_run(line) { return "changeover" }
+  none
+}
+
 // ## Random shifts
 
 type Request =
@@ -404,6 +448,7 @@ type Request =
   | cart(Int)
   | settle(caller: Text, id: Int, accepts: Bool)
   | bring_back(caller: Text, id: Int, operation: Text)
+  | correct(caller: Text, quoted: Cloth, wanted: Cloth)
   | plan(caller: Text, number: Int, quoted: Int, targets: List<Target>)
 
 data Shift {
@@ -434,6 +479,10 @@ fn Shift.send(edit self, request: Request) {
     :bring_back(caller, id, operation) => {
       line = "RETURN {id} {operation}"
       expect @floor.send(caller, line) == @model.bring_back(caller, id, operation)
+    }
+    :correct(caller, quoted, wanted) => {
+      line = "CORRECT {quoted.ticket} {quoted.label()} {wanted.label()}"
+      expect @floor.send(caller, line) == @model.correct(caller, quoted, wanted)
     }
     :plan(caller, number, quoted, targets) => {
       line = "PLAN line-{number} {quoted}{spell_out(targets)}"
@@ -509,6 +558,29 @@ fn Shift.bring_back(edit self) {
   @send(:bring_back(caller, id, operations[@rng.below(2)]))
 }
 
+// Each part of the label may change, or none.
+fn Shift.retype(edit self, take cloth: Cloth) -> Cloth {
+  if @one_in(2) { cloth.style = styles[@rng.below(2)] }
+  if @one_in(2) { cloth.operation = operations[@rng.below(2)] }
+  if @one_in(2) { cloth.pieces = 1 + @rng.below(12) }
+  cloth
+}
+
+// Few bundles are on carts at a time, so those are picked more often.
+fn Shift.correct(edit self) {
+  cloths = if @one_in(3) {
+    @model.places().map(((cloth, _)) => cloth)
+  } else {
+    @model.open.map(trip => trip.cloth)
+  }
+
+  var quoted = copy (@rng.choice(cloths) else return)
+  wanted = @retype(quoted)
+  if @one_in(8) { quoted = @retype(quoted) }
+  if @one_in(20) { quoted.ticket = "unknown" }
+  @send(:correct(if @one_in(10) { "cutting" } else { "supervisor" }, quoted, wanted))
+}
+
 // Now and then a step is for caps, which are never cut.
 fn Shift.plan(edit self) {
   var targets = List<Target>()
@@ -575,8 +647,10 @@ fn Shift.read_line(edit self, number: Int) {
 test "the node agrees with the model through a shift" (seed: u32) {
   var shift = Shift { rng: random.new(seed), refuses_one_in: each(4, 2) }
   has_plans = each(false, true)
+  has_corrections = shift.one_in(2)
   for _ in 0..600 {
     if has_plans and shift.one_in(20) { shift.plan() }
+    if has_corrections and shift.one_in(5) { shift.correct() }
     match shift.rng.below(21) {
       0..=1 => shift.add()
       2..=5 => shift.report()

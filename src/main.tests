@@ -358,3 +358,89 @@ test "whatever fails, a handoff that a line and the supervisor send at once coun
     expect send("cutting", "PLANS") == "OK 1\nline-1 1 polo:30"
   })
 }
+
+// ## Corrections
+
+test "whatever fails, a confirmed correction is kept, and a retry makes it once" {
+  with_server(() => {
+    expect send("line-1", "REPORT 0 100 polo polo:hem:0:4:15 polo:cuff:0:4:15 tee:hem:0:4:15")
+      == "OK 1"
+    expect send("cutting", "ADD b1 polo hme 20") == "OK queued"
+    expect send("cutting", "CART c1") == "OK none"
+    correction = "CORRECT b1 polo:hme:20 polo:hem:20"
+    was_corrected = simulate(() => send("supervisor", correction) == "OK queued")
+
+    cut_power_and_restart()
+    bundle = send("cutting", "BUNDLE b1")
+    expect bundle == "OK polo hem 20 queued"
+      or (not was_corrected and bundle == "OK polo hme 20 queued")
+    expect send("supervisor", correction) == "OK queued"
+    expect send("cutting", "ADD b1 polo hme 20") == "ERR exists"
+    expect send("cutting", "ADD b1 polo hem 20") == "OK queued"
+    expect send("cutting", "CART c1") == "OK 1 b1 polo hem 20 line-1 c1"
+  })
+}
+
+test "a corrected offer keeps its new room through a power cut" {
+  with_server(() => {
+    stock_the_floor()
+    expect send("line-1", "CART c1") == first_offer
+    expect send("supervisor", "CORRECT b1 polo:collar:20 polo:collar:25") == "OK offered 1 line-1"
+    cut_power_and_restart()
+    expect send("line-1", "CART c1") == "OK 1 b1 polo collar 25 line-1 c1"
+    expect send("line-1", "CART c2") == "OK none"
+  })
+}
+
+test "of two corrections from the same values, only one is kept" {
+  with_server(() => {
+    stock_the_floor()
+    expect send("desk", "AUTH {token_of("supervisor")}") == "OK supervisor"
+    replies = simulate(
+      only: [],
+      () => tasks.all(
+        () => send("supervisor", "CORRECT b1 polo:collar:20 polo:hem:20"),
+        () => send("desk", "CORRECT b1 polo:collar:20 polo:collar:25"),
+      ),
+    )
+    bundle = send("cutting", "BUNDLE b1")
+    expect (replies == ("OK queued", "ERR stale") and bundle == "OK polo hem 20 queued")
+      or (replies == ("ERR stale", "OK queued") and bundle == "OK polo collar 25 queued")
+  })
+}
+
+test "a correction that races a handoff is either handed over or rejected" {
+  with_server(() => {
+    stock_the_floor()
+    expect send("line-1", "CART c1") == first_offer
+    (corrected, accepted) = simulate(
+      only: [],
+      () => tasks.all(
+        () => send("supervisor", "CORRECT b1 polo:collar:20 polo:collar:25"),
+        () => send("line-1", "ACCEPT 1"),
+      ),
+    )
+    expect accepted == "OK 2"
+    expect corrected is "OK offered 1 line-1" | "ERR away"
+    pieces = if corrected == "ERR away" { 20 } else { 25 }
+    expect send("cutting", "BUNDLE b1") == "OK polo collar {pieces} handed_over 1 line-1"
+    expect send("cutting", "STATION line-1") == "OK 2 {40 - pieces} polo"
+  })
+}
+
+test "a correction and a free cart never share the last of a station's room" {
+  with_server(() => {
+    stock_the_floor()
+    expect send("cutting", "ADD b4 polo collar 20") == "OK queued"
+    expect send("line-1", "CART c1") == first_offer
+    replies = simulate(
+      only: [],
+      () => tasks.all(
+        () => send("supervisor", "CORRECT b1 polo:collar:20 polo:collar:21"),
+        () => send("cutting", "CART c2"),
+      ),
+    )
+    expect replies == ("OK offered 1 line-1", "OK none")
+      or replies == ("ERR no_room", "OK 2 b2 polo collar 20 line-1 c2")
+  })
+}

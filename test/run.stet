@@ -46,6 +46,13 @@ fn ask(socket: net.Conn, request: Str, expected: Str, lines: Int = 0) {
   for _ in 0..lines { _ = connection.read_line(1_000) }
 }
 
+// Returns the words of a reply that has one line.
+fn words_of_reply(socket: net.Conn, request: Str) -> List<Text> {
+  var connection = listener.wrap_outgoing(socket.id(), 60s)
+  connection.send("{request}\n")
+  connection.read_line(1_000).utf8_lossy().words().map(word => copy word)
+}
+
 fn time_request(socket: net.Conn, request: Str, expected: Str, lines: Int = 0) {
   started = Clock.monotonic()
   ask(socket, request, expected, lines)
@@ -80,6 +87,20 @@ fn set_plans(supervisor: net.Conn) {
   for station in 0..stations { ask(supervisor, "PLAN line-{station} 0{steps}", "OK 1") }
 }
 
+// The slowest correction has to read every queue, to see whether its offer's station is fed.
+fn correct_bundles(clients: [net.Conn], supervisor: net.Conn) {
+  [_, offer, ticket, _, operation, _, station, _] =
+    words_of_reply(supervisor, "CART c2")[..] else panic("c2 has an offer")
+  number = station.trim_prefix("line-").to_int() else panic("{station} isn't a line")
+  revision = words_of_reply(supervisor, "STATION {station}")[1]
+  ask(clients[number], "REPORT {revision} 10000 polo polo:hem:1:1:0 tee:hem:0:1:0", "OK")
+
+  correct = "CORRECT {ticket} polo:{operation}:1"
+  time_request(supervisor, "{correct} tee:hem:1", "ERR planned")
+  time_request(supervisor, "{correct} polo:hem:2", "OK offered {offer} {station}")
+  time_request(supervisor, "CORRECT b49999 polo:seam-15:10000 tee:hem:20", "OK queued")
+}
+
 // One of each request that doesn't read every queue. None of them changes the other replies.
 const quick_requests: List<Exchange> = [
   Exchange { request: "ACCEPT 1", expected: "OK 2" },
@@ -92,6 +113,7 @@ const quick_requests: List<Exchange> = [
   Exchange { request: "OFFERS extra", expected: "ERR missing" },
   Exchange { request: "HANDOFFS 0", expected: "OK 1", lines: 1 },
   Exchange { request: "PLAN line-0 0", expected: "ERR not_yours" },
+  Exchange { request: "CORRECT b0 tee:hem:1 tee:hem:2", expected: "ERR not_yours" },
   Exchange { request: "PLANS", expected: "OK 0" },
 ]
 
@@ -132,6 +154,7 @@ fn main() {
   set_plans(supervisor)
   time_request(supervisor, "CART extra", "OK none")
   time_request(supervisor, "BOTTLENECKS", "OK {stuck + stations}", lines: stuck + stations)
+  correct_bundles(clients, supervisor)
   _ = exec.stop(server, :kill, 10s)
 
   restarted = start_server(port)
@@ -139,6 +162,7 @@ fn main() {
   ask(client, "HANDOFFS 0", "OK 1", lines: 1)
   time_request(client, "PLANS", "OK {stations}", lines: stations)
   ask(client, "CART c1", "OK 1001")
+  ask(client, "BUNDLE b49999", "OK tee hem 20 queued")
   ask(client, "ADD extra polo seam-0 1", "OK queued")
   ask(client, "RETURN 1 hem", "ERR limit")
   ask(sign_in(port, 1), "RETURN 1 hem", "ERR not_yours")

@@ -1,13 +1,12 @@
 // The requests that write. Each edits a draft of the State, which is discarded if it's rejected.
-import ./backlogs { Waiting }
-import ./bundles { Bundle }
+import ./backlogs
 import ./intake
 import ./names { Name }
-import ./policy { Policy, is_within }
+import ./policy { Policy }
 import ./promises
 import ./protocol { Command }
 import ./routing { Move }
-import ./state { State }
+import ./state { State, as_waiting }
 
 // Returns the reply.
 pub fn run(edit state: State, caller: Name, command: Command, policy: Policy, now: Moment) -> Text {
@@ -15,6 +14,20 @@ pub fn run(edit state: State, caller: Name, command: Command, policy: Policy, no
 
   claim if succeeds and before.is_valid() {
     every ticket: Name { promises.keeps_operation(before, state, ticket, command) }
+  }
+
+  claim if succeeds and before.is_valid() {
+    every ticket: Name { promises.keeps_cloth(before, state, ticket, caller, command) }
+  }
+
+  claim if succeeds and before.is_valid() and command is :correct(ticket, _, label) {
+    promises.only_relabels(before, state, ticket, label)
+  }
+
+  claim if before.is_valid() and command is :correct(ticket, quoted, label) {
+    succeeds
+      == (caller == "supervisor"
+        and promises.may_correct(before, ticket, quoted, label, policy, now))
   }
 
   claim if succeeds and before.is_valid() {
@@ -201,9 +214,4 @@ pub fn next_move(state: State, policy: Policy, now: Moment) -> Move? {
   }
 
   routing.choose(queues, stations, policy, now)
-}
-
-spec fn as_waiting(ticket: Name, bundle: Bundle, policy: Policy, now: Moment) -> Waiting {
-  is_overdue = not is_within(bundle.arrived, policy.max_wait, now)
-  Waiting { ticket, pieces: bundle.pieces, turn: bundle.turn, is_overdue }
 }

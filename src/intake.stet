@@ -89,6 +89,10 @@ pub fn Intake.new(station: Station, backlogs: Backlogs, policy: Policy, now: Mom
     result.is_open_to(job) == welcomes(station, job, backlogs, policy, now)
   }
 
+  claim every job: Job {
+    result.plan_allows(job) == suits_plan(station, job, backlogs)
+  }
+
   // The promoted bundle is the oldest that the station is owed.
   claim if result.promoted is some((job, bundle)) {
     is_owed(station, job, bundle, backlogs, policy, now)

@@ -1,6 +1,6 @@
 // What a request may do to the stored data. `commands.run` claims these of every request. They
 // aren't among the store's rules, because those can't see what was asked.
-import ./bundles { Bundle, Job }
+import ./bundles { Bundle, Job, Label }
 import ./names { Name }
 import ./offers { Offer }
 import ./outlook
@@ -11,8 +11,8 @@ import ./routing { Move }
 import ./state { State }
 import ./stations { Station }
 
-// A node that rejected everything would keep the other promises. REPORT and CART have claims of
-// their own.
+// A node that rejected everything would keep the other promises. REPORT, CART and CORRECT have
+// claims of their own.
 pub spec fn has_to_succeed(state: State, caller: Name, command: Command) -> Bool {
   has_room_here = state.queued.contents().size() + state.offered.contents().size() < 50_000
   match command {
@@ -71,15 +71,34 @@ pub spec fn ends_when_told(
     and (caller == outcome.offer.station or caller == "supervisor")
 }
 
-// Only a RETURN that names a bundle's latest handoff takes it back or changes its operation.
+// Only a RETURN that names a bundle's latest handoff takes it back or changes its operation,
+// except that CORRECT may change the operation of one that hasn't been handed over.
 pub spec fn keeps_operation(before: State, after: State, ticket: Name, command: Command) -> Bool {
   job = before.job_of(ticket) else return true
-  offer = before.handed_over.row(ticket) else return after.job_of(ticket) == job
+  offer = before.handed_over.row(ticket)
+    else return after.job_of(ticket) == job
+      or (command is :correct(named, _, _) and named == ticket)
+
   if command is :bring_back(id, operation) and id == offer.id {
     after.queued.row(ticket)?.job.operation == operation
   } else {
     after.handed_over.row(ticket) == offer
   }
+}
+
+// Only the supervisor's CORRECT changes a bundle's style or size, and only from the values that it
+// quotes.
+pub spec fn keeps_cloth(
+  before: State,
+  after: State,
+  ticket: Name,
+  caller: Name,
+  command: Command,
+) -> Bool {
+  earlier = before.label_of(ticket) else return true
+  label = after.label_of(ticket) else return false
+  (label.job.style == earlier.job.style and label.pieces == earlier.pieces)
+    or (caller == "supervisor" and command == :correct(ticket, earlier, label))
 }
 
 // Whatever the request, nobody but its holder or the supervisor takes a bundle back from a line.
@@ -92,7 +111,10 @@ pub spec fn stays_with_holder(before: State, after: State, ticket: Name, caller:
 // the bundle might never become overdue.
 pub spec fn keeps_wait(before: State, after: State, ticket: Name, now: Moment) -> Bool {
   bundle = after.queued.row(ticket) else return true
-  if before.queued.row(ticket) is some(earlier) { return bundle == earlier }
+  if before.queued.row(ticket) is some(earlier) {
+    return bundle == Bundle { ..earlier, job: bundle.job, pieces: bundle.pieces }
+  }
+
   if before.offered.row(ticket) is some(offer) and not offer.bundle.was_refused {
     return bundle == Bundle { ..offer.bundle, was_refused: true, refusals: bundle.refusals }
   }
@@ -293,6 +315,71 @@ pub spec fn repeats_offer(state: State, cart: Name, reply: Str) -> Bool {
   }
 }
 
+// ## Corrections
+
+// The bundle has the new label, and keeps its place, turn, wait and refusals. No other bundle
+// changes, and no station or outcome does.
+pub spec fn only_relabels(before: State, after: State, ticket: Name, label: Label) -> Bool {
+  queued = before.queued.row(ticket).map(bundle => relabeled(bundle, label))
+  offered = before.offered.row(ticket)
+    .map(offer => Offer { ..offer, bundle: relabeled(offer.bundle, label) })
+  after.label_of(ticket) == label
+    and after.queued.row(ticket) == queued
+    and after.offered.row(ticket) == offered
+    and after.queued.differs_only_at(before.queued, ticket)
+    and after.offered.differs_only_at(before.offered, ticket)
+    and identical(after.handed_over, before.handed_over)
+    and identical(after.stations, before.stations)
+    and identical(after.outcomes, before.outcomes)
+}
+
+spec fn relabeled(bundle: Bundle, label: Label) -> Bundle {
+  Bundle { ..bundle, job: label.job, pieces: label.pieces }
+}
+
+// It's a repeat, or it quotes a bundle that's queued, or one whose offer may carry the new label.
+pub spec fn may_correct(
+  state: State,
+  ticket: Name,
+  quoted: Label,
+  label: Label,
+  policy: Policy,
+  now: Moment,
+) -> Bool {
+  current = state.label_of(ticket) else return false
+  if current == label { return true }
+  current == quoted
+    and (state.queued.row(ticket) is not none
+      or (state.offered.row(ticket) is some(offer) and may_carry(state, offer, label, policy, now)))
+}
+
+// Counted with its other offers, the station has machines for a new job and room for more pieces,
+// and a new style breaks neither its minimum run nor its plan.
+pub spec fn may_carry(
+  state: State,
+  offer: Offer,
+  label: Label,
+  policy: Policy,
+  now: Moment,
+) -> Bool {
+  station = state.stations.row(offer.station) else return false
+  coming =
+    state.offers_on_the_way(offer.station, policy, now).filter(((_, each)) => each.id != offer.id)
+  reserved = outlook.pieces_in(state.offers_to(offer.station)) - offer.bundle.pieces
+  style = label.job.style
+  interrupts = is_busy(station, coming) and outlook.style_after(station, coming) != style
+  is_off_plan = outlook.steps_left(station, coming).first() is some(step) and step.style != style
+  is_fed = any ticket: Name {
+    state.queued.row(ticket) is some(bundle) and would_feed(bundle, station, coming, reserved)
+  }
+
+  (label.job == offer.bundle.job or station.machines_for(label.job) > 0)
+    and (label.pieces <= offer.bundle.pieces or station.has_room_for(reserved + label.pieces))
+    and (style == offer.bundle.job.style
+      or (not (interrupts and is_in_run(station, coming, policy, now))
+        and not (is_off_plan and (interrupts or is_fed))))
+}
+
 // ## The harms that the node is there to prevent
 // These go by what a station has itself reported or accepted, and not by routing's view of it.
 
@@ -340,7 +427,17 @@ pub spec fn feeds(state: State, ticket: Name, name: Name, policy: Policy, now: M
   station = state.stations.row(name) else return false
   bundle = state.queued.row(ticket) else return false
   coming = state.offers_on_the_way(name, policy, now)
-  unanswered = outlook.pieces_in(state.offers_to(name)) - outlook.pieces_in(coming)
+  would_feed(bundle, station, coming, outlook.pieces_in(state.offers_to(name)))
+}
+
+// `reserved` is the room that the line's open offers keep, whether or not they're `coming`.
+spec fn would_feed(
+  bundle: Bundle,
+  station: Station,
+  coming: [(Name, Offer)],
+  reserved: Int,
+) -> Bool {
+  unanswered = reserved - outlook.pieces_in(coming)
   stuck = station.pieces_stuck() + outlook.pieces_stuck(station, coming)
   outlook.steps_left(station, coming).first()?.style == bundle.job.style
     and station.machines_for(bundle.job) > 0

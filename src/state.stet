@@ -11,6 +11,7 @@ import ./offers { Answer, Offer, Outcome, Place, Verdict, supervisor }
 import ./outlook
 import ./plans { Plan, Step }
 import ./policy { Policy, is_within }
+import ./promises
 import ./rejection { Rejection }
 import ./stations { Report, Station }
 
@@ -165,6 +166,18 @@ pub spec fn State.job_of(self, ticket: Name) -> Job? {
     else @handed_over.row(ticket)?.bundle.job
 }
 
+pub spec fn State.label_of(self, ticket: Name) -> Label? {
+  found =
+    @queued.row(ticket) else @offered.row(ticket)?.bundle else @handed_over.row(ticket)?.bundle
+  bundle = found else return none
+  Label { job: bundle.job, pieces: bundle.pieces }
+}
+
+pub spec fn as_waiting(ticket: Name, bundle: Bundle, policy: Policy, now: Moment) -> Waiting {
+  is_overdue = not is_within(bundle.arrived, policy.max_wait, now)
+  Waiting { ticket, pieces: bundle.pieces, turn: bundle.turn, is_overdue }
+}
+
 // Whether a queued bundle is as `waiting` describes it.
 spec fn State.is_waiting(self, job: Job, waiting: Waiting, policy: Policy, now: Moment) -> Bool {
   @queued.row(waiting.ticket) is some(bundle)
@@ -254,6 +267,8 @@ pub fn State.correct_bundle(
 // A correction mustn't send a station what it couldn't be offered. Only what it changes is checked,
 // since the station may have reported less, or been given a plan, after the offer was made.
 fn State.check_correction(self, offer: Offer, label: Label, policy: Policy, now: Moment) {
+  claim succeeds == promises.may_carry(self, offer, label, policy, now)
+
   station = @receiver_without(offer, policy, now)
   if label.job != offer.bundle.job and not station.can_do(label.job) { fail Rejection.unable }
   if label.pieces > offer.bundle.pieces and label.pieces > station.room() { fail Rejection.no_room }
@@ -261,8 +276,14 @@ fn State.check_correction(self, offer: Offer, label: Label, policy: Policy, now:
 
   // A bundle of the planned style feeds the station itself. Only another needs the queues read.
   if station.plan.style() is some(planned) and planned != label.job.style {
-    intake = Intake(station, @backlogs(policy, now), policy, now)
-    if not intake.plan_allows(label.job) { fail Rejection.planned }
+    queues = @backlogs(policy, now)
+    prove every ticket: Name {
+      if @queued.row(ticket) is some(bundle) {
+        backlogs.lists(queues, bundle.job, as_waiting(ticket, bundle, policy, now))
+      }
+    }
+
+    if not Intake(station, queues, policy, now).plan_allows(label.job) { fail Rejection.planned }
   }
 
   keeps_style = station.workable_load() > 0 and policy.is_in_minimum_run(station, now)

@@ -5,7 +5,7 @@ A transfer station for garment bundles. Sewing lines report their queues to it o
     stet build
     TOKENS=line-1:change-me-to-a-random-token tmp/main --listen 127.0.0.1:7070
 
-`TOKENS` has a `name:token` for each caller, with commas between them. A station goes by that name, and the caller named `supervisor` sets plans, and may settle any offer and return any bundle. Data is kept in the folder `DATA`, or in ./data. Nothing is encrypted, so keep it on the factory's own network.
+`TOKENS` has a `name:token` for each caller, with commas between them. A station goes by that name, and the caller named `supervisor` sets plans, corrects bundles, and may settle any offer and return any bundle. Data is kept in the folder `DATA`, or in ./data. Nothing is encrypted, so keep it on the factory's own network.
 
 | Flag | Default | How long |
 |-|-|-|
@@ -38,6 +38,7 @@ A request is one line of words. The reply is `OK …` or `ERR word`, and a listi
 |-|-|-|
 | `AUTH token` | `OK name` | Signs in. It has to be the first line. |
 | `ADD ticket style operation pieces` | `OK place` | Queues a new bundle. |
+| `CORRECT ticket old new` | `OK place` | Puts a mistyped bundle right, as in "Corrections". Only the supervisor may. |
 | `REPORT revision capacity style queue…` | `OK revision` | Replaces the caller's last report. |
 | `CART name` | `OK slip` or `OK none` | Says that a cart is free, and gets the offer for it to carry. |
 | `ACCEPT offer` | `OK revision` | Records the handoff. Take the bundle off the cart only after the `OK`. |
@@ -57,7 +58,23 @@ A request is one line of words. The reply is `OK …` or `ERR word`, and a listi
 - A station's **revision** starts at 0, and rises with each report and handoff. A report has to quote the current one, so that a late report can't show room that's been filled. After `ERR stale`, repeat any `ACCEPT` that got no reply, so that its bundle is counted. Then ask `STATION`, count again and report.
 - A station's plan **number** starts at 0. PLAN has to quote it and raises it by one, and nothing else changes it. PLAN's errors come in the order `bad`, `limit`, `not_yours`, `missing` (the station has never reported) and `stale`. A repeat of one that was saved is `stale`, so ask `PLANS`.
 
-src/rejection.stet explains most errors, and a rejected request changes nothing. The connection is closed after `unknown`, `auth`, `too_long`, `busy` (too many connections) and `down` (the store failed), and after 15 idle minutes. After `down` or no reply, a write may have been saved, and it's safe to send it again. A cart that has an open offer always gets that same offer.
+src/rejection.stet explains most errors, and a rejected request changes nothing. The connection is closed after `unknown`, `auth`, `too_long`, `busy` (too many connections) and `down` (the store failed), and after 15 idle minutes. After `down` or no reply, a write may have been saved, and it's safe to send it again. A cart that has an open offer always gets that same offer, with any correction.
+
+### Corrections
+CORRECT gives a bundle the `new` values, up to the time that it's handed over. `old` and `new` are each `style:operation:pieces`, and `old` has to be what BUNDLE shows. The bundle keeps its ticket, turn, wait and refusals, and everything then goes by the new values, including repeats of ADD and RETURN. Earlier handoffs stay as they were recorded.
+
+Its errors come in the order `bad`, `not_yours`, `missing`, `away` (it's handed over, and hasn't been returned) and `stale` (`old` doesn't match). If the bundle already has the `new` values, the request is a repeat, which isn't `away` or `stale` and changes nothing.
+
+An offered bundle stays on its offer and its cart, so its station has to be able to take it. That station is counted with its other open offers, as in "How it chooses", and these errors come next, in this order:
+
+| Error | The correction |
+|-|-|
+| `unable` | changes the style or the operation, and the station has no machines for the new pair |
+| `no_room` | adds pieces, and the bundle wouldn't fit |
+| `planned` | changes the style to one that isn't the station's planned style, and that its plan keeps out |
+| `changeover` | changes the style, and the station is busy and in its minimum run of another |
+
+After one of those, REFUSE the offer when the cart has brought the bundle back, and send the CORRECT again. That refusal counts like any other.
 
 ### Bottlenecks
 - `queue style operation cause pieces overdue-bundles`, for the 100 longest queues that are stuck. The cause is what holds up the oldest bundle: `no_station` has machines for it, `no_report` is recent and trusted, there's `no_room`, another style is `planned`, a `changeover` isn't allowed yet, or the stations are as `backed_up` as this node. With `no_cart`, it's overdue and could go now.
@@ -67,7 +84,7 @@ src/rejection.stet explains most errors, and a rejected request changes nothing.
 - `unfed station style`, for every station that has a planned style and isn't fed, even a silent one, by name. That's what to cut.
 
 ### Limits
-A name is 1 to 40 ASCII letters, digits and `-_./`, but not a lone `-`. A bundle has up to 10,000 pieces. A report has up to 64 queues, with up to 10,000,000 pieces, 1,000 machines and 1,440 minutes of setup. A plan has up to 16 steps, each of 1 to 10,000,000 pieces. The node holds 256 stations, 50,000 bundles and 1,000 open offers, and a choice then takes up to about 0.1 s, or 0.15 s if every station has a plan. Free carts take turns, and other requests don't wait behind that line. Its history is on disk, and has no limit.
+A name is 1 to 40 ASCII letters, digits and `-_./`, but not a lone `-`. A bundle has up to 10,000 pieces. A report has up to 64 queues, with up to 10,000,000 pieces, 1,000 machines and 1,440 minutes of setup. A plan has up to 16 steps, each of 1 to 10,000,000 pieces. The node holds 256 stations, 50,000 bundles and 1,000 open offers, and a choice then takes up to about 0.1 s, or 0.15 s if every station has a plan. Free carts take turns, and other requests don't wait behind that line. A CORRECT takes up to about 0.05 s if it changes an offered bundle's style at a station with a plan. Its history is on disk, and has no limit.
 
 ## How it chooses
 A station is counted as if it had accepted the offers that are on their way. One that has had no answer for `--max-silence` keeps its room, but no longer counts as the station's work or sets its style. A station gets nothing if its report is too old, or if it has refused an offer since.
@@ -96,14 +113,16 @@ So a fed station that's busy in a minimum run of another style gets nothing. An 
 ## What's proved, and what's tested
 ### Proved
 Of every change to the saved data (src/state_rules.stet):
-- No bundle is lost, put in two places, or altered in size or style.
-- Only a queued bundle is offered, and an offer stays unchanged until its outcome is saved.
+- No bundle is lost or put in two places. Its size or style changes only while it stays queued or on its offer, and it then keeps its turn, wait and refusals.
+- Only a queued bundle is offered, and an offer stays unchanged until its outcome is saved, but for its bundle's style, operation and size.
 - A bundle is handed over only by the acceptance of its offer. An outcome ends its offer in the same change, and leaves the bundle handed over if it was accepted, or queued if it was refused.
 - An outcome is never changed or removed.
 
 Of every request that writes (src/promises.stet):
 - Nobody but its holder or the supervisor takes a bundle back from a station.
-- Only ADD makes a bundle. Only a RETURN that names its latest handoff takes it back or changes its operation. Its wait starts again only then, or on a second refusal.
+- Only ADD makes a bundle. Only a RETURN that names its latest handoff takes it back, and only that or the supervisor's CORRECT changes its operation. Its wait starts again only on that RETURN, or on a second refusal.
+- Only the supervisor's CORRECT changes a bundle's style or size, and only from the values that it quotes. It saves the new values, and leaves that bundle's place, turn, wait and refusals as they were. It changes no other bundle, no station and no recorded handoff.
+- CORRECT is rejected in just the cases that "Corrections" gives. So it never changes an offered bundle to work that its station has no machines for, to more pieces than fit, or to a style that breaks that station's plan or a busy station's minimum run.
 - A station's record is its own last report, plus what it has accepted since. Each of those raises its revision, and a report for any other revision is rejected. A busy station that reports `-` keeps its style.
 - Each refusal counts once toward doubting its offer's station, whoever sends it. Only a handoff to that station clears the count. It also counts once against its bundle, until that's returned.
 - Only the supervisor's PLAN or a handoff to that station changes its plan. PLAN has to quote the plan's number, raises it by one, saves just its steps and leaves the rest of the station's record alone. Each handoff counts exactly once, as in "Plans".
@@ -131,6 +150,6 @@ Of what CART saves for a free cart, while there's a place for another offer (src
 The rules in src/state_rules.stet are also checked before each change is saved. One of them adds up a station's open offers again, by the store's index. That sum is checked and not proved.
 
 ### Only tested
-- Random shifts compare every reply with a plain model. They use every request but AUTH, with and without plans, and with repeats, stale reports, wrong callers, the supervisor, the style `-` and a clock that's set back. They and the examples are what check the numbers of handoffs, repeats of requests other than CART, the wording of replies, which error comes first, and all the requests that only read, such as PLANS and BOTTLENECKS.
+- Random shifts compare every reply with a plain model. They use every request but AUTH, with and without plans and corrections, and with repeats, stale reports, wrong callers, the supervisor, the style `-` and a clock that's set back. They and the examples are what check the numbers of handoffs, repeats of requests other than CART, the wording of replies, which error comes first, and all the requests that only read, such as PLANS and BOTTLENECKS.
 - Crashes, power cuts, a bad disk and races are simulated.
 - Parsing, wrong tokens and the lengths of listings have examples, and test/run.stet fills the built server to its limits, and checks that quick requests don't wait behind a rush of slow ones.

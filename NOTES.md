@@ -41,7 +41,7 @@
 - A handoff counts against the plan that its station has at the ACCEPT, even if the offer was made before that plan. A RETURN gives no pieces back to a plan.
 - A station can be fed by a bundle that other stations are planned for too, or that it isn't offered yet because its own queue is as long as this node's. It isn't fed by one that needs the room of an unanswered offer, or of pieces that it has no machines for.
 - A bundle that a station's plan keeps out can still make that station `full`.
-- A correction leaves a station's other offers standing, even if they wouldn't have been made after it. It doesn't raise the station's revision, or start an offer's `--max-silence` again.
+- An offer's room follows its bundle's corrected size. A correction leaves the station's other offers standing, even if they wouldn't have been made after it. It doesn't raise the station's revision, or start an offer's `--max-silence` again.
 - A correction of an offered bundle goes by its station's last report, even if that's too old for a new offer, or the station has refused one since.
 - A late repeat of a CORRECT is carried out again if the bundle has gone back to its `old` values since.
 - A station may report more than its capacity. Its room is then negative, and it gets nothing.

@@ -113,37 +113,46 @@ So a fed station that's busy in a minimum run of another style gets nothing. An 
 ## What's proved, and what's tested
 ### Proved
 Of every change to the saved data (src/state_rules.stet):
-- No bundle is lost or put in two places. Its size or style changes only while it stays queued or on its offer, and it then keeps its turn, wait and refusals.
-- Only a queued bundle is offered, and an offer stays unchanged until its outcome is saved, but for its bundle's style, operation and size.
-- A bundle is handed over only by the acceptance of its offer. An outcome ends its offer in the same change, and leaves the bundle handed over if it was accepted, or queued if it was refused.
-- An outcome is never changed or removed.
+- No bundle is lost or put in two places.
+- A bundle's size or style changes only while it stays queued or on its offer. It then keeps its turn, wait and refusals.
+- Only a queued bundle is offered. Until the offer is accepted or refused, nothing about it changes except its bundle's style, operation and size.
+- A bundle is handed over only when its offer is accepted. Accepting an offer ends it and hands the bundle over, and refusing it ends it and queues the bundle again.
+- How an offer ended is never changed or forgotten.
 
 Of every request that writes (src/promises.stet):
-- Nobody but its holder or the supervisor takes a bundle back from a station.
-- Only ADD makes a bundle. Only a RETURN that names its latest handoff takes it back, and only that or the supervisor's CORRECT changes its operation. Its wait starts again only on that RETURN, or on a second refusal.
-- Only the supervisor's CORRECT changes a bundle's style or size, and only from the values that it quotes. It saves the new values, and leaves that bundle's place, turn, wait and refusals as they were. It changes no other bundle, no station and no recorded handoff.
-- CORRECT is rejected in just the cases that "Corrections" gives. So it never changes an offered bundle to work that its station has no machines for, to more pieces than fit, or to a style that breaks that station's plan or a busy station's minimum run.
-- A station's record is its own last report, plus what it has accepted since. Each of those raises its revision, and a report for any other revision is rejected. A busy station that reports `-` keeps its style.
-- Each refusal counts once toward doubting its offer's station, whoever sends it. Only a handoff to that station clears the count. It also counts once against its bundle, until that's returned.
-- Only the supervisor's PLAN or a handoff to that station changes its plan. PLAN has to quote the plan's number, raises it by one, saves just its steps and leaves the rest of the station's record alone. Each handoff counts exactly once, as in "Plans".
-- Only CART makes an offer, and only for a cart that has none. The station's report is recent, and it has refused nothing since. It has machines for the bundle, and room beside its other open offers. At the handoff it has machines and room for that bundle.
-- A run starts when a known station's report, a handoff or an offer that's on its way changes its style. During its minimum run, CART offers a busy station only the style that it will be on once those offers have arrived.
-- Only an answer from the offer's station or the supervisor ends an offer.
-- Within the node's limits, these aren't rejected: the ADD of a new ticket, a current REPORT, the supervisor's current PLAN for a known station, any CART, and from its station or the supervisor, the RETURN of a bundle that's away, the REFUSE of an open offer or an ACCEPT that fits.
-- A request runs under the name that the library gave for its connection's token.
+- A request runs under the name that its connection signed in with.
+- Only ADD makes a bundle.
+- Only the station that holds a bundle, or the supervisor, can take it back, and only by a RETURN that names its latest handoff.
+- Only that RETURN or the supervisor's CORRECT changes a bundle's operation. Its wait starts again only on that RETURN, or on every second refusal.
+- Only the supervisor's CORRECT changes a bundle's style or size, and only from the values that it quotes. It saves the new values, and the bundle keeps its place, turn, wait and refusals. It changes no other bundle, no station's record and no recorded handoff.
+- CORRECT is rejected in just the cases that "Corrections" gives. So it never changes an offered bundle to work that its station has no machines for, or to more pieces than fit. A new style has to suit that station's plan and minimum run, as they would be if its other carts had all arrived first.
+- A station's record is its own last report, plus what it has accepted since. A busy station that reports `-` keeps its style.
+- Each report and handoff raises the station's revision, and a report that doesn't quote the current one is rejected.
+- Each refusal counts once toward doubting the offer's station, whoever sends it, and only a handoff to that station clears the count. It also counts once against the bundle, until that's returned.
+- Only the supervisor's PLAN or a handoff to that station changes its plan. Each handoff counts exactly once, as in "Plans".
+- PLAN has to quote the plan's number, and raises it by one. It saves the steps that it was given, and changes nothing else about the station.
+- Only CART makes an offer, and only for a cart that has none. It goes to a believed station, which is one that has reported lately and refused nothing since.
+- A bundle is offered only to a station that has machines for it, and room beside its other open offers. It's handed over only if the station still has machines and room for that bundle.
+- A minimum run starts when a station's style is changed by a report other than its first, by a handoff, or by an offer on its way. During the run, CART offers a busy station only the style that it will be on once its carts have arrived.
+- Only an ACCEPT or REFUSE from the offer's station or the supervisor ends an offer.
+- Within the node's limits, these are never rejected:
+  - the ADD of a new ticket, and any CART
+  - a REPORT that quotes the current revision, and the supervisor's PLAN that quotes a known station's current number
+  - from the offer's station or the supervisor, the REFUSE of an open offer, its ACCEPT if the station has machines and room, and the RETURN of a bundle that's still away on it
 
-Of what CART saves for a free cart, while there's a place for another offer (src/routing_rules.stet):
-- It follows the four steps of "How it chooses", from the saved bundles, stations, plans and offers, except that ties and the choice of station for an overdue bundle are only tested. It answers `OK none` only if those steps let no bundle go.
+Of what CART chooses for a free cart, while fewer than 1,000 offers are open (src/routing_rules.stet):
+- It follows the four steps of "How it chooses", and answers `OK none` only if they let no bundle go. Ties, and which station gets an overdue bundle, are only tested. So is a queue's length: each of its bundles is proved to count, but not to count just once.
 - A doubted station gets the cart only if no bundle can go to one that isn't doubted. Doubt never leaves a cart empty.
 - Among the stations that it's choosing from, an overdue bundle that can go is sent before any that's newer or isn't overdue. Otherwise the greatest weight wins.
-- Whatever the plans, it never answers `OK none` while a believed station has no work that it has machines for and nothing on its way, and a bundle is queued that it could sew and has room for. Nor does it then choose a doubted station, unless that idle one is doubted too. An unanswered offer only takes up room.
+- Whatever the plans, it never answers `OK none` while a believed station is idle, and has machines and room for a queued bundle. Nor does it then choose a doubted station, unless the idle one is doubted too. A station is idle if it has no work that it has machines for, and nothing on its way. An offer that's been unanswered for `--max-silence` only takes up room.
 - It never sends a busy station another style within `--min-run` of its last reported or accepted change, unless that style is already on its way there.
-- It offers a fed station no style but its planned one, and a busy station that has a planned style no change to any other.
+- It offers a fed station only its planned style. It offers a busy station that has a planned style only that style, or the one that it's on.
 
 ### Where the proofs stop
-- They take Stet's libraries on trust: the store, and the check of a token. That a queue's length counts each bundle only once rests on the store's index.
-- They start from a parsed request and the time that it's given, and from data that this program saved. They say nothing of a request that panics, which saves nothing.
-- They show what a request saves, and not that it reaches the disk.
+- Plans and minimum runs are proved to be kept as each offer is made or corrected, and not as carts arrive. So a line can still get a style ahead of its plan, or in the middle of a run, if its carts arrive out of order, or if a bundle is corrected while another cart is on its way there.
+- They take on trust the stations' reports, and Stet's libraries for the store and for checking a token.
+- They start from a parsed request, the clock's time, and data that this program saved. They say nothing of a request that panics, which saves nothing.
+- They show what a request saves. That it reaches the disk, and that the reply describes it correctly, are only tested.
 - "Older" means an earlier turn. That turns follow the order of arrival is only tested.
 
 ### Checked at run time

@@ -23,3 +23,26 @@ NOTES.md or README.md allows each of these, but each could hurt a user. The wors
 7. **A plan counts handoffs, and not garments.** One bundle of 20 that went to line-1 for `hem`, and again for `cuff`, finished the step `polo:40`. A bundle that's accepted by mistake and returned at once stays counted too.
 8. **A plan can hold an overdue bundle for as long as its line stays busy,** even when nothing of the planned style is queued. A busy line that has a plan, isn't fed and has only ever reported the style `-` gets nothing, not even more of what it's sewing. BOTTLENECKS shows both as `planned`.
 9. **Setting the clock back an hour** ended a minimum run that had just begun, and made a new bundle overdue, so the busy line was chosen for another style at once.
+
+## 2027-01-08, second review, of cf541fc
+**No bug found.** There are seven more gaps below for the owner to decide.
+
+### What I tried
+All on the built server over TCP, where the review above didn't look.
+- **Every reply, as time passes:** a second model, in Python, with the three time limits cut to a second or two. It agreed with all of about 500,000 replies in 72 random shifts, through 129 kills and stops. They had many ties, and names such as `line-10`, `line-2` and `Line-3`.
+- **Upgrades:** data from a build of each of the four layouts in saved/, with open offers, refusals and returns. Every bundle, offer and handoff read the same afterward, and an old offer could be corrected and accepted. Builds from before plans refused today's data, and left it whole.
+- **A long history:** 600,000 handoffs, with a memory limit of 128 MB. The node used at most 48 MB, restarted after a kill in 0.1 s, and listed each handoff once.
+- **A write that fails:** with the size of its files limited, the node answered `ERR down`, recovered by itself once the limit was lifted, and lost nothing that it had confirmed.
+- **Connections:** 5,000 callers at once, with ten asking for each cart; callers that never read, or hang up while waiting for CART; a batch that's half closed, or has a bad line in it; silent strangers and wrong tokens; `ERR busy`; a line that's never finished, and the 15 idle minutes.
+- **Other shapes at the limits:** about 48,000 different queues, and one queue of 50,000 bundles with 1,000 offers to one station. CART took about 0.1 s, and BOTTLENECKS up to 0.22 s.
+
+### Gaps for the owner to decide
+README.md or NOTES.md allows each of these, but each could hurt a user. The worst come first, and the numbers go on from the list above. I shortened `--max-wait`, `--min-run` and `--max-silence` to see them.
+
+10. **Being overdue can send a bundle to a far slower line.** line-1 sends `REPORT 0 1000 polo polo:hem:900:1:15`, and line-2 sends `REPORT 0 1000 tee polo:hem:0:20:5`. After `ADD b1 polo hem 20`, CART chooses line-2, which has 20 idle machines. Once b1 is overdue, it chooses line-1, behind 900 pieces on one machine, to save a 5-minute setup. A wait runs on while the node is stopped, so whatever is left overnight is routed this way. Should an overdue bundle go where it would be sewn soonest?
+11. **One large overdue bundle can stop every line that could take it.** After `ADD b1 polo hem 80` has become overdue, both lines send `REPORT 0 100 polo polo:hem:0:4:15 polo:cuff:30:1:15`. After `ADD b2 polo hem 10`, CART gives `OK none`, with eight hem machines idle and 70 pieces of room at each line. Both save their room, though only one can get b1. That lasts as long as work from elsewhere keeps their cuff queues above 20. BOTTLENECKS calls both `full`, and doesn't name b1. Should just one line save room, or only for a while?
+12. **A bundle that nobody can take still pulls its queue ahead.** line-1 sends `REPORT 0 200 tee polo:hem:100:4:15 tee:hem:0:4:15`. After `ADD b1 polo hem 10` and `ADD b2 tee hem 80`, CART would send the tees. After a mistyped `ADD b3 polo hem 2000` too, it sends the 10 polos, which changes the line's style and holds the tees for a minimum run. Until then BOTTLENECKS gave `OK 0`, since it looks only at a queue's oldest bundle.
+13. **A second bundle under a known ticket gets `OK`, and is never sent.** `ADD b1 polo hem 20` gives `OK queued` again, even from another caller, or `OK handed_over 1 line-1` once b1 has left. Bundles of one cut share their style, operation and size, so a ticket that's mistyped as its neighbor's looks just like a repeat. The real bundle is then in no queue, and no report shows it.
+14. **Starting with the wrong data folder reuses offer numbers.** The node logs a warning, and starts empty. A late `ACCEPT 1` for the old offer of b1 then recorded the handoff of a new offer 1, for b2. `DATA` defaults to a relative path, so starting from another folder is enough. `DATA_THERE=1` makes it refuse to start, but README.md doesn't mention that, or backups.
+15. **A minimum run can be over before the setup is.** It counts from the handoff, and takes no account of setup or of the work ahead. A line with a 45-minute setup for polo was offered tee as soon as `--min-run` had passed, with none of its polos sewn. So the default of 30 minutes can't protect such a line.
+16. **`unfed` isn't always "what to cut", as README.md says.** `unfed line-1 polo` was listed with 80 polos queued for its machines, because a lost cart kept its room. `unfed line-1 tee` was the only line listed with 500 tees queued for another operation, which line-2 does. Cutting more helps in neither case.

@@ -131,6 +131,41 @@ fn floor_with_offer() -> Floor {
 
 const on_its_way = "OK offered 1 line-1"
 
+test "an offered bundle can be corrected only once its offer is refused" {
+  var floor = floor_with_offer()
+  label = each("polo:hem:90", "polo:hem:9", "polo:cuff:20", "tee:hem:20", "cap:hem:200")
+  floor.now += each(0s, 1h)
+  expect floor.correct("b1 polo:hem:20 {label}") == "ERR offered"
+  expect floor.correct("b1 polo:hem:21 {label}") == "ERR stale"
+  expect floor.correct("b1 {label} polo:hem:20") == on_its_way
+  expect floor.ask("CART c1") == "OK 1 b1 polo hem 20 line-1 c1"
+  expect floor.ask("STATION line-1") == "OK 1 80 polo"
+  expect floor.send(each("line-1", "supervisor"), "REFUSE 1") == "OK"
+  expect floor.correct("b1 polo:hem:20 {label}") == "OK queued"
+}
+
+test "a line that counts from its slips is never sent more than it has room for" {
+  var floor = floor_with_offer()
+  _ = floor.correct("b1 polo:hem:20 polo:hem:90")
+  expect floor.send("line-1", "ACCEPT 1") == "OK 2"
+  floor.report("line-1", "100 polo polo:hem:20:4:15")
+  floor.add("b2 polo hem 70")
+  expect floor.ask("CART c1") == "OK 2 b2 polo hem 70 line-1 c1"
+  expect floor.ask("BUNDLE b1") == "OK polo hem 20 handed_over 1 line-1"
+}
+
+test "correcting the first of two carts doesn't take their line off its plan" {
+  var floor = Floor {}
+  floor.report("line-1", "200 tee polo:hem:0:4:15 tee:hem:5:4:15")
+  floor.plan("line-1", "tee:40 polo:100")
+  for bundle in ["b1 tee hem 20", "b2 tee hem 40", "b3 tee hem 40"] { floor.add(bundle) }
+  expect floor.ask("CART c1") == "OK 1 b1 tee hem 20 line-1 c1"
+  expect floor.ask("CART c2") == "OK 2 b2 tee hem 40 line-1 c2"
+  _ = floor.correct("b1 tee:hem:20 polo:hem:20")
+  expect floor.send("line-1", "ACCEPT 1") == "OK 2"
+  expect floor.ask("PLANS") == "OK 1\nline-1 1 tee:20 polo:100"
+}
+
 test "an offered bundle is corrected on its cart, and handed over with its new values" {
   var floor = floor_with_offer()
   floor.plan("line-1", "tee:100")

@@ -381,6 +381,26 @@ test "whatever fails, a confirmed correction is kept, and a retry makes it once"
   })
 }
 
+test "an offer keeps its slip and its room through corrections and a power cut" {
+  with_server(() => {
+    slip = "OK 1 b1 polo hem 20 line-1 c1"
+    expect send("line-1", "REPORT 0 100 polo polo:hem:0:4:15") == "OK 1"
+    expect send("cutting", "ADD b1 polo hem 20") == "OK queued"
+    expect send("cutting", "CART c1") == slip
+    for label in ["polo:hem:90", "polo:hem:9", "tee:hem:20"] {
+      expect send("supervisor", "CORRECT b1 polo:hem:20 {label}") == "ERR offered"
+    }
+
+    expect send("supervisor", "CORRECT b1 polo:hem:21 polo:hem:9") == "ERR stale"
+    expect send("supervisor", "CORRECT b1 polo:hem:9 polo:hem:20") == "OK offered 1 line-1"
+    cut_power_and_restart()
+    expect send("cutting", "CART c1") == slip
+    expect send("cutting", "STATION line-1") == "OK 1 80 polo"
+    expect send("line-1", "REFUSE 1") == "OK"
+    expect send("supervisor", "CORRECT b1 polo:hem:20 polo:hem:90") == "OK queued"
+  })
+}
+
 test "a corrected offer keeps its new room through a power cut" {
   with_server(() => {
     stock_the_floor()

@@ -57,43 +57,36 @@ test "an offer can't go to a station without the machines or the room" {
   expect rule == "an offer goes to a station that can take it"
 }
 
+const offer_rule = "an offer stays as it is until its outcome is saved"
+
 test "an offer can't be withdrawn or redirected" {
-  rule = "an offer stays until its outcome is saved"
   withdrawn = broken_rule(state => {
     state.offered.remove("b2")
     state.queued.insert("b2", state.queued_b3())
   })
 
-  expect withdrawn == rule
+  expect withdrawn == offer_rule
   expect broken_rule(state => {
     _ = state.offered.update("b2", offer => { offer.station = "line-2" })
-  }) == rule
+  }) == offer_rule
 }
 
-test "an offered bundle's label can change only to one that its station can take" {
-  fit_rule = "an offer goes to a station that can take it"
-  (operation, pieces, expected) =
-    each(("collar", 39, "none"), ("collar", 40, fit_rule), ("hem", 20, fit_rule))
-  expect broken_rule(state => {
-    _ = state.offered.update("b2", offer => {
-      offer.bundle.job.operation = operation
-      offer.bundle.pieces = pieces
-    })
-  }) == expected
-}
-
-test "a correction can't change anything else about an offer" {
-  change = each("cart", "time", "turn")
+test "nothing about an offer or its bundle can change, even if its station could take that" {
+  change = each("style", "more", "fewer", "operation", "cart", "time", "turn")
   rule = broken_rule(state => {
     _ = state.offered.update("b2", offer => {
-      offer.bundle.pieces = 10
+      if change == "style" { offer.bundle.job.style = "tee" }
+      if change == "more" { offer.bundle.pieces = 39 }
+      if change == "fewer" { offer.bundle.pieces = 10 }
+      if change == "operation" { offer.bundle.job.operation = "hem" }
       if change == "cart" { offer.cart = "c2" }
       if change == "time" { offer.made += 1s }
       if change == "turn" { offer.bundle.turn += 1 }
     })
   })
 
-  expect rule == "each bundle is whole, and in one place"
+  changes_cloth = change is "style" | "more" | "fewer"
+  expect rule == if changes_cloth { "each bundle is whole, and in one place" } else { offer_rule }
 }
 
 test "an outcome can't be forgotten" {

@@ -17,18 +17,16 @@ pub State is saved_state.Stored {
     proved require kept_bundles
 
     offers_fit = after.offered.all_changes(before.offered, (_, old_offer, new_offer) => {
-      new_offer is not some(offer) or after.can_honor(offer, old_offer?.bundle)
+      if old_offer is none and new_offer is some(offer) { after.can_honor(offer) } else { true }
     })
 
     tx.guard_rule("an offer goes to a station that can take it", offers_fit)
 
-    offers_stay = after.offered.all_changes(
+    offers_stay = after.offered.all_old_rows(
       before.offered,
-      (ticket, old_offer, _) => old_offer is not some(offer)
-        or after.outcomes.get(offer.id)?.offer == offer
-        or is_correction(before, after, ticket),
+      offer => after.outcomes.get(offer.id)?.offer == offer,
     )
-    kept_offers = tx.keeps_rule("an offer stays until its outcome is saved", offers_stay)
+    kept_offers = tx.keeps_rule("an offer stays as it is until its outcome is saved", offers_stay)
     proved require kept_offers
 
     outcomes_are_final = after.outcomes.all_old_rows(before.outcomes, _ => false)
@@ -56,8 +54,7 @@ pub State is saved_state.Stored {
     offers_are_new = after.offered.all_changes(
       before.offered,
       (ticket, _, new_offer) => new_offer is not some(offer)
-        or is_fresh(before, after, ticket, offer)
-        or is_correction(before, after, ticket),
+        or is_fresh(before, after, ticket, offer),
     )
     tx.guard_rule("an offer is for a queued bundle, and has no outcome yet", offers_are_new)
 
@@ -88,34 +85,23 @@ fn is_kept(before: State, after: State, ticket: Name) -> Bool {
     and (is_same_cloth or is_correction(before, after, ticket))
 }
 
-// Whether the bundle stays where it is, and nothing about it changes but its label. These rules
-// can't see who asked for that, so it's left to promises.stet.
+// Whether the bundle stays queued, and nothing about it changes but its label. These rules can't
+// see who asked for that, so it's left to promises.stet.
 fn is_correction(before: State, after: State, ticket: Name) -> Bool {
-  if before.offered.get(ticket) is some(earlier) and after.offered.get(ticket) is some(offer) {
-    return offer == Offer { ..earlier, bundle: offer.bundle }
-      and differs_only_in_label(offer.bundle, earlier.bundle)
-  }
-
   before.queued.get(ticket) is some(earlier)
     and after.queued.get(ticket) is some(bundle)
-    and differs_only_in_label(bundle, earlier)
-}
-
-fn differs_only_in_label(bundle: Bundle, earlier: Bundle) -> Bool {
-  bundle == Bundle { ..earlier, job: bundle.job, pieces: bundle.pieces }
+    and bundle == Bundle { ..earlier, job: bundle.job, pieces: bundle.pieces }
 }
 
 fn State.count_places(self, ticket: Name) -> Int {
   Int(@queued.has(ticket)) + Int(@offered.has(ticket)) + Int(@handed_over.has(ticket))
 }
 
-// Whether the offer's station can do its job, and has room for all of its open offers. If the offer
-// was already open with an `earlier` bundle, only another job or more pieces needs that.
-fn State.can_honor(self, offer: Offer, earlier: Bundle?) -> Bool {
+// Whether the offer's station can do its job, and has room for all of its open offers.
+fn State.can_honor(self, offer: Offer) -> Bool {
   station = @stations.get(offer.station) else return false
-  needs_room = offer.bundle.pieces > (earlier?.pieces else 0)
-  (earlier?.job == offer.bundle.job or station.can_do(offer.bundle.job))
-    and (not needs_room or @offered.sum_by(it => it.station, offer.station) <= station.room())
+  station.can_do(offer.bundle.job)
+    and @offered.sum_by(it => it.station, offer.station) <= station.room()
 }
 
 fn is_accepted(before: State, after: State, ticket: Name, offer: Offer) -> Bool {

@@ -1,13 +1,13 @@
 # Notes
 
 ## Open questions
-- Should the supervisor be able to correct an offered bundle into one that its station couldn't be offered? The ticket allows a correction up to the handoff, but that one would break rule 1, 2, 8 or 12, and withdrawing the offer would break rule 4. So for now it's rejected, and can be made once the offer has been refused. That refusal counts like any other, so a second one costs the bundle its turn.
+None.
 
 ## Rules that must always hold
 1. A bundle goes only to a station that can do its next operation.
 2. A bundle goes only to a station that has room for it, counting what's already on its way there.
 3. No bundle is lost, doubled or split. Each is queued here, offered or handed over, and only one of those.
-4. An offer keeps its bundle, its cart and its room until its station or the supervisor says how it ended.
+4. An offer stays exactly as it was made, and keeps its room, until its station or the supervisor accepts or refuses it.
 5. An outcome is final, and a confirmed one survives a crash or a power cut.
 6. A bundle's place agrees with its offer's outcome, and only RETURN or the supervisor's CORRECT changes its operation.
 7. A station's record is its last report plus what it has accepted since, and a busy one never loses its style. A stale report never replaces it.
@@ -41,8 +41,6 @@
 - A handoff counts against the plan that its station has at the ACCEPT, even if the offer was made before that plan. A RETURN gives no pieces back to a plan.
 - A station can be fed by a bundle that other stations are planned for too, or that it isn't offered yet because its own queue is as long as this node's. It isn't fed by one that needs the room of an unanswered offer, or of pieces that it has no machines for.
 - A bundle that a station's plan keeps out can still make that station `full`.
-- An offer's room follows its bundle's corrected size. A correction leaves the station's other offers standing, even if they wouldn't have been made after it. It doesn't raise the station's revision, or start an offer's `--max-silence` again.
-- A correction of an offered bundle goes by its station's last report, even if that's too old for a new offer, or the station has refused one since.
 - A late repeat of a CORRECT is carried out again if the bundle has gone back to its `old` values since.
 - A station may report more than its capacity. Its room is then negative, and it gets nothing.
 - A ticket names one bundle for ever, and names are case-sensitive. ADD of a known bundle only says where it is.

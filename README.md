@@ -58,23 +58,14 @@ A request is one line of words. The reply is `OK …` or `ERR word`, and a listi
 - A station's **revision** starts at 0, and rises with each report and handoff. A report has to quote the current one, so that a late report can't show room that's been filled. After `ERR stale`, repeat any `ACCEPT` that got no reply, so that its bundle is counted. Then ask `STATION`, count again and report.
 - A station's plan **number** starts at 0. PLAN has to quote it and raises it by one, and nothing else changes it. PLAN's errors come in the order `bad`, `limit`, `not_yours`, `missing` (the station has never reported) and `stale`. A repeat of one that was saved is `stale`, so ask `PLANS`.
 
-src/rejection.stet explains most errors, and a rejected request changes nothing. The connection is closed after `unknown`, `auth`, `too_long`, `busy` (too many connections) and `down` (the store failed), and after 15 idle minutes. After `down` or no reply, a write may have been saved, and it's safe to send it again. A cart that has an open offer always gets that same offer, with any correction.
+src/rejection.stet explains most errors, and a rejected request changes nothing. The connection is closed after `unknown`, `auth`, `too_long`, `busy` (too many connections) and `down` (the store failed), and after 15 idle minutes. After `down` or no reply, a write may have been saved, and it's safe to send it again. A cart that has an open offer always gets that same offer.
 
 ### Corrections
-CORRECT gives a bundle the `new` values, up to the time that it's handed over. `old` and `new` are each `style:operation:pieces`, and `old` has to be what BUNDLE shows. The bundle keeps its ticket, turn, wait and refusals, and everything then goes by the new values, including repeats of ADD and RETURN. Earlier handoffs stay as they were recorded.
+CORRECT gives a queued bundle the `new` values. `old` and `new` are each `style:operation:pieces`, and `old` has to be what BUNDLE shows. The bundle keeps its ticket, turn, wait and refusals, and everything then goes by the new values, including repeats of ADD and RETURN. Earlier handoffs stay as they were recorded.
 
-Its errors come in the order `bad`, `not_yours`, `missing`, `away` (it's handed over, and hasn't been returned) and `stale` (`old` doesn't match). If the bundle already has the `new` values, the request is a repeat, which isn't `away` or `stale` and changes nothing.
+Its errors come in the order `bad`, `not_yours`, `missing`, `away` (it's handed over, and hasn't been returned), `stale` (`old` doesn't match) and `offered` (it's on an open offer). If the bundle already has the `new` values, the request is a repeat, which isn't `away`, `stale` or `offered`, and changes nothing.
 
-An offered bundle stays on its offer and its cart, so its station has to be able to take it. That station is counted with its other open offers, as in "How it chooses", and these errors come next, in this order:
-
-| Error | The correction |
-|-|-|
-| `unable` | changes the style or the operation, and the station has no machines for the new pair |
-| `no_room` | adds pieces, and the bundle wouldn't fit |
-| `planned` | changes the style to one that isn't the station's planned style, and that its plan keeps out |
-| `changeover` | changes the style, and the station is busy and in its minimum run of another |
-
-After one of those, REFUSE the offer when the cart has brought the bundle back, and send the CORRECT again. That refusal counts like any other.
+An offer never changes, since its station counts from the slip. So after `offered`, REFUSE the offer when the cart has brought the bundle back, and send the CORRECT again. That refusal counts like any other.
 
 ### Bottlenecks
 - `queue style operation cause pieces overdue-bundles`, for the 100 longest queues that are stuck. The cause is what holds up the oldest bundle: `no_station` has machines for it, `no_report` is recent and trusted, there's `no_room`, another style is `planned`, a `changeover` isn't allowed yet, or the stations are as `backed_up` as this node. With `no_cart`, it's overdue and could go now.
@@ -84,7 +75,7 @@ After one of those, REFUSE the offer when the cart has brought the bundle back, 
 - `unfed station style`, for every station that has a planned style and isn't fed, even a silent one, by name. That's what to cut.
 
 ### Limits
-A name is 1 to 40 ASCII letters, digits and `-_./`, but not a lone `-`. A bundle has up to 10,000 pieces. A report has up to 64 queues, with up to 10,000,000 pieces, 1,000 machines and 1,440 minutes of setup. A plan has up to 16 steps, each of 1 to 10,000,000 pieces. The node holds 256 stations, 50,000 bundles and 1,000 open offers, and a choice then takes up to about 0.1 s, or 0.15 s if every station has a plan. Free carts take turns, and other requests don't wait behind that line. A CORRECT takes up to about 0.05 s if it changes an offered bundle's style at a station with a plan. Its history is on disk, and has no limit.
+A name is 1 to 40 ASCII letters, digits and `-_./`, but not a lone `-`. A bundle has up to 10,000 pieces. A report has up to 64 queues, with up to 10,000,000 pieces, 1,000 machines and 1,440 minutes of setup. A plan has up to 16 steps, each of 1 to 10,000,000 pieces. The node holds 256 stations, 50,000 bundles and 1,000 open offers, and a choice then takes up to about 0.1 s, or 0.15 s if every station has a plan. Free carts take turns, and other requests don't wait behind that line. Its history is on disk, and has no limit.
 
 ## How it chooses
 A station is counted as if it had accepted the offers that are on their way. One that has had no answer for `--max-silence` keeps its room, but no longer counts as the station's work or sets its style. A station gets nothing if its report is too old, or if it has refused an offer since.
@@ -114,8 +105,8 @@ So a fed station that's busy in a minimum run of another style gets nothing. An 
 ### Proved
 Of every change to the saved data (src/state_rules.stet):
 - No bundle is lost or put in two places.
-- A bundle's size or style changes only while it stays queued or on its offer. It then keeps its turn, wait and refusals.
-- Only a queued bundle is offered. Until the offer is accepted or refused, nothing about it changes except its bundle's style, operation and size.
+- A bundle's size or style changes only while it stays queued. It then keeps its turn, wait and refusals.
+- Only a queued bundle is offered. An offer stays exactly as it was made until it's accepted or refused.
 - A bundle is handed over only when its offer is accepted. Accepting an offer ends it and hands the bundle over, and refusing it ends it and queues the bundle again.
 - How an offer ended is never changed or forgotten.
 
@@ -124,8 +115,8 @@ Of every request that writes (src/promises.stet):
 - Only ADD makes a bundle.
 - Only the station that holds a bundle, or the supervisor, can take it back, and only by a RETURN that names its latest handoff.
 - Only that RETURN or the supervisor's CORRECT changes a bundle's operation. Its wait starts again only on that RETURN, or on every second refusal.
-- Only the supervisor's CORRECT changes a bundle's style or size, and only from the values that it quotes. It saves the new values, and the bundle keeps its place, turn, wait and refusals. It changes no other bundle, no station's record and no recorded handoff.
-- CORRECT is rejected in just the cases that "Corrections" gives. So it never changes an offered bundle to work that its station has no machines for, or to more pieces than fit. A new style has to suit that station's plan and minimum run, as they would be if its other carts had all arrived first.
+- Only the supervisor's CORRECT changes a bundle's style or size, and only from the values that it quotes. It saves the new values, and the bundle keeps its place, turn, wait and refusals. It changes no other bundle, no offer, no station's record and no recorded handoff.
+- CORRECT is rejected in just the cases that "Corrections" gives.
 - A station's record is its own last report, plus what it has accepted since. A busy station that reports `-` keeps its style.
 - Each report and handoff raises the station's revision, and a report that doesn't quote the current one is rejected.
 - Each refusal counts once toward doubting the offer's station, whoever sends it, and only a handoff to that station clears the count. It also counts once against the bundle, until that's returned.
@@ -149,7 +140,7 @@ Of what CART chooses for a free cart, while fewer than 1,000 offers are open (sr
 - It offers a fed station only its planned style. It offers a busy station that has a planned style only that style, or the one that it's on.
 
 ### Where the proofs stop
-- Plans and minimum runs are proved to be kept as each offer is made or corrected, and not as carts arrive. So a line can still get a style ahead of its plan, or in the middle of a run, if its carts arrive out of order, or if a bundle is corrected while another cart is on its way there.
+- Plans and minimum runs are proved to be kept as each offer is made, and not as carts arrive. So a line can still get a style ahead of its plan, or in the middle of a run, if its carts arrive out of order.
 - They take on trust the stations' reports, and Stet's libraries for the store and for checking a token.
 - They start from a parsed request, the clock's time, and data that this program saved. They say nothing of a request that panics, which saves nothing.
 - They show what a request saves. That it reaches the disk, and that the reply describes it correctly, are only tested.

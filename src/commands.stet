@@ -25,9 +25,7 @@ pub fn run(edit state: State, caller: Name, command: Command, policy: Policy, no
   }
 
   claim if before.is_valid() and command is :correct(ticket, quoted, label) {
-    succeeds
-      == (caller == "supervisor"
-        and promises.may_correct(before, ticket, quoted, label, policy, now))
+    succeeds == (caller == "supervisor" and promises.may_correct(before, ticket, quoted, label))
   }
 
   claim if succeeds and before.is_valid() {
@@ -114,7 +112,7 @@ pub fn run(edit state: State, caller: Name, command: Command, policy: Policy, no
       say_where(state, ticket)
     }
     :correct(ticket, quoted, label) => {
-      state.correct_bundle(caller, ticket, quoted, label, policy, now)
+      state.correct_bundle(caller, ticket, quoted, label)
       say_where(state, ticket)
     }
     :report(revision, report) => "OK {state.record_report(caller, revision, report, now)}"

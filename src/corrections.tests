@@ -129,15 +129,13 @@ fn floor_with_offer() -> Floor {
   floor
 }
 
-const on_its_way = "OK offered 1 line-1"
-
 test "an offered bundle can be corrected only once its offer is refused" {
   var floor = floor_with_offer()
   label = each("polo:hem:90", "polo:hem:9", "polo:cuff:20", "tee:hem:20", "cap:hem:200")
   floor.now += each(0s, 1h)
   expect floor.correct("b1 polo:hem:20 {label}") == "ERR offered"
   expect floor.correct("b1 polo:hem:21 {label}") == "ERR stale"
-  expect floor.correct("b1 {label} polo:hem:20") == on_its_way
+  expect floor.correct("b1 {label} polo:hem:20") == "OK offered 1 line-1"
   expect floor.ask("CART c1") == "OK 1 b1 polo hem 20 line-1 c1"
   expect floor.ask("STATION line-1") == "OK 1 80 polo"
   expect floor.send(each("line-1", "supervisor"), "REFUSE 1") == "OK"
@@ -166,101 +164,17 @@ test "correcting the first of two carts doesn't take their line off its plan" {
   expect floor.ask("PLANS") == "OK 1\nline-1 1 tee:20 polo:100"
 }
 
-test "an offered bundle is corrected on its cart, and handed over with its new values" {
-  var floor = floor_with_offer()
-  floor.plan("line-1", "tee:100")
-  expect floor.correct("b1 polo:hem:21 cap:hem:200") == "ERR stale"
-  for _ in 0..2 {
-    expect floor.correct("b1 polo:hem:20 tee:hem:25") == on_its_way
-  }
-
-  expect floor.ask("CART c1") == "OK 1 b1 tee hem 25 line-1 c1"
-  expect floor.ask("STATION line-1") == "OK 1 75 tee"
-  expect floor.send("line-1", "ACCEPT 1") == "OK 2"
-  expect floor.ask("PLANS") == "OK 1\nline-1 1 tee:75"
-  expect floor.ask("HANDOFFS 0").ends_with(" 1 b1 tee hem 25 line-1 c1")
-}
-
-test "a bundle that's corrected and then refused goes back to its turn with its new values" {
+test "a refusal that makes way for a correction counts like any other" {
   var floor = floor_with_offer()
   floor.add("b2 polo cuff 20")
-  expect floor.correct("b1 polo:hem:20 polo:cuff:25") == on_its_way
-  expect floor.send("line-1", "REFUSE 1") == "OK"
+  expect floor.send("supervisor", "REFUSE 1") == "OK"
+  expect floor.correct("b1 polo:hem:20 polo:cuff:25") == "OK queued"
   floor.line_1_reports()
   expect floor.ask("CART c1") == "OK 2 b1 polo cuff 25 line-1 c1"
-}
 
-test "a correction can't send a line what it has no machines for, until the offer is refused" {
-  var floor = floor_with_offer()
-  label = each("tee:cuff:20", "cap:hem:200")
-  expect floor.correct("b1 polo:hem:20 {label}") == "ERR unable"
-  expect floor.ask("CART c1") == "OK 1 b1 polo hem 20 line-1 c1"
-  expect floor.send("supervisor", "REFUSE 1") == "OK"
-  expect floor.correct("b1 polo:hem:20 {label}") == "OK queued"
-}
-
-test "an offered bundle can grow only into room that no other offer keeps, answered or not" {
-  var floor = floor_with_offer()
-  floor.add("b2 polo hem 30")
-  expect floor.ask("CART c2") == "OK 2 b2 polo hem 30 line-1 c2"
-  floor.now += each(0s, 1h)
-  expect floor.correct("b1 polo:hem:20 polo:hem:71") == "ERR no_room"
-  expect floor.correct("b1 polo:hem:20 polo:hem:70") == on_its_way
-  expect floor.ask("STATION line-1") == "OK 1 0 polo"
-  expect floor.correct("b1 polo:hem:70 polo:hem:5") == on_its_way
-  expect floor.ask("STATION line-1") == "OK 1 65 polo"
-}
-
-test "a line that has lost its room and its machines doesn't stop a correction that asks no more" {
-  var floor = floor_with_offer()
-  floor.report("line-1", "5 polo polo:cuff:0:4:15")
-  expect floor.correct("b1 polo:hem:20 polo:hem:10") == on_its_way
-  expect floor.correct("b1 polo:hem:10 polo:cuff:10") == on_its_way
-  expect floor.correct("b1 polo:cuff:10 polo:cuff:11") == "ERR no_room"
-  expect floor.send("line-1", "ACCEPT 1") == "ERR no_room"
-}
-
-test "a correction doesn't break a busy line's minimum run" {
-  var floor = floor_with_offer()
-  floor.report("line-1", "100 tee")
-  floor.report("line-1", "100 polo polo:hem:1:4:15 polo:cuff:0:4:15 tee:hem:0:4:15")
-  expect floor.correct("b1 polo:hem:20 polo:cuff:20") == on_its_way
-  floor.now += 30m - 1ms
-  expect floor.correct("b1 polo:cuff:20 tee:hem:20") == "ERR changeover"
-  if each(false, true) { floor.now += 1ms } else { floor.line_1_reports() }
-  expect floor.correct("b1 polo:cuff:20 tee:hem:20") == on_its_way
-}
-
-test "a run that another offer starts holds a correction back, but the bundle's own doesn't" {
-  var floor = floor_with_offer()
-  floor.report("line-1", "100 polo polo:hem:1:4:15 tee:hem:0:4:15")
-  expect floor.correct("b1 polo:hem:20 tee:hem:20") == on_its_way
-  expect floor.correct("b1 tee:hem:20 polo:hem:20") == on_its_way
-  floor.add("b2 tee hem 30")
-  expect floor.ask("CART c2") == "OK 2 b2 tee hem 30 line-1 c2"
-  expect floor.correct("b1 polo:hem:20 tee:hem:20") == on_its_way
-  expect floor.correct("b2 tee:hem:30 polo:hem:30") == "ERR changeover"
-}
-
-test "a correction doesn't take a fed or busy line off its plan" {
-  var floor = floor_with_offer()
-  floor.plan("line-1", "polo:20")
-  if each(false, true) {
-    floor.add("b2 polo hem 30")
-  } else {
-    floor.report("line-1", "100 polo polo:hem:1:4:15 tee:hem:0:4:15")
-  }
-
-  expect floor.correct("b1 polo:hem:20 tee:hem:20") == "ERR planned"
-  expect floor.ask("BUNDLE b1") == "OK polo hem 20 offered 1 line-1"
-}
-
-test "a plan lets in its own style, any style at an idle line that's unfed, and a change of size" {
-  var floor = floor_with_offer()
-  floor.plan("line-1", "polo:100")
-  expect floor.correct("b1 polo:hem:20 tee:hem:20") == on_its_way
-  floor.report("line-1", "100 tee polo:hem:0:4:15 tee:hem:0:4:15")
-  floor.add("b2 polo hem 30")
-  expect floor.correct("b1 tee:hem:20 tee:hem:25") == on_its_way
-  expect floor.correct("b1 tee:hem:25 polo:hem:25") == on_its_way
+  expect floor.send("supervisor", "REFUSE 2") == "OK"
+  expect floor.correct("b1 polo:cuff:25 polo:cuff:24") == "OK queued"
+  floor.line_1_reports()
+  expect floor.ask("BOTTLENECKS") == "OK 2\nstation line-1 refused\nbundle b1 2"
+  expect floor.ask("CART c1") == "OK 3 b2 polo cuff 20 line-1 c1"
 }

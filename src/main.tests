@@ -401,17 +401,6 @@ test "an offer keeps its slip and its room through corrections and a power cut" 
   })
 }
 
-test "a corrected offer keeps its new room through a power cut" {
-  with_server(() => {
-    stock_the_floor()
-    expect send("line-1", "CART c1") == first_offer
-    expect send("supervisor", "CORRECT b1 polo:collar:20 polo:collar:25") == "OK offered 1 line-1"
-    cut_power_and_restart()
-    expect send("line-1", "CART c1") == "OK 1 b1 polo collar 25 line-1 c1"
-    expect send("line-1", "CART c2") == "OK none"
-  })
-}
-
 test "of two corrections from the same values, only one is kept" {
   with_server(() => {
     stock_the_floor()
@@ -429,7 +418,7 @@ test "of two corrections from the same values, only one is kept" {
   })
 }
 
-test "a correction that races a handoff is either handed over or rejected" {
+test "a correction that races a handoff is rejected, and the line gets what its slip says" {
   with_server(() => {
     stock_the_floor()
     expect send("line-1", "CART c1") == first_offer
@@ -441,26 +430,26 @@ test "a correction that races a handoff is either handed over or rejected" {
       ),
     )
     expect accepted == "OK 2"
-    expect corrected is "OK offered 1 line-1" | "ERR away"
-    pieces = if corrected == "ERR away" { 20 } else { 25 }
-    expect send("cutting", "BUNDLE b1") == "OK polo collar {pieces} handed_over 1 line-1"
-    expect send("cutting", "STATION line-1") == "OK 2 {40 - pieces} polo"
+    expect corrected is "ERR offered" | "ERR away"
+    expect send("cutting", "BUNDLE b1") == "OK polo collar 20 handed_over 1 line-1"
+    expect send("cutting", "STATION line-1") == "OK 2 20 polo"
   })
 }
 
-test "a correction and a free cart never share the last of a station's room" {
+test "a correction that races a free cart is either on its slip or rejected" {
   with_server(() => {
     stock_the_floor()
-    expect send("cutting", "ADD b4 polo collar 20") == "OK queued"
-    expect send("line-1", "CART c1") == first_offer
-    replies = simulate(
+    (corrected, slip) = simulate(
       only: [],
       () => tasks.all(
         () => send("supervisor", "CORRECT b1 polo:collar:20 polo:collar:21"),
-        () => send("cutting", "CART c2"),
+        () => send("cutting", "CART c1"),
       ),
     )
-    expect replies == ("OK offered 1 line-1", "OK none")
-      or replies == ("ERR no_room", "OK 2 b2 polo collar 20 line-1 c2")
+    expect corrected is "OK queued" | "ERR offered"
+    pieces = if corrected == "OK queued" { 21 } else { 20 }
+    expect slip == "OK 1 b1 polo collar {pieces} line-1 c1"
+    expect send("cutting", "CART c1") == slip
+    expect send("cutting", "STATION line-1") == "OK 1 {40 - pieces} polo"
   })
 }

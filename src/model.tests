@@ -408,36 +408,17 @@ fn Model.correct(edit self, caller: Str, quoted: Cloth, wanted: Cloth) -> Text {
   if known.label() == wanted.label() { return "OK {place}" }
   if place.starts_with("handed_over") { return "ERR away" }
   if known.label() != quoted.label() { return "ERR stale" }
+  if place.starts_with("offered") { return "ERR offered" }
 
-  cloth = Cloth { ..known, style: wanted.style, operation: wanted.operation, pieces: wanted.pieces }
-  if @open.find_where(trip => trip.cloth == known) is some(index) {
-    if @objection(index, cloth) is some(word) { return "ERR {word}" }
-    @open[index].cloth = cloth
-  } else {
-    @queued.retain(each => each != known)
-    @queued.push(cloth)
-  }
+  @queued.retain(each => each != known)
+  @queued.push(Cloth {
+    ..known,
+    style: wanted.style,
+    operation: wanted.operation,
+    pieces: wanted.pieces,
+  })
 
   "OK {place}"
-}
-
-// Why that open trip couldn't carry this instead. It's judged as if it were queued here again.
-fn Model.objection(self, index: Int, cloth: Cloth) -> Text? {
-  var model = copy self
-  trip = model.open.remove(index)
-  model.queued.push(cloth)
-  line = model.line_with_trips(trip.line)
-  has_new_style = cloth.style != trip.cloth.style
-  has_new_job = has_new_style or cloth.operation != trip.cloth.operation
-  if has_new_job and line.pile_for(cloth) is none { return "unable" }
-  if cloth.pieces > max(trip.cloth.pieces, line.room()) { return "no_room" }
-  if not has_new_style { return none }
-  if line.targets.first()?.style != cloth.style and model.plan_keeps_out(line, cloth.style) {
-    return "planned"
-  }
-
-  if cloth.style != line.style and line.work() > 0 and @is_in_run(line) { return "changeover" }
-  none
 }
 
 // ## Random shifts
@@ -566,12 +547,12 @@ fn Shift.retype(edit self, take cloth: Cloth) -> Cloth {
   cloth
 }
 
-// Few bundles are on carts at a time, so those are picked more often.
+// Any bundle may be named, but those that are queued or on carts are picked more often.
 fn Shift.correct(edit self) {
-  cloths = if @one_in(3) {
-    @model.places().map(((cloth, _)) => cloth)
-  } else {
-    @model.open.map(trip => trip.cloth)
+  cloths = match @rng.below(3) {
+    0 => @model.places().map(((cloth, _)) => cloth)
+    1 => @model.open.map(trip => trip.cloth)
+    else => copy @model.queued
   }
 
   var quoted = copy (@rng.choice(cloths) else return)

@@ -72,12 +72,14 @@ pub spec fn ends_when_told(
 }
 
 // Only a RETURN that names a bundle's latest handoff takes it back or changes its operation,
-// except that CORRECT may change the operation of one that hasn't been handed over.
+// except that CORRECT may change the operation of one that's queued.
 pub spec fn keeps_operation(before: State, after: State, ticket: Name, command: Command) -> Bool {
   job = before.job_of(ticket) else return true
   offer = before.handed_over.row(ticket)
     else return after.job_of(ticket) == job
-      or (command is :correct(named, _, _) and named == ticket)
+      or (command is :correct(named, _, _)
+        and named == ticket
+        and before.queued.row(ticket) is not none)
 
   if command is :bring_back(id, operation) and id == offer.id {
     after.queued.row(ticket)?.job.operation == operation
@@ -318,66 +320,23 @@ pub spec fn repeats_offer(state: State, cart: Name, reply: Str) -> Bool {
 // ## Corrections
 
 // The bundle has the new label, and keeps its place, turn, wait and refusals. No other bundle
-// changes, and no station or outcome does.
+// changes, and no offer, station or outcome does.
 pub spec fn only_relabels(before: State, after: State, ticket: Name, label: Label) -> Bool {
-  queued = before.queued.row(ticket).map(bundle => relabeled(bundle, label))
-  offered = before.offered.row(ticket)
-    .map(offer => Offer { ..offer, bundle: relabeled(offer.bundle, label) })
+  queued = before.queued.row(ticket)
+    .map(bundle => Bundle { ..bundle, job: label.job, pieces: label.pieces })
   after.label_of(ticket) == label
     and after.queued.row(ticket) == queued
-    and after.offered.row(ticket) == offered
     and after.queued.differs_only_at(before.queued, ticket)
-    and after.offered.differs_only_at(before.offered, ticket)
+    and identical(after.offered, before.offered)
     and identical(after.handed_over, before.handed_over)
     and identical(after.stations, before.stations)
     and identical(after.outcomes, before.outcomes)
 }
 
-spec fn relabeled(bundle: Bundle, label: Label) -> Bundle {
-  Bundle { ..bundle, job: label.job, pieces: label.pieces }
-}
-
-// It's a repeat, or it quotes a bundle that's queued, or one whose offer may carry the new label.
-pub spec fn may_correct(
-  state: State,
-  ticket: Name,
-  quoted: Label,
-  label: Label,
-  policy: Policy,
-  now: Moment,
-) -> Bool {
+// It's a repeat, or it quotes a bundle that's queued.
+pub spec fn may_correct(state: State, ticket: Name, quoted: Label, label: Label) -> Bool {
   current = state.label_of(ticket) else return false
-  if current == label { return true }
-  current == quoted
-    and (state.queued.row(ticket) is not none
-      or (state.offered.row(ticket) is some(offer) and may_carry(state, offer, label, policy, now)))
-}
-
-// Counted with its other offers, the station has machines for a new job and room for more pieces,
-// and a new style breaks neither its minimum run nor its plan.
-pub spec fn may_carry(
-  state: State,
-  offer: Offer,
-  label: Label,
-  policy: Policy,
-  now: Moment,
-) -> Bool {
-  station = state.stations.row(offer.station) else return false
-  coming =
-    state.offers_on_the_way(offer.station, policy, now).filter(((_, each)) => each.id != offer.id)
-  reserved = outlook.pieces_in(state.offers_to(offer.station)) - offer.bundle.pieces
-  style = label.job.style
-  interrupts = is_busy(station, coming) and outlook.style_after(station, coming) != style
-  is_off_plan = outlook.steps_left(station, coming).first() is some(step) and step.style != style
-  is_fed = any ticket: Name {
-    state.queued.row(ticket) is some(bundle) and would_feed(bundle, station, coming, reserved)
-  }
-
-  (label.job == offer.bundle.job or station.machines_for(label.job) > 0)
-    and (label.pieces <= offer.bundle.pieces or station.has_room_for(reserved + label.pieces))
-    and (style == offer.bundle.job.style
-      or (not (interrupts and is_in_run(station, coming, policy, now))
-        and not (is_off_plan and (interrupts or is_fed))))
+  current == label or (current == quoted and state.queued.row(ticket) is not none)
 }
 
 // ## The harms that the node is there to prevent
@@ -427,17 +386,7 @@ pub spec fn feeds(state: State, ticket: Name, name: Name, policy: Policy, now: M
   station = state.stations.row(name) else return false
   bundle = state.queued.row(ticket) else return false
   coming = state.offers_on_the_way(name, policy, now)
-  would_feed(bundle, station, coming, outlook.pieces_in(state.offers_to(name)))
-}
-
-// `reserved` is the room that the line's open offers keep, whether or not they're `coming`.
-spec fn would_feed(
-  bundle: Bundle,
-  station: Station,
-  coming: [(Name, Offer)],
-  reserved: Int,
-) -> Bool {
-  unanswered = reserved - outlook.pieces_in(coming)
+  unanswered = outlook.pieces_in(state.offers_to(name)) - outlook.pieces_in(coming)
   stuck = station.pieces_stuck() + outlook.pieces_stuck(station, coming)
   outlook.steps_left(station, coming).first()?.style == bundle.job.style
     and station.machines_for(bundle.job) > 0

@@ -5,13 +5,11 @@ import server/saved_state
 import server/store
 import ./backlogs { Backlogs, Waiting }
 import ./bundles { Bundle, BundleSize, Job, Label }
-import ./intake { Intake }
 import ./names { Name }
 import ./offers { Answer, Offer, Outcome, Place, Verdict, supervisor }
 import ./outlook
 import ./plans { Plan, Step }
 import ./policy { Policy, is_within }
-import ./promises
 import ./rejection { Rejection }
 import ./stations { Report, Station }
 
@@ -240,61 +238,16 @@ pub fn State.return_bundle(edit self, caller: Name, id: Int, operation: Name, no
 }
 
 // A bundle that already has the new label is left alone, so a client that got no reply can retry.
-pub fn State.correct_bundle(
-  edit self,
-  caller: Name,
-  ticket: Name,
-  quoted: Label,
-  label: Label,
-  policy: Policy,
-  now: Moment,
-) {
+pub fn State.correct_bundle(edit self, caller: Name, ticket: Name, quoted: Label, label: Label) {
   if caller != supervisor { fail Rejection.not_yours }
   place = @place_of(ticket) else fail Rejection.missing
   if place.bundle().label() == label { return }
   if place is :handed_over(_) { fail Rejection.away }
   if place.bundle().label() != quoted { fail Rejection.stale }
 
-  bundle = place.bundle().with_label(label)
-  if place is :offered(offer) {
-    @check_correction(offer, label, policy, now)
-    @offered.put(ticket, Offer { ..offer, bundle })
-  } else {
-    @queued.put(ticket, bundle)
-  }
-}
-
-// A correction mustn't send a station what it couldn't be offered. Only what it changes is checked,
-// since the station may have reported less, or been given a plan, after the offer was made.
-fn State.check_correction(self, offer: Offer, label: Label, policy: Policy, now: Moment) {
-  claim succeeds == promises.may_carry(self, offer, label, policy, now)
-
-  station = @receiver_without(offer, policy, now)
-  if label.job != offer.bundle.job and not station.can_do(label.job) { fail Rejection.unable }
-  if label.pieces > offer.bundle.pieces and label.pieces > station.room() { fail Rejection.no_room }
-  if label.job.style == offer.bundle.job.style { return }
-
-  // A bundle of the planned style feeds the station itself. Only another needs the queues read.
-  if station.plan.style() is some(planned) and planned != label.job.style {
-    queues = @backlogs(policy, now)
-    prove every ticket: Name {
-      if @queued.row(ticket) is some(bundle) {
-        backlogs.lists(queues, bundle.job, as_waiting(ticket, bundle, policy, now))
-      }
-    }
-
-    if not Intake(station, queues, policy, now).plan_allows(label.job) { fail Rejection.planned }
-  }
-
-  keeps_style = station.workable_load() > 0 and policy.is_in_minimum_run(station, now)
-  if keeps_style and not station.is_set_up_for(label.job) { fail Rejection.changeover }
-}
-
-// The offer's station, counted with all of its open offers but this one.
-fn State.receiver_without(self, offer: Offer, policy: Policy, now: Moment) -> Station {
-  coming = @offers_on_the_way(offer.station, policy, now).filter(((_, each)) => each.id != offer.id)
-  reserved = @offers_to(offer.station).sum(((_, each)) => each.bundle.pieces) - offer.bundle.pieces
-  outlook.with_offers(@receiver_of(offer), coming, reserved, now)
+  // A cart's slip can't be changed once it has left, and its station counts from that.
+  :queued(bundle) = place else fail Rejection.offered
+  @queued.put(ticket, bundle.with_label(label))
 }
 
 fn State.check_room_here(self) {

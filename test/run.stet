@@ -87,17 +87,10 @@ fn set_plans(supervisor: net.Conn) {
   for station in 0..stations { ask(supervisor, "PLAN line-{station} 0{steps}", "OK 1") }
 }
 
-// The slowest correction has to read every queue, to see whether its offer's station is fed.
-fn correct_bundles(clients: [net.Conn], supervisor: net.Conn) {
-  [_, offer, ticket, _, operation, _, station, _] =
+fn correct_bundles(supervisor: net.Conn) {
+  [_, _, ticket, _, operation, _, _, _] =
     words_of_reply(supervisor, "CART c2")[..] else panic("c2 has an offer")
-  number = station.trim_prefix("line-").to_int() else panic("{station} isn't a line")
-  revision = words_of_reply(supervisor, "STATION {station}")[1]
-  ask(clients[number], "REPORT {revision} 10000 polo polo:hem:1:1:0 tee:hem:0:1:0", "OK")
-
-  correct = "CORRECT {ticket} polo:{operation}:1"
-  time_request(supervisor, "{correct} tee:hem:1", "ERR planned")
-  time_request(supervisor, "{correct} polo:hem:2", "OK offered {offer} {station}")
+  time_request(supervisor, "CORRECT {ticket} polo:{operation}:1 tee:hem:1", "ERR offered")
   time_request(supervisor, "CORRECT b49999 polo:seam-15:10000 tee:hem:20", "OK queued")
 }
 
@@ -154,7 +147,7 @@ fn main() {
   set_plans(supervisor)
   time_request(supervisor, "CART extra", "OK none")
   time_request(supervisor, "BOTTLENECKS", "OK {stuck + stations}", lines: stuck + stations)
-  correct_bundles(clients, supervisor)
+  correct_bundles(supervisor)
   _ = exec.stop(server, :kill, 10s)
 
   restarted = start_server(port)

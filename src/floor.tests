@@ -7,7 +7,11 @@ import ./protocol
 import ./queries
 import ./state { State }
 
-pub data Floor { state: State = State.new(), now: Moment = Moment.epoch() }
+pub data Floor {
+  state: State = State.new(),
+  now: Moment = Moment.epoch(),
+  policy: Policy = Policy {},
+}
 
 // Returns the reply. The test fails if the request breaks one of the store's rules.
 pub fn Floor.send(edit self, caller: Name, line: Str) -> Text {
@@ -16,10 +20,10 @@ pub fn Floor.send(edit self, caller: Name, line: Str) -> Text {
 
 fn Floor.respond(edit self, caller: Name, line: Str) -> Text {
   match protocol.parse(line) {
-    :query(query) => queries.run(@state, query, Policy {}, @now)
+    :query(query) => queries.run(@state, query, @policy, @now)
     :command(command) => {
       var draft = copy @state, tx = saved_state.fake_tx("", @now)
-      reply = commands.run(edit draft, caller, command, Policy {}, @now)
+      reply = commands.run(edit draft, caller, command, @policy, @now)
       saved_state.run_rules(@state, draft, edit tx)
       expect tx.broken_rule is none
       @state = draft
@@ -44,6 +48,6 @@ pub fn Floor.add(edit self, bundle: Str) { expect @send("cutting", "ADD {bundle}
 
 // Says what a free cart would be given, without giving it.
 pub fn Floor.next_move(self) -> Text {
-  move = commands.next_move(@state, Policy {}, @now) else return "none"
+  move = commands.next_move(@state, @policy, @now) else return "none"
   "{move.bundle.ticket} to {move.station}"
 }

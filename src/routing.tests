@@ -174,6 +174,56 @@ test "a run that began under a fast clock doesn't cancel the next one" {
   expect floor.next_move() == "none"
 }
 
+// line-1's queues, with that many polos to cuff. Its longest setup for polo is 45 minutes, since it
+// has no machines for trimming.
+fn slow_to_set_up(cuffs: Int) -> Text {
+  "polo:hem:0:4:45 polo:cuff:{cuffs}:2:20 polo:trim:0:0:90 tee:hem:0:4:60"
+}
+
+// line-1 has just accepted polos in place of tees, and b2, of tees, is queued.
+fn floor_with_a_long_setup() -> Floor {
+  var floor = Floor {}
+  floor.report("line-1", "200 tee {slow_to_set_up(0)}")
+  floor.add("b1 polo cuff 20")
+  expect floor.send("cutting", "CART c1") == "OK 1 b1 polo cuff 20 line-1 c1"
+  expect floor.send("line-1", "ACCEPT 1") == "OK 2"
+  floor.add("b2 tee hem 20")
+  floor
+}
+
+test "a run includes the longest setup among its style's queues that have machines" {
+  var floor = floor_with_a_long_setup()
+  floor.now += 74m
+  floor.report("line-1", "200 polo {slow_to_set_up(20)}")
+  expect floor.send("cutting", "CART c1") == "OK none"
+  expect floor.send("cutting", "BOTTLENECKS") == "OK 1\nqueue tee hem changeover 20 1"
+  floor.now += 2m
+  expect floor.send("cutting", "CART c1") == "OK 2 b2 tee hem 20 line-1 c1"
+}
+
+test "a run's setup goes by the latest report, and leaves no line idle" {
+  var floor = floor_with_a_long_setup()
+  floor.now += 40m
+  floor.report("line-1", "200 polo polo:cuff:20:2:20 tee:hem:0:4:60")
+  expect floor.send("cutting", "CART c1") == "OK none"
+  polos = each("polo:cuff:20:2:5", "polo:cuff:0:2:20", "polo:cuff:20:0:20 tee:cuff:1:1:0")
+  floor.report("line-1", "200 polo {polos} tee:hem:0:4:60")
+  expect floor.send("cutting", "CART c1") == "OK 2 b2 tee hem 20 line-1 c1"
+}
+
+test "a cart that's still on its way with a quicker style doesn't cut a run short" {
+  var floor = Floor { policy: Policy { max_silence: 2h, min_run: each(30m, 0s) } }
+  floor.report("line-1", "200 tee tee:hem:0:4:0")
+  floor.add("tees tee hem 20")
+  expect floor.send("cutting", "CART c1") == "OK 1 tees tee hem 20 line-1 c1"
+  floor.report("line-1", "200 polo polo:hem:20:4:45 tee:hem:0:4:0 cap:hem:0:4:0")
+  floor.add("caps cap hem 20")
+  floor.now += floor.policy.min_run + 45m - 1ms
+  expect floor.next_move() == "none"
+  floor.now += 1ms
+  expect floor.next_move() == "caps to line-1"
+}
+
 // ## Overdue bundles
 
 // A bundle of 30 vests has waited for an hour, and 1,000 polos have just come, in two bundles.

@@ -25,10 +25,12 @@ data Ending { trip: Trip, was_accepted: Bool, at: Int, reply: Text }
 
 data Target { style: Text, pieces: Int }  // A step of a plan.
 
+data Change { style: Text, at: Int }
+
 data Line {
   capacity: Int = 0,
   style: Text = "-",
-  changes: List<Int> = [],  // Its last change of style, and those that its open trips will make.
+  changes: List<Change> = [],  // Its last change of style, and those that its open trips make.
   reported: Int = 0,
   revision: Int = 0,
   has_refused: Bool = false,  // Since its report.
@@ -40,6 +42,7 @@ data Line {
 
 // Times are in minutes.
 data Model {
+  min_run: Int = 30,
   now: Int = 0,
   turns: Int = 0,
   offers: Int = 0,
@@ -53,7 +56,7 @@ data Model {
 
 fn Line.receive(edit self, cloth: Cloth, at: Int) {
   @received.push(cloth)
-  if cloth.style != @style { @changes.push(at) }
+  if cloth.style != @style { @changes.push(Change { style: cloth.style, at }) }
   @style = cloth.style
   if edit @targets.first_where(each => each.style == cloth.style) is some(target) {
     target.pieces -= cloth.pieces
@@ -126,7 +129,10 @@ fn Model.plan_keeps_out(self, line: Line, style: Str) -> Bool {
 }
 
 fn Model.is_in_run(self, line: Line) -> Bool {
-  line.style != "-" and line.changes.any(at => not @has_passed(30, since: at))
+  line.style != "-" and line.changes.any(change => {
+    piles = line.piles.filter(pile => pile.style == change.style and pile.machines > 0)
+    not @has_passed(@min_run + (piles.map(pile => pile.setup).max() else 0), since: change.at)
+  })
 }
 
 fn Model.allows_style(self, line: Line, style: Str) -> Bool {
@@ -310,7 +316,12 @@ fn Model.report(edit self, number: Int, counted: Line) -> Text {
   edit line = @lines[number]
   if counted.revision != line.revision { return "ERR stale" }
   style: Text = if counted.style == "-" and counted.work() > 0 { line.style } else { counted.style }
-  changes: List<Int> = if line.revision > 0 and style != line.style { [@now] } else { line.changes }
+  changes: List<Change> = if line.revision > 0 and style != line.style {
+    [Change { style, at: @now }]
+  } else {
+    line.changes
+  }
+
   line = Line {
     ..counted,
     style,
@@ -629,6 +640,10 @@ test "the node agrees with the model through a shift" (seed: u32) {
   var shift = Shift { rng: random.new(seed), refuses_one_in: each(4, 2) }
   has_plans = each(false, true)
   has_corrections = shift.one_in(2)
+
+  // A run that's shorter than --max-silence can end while the cart that began it is on its way.
+  if shift.one_in(3) { shift.model.min_run = 5 * shift.rng.below(2) }
+  shift.floor.policy.min_run = 1m * shift.model.min_run
   for _ in 0..600 {
     if has_plans and shift.one_in(20) { shift.plan() }
     if has_corrections and shift.one_in(5) { shift.correct() }

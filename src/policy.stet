@@ -1,5 +1,7 @@
 // The time limits that a factory can set for itself.
 import cli
+import ./bundles { Job }
+import ./names { Name }
 import ./offers { Offer }
 import ./stations { Station }
 
@@ -46,6 +48,22 @@ pub fn Policy.is_in_minimum_run(self, station: Station, now: Moment) -> Bool {
   station.style is not none
     and station.run_started is some(start)
     and is_recent(start, @min_run, now)
+}
+
+// Whether a run of that style, from `start`, has yet to allow for the minimum on top of each setup
+// that the station needs for it.
+pub spec fn Policy.run_lasts(
+  self,
+  station: Station,
+  style: Name?,
+  start: Moment,
+  now: Moment,
+) -> Bool {
+  is_within(start, @min_run, now) or any job: Job {
+    style == job.style
+      and station.machines_for(job) > 0
+      and is_within(start, @min_run + 1m * station.setup_for(job), now)
+  }
 }
 
 pub fn Policy.is_overdue(self, arrived: Moment, now: Moment) -> Bool {

@@ -287,10 +287,14 @@ spec fn is_busy(station: Station, offers: [(Name, Offer)]) -> Bool {
   }
 }
 
+// Each change of style starts a run: the station's last, and any that one of the offers makes.
 spec fn is_in_run(station: Station, offers: [(Name, Offer)], policy: Policy, now: Moment) -> Bool {
-  outlook.style_after(station, offers) is not none and any at: Moment {
-    outlook.changes_at(station, offers, at) and is_within(at, policy.min_run, now)
-  }
+  if outlook.style_after(station, offers) is none { return false }
+  (station.run_started is some(start) and policy.run_lasts(station, station.style, start, now))
+    or any index, (_, offer) in offers {
+      outlook.style_after(station, offers[..index]) != offer.bundle.job.style
+        and policy.run_lasts(station, offer.bundle.job.style, offer.made, now)
+    }
 }
 
 // CART saves the move that routing chose, and tells the cart. With no move, it changes nothing.
@@ -342,8 +346,8 @@ pub spec fn may_correct(state: State, ticket: Name, quoted: Label, label: Label)
 // ## The harms that the node is there to prevent
 // These go by what a station has itself reported or accepted, and not by routing's view of it.
 
-// A busy line has just changed its style, and is sent a bundle of another. That costs it no further
-// change only if a cart has lately left for it with that style.
+// A busy line hasn't had the time to set up for its new style and sew it, and is sent a bundle of
+// another. That costs it no further change only if a cart has lately left for it with that style.
 pub spec fn breaks_run(
   state: State,
   ticket: Name,
@@ -357,7 +361,7 @@ pub spec fn breaks_run(
     and station.style is not none
     and station.style != bundle.job.style
     and station.run_started is some(start)
-    and is_within(start, policy.min_run, now)
+    and policy.run_lasts(station, station.style, start, now)
     and not any (_, offer) in state.offers_to(name) {
       offer.bundle.job.style == bundle.job.style and is_within(offer.made, policy.max_silence, now)
     }

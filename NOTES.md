@@ -11,7 +11,7 @@ None.
 5. An outcome is final, and a confirmed one survives a crash or a power cut.
 6. A bundle's place agrees with its offer's outcome, and only RETURN or the supervisor's CORRECT changes its operation.
 7. A station's record is its last report plus what it has accepted since, and a busy one never loses its style. A stale report never replaces it.
-8. A busy station is offered no other style during its minimum run, unless that style is already on its way to it.
+8. After a change of style, a busy station is offered no other until its setup and `--min-run` together have passed, unless that style is already on its way to it.
 9. A free cart gets a bundle whenever one can go, even if only to a doubted line. An unanswered offer costs its station only that offer's room.
 10. A doubted line never gets a cart that could have taken a bundle to a line that isn't doubted. Apart from that, an overdue bundle goes first, wherever plans let it go.
 11. Nobody but its holder or the supervisor takes a bundle back from a line.
@@ -36,6 +36,8 @@ None.
 - A tie goes to the older bundle, and then to the first station by name. Weights are rounded down to thousandths.
 - Of two stuck queues that are equally long, BOTTLENECKS lists first the one with the older bundle.
 - A change of style that a station reports starts a minimum run too. Its first report doesn't.
+- A report that shows a longer setup can bring back a run that had ended, since the run still counts from its change of style.
+- A cart that's on its way with another style doesn't end a station's run until it's accepted. The run of its own style then takes over, even if that ends sooner.
 - A station has no style if it has never had one, or has reported `-` while idle. It's then in no minimum run, and every bundle costs it a setup.
 - A busy station that has a planned style, isn't fed and has no style of its own is offered nothing.
 - A handoff counts against the plan that its station has at the ACCEPT, even if the offer was made before that plan. A RETURN gives no pieces back to a plan.

@@ -10,7 +10,7 @@ A transfer station for garment bundles. Sewing lines report their queues to it o
 | Flag | Default | How long |
 |-|-|-|
 | `--max-silence` | `10m` | a station's report is believed, an offer is expected to arrive, and a station that keeps refusing is doubted |
-| `--min-run` | `30m` | a station keeps a style that it has changed to |
+| `--min-run` | `30m` | a station keeps a style that it has changed to, on top of its setup |
 | `--max-wait` | `1h` | a bundle waits before it's overdue |
 
 Here is a session, with `>` before what the station sends:
@@ -80,7 +80,7 @@ A name is 1 to 40 ASCII letters, digits and `-_./`, but not a lone `-`. A bundle
 ## How it chooses
 A station is counted as if it had accepted the offers that are on their way. One that has had no answer for `--max-silence` keeps its room, but no longer counts as the station's work or sets its style. A station gets nothing if its report is too old, or if it has refused an offer since.
 1. A bundle can go only where there are machines for its style and operation, and room for all of it, and where no plan keeps it out.
-2. After a change of style, a station gets no other style for `--min-run`, unless it would otherwise stand idle, or it's idle and fed.
+2. After a change of style, a station gets no other style during its **minimum run**, unless it would otherwise stand idle, or it's idle and fed. The run lasts `--min-run` plus the longest setup among the station's queues that are of that style and have machines, by its latest report.
 3. Overdue bundles go first, oldest first, whatever the backlogs. Each goes where the setup is shortest, and then the queue per machine. If one will fit once a station has sewn what it holds, that station saves its room for it.
 4. Otherwise the greatest positive weight wins, and that queue sends its oldest bundle that fits. Setup is 0 for the style that the station is on.
 
@@ -124,7 +124,7 @@ Of every request that writes (src/promises.stet):
 - PLAN has to quote the plan's number, and raises it by one. It saves the steps that it was given, and changes nothing else about the station.
 - Only CART makes an offer, and only for a cart that has none. It goes to a believed station, which is one that has reported lately and refused nothing since.
 - A bundle is offered only to a station that has machines for it, and room beside its other open offers. It's handed over only if the station still has machines and room for that bundle.
-- A minimum run starts when a station's style is changed by a report other than its first, by a handoff, or by an offer on its way. During the run, CART offers a busy station only the style that it will be on once its carts have arrived.
+- A minimum run starts when a station's style is changed by a report other than its first, by a handoff, or by an offer on its way. It lasts `--min-run` plus the setup. During the run, CART offers a busy station only the style that it will be on once its carts have arrived.
 - Only an ACCEPT or REFUSE from the offer's station or the supervisor ends an offer.
 - Within the node's limits, these are never rejected:
   - the ADD of a new ticket, and any CART
@@ -136,7 +136,7 @@ Of what CART chooses for a free cart, while fewer than 1,000 offers are open (sr
 - A doubted station gets the cart only if no bundle can go to one that isn't doubted. Doubt never leaves a cart empty.
 - Among the stations that it's choosing from, an overdue bundle that can go is sent before any that's newer or isn't overdue. Otherwise the greatest weight wins.
 - Whatever the plans, it never answers `OK none` while a believed station is idle, and has machines and room for a queued bundle. Nor does it then choose a doubted station, unless the idle one is doubted too. A station is idle if it has no work that it has machines for, and nothing on its way. An offer that's been unanswered for `--max-silence` only takes up room.
-- It never sends a busy station another style within `--min-run` of its last reported or accepted change, unless that style is already on its way there.
+- It never sends a busy station another style until its setup and `--min-run` together have passed since its last reported or accepted change, unless that style is already on its way there.
 - It offers a fed station only its planned style. It offers a busy station that has a planned style only that style, or the one that it's on.
 
 ### Where the proofs stop

@@ -24,7 +24,7 @@ pub fn report(state: State, policy: Policy, now: Moment) -> List<Text> {
   backlogs = state.backlogs(policy, now)
   var causes = Map<Job, Cause>(), station_lines = List<Text>(), unfed_lines = List<Text>()
   for name, station in state.stations_with_offers(policy, now) {
-    intake = Intake(station, backlogs, policy, now)
+    intake = Intake(station, backlogs)
     var is_full = false
     for job, queue in station.queues {
       backlog = backlogs.get(job) else continue

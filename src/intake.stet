@@ -1,8 +1,7 @@
-// What one station will take from this node at the moment.
+// What one station will take from this node at the moment, going by its outlook.
 import ./backlogs { Backlogs, Waiting, lists }
 import ./bundles { Job }
 import ./names { Name }
-import ./policy { Policy, is_within }
 import ./stations { Station }
 
 // Which styles a station's plan lets in.
@@ -25,20 +24,11 @@ pub type Intake {
 
 // Whether the station has machines for the job, and neither its plan nor a minimum run keeps it to
 // another style.
-pub spec fn welcomes(
-  station: Station,
-  job: Job,
-  backlogs: Backlogs,
-  policy: Policy,
-  now: Moment,
-) -> Bool {
-  is_in_run = station.style is not none
-    and station.run_started is some(start)
-    and is_within(start, policy.min_run, now)
+pub spec fn welcomes(station: Station, job: Job, backlogs: Backlogs) -> Bool {
   station.machines_for(job) > 0
     and suits_plan(station, job, backlogs)
     and (station.style == job.style
-      or not is_in_run
+      or station.run_started is none
       or (not station.is_busy()
         and (is_fed(station, backlogs) or not has_more_of_style(station, backlogs))))
 }
@@ -68,39 +58,28 @@ spec fn has_more_of_style(station: Station, backlogs: Backlogs) -> Bool {
 
 // Whether this is an overdue bundle that the station can take, now or once it has sewn what it
 // holds.
-pub spec fn is_owed(
-  station: Station,
-  job: Job,
-  bundle: Waiting,
-  backlogs: Backlogs,
-  policy: Policy,
-  now: Moment,
-) -> Bool {
+pub spec fn is_owed(station: Station, job: Job, bundle: Waiting, backlogs: Backlogs) -> Bool {
   lists(backlogs, job, bundle)
     and bundle.is_overdue
-    and welcomes(station, job, backlogs, policy, now)
+    and welcomes(station, job, backlogs)
     and station.pieces_stuck() + bundle.pieces <= station.capacity
 }
 
-pub fn Intake.new(station: Station, backlogs: Backlogs, policy: Policy, now: Moment) -> Intake {
+pub fn Intake.new(station: Station, backlogs: Backlogs) -> Intake {
   claim identical(result.station, station)
     and result.room == station.capacity - station.pieces_held()
-  claim every job: Job {
-    result.is_open_to(job) == welcomes(station, job, backlogs, policy, now)
-  }
+  claim every job: Job { result.is_open_to(job) == welcomes(station, job, backlogs) }
 
   claim every job: Job {
     result.plan_allows(job) == suits_plan(station, job, backlogs)
   }
 
   // The promoted bundle is the oldest that the station is owed.
-  claim if result.promoted is some((job, bundle)) {
-    is_owed(station, job, bundle, backlogs, policy, now)
-  }
+  claim if result.promoted is some((job, bundle)) { is_owed(station, job, bundle, backlogs) }
 
   claim every job: Job {
     every bundle: Waiting {
-      if is_owed(station, job, bundle, backlogs, policy, now) {
+      if is_owed(station, job, bundle, backlogs) {
         result.promoted is some((_, first)) and first.turn <= bundle.turn
       }
     }
@@ -110,7 +89,7 @@ pub fn Intake.new(station: Station, backlogs: Backlogs, policy: Policy, now: Mom
 
   // During its minimum run, only an idle station changes style: to follow its plan, or if it would
   // otherwise stay idle.
-  keeps_style = policy.is_in_minimum_run(station, now)
+  keeps_style = station.run_started is not none
     and (station.workable_load() > 0
       or (allowed is not :planned_style(_) and can_continue_style(station, backlogs)))
 

@@ -4,6 +4,7 @@ import ./bundles { Job }
 import ./names { Name }
 import ./offers { Offer }
 import ./plans { Step }
+import ./policy { Policy }
 import ./stations { Station }
 
 // `offers` has those that are on their way and their tickets, oldest first. `reserved` is the room
@@ -12,20 +13,29 @@ pub fn with_offers(
   stored: Station,
   offers: [(Name, Offer)],
   reserved: Int,
+  policy: Policy,
   now: Moment,
 ) -> Station {
-  claim describes(result, stored, offers, reserved, now)
+  claim describes(result, stored, offers, reserved, policy, now)
 
   var station = copy stored
   station.capacity -= reserved - offers.sum(((_, offer)) => offer.bundle.pieces)
+
+  // An offer may yet be refused, so its change of style doesn't end a run that began before it.
+  var is_in_run = policy.is_in_minimum_run(stored, now)
   for done, (_, offer) in offers {
     invariant counts_pieces(station, stored, offers[..done])
-    invariant follows_style(station, stored, offers[..done], now)
+    invariant station.style == style_after(stored, offers[..done])
     invariant station.plan.steps == steps_left(stored, offers[..done])
+    invariant is_in_run == has_lasting_run(stored, offers[..done], policy, now)
+    invariant not is_in_run or station.run_started is not none
+    invariant is_in_run or not policy.is_in_minimum_run(station, now)
 
-    station.receive(offer.bundle, offer.made, now)
+    station.receive(offer.bundle, offer.made)
+    is_in_run = is_in_run or policy.is_in_minimum_run(station, now)
   }
 
+  if station.style is none or not is_in_run { station.run_started = none }
   station
 }
 
@@ -34,11 +44,14 @@ pub spec fn describes(
   stored: Station,
   offers: [(Name, Offer)],
   reserved: Int,
+  policy: Policy,
   now: Moment,
 ) -> Bool {
   station.capacity - station.pieces_held() == stored.capacity - stored.pieces_held() - reserved
     and counts_pieces(station, stored, offers)
-    and follows_style(station, stored, offers, now)
+    and station.style == style_after(stored, offers)
+    and (station.run_started is not none)
+      == (station.style is not none and has_lasting_run(stored, offers, policy, now))
     and station.plan.steps == steps_left(stored, offers)
 }
 
@@ -79,30 +92,21 @@ pub spec fn steps_left(stored: Station, offers: [(Name, Offer)]) -> [Step] {
   plans.steps_after(steps_left(stored, offers[..offers.size - 1]), latest.bundle)
 }
 
-// Its run starts at whichever of its changes of style is nearest to now.
-spec fn follows_style(
-  station: Station,
-  stored: Station,
-  offers: [(Name, Offer)],
-  now: Moment,
-) -> Bool {
-  station.style == style_after(stored, offers)
-    and (station.run_started is not some(start) or changes_at(stored, offers, start))
-    and every at: Moment {
-      if changes_at(stored, offers, at) {
-        station.run_started is some(start) and (now - start).abs() <= (now - at).abs()
-      }
-    }
-}
-
 pub spec fn style_after(stored: Station, offers: [(Name, Offer)]) -> Name? {
   (_, latest) = offers.last() else return stored.style
   latest.bundle.job.style
 }
 
-// Whether the station last changed its style at that time, or one of the offers changed it then.
-pub spec fn changes_at(stored: Station, offers: [(Name, Offer)], at: Moment) -> Bool {
-  stored.run_started == at or any index, (_, offer) in offers {
-    offer.made == at and style_after(stored, offers[..index]) != offer.bundle.job.style
-  }
+// Each change of style starts a run: the station's last, and any that one of the offers makes.
+pub spec fn has_lasting_run(
+  stored: Station,
+  offers: [(Name, Offer)],
+  policy: Policy,
+  now: Moment,
+) -> Bool {
+  (stored.run_started is some(start) and policy.run_lasts(stored, stored.style, start, now))
+    or any index, (_, offer) in offers {
+      style_after(stored, offers[..index]) != offer.bundle.job.style
+        and policy.run_lasts(stored, offer.bundle.job.style, offer.made, now)
+    }
 }

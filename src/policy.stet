@@ -7,7 +7,7 @@ import ./stations { Station }
 
 pub data Policy {
   max_silence: Duration = 10m,  // how long a station's report is believed
-  min_run: Duration = 30m,      // how long a station keeps a style that it has changed to
+  min_run: Duration = 30m,      // how long a station keeps a new style, on top of its setup
   max_wait: Duration = 1h,      // how long a bundle waits before it's promoted
 } where max_silence > 0s, "--max-silence has to be more than 0"
 
@@ -44,10 +44,13 @@ pub spec fn Policy.doubts(self, station: Station, now: Moment) -> Bool {
   station.refusals is :several(latest) and is_within(latest, @max_silence, now)
 }
 
+// Whether the run that began with the station's last change of style is still going.
 pub fn Policy.is_in_minimum_run(self, station: Station, now: Moment) -> Bool {
-  station.style is not none
-    and station.run_started is some(start)
-    and is_recent(start, @min_run, now)
+  claim result
+    == (station.run_started is some(start) and @run_lasts(station, station.style, start, now))
+
+  station.run_started is some(start)
+    and is_recent(start, @min_run + 1m * station.longest_setup(), now)
 }
 
 // Whether a run of that style, from `start`, has yet to allow for the minimum on top of each setup

@@ -287,14 +287,9 @@ spec fn is_busy(station: Station, offers: [(Name, Offer)]) -> Bool {
   }
 }
 
-// Each change of style starts a run: the station's last, and any that one of the offers makes.
 spec fn is_in_run(station: Station, offers: [(Name, Offer)], policy: Policy, now: Moment) -> Bool {
-  if outlook.style_after(station, offers) is none { return false }
-  (station.run_started is some(start) and policy.run_lasts(station, station.style, start, now))
-    or any index, (_, offer) in offers {
-      outlook.style_after(station, offers[..index]) != offer.bundle.job.style
-        and policy.run_lasts(station, offer.bundle.job.style, offer.made, now)
-    }
+  outlook.style_after(station, offers) is not none
+    and outlook.has_lasting_run(station, offers, policy, now)
 }
 
 // CART saves the move that routing chose, and tells the cart. With no move, it changes nothing.

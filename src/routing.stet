@@ -5,7 +5,7 @@ import ./backlogs { Backlogs, Waiting, lists }
 import ./bundles { Job }
 import ./intake { Intake, is_owed, welcomes }
 import ./names { Name }
-import ./policy { Policy, is_within }
+import ./policy { Policy }
 import ./stations { Machines, Queue, SetupMinutes, Station }
 
 // A bundle that could be sent to a station.
@@ -21,7 +21,7 @@ fn Move.rank(self) -> (Int, Int, Int, Int) {
   }
 }
 
-// Each of `stations` has to include the bundles that are already on their way to it.
+// Each of `stations` has to be an outlook, which counts the bundles that are on their way to it.
 pub fn choose(
   backlogs: Backlogs,
   stations: Map<Name, Station>,
@@ -120,7 +120,7 @@ fn moves_to(
 
   claim serves(result, station, backlogs, policy, now)
 
-  intake = Intake(station, backlogs, policy, now)
+  intake = Intake(station, backlogs)
   if intake.promoted is some((job, bundle)) {
     if bundle.pieces > intake.room { return [] }
     queue = station.queues.get(job) else panic("a station has a queue for each job it takes")

@@ -115,7 +115,7 @@ test "a refused offer doesn't start a run" {
 test "a busy station keeps a new style for its minimum run" {
   var floor = floor_after_a_change()
   expect floor.send("line-1", "ACCEPT 1") == "OK 2"
-  floor.now += 30m - 1ms
+  floor.now += 30m + 5m - 1ms
   floor.report("line-1", "2000 polo polo:collar:1:1:5 tee:hem:0:1:5")
   expect floor.next_move() == "none"
   floor.now += 1ms
@@ -143,7 +143,7 @@ test "a change of style that a station reports starts a run too" {
 test "a busy station keeps its style and its run through a report that names no style" {
   var floor = floor_after_a_change()
   expect floor.send("line-1", "ACCEPT 1") == "OK 2"
-  floor.now += 30m - 1ms
+  floor.now += 30m + 5m - 1ms
   floor.report("line-1", "2000 - polo:collar:1:1:5 tee:hem:0:1:5")
   expect floor.next_move() == "none"
   expect floor.send("line-1", "STATION line-1") == "OK 3 1999 polo"

@@ -9,12 +9,10 @@ spec fn Move.fits(self, stations: Map<Name, Station>) -> Bool {
 }
 
 // It doesn't bring another style to a station that has work to do and is in its minimum run.
-spec fn Move.respects_run(self, stations: Map<Name, Station>, policy: Policy, now: Moment) -> Bool {
+spec fn Move.respects_run(self, stations: Map<Name, Station>) -> Bool {
   station = stations.get(@station) else return false
-  style = station.style else return true
-  start = station.run_started else return true
   has_work = any _, queue in station.queues { queue.pieces > 0 and queue.machines > 0 }
-  @job.style == style or not (has_work and is_within(start, policy.min_run, now))
+  station.style == @job.style or not (has_work and station.run_started is not none)
 }
 
 spec fn Move.is_allowed(
@@ -26,7 +24,7 @@ spec fn Move.is_allowed(
 ) -> Bool {
   lists(backlogs, @job, @bundle)
     and @fits(stations)
-    and @respects_run(stations, policy, now)
+    and @respects_run(stations)
     and stations.get(@station) is some(station)
     and policy.trusts(station, now)
     and @is_in_turn(station, backlogs, policy, now)
@@ -63,15 +61,13 @@ spec fn is_due(
   policy: Policy,
   now: Moment,
 ) -> Bool {
-  policy.trusts(station, now)
-    and is_owed(station, job, bundle, backlogs, policy, now)
-    and every other_job: Job {
-      every other: Waiting {
-        if is_owed(station, other_job, other, backlogs, policy, now) and other.turn <= bundle.turn {
-          station.has_room_for(other.pieces)
-        }
+  policy.trusts(station, now) and is_owed(station, job, bundle, backlogs) and every other_job: Job {
+    every other: Waiting {
+      if is_owed(station, other_job, other, backlogs) and other.turn <= bundle.turn {
+        station.has_room_for(other.pieces)
       }
     }
+  }
 }
 
 // A bundle that fits at a station which is owed none, and has a shorter queue for it than this
@@ -85,14 +81,12 @@ spec fn is_pulled(
   now: Moment,
 ) -> Bool {
   policy.trusts(station, now)
-    and welcomes(station, job, backlogs, policy, now)
+    and welcomes(station, job, backlogs)
     and lists(backlogs, job, bundle)
     and station.has_room_for(bundle.pieces)
     and difference_at(station, job, backlogs) > 0
     and every other_job: Job {
-      every other: Waiting {
-        not is_owed(station, other_job, other, backlogs, policy, now)
-      }
+      every other: Waiting { not is_owed(station, other_job, other, backlogs) }
     }
 }
 
@@ -115,9 +109,9 @@ spec fn Move.is_in_turn(
   now: Moment,
 ) -> Bool {
   match @priority {
-    :overdue(_, _) => is_owed(station, @job, @bundle, backlogs, policy, now) and every job: Job {
+    :overdue(_, _) => is_owed(station, @job, @bundle, backlogs) and every job: Job {
       every other: Waiting {
-        if is_owed(station, job, other, backlogs, policy, now) { @bundle.turn <= other.turn }
+        if is_owed(station, job, other, backlogs) { @bundle.turn <= other.turn }
       }
     }
     :backpressure(weight) => is_pulled(station, @job, @bundle, backlogs, policy, now)

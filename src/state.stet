@@ -129,7 +129,14 @@ spec fn State.is_outlook_of(
 ) -> Bool {
   reserved = outlook.pieces_in(@offers_to(name))
   @stations.row(name) is some(stored)
-    and outlook.describes(station, stored, @offers_on_the_way(name, policy, now), reserved, now)
+    and outlook.describes(
+      station,
+      stored,
+      @offers_on_the_way(name, policy, now),
+      reserved,
+      policy,
+      now,
+    )
 }
 
 pub fn State.station_with_offers(self, name: Name, policy: Policy, now: Moment) -> Station {
@@ -138,7 +145,7 @@ pub fn State.station_with_offers(self, name: Name, policy: Policy, now: Moment) 
 
   stored = @stations.get(name) else fail Rejection.missing
   reserved = @offers_to(name).sum(((_, offer)) => offer.bundle.pieces)
-  outlook.with_offers(stored, @offers_on_the_way(name, policy, now), reserved, now)
+  outlook.with_offers(stored, @offers_on_the_way(name, policy, now), reserved, policy, now)
 }
 
 pub fn State.stations_with_offers(self, policy: Policy, now: Moment) -> Map<Name, Station> {
@@ -368,7 +375,7 @@ fn State.hand_over(edit self, ticket: Name, offer: Offer, now: Moment) -> Verdic
 
   // It may have reported less room or fewer machines since the offer was made.
   station.check_can_take(offer.bundle)
-  station.receive(offer.bundle, now, now)
+  station.receive(offer.bundle, now)
   station.revision += 1
   station.refusals = :zero
   @stations.put(offer.station, station)

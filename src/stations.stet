@@ -30,7 +30,10 @@ pub type Refusals = zero | one | several(latest: Moment)
 pub data Station {
   capacity: Int,  // In its outlook, this leaves out the room that unanswered offers keep.
   style: Name?,
-  run_started: Moment?,  // When it changed to that style, if this node saw it change.
+
+  // When it changed to that style, if this node saw it change. In its outlook, this is none unless
+  // it's in a minimum run.
+  run_started: Moment?,
   queues: Map<Job, Queue>,
   reported: Moment,
   revision: Int,              // Counts its reports and handoffs.
@@ -73,6 +76,25 @@ pub fn Station.can_do(self, job: Job) -> Bool {
 }
 
 pub fn Station.is_set_up_for(self, job: Job) -> Bool { @style == job.style }
+
+// The longest that it takes to set up for its own style, among the jobs that it has machines for.
+pub fn Station.longest_setup(self) -> SetupMinutes {
+  claim every job: Job {
+    if @style == job.style and @machines_for(job) > 0 { @setup_for(job) <= result }
+  }
+
+  claim result == 0 or any job: Job {
+    @style == job.style and @machines_for(job) > 0 and @setup_for(job) == result
+  }
+
+  setups = @queues.filter_map((job, queue) => if queue.machines > 0 and @is_set_up_for(job) {
+    queue.setup_minutes
+  } else {
+    none
+  })
+
+  setups.max() else 0
+}
 
 // These are for claims, which share no arithmetic with the code that they check.
 pub spec fn Station.machines_for(self, job: Job) -> Int { @queues.get(job)?.machines else 0 }
@@ -132,7 +154,7 @@ pub fn Station.refuse(edit self, now: Moment) {
 }
 
 // A job that the station has stopped reporting still takes up room, in a queue with no machines.
-pub fn Station.receive(edit self, bundle: Bundle, at: Moment, now: Moment) {
+pub fn Station.receive(edit self, bundle: Bundle, at: Moment) {
   claim @has_gained(old self, bundle) and @revision == old @revision and @refusals == old @refusals
   claim @plan.number == (old @plan).number
     and @plan.steps == plans.steps_after((old @plan).steps, bundle)
@@ -142,10 +164,6 @@ pub fn Station.receive(edit self, bundle: Bundle, at: Moment, now: Moment) {
   @plan.count(bundle)
   if not @is_set_up_for(bundle.job) {
     @style = bundle.job.style
-
-    // An open offer may be older than the station's last change of style. The run counts from the
-    // nearer of the two and not the later, which is in the future if the clock has been set back.
-    last = @run_started else at
-    @run_started = if (now - last).abs() < (now - at).abs() { last } else { at }
+    @run_started = at
   }
 }

@@ -261,6 +261,27 @@ test "an overdue bundle goes where the setup is shortest, and then the queue for
   expect floor.next_move() == "vests to line-3"
 }
 
+// Says what a cart gets when 20 polos are overdue, and two lines send these reports.
+fn overdue_polos_go_on(first: Str, second: Str) -> Text {
+  var floor = Floor {}
+  floor.add("b1 polo hem 20")
+  floor.now += 61m
+  floor.report("line-2", "1000 {second}")
+  floor.report("line-1", "1000 {first}")
+  floor.send("cutting", "CART c1")
+}
+
+const to_line_1 = "OK 1 b1 polo hem 20 line-1 c1"
+const to_line_2 = "OK 1 b1 polo hem 20 line-2 c1"
+
+test overdue_polos_go_on {
+  "polo polo:hem:900:1:15", "tee polo:hem:0:20:5"   => to_line_2
+  "polo polo:hem:100:4:15", "tee polo:hem:0:2:10"   => to_line_1  // Both come to 30.
+  "polo polo:hem:101:4:15", "tee polo:hem:0:2:10"   => to_line_2
+  "polo polo:hem:0:1:0", "polo polo:hem:10:2:0"     => to_line_2  // Its own pieces count.
+  "polo polo:hem:0:999:0", "polo polo:hem:0:1000:0" => to_line_1  // Both round down to 0.020.
+}
+
 test "small bundles can't keep taking the room that an overdue one is waiting for" {
   var floor = floor_with_overdue_vests()
   floor.report("line-1", "40 polo polo:collar:11:1:0 vest:seam:0:1:0")

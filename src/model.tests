@@ -168,8 +168,9 @@ fn Model.choices_for(self, number: Int) -> List<Choice> {
     setup = if cloth.style == line.style { 0 } else { pile.setup }
     difference = pile.pieces_among(@queued) - line.length_of(pile)
     if promoted == cloth {
-      crowding = 1_000 * line.length_of(pile) / pile.machines
-      choices.push(Choice { rank: [0, cloth.turn, setup, crowding], cloth, line: number })
+      delay =
+        1_000 * (line.length_of(pile) + cloth.pieces + 2 * setup * pile.machines) / pile.machines
+      choices.push(Choice { rank: [0, cloth.turn, delay], cloth, line: number })
     } else if promoted is none and difference > 0 {
       weight = 60_000 * difference * pile.machines / (60 + setup)
       choices.push(Choice { rank: [1, -weight, cloth.turn], cloth, line: number })
@@ -513,7 +514,7 @@ fn Shift.report(edit self) {
         operation,
         pieces,
         machines: @rng.below(4),
-        setup: 30 * @rng.below(3),
+        setup: if @one_in(3) { @rng.below(4) } else { 30 * @rng.below(3) },
       })
     }
   }

@@ -48,6 +48,17 @@ pub fn choose(
     }
   }
 
+  // No other of them that an overdue bundle could go to would delay it less.
+  claim if result is some(move) and has_own_turn(move.job, move.bundle, backlogs) {
+    every _, station in stations {
+      if policy.doubts(station, now) == move.is_to_doubted(stations, policy, now)
+          and is_due(station, move.job, move.bundle, backlogs, policy, now) {
+        stations.get(move.station) is some(chosen)
+          and delay_at(chosen, move.job, move.bundle) <= delay_at(station, move.job, move.bundle)
+      }
+    }
+  }
+
   prove every _, station in stations {
     not (serves([], station, backlogs, policy, now)
       and is_left_idle(station, backlogs, policy, now))

@@ -282,6 +282,21 @@ test overdue_polos_go_on {
   "polo polo:hem:0:999:0", "polo polo:hem:0:1000:0" => to_line_1  // Both round down to 0.020.
 }
 
+type Crew = Int where 1 <= it <= 9
+type ShortSetup = Int where 0 <= it <= 30
+
+test "an overdue bundle never waits behind hours of work while a line that's soon set up is idle" (
+  busy_crew: Crew,
+  idle_crew: Crew,
+  busy_setup: ShortSetup,
+  idle_setup: ShortSetup,
+) {
+  busy = "{each("polo", "tee")} polo:hem:{100 * busy_crew}:{busy_crew}:{busy_setup}"
+  idle = "{each("polo", "tee", "-")} polo:hem:0:{idle_crew}:{idle_setup}"
+  expect overdue_polos_go_on(busy, idle) == to_line_2
+  expect overdue_polos_go_on(idle, busy) == to_line_1
+}
+
 test "small bundles can't keep taking the room that an overdue one is waiting for" {
   var floor = floor_with_overdue_vests()
   floor.report("line-1", "40 polo polo:collar:11:1:0 vest:seam:0:1:0")

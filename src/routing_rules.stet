@@ -51,8 +51,7 @@ spec fn comes_after(
   move.is_to_doubted(stations, policy, now) and not policy.doubts(station, now)
 }
 
-// The oldest overdue bundle that the station is owed, if it fits now. Two bundles never share a
-// turn, but the claims don't rely on that.
+// The oldest overdue bundle that the station is owed, if it fits now.
 spec fn is_due(
   station: Station,
   job: Job,
@@ -94,10 +93,31 @@ spec fn difference_at(station: Station, job: Job, backlogs: Backlogs) -> Int {
   (backlogs.get(job)?.pieces else 0) - station.pieces_for(job)
 }
 
-// README.md's formula, in thousandths.
+spec fn setup_at(station: Station, job: Job) -> Int {
+  if station.style == job.style { 0 } else { station.setup_for(job) }
+}
+
+// README.md's two formulas, in thousandths.
 spec fn weight_at(station: Station, job: Job, backlogs: Backlogs) -> Int {
-  setup = if station.style == job.style { 0 } else { station.setup_for(job) }
+  setup = setup_at(station, job)
   1_000 * difference_at(station, job, backlogs) * station.machines_for(job) * 60 / (60 + setup)
+}
+
+spec fn delay_at(station: Station, job: Job, bundle: Waiting) -> Int {
+  if station.machines_for(job) == 0 { return 0 }  // It's due no such bundle.
+  1_000 * (station.pieces_for(job) + bundle.pieces) / station.machines_for(job)
+    + 1_000 * 2 * setup_at(station, job)
+}
+
+// Two bundles never share a turn, but that's only tested.
+spec fn has_own_turn(job: Job, bundle: Waiting, backlogs: Backlogs) -> Bool {
+  every other_job: Job {
+    every other: Waiting {
+      if lists(backlogs, other_job, other) and other.turn == bundle.turn {
+        other_job == job and other == bundle
+      }
+    }
+  }
 }
 
 // It takes the oldest bundle that its station is owed, or else the oldest that a queue can send.

@@ -33,7 +33,7 @@ None.
 - The two refusals that make a station doubted may be of different bundles. The supervisor's REFUSE counts like the station's own, and a repeated answer doesn't count again. A restart doesn't end a doubt, and once one has run out, a single refusal brings it back.
 - Refusals that were saved by a build that didn't count them count neither against a station nor against a bundle.
 - A RETURN from anyone but that offer's station or the supervisor gets `ERR not_yours`, even as a repeat. `missing` is checked before that, and `exists` and `limit` after it.
-- A tie goes to the older bundle, and then to the first station by name. Weights are rounded down to thousandths.
+- A tie goes to the older bundle, and then to the first station by name. Weights, and the formula for where an overdue bundle goes, are rounded down to thousandths.
 - Of two stuck queues that are equally long, BOTTLENECKS lists first the one with the older bundle.
 - A change of style that a station reports starts a minimum run too. Its first report doesn't.
 - A report that shows a longer setup can bring back a run that had ended, since the run still counts from its change of style.

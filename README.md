@@ -81,8 +81,11 @@ A name is 1 to 40 ASCII letters, digits and `-_./`, but not a lone `-`. A bundle
 A station is counted as if it had accepted the offers that are on their way. One that has had no answer for `--max-silence` keeps its room, but no longer counts as the station's work or sets its style. A station gets nothing if its report is too old, or if it has refused an offer since.
 1. A bundle can go only where there are machines for its style and operation, and room for all of it, and where no plan keeps it out.
 2. After a change of style, a station gets no other style during its **minimum run**, unless it would otherwise stand idle, or it's idle and fed. The run lasts `--min-run` plus the longest setup among the station's queues that are of that style and have machines, by its latest report.
-3. Overdue bundles go first, oldest first, whatever the backlogs. Each goes where the setup is shortest, and then the queue per machine. If one will fit once a station has sewn what it holds, that station saves its room for it.
-4. Otherwise the greatest positive weight wins, and that queue sends its oldest bundle that fits. Setup is 0 for the style that the station is on.
+3. Overdue bundles go first, oldest first, whatever the backlogs. If one will fit once a station has sewn what it holds, that station saves its room for it. Among the stations that it can go to, it goes where this is least:
+
+       (pieces there + its own pieces) / machines + 2 × setup minutes
+
+4. Otherwise the greatest positive weight wins, and that queue sends its oldest bundle that fits. In both formulas, setup is 0 for the style that the station is on.
 
        (pieces here − pieces there) × machines × 60 / (60 + setup minutes)
 
@@ -132,9 +135,9 @@ Of every request that writes (src/promises.stet):
   - from the offer's station or the supervisor, the REFUSE of an open offer, its ACCEPT if the station has machines and room, and the RETURN of a bundle that's still away on it
 
 Of what CART chooses for a free cart, while fewer than 1,000 offers are open (src/routing_rules.stet):
-- It follows the four steps of "How it chooses", and answers `OK none` only if they let no bundle go. Ties, and which station gets an overdue bundle, are only tested. So is a queue's length: each of its bundles is proved to count, but not to count just once.
+- It follows the four steps of "How it chooses", and answers `OK none` only if they let no bundle go. Ties are only tested. So is a queue's length: each of its bundles is proved to count, but not to count just once.
 - A doubted station gets the cart only if no bundle can go to one that isn't doubted. Doubt never leaves a cart empty.
-- Among the stations that it's choosing from, an overdue bundle that can go is sent before any that's newer or isn't overdue. Otherwise the greatest weight wins.
+- Among the stations that it's choosing from, an overdue bundle that can go is sent before any that's newer or isn't overdue, and goes where step 3's formula is least. Otherwise the greatest weight wins.
 - Whatever the plans, it never answers `OK none` while a believed station is idle, and has machines and room for a queued bundle. Nor does it then choose a doubted station, unless the idle one is doubted too. A station is idle if it has no work that it has machines for, and nothing on its way. An offer that's been unanswered for `--max-silence` only takes up room.
 - It never sends a busy station another style until its setup and `--min-run` together have passed since its last reported or accepted change, unless that style is already on its way there.
 - It offers a fed station only its planned style. It offers a busy station that has a planned style only that style, or the one that it's on.
@@ -144,7 +147,7 @@ Of what CART chooses for a free cart, while fewer than 1,000 offers are open (sr
 - They take on trust the stations' reports, and Stet's libraries for the store and for checking a token.
 - They start from a parsed request, the clock's time, and data that this program saved. They say nothing of a request that panics, which saves nothing.
 - They show what a request saves. That it reaches the disk, and that the reply describes it correctly, are only tested.
-- "Older" means an earlier turn. That turns follow the order of arrival is only tested.
+- "Older" means an earlier turn. That turns follow the order of arrival is only tested. So is that no two bundles share one, which the proof of where an overdue bundle goes relies on.
 
 ### Checked at run time
 The rules in src/state_rules.stet are also checked before each change is saved. One of them adds up a station's open offers again, by the store's index. That sum is checked and not proved.

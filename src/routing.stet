@@ -11,13 +11,13 @@ import ./stations { Machines, Queue, SetupMinutes, Station }
 // A bundle that could be sent to a station.
 pub data Move { station: Name, job: Job, bundle: Waiting, priority: Priority }
 
-pub type Priority = overdue(setup: SetupMinutes, crowding: Int) | backpressure(weight: Int)
+pub type Priority = overdue(delay: Int) | backpressure(weight: Int)
 
 // The move with the lowest rank is chosen.
-fn Move.rank(self) -> (Int, Int, Int, Int) {
+fn Move.rank(self) -> (Int, Int, Int) {
   match @priority {
-    :overdue(setup, crowding) => (0, @bundle.turn, setup, crowding)
-    :backpressure(weight) => (1, -weight, @bundle.turn, 0)
+    :overdue(delay) => (0, @bundle.turn, delay)
+    :backpressure(weight) => (1, -weight, @bundle.turn)
   }
 }
 
@@ -135,8 +135,8 @@ fn moves_to(
   if intake.promoted is some((job, bundle)) {
     if bundle.pieces > intake.room { return [] }
     queue = station.queues.get(job) else panic("a station has a queue for each job it takes")
-    priority = Priority.overdue(setup_for(station, job, queue), crowding(queue))
-    return [Move { station: name, job, bundle, priority }]
+    delay = delay_of(queue.pieces + bundle.pieces, queue.machines, setup_for(station, job, queue))
+    return [Move { station: name, job, bundle, priority: :overdue(delay) }]
   }
 
   var moves = List<Move>()
@@ -170,8 +170,11 @@ fn setup_for(station: Station, job: Job, queue: Queue) -> SetupMinutes {
   if station.is_set_up_for(job) { 0 } else { queue.setup_minutes }
 }
 
-// The pieces that are waiting for each machine, in thousandths.
-fn crowding(queue: Queue) -> Int { 1_000 * queue.pieces / queue.machines }
+// A measure of how long it takes to sew these pieces, in thousandths: the pieces for each machine,
+// and two more for each minute of setup.
+fn delay_of(pieces: Int, machines: Machines, setup: SetupMinutes) -> Int {
+  1_000 * pieces / machines + 2_000 * setup
+}
 
 // The backpressure weight, in thousandths: the difference in backlog, times the machines that
 // would work it off, times the share of their time that's left if an hour's sewing needs this

@@ -253,11 +253,13 @@ test "of two overdue bundles, the older goes first" {
   expect floor.next_move() == "vests to line-2"
 }
 
-test "an overdue bundle goes where the setup is shortest, and then the queue for each machine" {
+test "an overdue bundle goes where its setup and the queue for each machine come to least" {
   var floor = floor_with_overdue_vests()
   floor.report("line-1", "500 polo vest:seam:0:9:5")
   floor.report("line-2", "500 vest vest:seam:100:1:5")
   floor.report("line-3", "500 vest vest:seam:200:4:5")
+  expect floor.next_move() == "vests to line-1"
+  floor.report("line-1", "500 polo vest:seam:0:9:28")
   expect floor.next_move() == "vests to line-3"
 }
 

@@ -129,11 +129,13 @@ spec fn Move.is_in_turn(
   now: Moment,
 ) -> Bool {
   match @priority {
-    :overdue(_, _) => is_owed(station, @job, @bundle, backlogs) and every job: Job {
-      every other: Waiting {
-        if is_owed(station, job, other, backlogs) { @bundle.turn <= other.turn }
+    :overdue(delay) => is_owed(station, @job, @bundle, backlogs)
+      and delay == delay_at(station, @job, @bundle)
+      and every job: Job {
+        every other: Waiting {
+          if is_owed(station, job, other, backlogs) { @bundle.turn <= other.turn }
+        }
       }
-    }
     :backpressure(weight) => is_pulled(station, @job, @bundle, backlogs, policy, now)
       and weight == weight_at(station, @job, backlogs)
       and every other: Waiting {
@@ -144,8 +146,19 @@ spec fn Move.is_in_turn(
   }
 }
 
-spec fn Move.is_as_urgent_as(self, bundle: Waiting) -> Bool {
-  @priority is :overdue(_, _) and @bundle.turn <= bundle.turn
+// It takes an older overdue bundle, or this one with no more delay than the station would give it.
+spec fn Move.is_as_urgent_as(
+  self,
+  station: Station,
+  job: Job,
+  bundle: Waiting,
+  backlogs: Backlogs,
+) -> Bool {
+  @priority is :overdue(delay)
+    and @bundle.turn <= bundle.turn
+    and (@bundle.turn < bundle.turn
+      or delay <= delay_at(station, job, bundle)
+      or not has_own_turn(job, bundle, backlogs))
 }
 
 spec fn Move.weighs_at_least(self, least: Int) -> Bool {
@@ -163,7 +176,7 @@ spec fn serves(
   every job: Job {
     every bundle: Waiting {
       (not is_due(station, job, bundle, backlogs, policy, now)
-          or any move in moves { move.is_as_urgent_as(bundle) })
+          or any move in moves { move.is_as_urgent_as(station, job, bundle, backlogs) })
         and (not is_pulled(station, job, bundle, backlogs, policy, now)
           or any move in moves { move.weighs_at_least(weight_at(station, job, backlogs)) })
     }

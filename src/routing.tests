@@ -89,6 +89,41 @@ test "a station gets nothing once its report is old, or the clock has jumped bac
   expect floor.next_move() == "none"
 }
 
+// ## Bundles that a station couldn't hold
+
+// line-1 is on tees, and holds 100 polos in room for 200. 10 polos and 80 tees are queued, and then
+// b3, with that many polos.
+fn floor_with_b3(pieces: Int) -> Floor {
+  var floor = Floor {}
+  floor.report("line-1", "200 tee polo:hem:100:4:15 tee:hem:0:4:15")
+  for bundle in ["b1 polo hem 10", "b2 tee hem 80"] { floor.add(bundle) }
+  floor.add("b3 polo hem {pieces}")
+  floor
+}
+
+test "a bundle that a line could never hold doesn't change its style" {
+  pieces = each(2_000, 201)
+  var floor = floor_with_b3(pieces)
+  expect floor.send("cutting", "BOTTLENECKS") == "OK 1\nqueue polo hem backed_up {pieces + 10} 0"
+  expect floor.send("cutting", "CART c1") == "OK 1 b2 tee hem 80 line-1 c1"
+}
+
+test "a bundle counts at a line where it will fit once that line has sewn all that it can" {
+  var floor = floor_with_b3(200)
+  if each(false, true) {
+    floor.report("line-1", "200 tee polo:hem:100:4:15 tee:hem:0:4:15 cap:hem:1:0:0")
+    expect floor.send("cutting", "CART c1") == "OK 1 b2 tee hem 80 line-1 c1"
+  } else {
+    expect floor.send("cutting", "CART c1") == "OK 1 b1 polo hem 10 line-1 c1"
+  }
+}
+
+test "a bundle that's too large for one line still counts at another" {
+  var floor = floor_with_b3(2_000)
+  floor.report("line-2", "2000 polo polo:hem:50:1:15")
+  expect floor.send("cutting", "CART c1") == "OK 1 b1 polo hem 10 line-2 c1"
+}
+
 // ## Changes of style
 
 // line-1 has just been offered polos in place of tees, and a large backlog of tees has built up.

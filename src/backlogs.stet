@@ -12,6 +12,7 @@ pub type Backlog {
 }
   claim @pieces == @bundles.sum(bundle => bundle.pieces)
   claim @overdue_bundles == @bundles.count(bundle => bundle.is_overdue)
+  claim @bundles.all_distinct(bundle => bundle.ticket)
   claim every later in 0..@bundles.size {
     every earlier in 0..later { @bundles[earlier].turn <= @bundles[later].turn }
   }
@@ -24,7 +25,7 @@ pub spec fn lists(backlogs: Backlogs, job: Job, bundle: Waiting) -> Bool {
 
 pub fn add(edit backlogs: Backlogs, ticket: Name, bundle: Bundle, is_overdue: Bool) {
   proved require every each: Waiting {
-    if lists(backlogs, bundle.job, each) { each.turn <= bundle.turn }
+    if lists(backlogs, bundle.job, each) { each.turn <= bundle.turn and each.ticket != ticket }
   }
 
   claim every job: Job {

@@ -17,12 +17,6 @@ const max_bundles = 50_000  // Those that are queued or offered.
 const max_stations = 256
 const max_open_offers = 1_000
 
-pub data QueueIndexes { turn: store.Index<Int> }
-
-pub QueueIndexes is store.Indexes<Name, Bundle> {
-  fn add_keys(edit self, _ticket: Name, bundle: Bundle) { @turn.add(bundle.turn) }
-}
-
 pub data OfferIndexes { id: store.Index<Int>, cart: store.Index<Name>, station: store.Index<Name> }
 
 pub OfferIndexes is store.Indexes<Name, Offer> {
@@ -45,7 +39,7 @@ pub type State {
   pub readonly stations: store.Table<Name, Station> = store.Table(),
 
   // There's a table for each place that a bundle can be in, whose key is the bundle's ticket.
-  pub readonly queued: store.Table<Name, Bundle, store.InMemory, QueueIndexes> = store.Table(),
+  pub readonly queued: store.Table<Name, Bundle> = store.Table(),
   pub readonly offered: store.Table<Name, Offer, store.InMemory, OfferIndexes> = store.Table(),
   pub readonly handed_over: store.Table<Name, Offer, store.OnDisk> = store.Table(),
 
@@ -200,7 +194,8 @@ pub fn State.backlogs(self, policy: Policy, now: Moment) -> Backlogs {
   }
 
   var by_job: Backlogs = Map()
-  rows = @queued.all_by(it => it.turn).to_list()
+  var rows = @queued.all().to_list()
+  rows.sort_by_int(((_, bundle)) => bundle.turn)
   for done, (ticket, bundle) in rows {
     invariant every job: Job {
       every each: Waiting {

@@ -154,6 +154,11 @@ fn Model.promoted_at(self, line: Line) -> Cloth? {
     .min_by(cloth => cloth.turn)
 }
 
+// The pieces that are queued for that pile, in bundles that the line could hold.
+fn Model.pieces_here(self, line: Line, pile: Pile) -> Int {
+  pile.pieces_among(@queued.filter(cloth => cloth.pieces <= line.room() + line.work()))
+}
+
 data Choice { rank: List<Int>, cloth: Cloth, line: Int }
 
 fn Model.choices_for(self, number: Int) -> List<Choice> {
@@ -166,7 +171,7 @@ fn Model.choices_for(self, number: Int) -> List<Choice> {
     pile = line.pile_for(cloth) else continue
     if cloth.pieces > line.room() or not @allows_style(line, cloth.style) { continue }
     setup = if cloth.style == line.style { 0 } else { pile.setup }
-    difference = pile.pieces_among(@queued) - line.length_of(pile)
+    difference = @pieces_here(line, pile) - line.length_of(pile)
     if promoted == cloth {
       delay =
         1_000 * (line.length_of(pile) + cloth.pieces + 2 * setup * pile.machines) / pile.machines
@@ -189,7 +194,7 @@ fn Model.holdup_at(self, line: Line, cloth: Cloth) -> Holdup {
   if max(cloth.pieces, @promoted_at(line)?.pieces else 0) > line.room() { return :no_room }
   if @plan_keeps_out(line, cloth.style) { return :planned }
   if not @allows_style(line, cloth.style) { return :changeover }
-  if @is_overdue(cloth) or pile.pieces_among(@queued) > line.length_of(pile) { return :no_cart }
+  if @is_overdue(cloth) or @pieces_here(line, pile) > line.length_of(pile) { return :no_cart }
   :backed_up
 }
 

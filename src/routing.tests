@@ -124,6 +124,23 @@ test "a bundle that's too large for one line still counts at another" {
   expect floor.send("cutting", "CART c1") == "OK 1 b1 polo hem 10 line-2 c1"
 }
 
+type Few = Int where 1 <= it <= 100
+
+test "whatever is queued, a bundle that no line could hold makes no difference to a cart" (
+  polos: Few,
+  tees: Few,
+  held: Few,
+  excess: Few,
+) {
+  var floor = Floor {}
+  floor.report("line-1", "200 tee polo:hem:{held}:4:15 tee:hem:0:4:15")
+  floor.add("b1 polo hem {polos}")
+  floor.add("b2 tee hem {tees}")
+  move = floor.next_move()
+  floor.add("huge {each("polo", "tee")} hem {200 + excess}")
+  expect floor.next_move() == move
+}
+
 // ## Changes of style
 
 // line-1 has just been offered polos in place of tees, and a large backlog of tees has built up.

@@ -89,8 +89,12 @@ spec fn is_pulled(
     }
 }
 
+// A queued bundle counts if it would fit at the station, now or once that has sewn what it holds.
 spec fn difference_at(station: Station, job: Job, backlogs: Backlogs) -> Int {
-  (backlogs.get(job)?.pieces else 0) - station.pieces_for(job)
+  limit = station.capacity - station.pieces_stuck()
+  backlog = backlogs.get(job) else return -station.pieces_for(job)
+  backlog.bundles.sum(bundle => if bundle.pieces <= limit { bundle.pieces } else { 0 })
+    - station.pieces_for(job)
 }
 
 spec fn setup_at(station: Station, job: Job) -> Int {

@@ -20,6 +20,7 @@ None.
 14. Only the supervisor's PLAN or a handoff to that line changes its plan, and each handoff counts exactly once.
 15. Only the supervisor's CORRECT changes a bundle's style or size, and only from the values that it quotes.
 16. A correction touches no other bundle, and never costs this one its turn or its wait.
+17. A line's weight counts each queued bundle that it could hold just once, and no other.
 
 ## Other rules
 - A cart carries one bundle, and any caller that has signed in may call for one, by any name. A larger cart can use a name for each of its slots.
@@ -42,6 +43,7 @@ None.
 - A busy station that has a planned style, isn't fed and has no style of its own is offered nothing.
 - A handoff counts against the plan that its station has at the ACCEPT, even if the offer was made before that plan. A RETURN gives no pieces back to a plan.
 - A station can be fed by a bundle that other stations are planned for too, or that it isn't offered yet because its own queue is as long as this node's. It isn't fed by one that needs the room of an unanswered offer, or of pieces that it has no machines for.
+- A bundle doesn't count in a station's weight if it needs the room of an unanswered offer, or of pieces that the station has no machines for.
 - A bundle that a station's plan keeps out can still make that station `full`.
 - A late repeat of a CORRECT is carried out again if the bundle has gone back to its `old` values since.
 - A station may report more than its capacity. Its room is then negative, and it gets nothing.

@@ -68,7 +68,7 @@ Its errors come in the order `bad`, `not_yours`, `missing`, `away` (it's handed 
 An offer never changes, since its station counts from the slip. So after `offered`, REFUSE the offer when the cart has brought the bundle back, and send the CORRECT again. That refusal counts like any other.
 
 ### Bottlenecks
-- `queue style operation cause pieces overdue-bundles`, for the 100 longest queues that are stuck. The cause is what holds up the oldest bundle: `no_station` has machines for it, `no_report` is recent and trusted, there's `no_room`, another style is `planned`, a `changeover` isn't allowed yet, or the stations are as `backed_up` as this node. With `no_cart`, it's overdue and could go now.
+- `queue style operation cause pieces overdue-bundles`, for the 100 longest queues that are stuck. The cause is what holds up the oldest bundle: `no_station` has machines for it, `no_report` is recent and trusted, there's `no_room`, another style is `planned`, a `changeover` isn't allowed yet, or the stations are as `backed_up` as this node, going by "pieces here" in "How it chooses". With `no_cart`, it's overdue and could go now. The line shows, and is sorted by, all of the queue's pieces.
 - `station name silent`, `refused` or `full`. It's refused if it has refused an offer since its report, or is doubted. It's full if what it holds, or has on its way, keeps out a bundle that would be next from its queue if the station were empty, whatever its plan.
 - `offer slip`, for the 100 oldest offers that have had no answer for `--max-silence`.
 - `bundle ticket refusals`, for queued or offered bundles that have been refused at least twice since they were added or last returned. It lists 100 at most, the most refused first, and then by ticket.
@@ -85,7 +85,7 @@ A station is counted as if it had accepted the offers that are on their way. One
 
        (pieces there + its own pieces) / machines + 2 × setup minutes
 
-4. Otherwise the greatest positive weight wins, and that queue sends its oldest bundle that fits. In both formulas, setup is 0 for the style that the station is on.
+4. Otherwise the greatest positive weight wins, and that queue sends its oldest bundle that fits. **Pieces here** counts only the queued bundles that would fit at that station, now or once it has sewn what it holds. In both formulas, setup is 0 for the style that the station is on.
 
        (pieces here − pieces there) × machines × 60 / (60 + setup minutes)
 
@@ -135,7 +135,8 @@ Of every request that writes (src/promises.stet):
   - from the offer's station or the supervisor, the REFUSE of an open offer, its ACCEPT if the station has machines and room, and the RETURN of a bundle that's still away on it
 
 Of what CART chooses for a free cart, while fewer than 1,000 offers are open (src/routing_rules.stet):
-- It follows the four steps of "How it chooses", and answers `OK none` only if they let no bundle go. Ties are only tested. So is a queue's length: each of its bundles is proved to count, but not to count just once.
+- It follows the four steps of "How it chooses", and answers `OK none` only if they let no bundle go. Ties are only tested.
+- A station's weight for a queue counts each of its bundles that the station could hold just once, and no other.
 - A doubted station gets the cart only if no bundle can go to one that isn't doubted. Doubt never leaves a cart empty.
 - Among the stations that it's choosing from, an overdue bundle that can go is sent before any that's newer or isn't overdue, and goes where step 3's formula is least. Otherwise the greatest weight wins.
 - Whatever the plans, it never answers `OK none` while a believed station is idle, and has machines and room for a queued bundle. Nor does it then choose a doubted station, unless the idle one is doubted too. A station is idle if it has no work that it has machines for, and nothing on its way. An offer that's been unanswered for `--max-silence` only takes up room.

@@ -43,6 +43,11 @@ pub fn add(edit backlogs: Backlogs, ticket: Name, bundle: Bundle, is_overdue: Bo
   backlog.bundles.push(Waiting { ticket, pieces: bundle.pieces, turn: bundle.turn, is_overdue })
 }
 
+// The pieces in those of its bundles that would each fit in `room`.
+pub fn Backlog.pieces_that_fit(self, room: Int) -> Int {
+  @bundles.sum(bundle => if bundle.pieces <= room { bundle.pieces } else { 0 })
+}
+
 pub fn Backlog.oldest_that_fits(self, room: Int) -> Waiting? {
   claim if result is some(found) { @bundles.has(found) and found.pieces <= room }
   claim every bundle in @bundles {

@@ -16,7 +16,7 @@ type Cause =
   | no_room     // The bundle doesn't fit, or the room is being saved for an overdue one.
   | planned     // The station's plan keeps that style out.
   | changeover  // The station is in its minimum run of another style.
-  | backed_up   // The station's own queue is at least as long.
+  | backed_up   // The station's own queue is at least as long as what it could hold of this one.
   | no_cart     // It could go now.
 
 // Returns the lines of the report: queues, stations, offers, bundles and then unfed stations.
@@ -67,7 +67,7 @@ fn cause_at(
   if lacks_room(intake, oldest) { return :no_room }
   if not intake.plan_allows(job) { return :planned }
   if not intake.is_open_to(job) { return :changeover }
-  if backlog.pieces <= queue.pieces and not oldest.is_overdue { return :backed_up }
+  if not oldest.is_overdue and intake.difference(backlog, queue) <= 0 { return :backed_up }
   :no_cart
 }
 

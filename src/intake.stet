@@ -1,8 +1,8 @@
 // What one station will take from this node at the moment, going by its outlook.
-import ./backlogs { Backlogs, Waiting, lists }
+import ./backlogs { Backlog, Backlogs, Waiting, lists }
 import ./bundles { Job }
 import ./names { Name }
-import ./stations { Station }
+import ./stations { Queue, Station }
 
 // Which styles a station's plan lets in.
 pub type Allowed =
@@ -13,6 +13,7 @@ pub type Allowed =
 pub type Intake {
   pub readonly station: read Station,
   pub readonly room: Int,
+  pub readonly room_when_done: Int,  // Once it has sewn all that it has machines for.
   pub readonly keeps_style: Bool,
   pub readonly allowed: Allowed,
 
@@ -68,6 +69,7 @@ pub spec fn is_owed(station: Station, job: Job, bundle: Waiting, backlogs: Backl
 pub fn Intake.new(station: Station, backlogs: Backlogs) -> Intake {
   claim identical(result.station, station)
     and result.room == station.capacity - station.pieces_held()
+    and result.room_when_done == station.capacity - station.pieces_stuck()
   claim every job: Job { result.is_open_to(job) == welcomes(station, job, backlogs) }
 
   claim every job: Job {
@@ -93,7 +95,14 @@ pub fn Intake.new(station: Station, backlogs: Backlogs) -> Intake {
     and (station.workable_load() > 0
       or (allowed is not :planned_style(_) and can_continue_style(station, backlogs)))
 
-  var intake = Intake { station, room: station.room(), keeps_style, allowed }
+  var intake = Intake {
+    station,
+    room: station.room(),
+    room_when_done: station.room_when_done(),
+    keeps_style,
+    allowed,
+  }
+
   intake.promoted = intake.oldest_overdue(backlogs)
   intake
 }
@@ -102,7 +111,7 @@ spec fn Intake.may_promote(self, job: Job, bundle: Waiting, backlogs: Backlogs) 
   lists(backlogs, job, bundle)
     and bundle.is_overdue
     and @is_open_to(job)
-    and bundle.pieces <= @room + @station.pieces_held() - @station.pieces_stuck()
+    and bundle.pieces <= @room_when_done
 }
 
 fn Intake.oldest_overdue(self, backlogs: Backlogs) -> (Job, Waiting)? {
@@ -115,7 +124,6 @@ fn Intake.oldest_overdue(self, backlogs: Backlogs) -> (Job, Waiting)? {
     }
   }
 
-  room_when_done = @room + @station.workable_load()
   var overdue = List<(Job, Waiting)>()
   for job, _ in @station.queues {
     invariant every (each, bundle) in overdue { @may_promote(each, bundle, backlogs) }
@@ -128,7 +136,7 @@ fn Intake.oldest_overdue(self, backlogs: Backlogs) -> (Job, Waiting)? {
     }
 
     if not @is_open_to(job) { continue }
-    bundle = backlogs.get(job)?.oldest_overdue_that_fits(room_when_done) else continue
+    bundle = backlogs.get(job)?.oldest_overdue_that_fits(@room_when_done) else continue
     overdue.push((job, bundle))
   }
 
@@ -146,12 +154,11 @@ fn allowed_by_plan(station: Station, backlogs: Backlogs) -> Allowed {
   claim (result is :planned_style(_)) == is_fed(station, backlogs)
 
   style = station.plan.style() else return :any_style
-  work = station.workable_load()
-  if has_bundle_for(station, style, station.room() + work, backlogs) {
+  if has_bundle_for(station, style, station.room_when_done(), backlogs) {
     return :planned_style(style)
   }
 
-  if work > 0 { :current_style } else { :any_style }
+  if station.workable_load() > 0 { :current_style } else { :any_style }
 }
 
 // Whether a bundle of that style is queued that fits in `room`, and that the station can sew.
@@ -173,4 +180,10 @@ pub fn Intake.plan_allows(self, job: Job) -> Bool {
 
 pub fn Intake.is_open_to(self, job: Job) -> Bool {
   @station.can_do(job) and @plan_allows(job) and (@station.is_set_up_for(job) or not @keeps_style)
+}
+
+// How much longer this node's queue is than the station's own. A bundle that the station could
+// never hold is no reason to send it others, so that doesn't count.
+pub fn Intake.difference(self, backlog: Backlog, queue: Queue) -> Int {
+  backlog.pieces_that_fit(@room_when_done) - queue.pieces
 }

@@ -156,10 +156,11 @@ fn moves_to(
     }
 
     backlog = backlogs.get(job) else continue
-    if not intake.is_open_to(job) or backlog.pieces <= queue.pieces { continue }
+    if not intake.is_open_to(job) { continue }
+    difference = intake.difference(backlog, queue)
+    if difference <= 0 { continue }
     bundle = backlog.oldest_that_fits(intake.room) else continue
-    setup = setup_for(station, job, queue)
-    weight = weigh(backlog.pieces - queue.pieces, queue.machines, setup)
+    weight = weigh(difference, queue.machines, setup_for(station, job, queue))
     moves.push(Move { station: name, job, bundle, priority: :backpressure(weight) })
   }
 

@@ -71,6 +71,9 @@ pub fn Station.workable_load(self) -> Int {
 // This is negative if the station holds more than it should.
 pub fn Station.room(self) -> Int { @capacity - @load() }
 
+// The room that it will have once it has sewn all that it has machines for.
+pub fn Station.room_when_done(self) -> Int { @room() + @workable_load() }
+
 pub fn Station.can_do(self, job: Job) -> Bool {
   @queues.get(job) is some(queue) and queue.machines > 0
 }

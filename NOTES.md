@@ -45,7 +45,6 @@ None.
 - A station can be fed by a bundle that other stations are planned for too, or that it isn't offered yet because its own queue is as long as this node's. It isn't fed by one that needs the room of an unanswered offer, or of pieces that it has no machines for.
 - A bundle doesn't count in a station's weight if it needs the room of an unanswered offer, or of pieces that the station has no machines for.
 - A bundle that a station's plan keeps out can still make that station `full`.
-- A late repeat of a CORRECT is carried out again if the bundle has gone back to its `old` values since.
 - A station may report more than its capacity. Its room is then negative, and it gets nothing.
 - A ticket names one bundle for ever, and names are case-sensitive. ADD of a known bundle only says where it is.
 - No bundle or station can be deleted. To clear a damaged bundle, or one with a mistyped ticket, have a repair station report its style and operation, and accept it.

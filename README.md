@@ -58,7 +58,9 @@ A request is one line of words. The reply is `OK …` or `ERR word`, and a listi
 - A station's **revision** starts at 0, and rises with each report and handoff. A report has to quote the current one, so that a late report can't show room that's been filled. After `ERR stale`, repeat any `ACCEPT` that got no reply, so that its bundle is counted. Then ask `STATION`, count again and report.
 - A station's plan **number** starts at 0. PLAN has to quote it and raises it by one, and nothing else changes it. PLAN's errors come in the order `bad`, `limit`, `not_yours`, `missing` (the station has never reported) and `stale`. A repeat of one that was saved is `stale`, so ask `PLANS`.
 
-src/rejection.stet explains most errors, and a rejected request changes nothing. The connection is closed after `unknown`, `auth`, `too_long`, `busy` (too many connections) and `down` (the store failed), and after 15 idle minutes. After `down` or no reply, a write may have been saved, and it's safe to send it again. A cart that has an open offer always gets that same offer.
+src/rejection.stet explains most errors, and a rejected request changes nothing. The connection is closed after `unknown`, `auth`, `too_long`, `busy` (too many connections) and `down` (the store failed), and after 15 idle minutes. After `down` or no reply, a write may have been saved.
+
+It's safe to send such a write again, with two limits. A late repeat of CORRECT can be carried out a second time, so check first, as in "Corrections". And a cart gets the same offer again only while that offer is open, so repeat CART only if the cart is still free.
 
 ### Corrections
 CORRECT gives a queued bundle the `new` values. `old` and `new` are each `style:operation:pieces`, and `old` has to be what BUNDLE shows. The bundle keeps its ticket, turn, wait and refusals, and everything then goes by the new values, including repeats of ADD and RETURN. Earlier handoffs stay as they were recorded.
@@ -66,6 +68,8 @@ CORRECT gives a queued bundle the `new` values. `old` and `new` are each `style:
 Its errors come in the order `bad`, `not_yours`, `missing`, `away` (it's handed over, and hasn't been returned), `stale` (`old` doesn't match) and `offered` (it's on an open offer). If the bundle already has the `new` values, the request is a repeat, which isn't `away`, `stale` or `offered`, and changes nothing.
 
 An offer never changes, since its station counts from the slip. So after `offered`, REFUSE the offer when the cart has brought the bundle back, and send the CORRECT again. That refusal counts like any other.
+
+**Check BUNDLE and HANDOFFS before a late repeat.** If the bundle has gone back to its `old` values, by a RETURN or another correction, the node can't tell a repeat from a new correction, and carries it out. Say that a bundle is corrected from `cuff` to `hem`, hemmed, and returned for `cuff`. The same CORRECT then queues it for hemming again. So the supervisor should send it again only if BUNDLE still shows the `old` values, they're still wrong, and HANDOFFS doesn't show that the bundle has left with the `new` ones since.
 
 ### Bottlenecks
 - `queue style operation cause pieces overdue-bundles`, for the 100 longest queues that are stuck. The cause is what holds up the oldest bundle: `no_station` has machines for it, `no_report` is recent and trusted, there's `no_room`, another style is `planned`, a `changeover` isn't allowed yet, or the stations are as `backed_up` as this node, going by "pieces here" in "How it chooses". With `no_cart`, it's overdue and could go now. The line shows, and is sorted by, all of the queue's pieces.

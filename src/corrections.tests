@@ -104,6 +104,22 @@ test "a bundle that's away can be corrected once it's back, and its handoff stay
     == "OK 1\n1 1970-01-01T00:00:00.000Z line-1 1 b1 polo hem 20 line-1 c1"
 }
 
+test "a late repeat is carried out again, and BUNDLE and HANDOFFS show beforehand that it would be" {
+  var floor = Floor {}
+  floor.line_1_reports()
+  floor.add("b1 polo cuff 20")
+  correction = "b1 polo:cuff:20 polo:hem:20"
+  expect floor.correct(correction) == "OK queued"
+  expect floor.ask("CART c1") == "OK 1 b1 polo hem 20 line-1 c1"
+  expect floor.send("line-1", "ACCEPT 1") == "OK 2"
+  expect floor.send("line-1", "RETURN 1 cuff") == "OK queued"
+
+  expect floor.ask("BUNDLE b1") == "OK polo cuff 20 queued"
+  expect floor.ask("HANDOFFS 0").ends_with(" 1 b1 polo hem 20 line-1 c1")
+  expect floor.correct(correction) == "OK queued"
+  expect floor.ask("BUNDLE b1") == "OK polo hem 20 queued"
+}
+
 test "a corrected bundle keeps its refusals" {
   var floor = Floor {}
   floor.add("b1 polo hem 20")

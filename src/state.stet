@@ -240,6 +240,7 @@ pub fn State.return_bundle(edit self, caller: Name, id: Int, operation: Name, no
 }
 
 // A bundle that already has the new label is left alone, so a client that got no reply can retry.
+// But once it's back to the quoted label, a retry looks just like a new correction.
 pub fn State.correct_bundle(edit self, caller: Name, ticket: Name, quoted: Label, label: Label) {
   if caller != supervisor { fail Rejection.not_yours }
   place = @place_of(ticket) else fail Rejection.missing

@@ -211,5 +211,16 @@ pub fn next_move(state: State, policy: Policy, now: Moment) -> Move? {
     }
   }
 
-  routing.choose(queues, stations, policy, now)
+  choice = routing.choose(queues, stations, policy, now)
+  prove if choice is some(move) {
+    state.queued.row(move.bundle.ticket) is some(bundle)
+      and bundle.job == move.job
+      and bundle.pieces == move.bundle.pieces
+  }
+
+  proof if choice is some(move) {
+    promises.safe_offer_keeps_run(state, move.bundle.ticket, move.station, policy, now)
+  }
+
+  choice
 }

@@ -362,6 +362,18 @@ pub spec fn breaks_run(
     }
 }
 
+pub proof fn safe_offer_keeps_run(
+  state: State,
+  ticket: Name,
+  name: Name,
+  policy: Policy,
+  now: Moment,
+) {
+  claim if may_send(state, ticket, name, policy, now) {
+    not breaks_run(state, ticket, name, policy, now)
+  }
+}
+
 // A line is sent a style that isn't its planned one, though it's fed, or though it's busy and would
 // have to change to that style.
 pub spec fn breaks_plan(

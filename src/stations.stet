@@ -159,6 +159,7 @@ pub fn Station.refuse(edit self, now: Moment) {
 // A job that the station has stopped reporting still takes up room, in a queue with no machines.
 pub fn Station.receive(edit self, bundle: Bundle, at: Moment) {
   claim @has_gained(old self, bundle) and @revision == old @revision and @refusals == old @refusals
+  claim @run_started == (if old @style == bundle.job.style { old @run_started } else { at })
   claim @plan.number == (old @plan).number
     and @plan.steps == plans.steps_after((old @plan).steps, bundle)
 

@@ -1,4 +1,5 @@
 # Reviews
+The owner has since decided every gap below. Gaps 1, 2, 10, 12 and 15 are mended, README.md gives the limit in gap 4, and no offered bundle can be corrected now (gap 3). The rest are settled as they stand.
 
 ## 2027-01-08, of 879b303
 **No bug found.** There are some gaps below for the owner to decide.

@@ -1,6 +1,4 @@
-import ./floor { Floor }
-
-fn lines(floor: Floor) -> List<Text> { report(floor.state, Policy {}, floor.now) }
+import ./floor { Floor, listing }
 
 fn floor_with_polos() -> Floor {
   var floor = Floor {}
@@ -11,25 +9,27 @@ fn floor_with_polos() -> Floor {
 test "a queue that can move is a bottleneck only once it's overdue" {
   var floor = floor_with_polos()
   floor.report("line-1", "100 polo polo:collar:0:1:0")
-  expect lines(floor) == []
+  expect floor.send("cutting", "BOTTLENECKS") == "OK 0"
   floor.now += 1h
   floor.add("b2 polo collar 5")
   floor.report("line-1", "100 polo polo:collar:50:1:0")
-  expect lines(floor) == ["queue polo collar no_cart 25 1"]
+  expect floor.send("cutting", "BOTTLENECKS") == "OK 1\nqueue polo collar no_cart 25 1"
 }
 
 test "a stuck queue is reported with the cause at the station that's nearest to taking it" {
   var floor = floor_with_polos()
-  expect lines(floor) == ["queue polo collar no_station 20 0"]
+  expect floor.send("cutting", "BOTTLENECKS") == "OK 1\nqueue polo collar no_station 20 0"
   floor.report("line-2", "19 polo polo:collar:0:1:0")
-  expect lines(floor) == ["queue polo collar no_room 20 0"]
+  expect floor.send("cutting", "BOTTLENECKS") == "OK 1\nqueue polo collar no_room 20 0"
   floor.report("line-2", "20 polo polo:collar:1:1:0")
-  expect lines(floor) == ["queue polo collar no_room 20 0", "station line-2 full"]
+  expect floor.send("cutting", "BOTTLENECKS")
+    == "OK 2\nqueue polo collar no_room 20 0\nstation line-2 full"
   floor.report("line-1", "100 vest")
   floor.report("line-1", "100 tee polo:collar:0:1:0 tee:hem:5:1:0")
-  expect lines(floor) == ["queue polo collar changeover 20 0", "station line-2 full"]
+  expect floor.send("cutting", "BOTTLENECKS")
+    == "OK 2\nqueue polo collar changeover 20 0\nstation line-2 full"
   floor.report("line-2", "100 polo polo:collar:20:1:0")
-  expect lines(floor) == ["queue polo collar backed_up 20 0"]
+  expect floor.send("cutting", "BOTTLENECKS") == "OK 1\nqueue polo collar backed_up 20 0"
 }
 
 test "room that's being saved for an overdue bundle holds up the other queues" {
@@ -37,17 +37,18 @@ test "room that's being saved for an overdue bundle holds up the other queues" {
   floor.now += 1h
   floor.add("b2 polo hem 1")
   floor.report("line-1", "20 polo polo:collar:5:1:0 polo:hem:0:1:0")
-  expect lines(floor)
-    == ["queue polo collar no_room 20 1", "queue polo hem no_room 1 0", "station line-1 full"]
+  expect floor.send("cutting", "BOTTLENECKS")
+    == "OK 3\nqueue polo collar no_room 20 1\nqueue polo hem no_room 1 0\nstation line-1 full"
 }
 
 test "a station isn't full just because a bundle is larger than it could ever hold" {
   var floor = floor_with_polos()
   floor.add("b2 polo collar 5")
   floor.report("line-1", "19 polo polo:collar:{each(0, 14)}:1:0")
-  expect lines(floor) == ["queue polo collar no_room 25 0"]
+  expect floor.send("cutting", "BOTTLENECKS") == "OK 1\nqueue polo collar no_room 25 0"
   floor.report("line-1", "19 polo polo:collar:15:1:0")
-  expect lines(floor) == ["queue polo collar no_room 25 0", "station line-1 full"]
+  expect floor.send("cutting", "BOTTLENECKS")
+    == "OK 2\nqueue polo collar no_room 25 0\nstation line-1 full"
 }
 
 test "a silent station, its unanswered offer and a refusal are all reported" {
@@ -56,16 +57,18 @@ test "a silent station, its unanswered offer and a refusal are all reported" {
   expect floor.send("line-1", "CART c1") == "OK 1 b1 polo collar 20 line-1 c1"
   expect floor.send("supervisor", "BOTTLENECKS") == "OK 0"
   floor.now += 10m
-  expect lines(floor) == ["station line-1 silent", "offer 1 b1 polo collar 20 line-1 c1"]
+  expect floor.send("cutting", "BOTTLENECKS")
+    == "OK 2\nstation line-1 silent\noffer 1 b1 polo collar 20 line-1 c1"
   expect floor.send("supervisor", "REFUSE 1") == "OK"
-  expect lines(floor) == ["queue polo collar no_report 20 0", "station line-1 refused"]
+  expect floor.send("cutting", "BOTTLENECKS")
+    == "OK 2\nqueue polo collar no_report 20 0\nstation line-1 refused"
 }
 
 test "only the 100 longest queues are listed" {
   var floor = Floor {}
   for size in 1..=101 { floor.add("b{size} polo seam-{size} {size}") }
-  expect lines(floor)
-    == List.filled_by(100, i => "queue polo seam-{101 - i} no_station {101 - i} 0")
+  expect floor.send("cutting", "BOTTLENECKS")
+    == listing(List.filled_by(100, i => "queue polo seam-{101 - i} no_station {101 - i} 0"))
 }
 
 test "only the 100 oldest unanswered offers are listed" {
@@ -79,8 +82,8 @@ test "only the 100 oldest unanswered offers are listed" {
 
   floor.now += 10m
   floor.report("line-1", "101 polo polo:collar:0:1:0")
-  expect lines(floor)
-    == List.filled_by(100, i => "offer {i + 1} b{i + 1} polo collar 1 line-1 c{i + 1}")
+  expect floor.send("cutting", "BOTTLENECKS")
+    == listing(List.filled_by(100, i => "offer {i + 1} b{i + 1} polo collar 1 line-1 c{i + 1}"))
 }
 
 test "only the 100 most refused bundles are listed, and a tie goes by ticket" {
@@ -96,6 +99,7 @@ test "only the 100 most refused bundles are listed, and a tie goes by ticket" {
   }
 
   tied = List.filled_by(100, i => 100 + i).filter(number => number != 150)
-  expect lines(floor).filter(line => line.starts_with("bundle "))
+  lines = floor.send("cutting", "BOTTLENECKS").lines().map(line => copy line)
+  expect lines.filter(line => line.starts_with("bundle "))
     == ["bundle b150 3"] + tied.map(number => "bundle b{number} 2")
 }

@@ -38,21 +38,21 @@ fn stocked_floor() -> Floor {
 }
 
 // The same, with b1 on cart c1 as offer 1.
-fn floor_with_offer() -> Floor {
+fn stocked_floor_with_offer() -> Floor {
   var floor = stocked_floor()
   expect floor.send("line-1", "CART c1") == "OK 1 b1 polo collar 20 line-1 c1"
   floor
 }
 
 test "a cart that asks again gets the same offer, however much later" {
-  var floor = floor_with_offer()
+  var floor = stocked_floor_with_offer()
   floor.now += each(0s, 24h * 365)
   expect floor.send("line-2", "CART c1") == "OK 1 b1 polo collar 20 line-1 c1"
   expect floor.send("line-1", "OFFERS line-1") == "OK 1\n1 b1 polo collar 20 line-1 c1"
 }
 
 test "an offer reserves its room, even through a new report" {
-  var floor = floor_with_offer()
+  var floor = stocked_floor_with_offer()
   floor.report("line-1", "39 polo polo:collar:0:1:0")
   expect floor.send("line-1", "STATION line-1") == "OK 2 19 polo"
   expect floor.send("line-1", "CART c2") == "OK none"
@@ -61,21 +61,21 @@ test "an offer reserves its room, even through a new report" {
 }
 
 test "an offer keeps its room when the station stops reporting that job" {
-  var floor = floor_with_offer()
+  var floor = stocked_floor_with_offer()
   floor.report("line-1", "40 polo polo:hem:0:1:0")
   expect floor.send("line-1", "STATION line-1") == "OK 2 20 polo"
   expect floor.send("line-1", "CART c2") == "OK none"
 }
 
 test "an offer counts toward its station's backlog, so carts spread out" {
-  var floor = floor_with_offer()
+  var floor = stocked_floor_with_offer()
   floor.report("line-2", "40 polo polo:collar:0:1:0")
   expect floor.send("line-1", "CART c2") == "OK 2 b2 polo collar 20 line-2 c2"
   expect floor.send("line-2", "OFFERS line-2") == "OK 1\n2 b2 polo collar 20 line-2 c2"
 }
 
 test "adding an offered bundle again doesn't queue it twice" {
-  var floor = floor_with_offer()
+  var floor = stocked_floor_with_offer()
   expect floor.send("cutting", "ADD b1 polo collar 20") == "OK offered 1 line-1"
   expect floor.send("cutting", "ADD b1 polo collar 10") == "ERR exists"
   expect floor.send("cutting", "BUNDLE b1") == "OK polo collar 20 offered 1 line-1"
@@ -86,7 +86,7 @@ test "adding an offered bundle again doesn't queue it twice" {
 // ## Outcomes
 
 test "an accepted bundle is handed over, frees its cart, and takes up room at its station" {
-  var floor = floor_with_offer()
+  var floor = stocked_floor_with_offer()
   expect floor.send(each("line-1", "supervisor"), "ACCEPT 1") == "OK 2"
   expect floor.send("cutting", "ADD b1 polo collar 20") == "OK handed_over 1 line-1"
   expect floor.send("line-1", "OFFERS line-1") == "OK 0"
@@ -95,13 +95,13 @@ test "an accepted bundle is handed over, frees its cart, and takes up room at it
 }
 
 test "a report that was counted before a handoff can't free that room again" {
-  var floor = floor_with_offer()
+  var floor = stocked_floor_with_offer()
   expect floor.send("line-1", "ACCEPT 1") == "OK 2"
   expect floor.send("line-1", "REPORT 1 40 polo polo:collar:0:1:0") == "ERR stale"
 }
 
 test "an outcome can be repeated, but not changed" {
-  var floor = floor_with_offer()
+  var floor = stocked_floor_with_offer()
   (answer, opposite) = each(("ACCEPT 1", "REFUSE 1"), ("REFUSE 1", "ACCEPT 1"))
   reply = floor.send("line-1", answer)
   floor.report("line-1", "40 polo polo:collar:0:1:0")
@@ -112,14 +112,14 @@ test "an outcome can be repeated, but not changed" {
 }
 
 test "nobody can settle another station's offer, or one that wasn't made" {
-  var floor = floor_with_offer()
+  var floor = stocked_floor_with_offer()
   answer = each("ACCEPT", "REFUSE")
   expect floor.send("line-2", "{answer} 1") == "ERR not_yours"
   expect floor.send("line-1", "{answer} 2") == "ERR missing"
 }
 
 test "a station that has lost its room or its machines can't accept until it has them back" {
-  var floor = floor_with_offer()
+  var floor = stocked_floor_with_offer()
   floor.report("line-1", "40 polo polo:collar:21:1:0")
   expect floor.send("line-1", "ACCEPT 1") == "ERR no_room"
   floor.report("line-1", "40 polo polo:collar:0:0:0")
@@ -129,7 +129,7 @@ test "a station that has lost its room or its machines can't accept until it has
 }
 
 test "a refused bundle keeps its turn, and the station gets nothing until it reports again" {
-  var floor = floor_with_offer()
+  var floor = stocked_floor_with_offer()
   expect floor.send("line-1", "REFUSE 1") == "OK"
   expect floor.send("cutting", "BUNDLE b1") == "OK polo collar 20 queued"
   expect floor.next_move() == "none"
@@ -151,7 +151,7 @@ test "a bundle that's refused twice goes to the back, so that it can't block its
 // ## Handoffs
 
 test "each handoff is listed once, in the order of acceptance" {
-  var floor = floor_with_offer()
+  var floor = stocked_floor_with_offer()
   floor.add("b4 polo collar 20")
   for line in ["CART c2", "REFUSE 2"] { expect floor.send("line-1", line).starts_with("OK") }
   floor.report("line-1", "40 polo polo:collar:0:1:0")
@@ -182,7 +182,7 @@ test "handoffs are listed 100 at a time" {
 }
 
 test "a bundle comes back for its next operation, and a late retry doesn't bring it back again" {
-  var floor = floor_with_offer()
+  var floor = stocked_floor_with_offer()
   expect floor.send("line-1", "ACCEPT 1") == "OK 2"
   for _ in 0..2 { expect floor.send("line-1", "RETURN 1 hem") == "OK queued" }
   expect floor.send("line-1", "RETURN 1 cuff") == "ERR exists"
@@ -194,14 +194,14 @@ test "a bundle comes back for its next operation, and a late retry doesn't bring
 }
 
 test "only a bundle that was handed over can come back" {
-  var floor = floor_with_offer()
+  var floor = stocked_floor_with_offer()
   expect floor.send("line-1", "RETURN 1 hem") == "ERR missing"
   expect floor.send("line-1", "REFUSE 1") == "OK"
   expect floor.send("line-1", "RETURN 1 hem") == "ERR missing"
 }
 
 test "a line can't return a bundle that another line holds" {
-  var floor = floor_with_offer()
+  var floor = stocked_floor_with_offer()
   expect floor.send("line-1", "ACCEPT 1") == "OK 2"
   expect floor.send(each("line-2", "cutting"), "RETURN 1 hem") == "ERR not_yours"
   expect floor.send("cutting", "BUNDLE b1") == "OK polo collar 20 handed_over 1 line-1"
@@ -209,7 +209,7 @@ test "a line can't return a bundle that another line holds" {
 }
 
 test "a wrong line's return is rejected on a repeat too, after missing and before exists" {
-  var floor = floor_with_offer()
+  var floor = stocked_floor_with_offer()
   expect floor.send("line-2", "RETURN {each(1, 2)} hem") == "ERR missing"
   expect floor.send("line-1", "ACCEPT 1") == "OK 2"
   expect floor.send("line-1", "RETURN 1 hem") == "OK queued"
@@ -217,7 +217,7 @@ test "a wrong line's return is rejected on a repeat too, after missing and befor
 }
 
 test "a line that held a bundle before can't take it back from the next one" {
-  var floor = floor_with_offer()
+  var floor = stocked_floor_with_offer()
   for line in ["ACCEPT 1", "RETURN 1 hem"] { expect floor.send("line-1", line).starts_with("OK") }
   floor.report("line-2", "40 polo polo:hem:0:9:0")
   for line in ["CART c1", "ACCEPT 2"] { expect floor.send("line-2", line).starts_with("OK") }

@@ -1,4 +1,6 @@
 // A factory floor for tests: a State that takes request lines, with no network, disk or clock.
+// A test sends each request with `send`, and checks the reply. `report`, `plan` and `add` are for
+// setting the floor up, and fail the test unless their request succeeds.
 import server/saved_state
 import ./commands
 import ./names { Name }
@@ -51,3 +53,6 @@ pub fn Floor.next_move(self) -> Text {
   move = commands.next_move(@state, @policy, @now) else return "none"
   "{move.bundle.ticket} to {move.station}"
 }
+
+// The reply that lists these lines.
+pub fn listing(lines: [Text]) -> Text { "OK {lines.size}" + lines.map(line => "\n{line}").join("") }

@@ -1,7 +1,7 @@
 // Runs random shifts on the node and on a slow model of README.md, and compares every reply. The
 // model keeps plain lists, tries every bundle at every line, and calls none of the node's code.
 import random
-import ./floor { Floor }
+import ./floor { Floor, listing }
 
 const styles: List<Text> = ["polo", "tee"]
 const operations: List<Text> = ["collar", "hem"]
@@ -609,8 +609,7 @@ fn Shift.pass_time(edit self) {
 }
 
 fn Shift.expect_listing(edit self, request: Str, lines: List<Text>) {
-  expect @floor.send("cutting", request)
-    == "OK {lines.size}" + lines.map(line => "\n{line}").join("")
+  expect @floor.send("cutting", request) == listing(lines)
 }
 
 fn Shift.read_everything(edit self) {

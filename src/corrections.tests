@@ -152,9 +152,9 @@ test "an offered bundle can be corrected only once its offer is refused" {
   expect floor.send("supervisor", "CORRECT b1 polo:hem:20 {label}") == "OK queued"
 }
 
-test "a line that counts from its slips is never sent more than it has room for" {
+test "an offered bundle can't grow, so a line that counts from its slips is never overfilled" {
   var floor = floor_with_polos_coming()
-  _ = floor.send("supervisor", "CORRECT b1 polo:hem:20 polo:hem:90")
+  expect floor.send("supervisor", "CORRECT b1 polo:hem:20 polo:hem:90") == "ERR offered"
   expect floor.send("line-1", "ACCEPT 1") == "OK 2"
   floor.report("line-1", "100 polo polo:hem:20:4:15")
   floor.add("b2 polo hem 70")
@@ -162,14 +162,14 @@ test "a line that counts from its slips is never sent more than it has room for"
   expect floor.send("cutting", "BUNDLE b1") == "OK polo hem 20 handed_over 1 line-1"
 }
 
-test "correcting the first of two carts doesn't take their line off its plan" {
+test "the first of two carts can't change its style, so their line stays on its plan" {
   var floor = Floor {}
   floor.report("line-1", "200 tee polo:hem:0:4:15 tee:hem:5:4:15")
   floor.plan("line-1", "tee:40 polo:100")
   for bundle in ["b1 tee hem 20", "b2 tee hem 40", "b3 tee hem 40"] { floor.add(bundle) }
   expect floor.send("cutting", "CART c1") == "OK 1 b1 tee hem 20 line-1 c1"
   expect floor.send("cutting", "CART c2") == "OK 2 b2 tee hem 40 line-1 c2"
-  _ = floor.send("supervisor", "CORRECT b1 tee:hem:20 polo:hem:20")
+  expect floor.send("supervisor", "CORRECT b1 tee:hem:20 polo:hem:20") == "ERR offered"
   expect floor.send("line-1", "ACCEPT 1") == "OK 2"
   expect floor.send("cutting", "PLANS") == "OK 1\nline-1 1 tee:20 polo:100"
 }

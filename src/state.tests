@@ -9,7 +9,9 @@ fn broken_rule(make_edit: fn(edit State)) -> Text {
   for ticket in ["b1", "b2", "b3"] { floor.add("{ticket} polo collar 20") }
   floor.report("line-1", "59 polo polo:collar:0:1:0")
   floor.report("line-2", "100 polo polo:hem:0:1:0")
-  for line in ["CART c1", "ACCEPT 1", "CART c1"] { _ = floor.send("line-1", line) }
+  expect floor.send("line-1", "CART c1") == "OK 1 b1 polo collar 20 line-1 c1"
+  expect floor.send("line-1", "ACCEPT 1") == "OK 2"
+  expect floor.send("line-1", "CART c1") == "OK 2 b2 polo collar 20 line-1 c1"
   floor.report("line-3", "100 polo polo:collar:0:1:0")
 
   var after = copy floor.state, tx = saved_state.fake_tx("", floor.now)

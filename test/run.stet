@@ -37,20 +37,22 @@ fn sign_in(port: net.Port, station: Int) -> net.Conn {
   socket
 }
 
-// Panics unless the reply begins with the words in `expected`. A listing's lines are skipped.
-fn ask(socket: net.Conn, request: Str, expected: Str, lines: Int = 0) {
+// Returns the reply's first line. If it begins a listing of that many `lines`, they're skipped.
+fn send(socket: net.Conn, request: Str, lines: Int = 0) -> Text {
   var connection = listener.wrap_outgoing(socket.id(), 60s)
   connection.send("{request}\n")
   reply = connection.read_line(1_000).utf8_lossy()
-  if not "{reply} ".starts_with("{expected} ") { panic("{request}: got {reply}, not {expected}") }
-  for _ in 0..lines { _ = connection.read_line(1_000) }
+  if reply == "OK {lines}" {
+    for _ in 0..lines { _ = connection.read_line(1_000) }
+  }
+
+  reply
 }
 
-// Returns the words of a reply that has one line.
-fn words_of_reply(socket: net.Conn, request: Str) -> List<Text> {
-  var connection = listener.wrap_outgoing(socket.id(), 60s)
-  connection.send("{request}\n")
-  connection.read_line(1_000).utf8_lossy().words().map(word => copy word)
+// Panics unless the reply begins with the words in `expected`.
+fn ask(socket: net.Conn, request: Str, expected: Str, lines: Int = 0) {
+  reply = send(socket, request, lines)
+  if not "{reply} ".starts_with("{expected} ") { panic("{request}: got {reply}, not {expected}") }
 }
 
 fn time_request(socket: net.Conn, request: Str, expected: Str, lines: Int = 0) {
@@ -88,8 +90,8 @@ fn set_plans(supervisor: net.Conn) {
 }
 
 fn correct_bundles(supervisor: net.Conn) {
-  [_, _, ticket, _, operation, _, _, _] =
-    words_of_reply(supervisor, "CART c2")[..] else panic("c2 has an offer")
+  reply = send(supervisor, "CART c2")
+  [_, _, ticket, _, operation, _, _, _] = reply.words().list()[..] else panic("c2 has an offer")
   time_request(supervisor, "CORRECT {ticket} polo:{operation}:1 tee:hem:1", "ERR offered")
   time_request(supervisor, "CORRECT b49999 polo:seam-15:10000 tee:hem:20", "OK queued")
 }

@@ -64,6 +64,16 @@ test "a silent station, its unanswered offer and a refusal are all reported" {
     == "OK 2\nqueue polo collar no_report 20 0\nstation line-1 refused"
 }
 
+test "equal queues are listed oldest first, and names that differ by a capital are different" {
+  var floor = Floor {}
+  for bundle in ["b1 tee hem 20", "B1 Tee hem 20", "b2 polo hem 20"] { floor.add(bundle) }
+  expect floor.send("cutting", "BOTTLENECKS") == listing([
+    "queue tee hem no_station 20 0",
+    "queue Tee hem no_station 20 0",
+    "queue polo hem no_station 20 0",
+  ])
+}
+
 test "only the 100 longest queues are listed" {
   var floor = Floor {}
   for size in 1..=101 { floor.add("b{size} polo seam-{size} {size}") }

@@ -248,6 +248,15 @@ test "a line is unfed for the step after those that its carts will finish" {
     == "OK 3\nstation line-1 silent\noffer 1 t1 tee hem 20 line-1 c1\nunfed line-1 tee"
 }
 
+test "a line is unfed while its style is queued only for an operation that it can't do" {
+  var floor = Floor {}
+  floor.report("line-1", "100 tee tee:hem:0:4:15")
+  floor.report("line-2", "1000 tee tee:cuff:0:4:15")
+  floor.plan("line-1", "tee:100")
+  floor.add("b1 tee cuff 500")
+  expect floor.send("cutting", "BOTTLENECKS") == "OK 1\nunfed line-1 tee"
+}
+
 test "every unfed line is listed, by name, even past 100" {
   var floor = Floor {}
   for number in reverse 100..=200 {

@@ -276,6 +276,34 @@ test "a cart that's still on its way with a quicker style doesn't cut a run shor
   expect floor.next_move() == "caps to line-1"
 }
 
+test "a report of a longer setup brings back a run that had ended" {
+  var floor = Floor {}
+  floor.report("line-1", "200 tee")
+  floor.report("line-1", "200 polo polo:hem:20:4:0 tee:hem:0:4:5")
+  floor.add("b1 tee hem 20")
+  floor.now += 40m
+  floor.report("line-1", "200 polo polo:hem:20:4:0 tee:hem:0:4:5")
+  expect floor.send("cutting", "BOTTLENECKS") == "OK 0"
+  floor.report("line-1", "200 polo polo:hem:20:4:45 tee:hem:0:4:5")
+  expect floor.send("cutting", "BOTTLENECKS") == "OK 1\nqueue tee hem changeover 20 0"
+  expect floor.send("cutting", "CART c1") == "OK none"
+}
+
+test "once a cart is accepted, its style's run takes over, even if that ends sooner" {
+  var floor = Floor {}
+  floor.report("line-1", "200 tee tee:hem:0:4:0")
+  floor.add("b1 tee hem 20")
+  expect floor.send("cutting", "CART c1") == "OK 1 b1 tee hem 20 line-1 c1"
+  floor.report("line-1", "200 polo polo:hem:20:4:45 tee:hem:0:4:0")
+  expect floor.send("line-1", "ACCEPT 1") == "OK 3"
+  floor.add("b2 cap hem 20")
+  floor.now += 29m
+  floor.report("line-1", "200 tee polo:hem:20:4:45 tee:hem:20:4:0 cap:hem:0:4:0")
+  expect floor.send("cutting", "CART c1") == "OK none"
+  floor.now += 2m
+  expect floor.send("cutting", "CART c1") == "OK 2 b2 cap hem 20 line-1 c1"
+}
+
 // ## Overdue bundles
 
 // A bundle of 30 vests has waited for an hour, and 1,000 polos have just come, in two bundles.
@@ -359,6 +387,23 @@ test "small bundles can't keep taking the room that an overdue one is waiting fo
   expect floor.next_move() == "vests to line-1"
 }
 
+test "every line that could take an overdue bundle saves its room for it" {
+  var floor = Floor {}
+  floor.add("b1 polo hem 80")
+  floor.now += 61m
+  for line in ["line-1", "line-2"] {
+    floor.report(line, "100 polo polo:hem:0:4:15 polo:cuff:30:1:15")
+  }
+
+  floor.add("b2 polo hem 10")
+  expect floor.send("cutting", "CART c1") == "OK none"
+  expect floor.send("cutting", "BOTTLENECKS")
+    == "OK 3\nqueue polo hem no_room 90 1\nstation line-1 full\nstation line-2 full"
+  floor.report("line-2", "100 polo polo:hem:0:4:15 polo:cuff:20:1:15")
+  expect floor.send("cutting", "CART c1") == "OK 1 b1 polo hem 80 line-2 c1"
+  expect floor.send("cutting", "CART c2") == "OK 2 b2 polo hem 10 line-1 c2"
+}
+
 test "an overdue bundle that a station could never take doesn't hold it up" {
   var floor = floor_with_overdue_vests()
   report = each(
@@ -435,6 +480,20 @@ test "an empty line doesn't wait for room that a lost cart is keeping" {
   floor.report("line-1", "100 polo polo:collar:0:1:5")
   floor.add("small polo collar 80")
   expect floor.next_move() == "small to line-1"
+}
+
+test "a bundle that needs a lost cart's room doesn't count in a line's weight" {
+  var floor = Floor {}
+  floor.report("line-1", "100 polo polo:hem:0:4:15")
+  floor.add("b1 polo hem 30")
+  expect floor.send("cutting", "CART c1") == "OK 1 b1 polo hem 30 line-1 c1"
+  floor.now += 11m
+  floor.report("line-1", "100 polo polo:hem:20:4:15")
+  for bundle in ["b2 polo hem 10", "b3 polo hem 71"] { floor.add(bundle) }
+  expect floor.send("cutting", "CART c2") == "OK none"
+  expect floor.send("line-1", "REFUSE 1") == "OK"
+  floor.report("line-1", "100 polo polo:hem:50:4:15")
+  expect floor.send("cutting", "CART c2") == "OK 2 b1 polo hem 30 line-1 c2"
 }
 
 test "a lost cart still keeps its room" {

@@ -23,8 +23,9 @@ type Cause =
 pub fn report(state: State, policy: Policy, now: Moment) -> List<Text> {
   backlogs = state.backlogs(policy, now)
   var causes = Map<Job, Cause>(), station_lines = List<Text>(), unfed_lines = List<Text>()
-  for name, station in state.stations_with_offers(policy, now) {
-    intake = Intake(station, backlogs)
+  for name, outlook in state.outlooks(policy, now) {
+    station = outlook.expected
+    intake = Intake(outlook, backlogs)
     var is_full = false
     for job, queue in station.queues {
       backlog = backlogs.get(job) else continue
@@ -62,8 +63,8 @@ fn cause_at(
   now: Moment,
 ) -> Cause {
   oldest = backlog.bundles.first() else panic("a backlog has a bundle")
-  if not intake.station.can_do(job) { return :no_station }
-  if not policy.believes(intake.station, now) { return :no_report }
+  if not intake.outlook.expected.can_do(job) { return :no_station }
+  if not policy.believes(intake.outlook.expected, now) { return :no_report }
   if lacks_room(intake, oldest) { return :no_room }
   if not intake.plan_allows(job) { return :planned }
   if not intake.is_open_to(job) { return :changeover }
@@ -78,8 +79,8 @@ fn lacks_room(intake: Intake, bundle: Waiting) -> Bool {
 
 // A bundle that the station couldn't hold even if it were empty doesn't make it full.
 fn is_full_for(intake: Intake, job: Job, backlog: Backlog) -> Bool {
-  intake.station.can_do(job)
-    and backlog.oldest_that_fits(intake.station.capacity) is some(next)
+  intake.outlook.expected.can_do(job)
+    and backlog.oldest_that_fits(intake.outlook.room_when_empty()) is some(next)
     and lacks_room(intake, next)
 }
 

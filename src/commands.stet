@@ -145,18 +145,14 @@ fn load_cart(edit state: State, cart: Name, policy: Policy, now: Moment) -> Text
   }
 
   move = next_move(state, policy, now) else return "OK none"
-  offer = state.make_offer(move.bundle.ticket, move.station, cart, policy, now)
+  offer = state.make_offer(move.bundle.ticket, move.station, cart, now)
   "OK {offer.slip(move.bundle.ticket)}"
 }
 
 pub fn next_move(state: State, policy: Policy, now: Moment) -> Move? {
   claim succeeds
-    and result == routing.choose(
-      state.backlogs(policy, now),
-      state.stations_with_offers(policy, now),
-      policy,
-      now,
-    )
+    and result
+      == routing.choose(state.backlogs(policy, now), state.outlooks(policy, now), policy, now)
   claim if succeeds and result is some(move) {
     promises.may_send(state, move.bundle.ticket, move.station, policy, now)
   }
@@ -188,14 +184,14 @@ pub fn next_move(state: State, policy: Policy, now: Moment) -> Move? {
   }
 
   queues = state.backlogs(policy, now)
-  stations = state.stations_with_offers(policy, now)
+  outlooks = state.outlooks(policy, now)
   prove every name: Name {
     every ticket: Name {
       if promises.is_starved(state, name, ticket, policy, now) {
         state.queued.row(ticket) is some(bundle)
           and backlogs.lists(queues, bundle.job, as_waiting(ticket, bundle, policy, now))
-          and stations.get(name) is some(station)
-          and routing.is_left_idle(station, queues, policy, now)
+          and outlooks.get(name) is some(outlook)
+          and routing.is_left_idle(outlook, queues, policy, now)
       }
     }
   }
@@ -205,13 +201,13 @@ pub fn next_move(state: State, policy: Policy, now: Moment) -> Move? {
       if promises.feeds(state, ticket, name, policy, now) {
         state.queued.row(ticket) is some(bundle)
           and backlogs.lists(queues, bundle.job, as_waiting(ticket, bundle, policy, now))
-          and stations.get(name) is some(station)
-          and intake.is_fed(station, queues)
+          and outlooks.get(name) is some(outlook)
+          and intake.is_fed(outlook, queues)
       }
     }
   }
 
-  choice = routing.choose(queues, stations, policy, now)
+  choice = routing.choose(queues, outlooks, policy, now)
   prove if choice is some(move) {
     state.queued.row(move.bundle.ticket) is some(bundle)
       and bundle.job == move.job

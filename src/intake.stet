@@ -2,7 +2,8 @@
 import ./backlogs { Backlog, Backlogs, Waiting, lists }
 import ./bundles { Job }
 import ./names { Name }
-import ./stations { Queue, Station }
+import ./outlook { Outlook }
+import ./stations { Queue }
 
 // Which styles a station's plan lets in.
 pub type Allowed =
@@ -11,7 +12,7 @@ pub type Allowed =
   | current_style        // It's busy and isn't fed.
 
 pub type Intake {
-  pub readonly station: read Station,
+  pub readonly outlook: read Outlook,
   pub readonly room: Int,
   pub readonly room_when_done: Int,  // Once it has sewn all that it has machines for.
   pub readonly keeps_style: Bool,
@@ -25,80 +26,84 @@ pub type Intake {
 
 // Whether the station has machines for the job, and neither its plan nor a minimum run keeps it to
 // another style.
-pub spec fn welcomes(station: Station, job: Job, backlogs: Backlogs) -> Bool {
+pub spec fn welcomes(outlook: Outlook, job: Job, backlogs: Backlogs) -> Bool {
+  station = outlook.expected
   station.machines_for(job) > 0
-    and suits_plan(station, job, backlogs)
+    and suits_plan(outlook, job, backlogs)
     and (station.style == job.style
-      or station.run_started is none
+      or not outlook.is_in_run
       or (not station.is_busy()
-        and (is_fed(station, backlogs) or not has_more_of_style(station, backlogs))))
+        and (is_fed(outlook, backlogs) or not has_more_of_style(outlook, backlogs))))
 }
 
-pub spec fn suits_plan(station: Station, job: Job, backlogs: Backlogs) -> Bool {
-  if is_fed(station, backlogs) { return station.planned_style() == job.style }
+pub spec fn suits_plan(outlook: Outlook, job: Job, backlogs: Backlogs) -> Bool {
+  station = outlook.expected
+  if is_fed(outlook, backlogs) { return station.planned_style() == job.style }
   station.planned_style() is none or not station.is_busy() or station.style == job.style
 }
 
 // Whether a bundle of its planned style is queued that it can take, now or once it has sewn what it
 // holds.
-pub spec fn is_fed(station: Station, backlogs: Backlogs) -> Bool {
+pub spec fn is_fed(outlook: Outlook, backlogs: Backlogs) -> Bool {
+  station = outlook.expected
   any job: Job {
     station.planned_style() == job.style and station.machines_for(job) > 0 and any bundle: Waiting {
-      lists(backlogs, job, bundle) and station.pieces_stuck() + bundle.pieces <= station.capacity
+      lists(backlogs, job, bundle) and bundle.pieces <= outlook.room_when_done_spec()
     }
   }
 }
 
-spec fn has_more_of_style(station: Station, backlogs: Backlogs) -> Bool {
+spec fn has_more_of_style(outlook: Outlook, backlogs: Backlogs) -> Bool {
+  station = outlook.expected
   any job: Job {
     station.style == job.style and station.machines_for(job) > 0 and any bundle: Waiting {
-      lists(backlogs, job, bundle) and station.has_room_for(bundle.pieces)
+      lists(backlogs, job, bundle) and bundle.pieces <= outlook.room_spec()
     }
   }
 }
 
 // Whether this is an overdue bundle that the station can take, now or once it has sewn what it
 // holds.
-pub spec fn is_owed(station: Station, job: Job, bundle: Waiting, backlogs: Backlogs) -> Bool {
+pub spec fn is_owed(outlook: Outlook, job: Job, bundle: Waiting, backlogs: Backlogs) -> Bool {
   lists(backlogs, job, bundle)
     and bundle.is_overdue
-    and welcomes(station, job, backlogs)
-    and station.pieces_stuck() + bundle.pieces <= station.capacity
+    and welcomes(outlook, job, backlogs)
+    and bundle.pieces <= outlook.room_when_done_spec()
 }
 
-pub fn Intake.new(station: Station, backlogs: Backlogs) -> Intake {
-  claim identical(result.station, station)
-    and result.room == station.capacity - station.pieces_held()
-    and result.room_when_done == station.capacity - station.pieces_stuck()
-  claim every job: Job { result.is_open_to(job) == welcomes(station, job, backlogs) }
+pub fn Intake.new(outlook: Outlook, backlogs: Backlogs) -> Intake {
+  claim identical(result.outlook, outlook)
+    and result.room == outlook.room_spec()
+    and result.room_when_done == outlook.room_when_done_spec()
+  claim every job: Job { result.is_open_to(job) == welcomes(outlook, job, backlogs) }
 
   claim every job: Job {
-    result.plan_allows(job) == suits_plan(station, job, backlogs)
+    result.plan_allows(job) == suits_plan(outlook, job, backlogs)
   }
 
   // The promoted bundle is the oldest that the station is owed.
-  claim if result.promoted is some((job, bundle)) { is_owed(station, job, bundle, backlogs) }
+  claim if result.promoted is some((job, bundle)) { is_owed(outlook, job, bundle, backlogs) }
 
   claim every job: Job {
     every bundle: Waiting {
-      if is_owed(station, job, bundle, backlogs) {
+      if is_owed(outlook, job, bundle, backlogs) {
         result.promoted is some((_, first)) and first.turn <= bundle.turn
       }
     }
   }
 
-  allowed = allowed_by_plan(station, backlogs)
+  allowed = allowed_by_plan(outlook, backlogs)
 
   // During its minimum run, only an idle station changes style: to follow its plan, or if it would
   // otherwise stay idle.
-  keeps_style = station.run_started is not none
-    and (station.workable_load() > 0
-      or (allowed is not :planned_style(_) and can_continue_style(station, backlogs)))
+  keeps_style = outlook.is_in_run
+    and (outlook.expected.workable_load() > 0
+      or (allowed is not :planned_style(_) and can_continue_style(outlook, backlogs)))
 
   var intake = Intake {
-    station,
-    room: station.room(),
-    room_when_done: station.room_when_done(),
+    outlook,
+    room: outlook.room(),
+    room_when_done: outlook.room_when_done(),
     keeps_style,
     allowed,
   }
@@ -125,7 +130,7 @@ fn Intake.oldest_overdue(self, backlogs: Backlogs) -> (Job, Waiting)? {
   }
 
   var overdue = List<(Job, Waiting)>()
-  for job, _ in @station.queues {
+  for job, _ in @outlook.expected.queues {
     invariant every (each, bundle) in overdue { @may_promote(each, bundle, backlogs) }
     invariant every each: Job {
       every bundle: Waiting {
@@ -144,28 +149,28 @@ fn Intake.oldest_overdue(self, backlogs: Backlogs) -> (Job, Waiting)? {
 }
 
 // Whether a bundle is queued here that the station could take with no change of style.
-fn can_continue_style(station: Station, backlogs: Backlogs) -> Bool {
-  claim result == has_more_of_style(station, backlogs)
+fn can_continue_style(outlook: Outlook, backlogs: Backlogs) -> Bool {
+  claim result == has_more_of_style(outlook, backlogs)
 
-  station.style is some(style) and has_bundle_for(station, style, station.room(), backlogs)
+  outlook.expected.style is some(style) and has_bundle_for(outlook, style, outlook.room(), backlogs)
 }
 
-fn allowed_by_plan(station: Station, backlogs: Backlogs) -> Allowed {
-  claim (result is :planned_style(_)) == is_fed(station, backlogs)
+fn allowed_by_plan(outlook: Outlook, backlogs: Backlogs) -> Allowed {
+  claim (result is :planned_style(_)) == is_fed(outlook, backlogs)
 
-  style = station.plan.style() else return :any_style
-  if has_bundle_for(station, style, station.room_when_done(), backlogs) {
+  style = outlook.expected.plan.style() else return :any_style
+  if has_bundle_for(outlook, style, outlook.room_when_done(), backlogs) {
     return :planned_style(style)
   }
 
-  if station.workable_load() > 0 { :current_style } else { :any_style }
+  if outlook.expected.workable_load() > 0 { :current_style } else { :any_style }
 }
 
 // Whether a bundle of that style is queued that fits in `room`, and that the station can sew.
-fn has_bundle_for(station: Station, style: Name, room: Int, backlogs: Backlogs) -> Bool {
-  station.queues.any((job, _) => {
+fn has_bundle_for(outlook: Outlook, style: Name, room: Int, backlogs: Backlogs) -> Bool {
+  outlook.expected.queues.any((job, _) => {
     job.style == style
-      and station.can_do(job)
+      and outlook.expected.can_do(job)
       and backlogs.get(job)?.oldest_that_fits(room) is not none
   })
 }
@@ -174,12 +179,13 @@ pub fn Intake.plan_allows(self, job: Job) -> Bool {
   match @allowed {
     :any_style => true
     :planned_style(style) => job.style == style
-    :current_style => @station.is_set_up_for(job)
+    :current_style => @outlook.expected.is_set_up_for(job)
   }
 }
 
 pub fn Intake.is_open_to(self, job: Job) -> Bool {
-  @station.can_do(job) and @plan_allows(job) and (@station.is_set_up_for(job) or not @keeps_style)
+  station = @outlook.expected
+  station.can_do(job) and @plan_allows(job) and (station.is_set_up_for(job) or not @keeps_style)
 }
 
 // How much longer this node's queue is than the station's own. A bundle that the station could

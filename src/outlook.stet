@@ -7,56 +7,83 @@ import ./plans { Step }
 import ./policy { Policy }
 import ./stations { Station }
 
+// Routing goes by this, and never by a saved Station. It's worked out for each request.
+pub type Outlook {
+  // The record that it would have after accepting those offers. That knows nothing of the other two
+  // fields, so ask the outlook itself about room and minimum runs.
+  pub readonly expected: Station,
+  pub readonly unanswered_pieces: Int,
+  pub readonly is_in_run: Bool,  // Whether a minimum run is going on now.
+}
+
 // `offers` has those that are on their way and their tickets, oldest first. `reserved` is the room
 // that all of the station's open offers keep.
-pub fn with_offers(
+pub fn Outlook.new(
   stored: Station,
   offers: [(Name, Offer)],
   reserved: Int,
   policy: Policy,
   now: Moment,
-) -> Station {
-  claim describes(result, stored, offers, reserved, policy, now)
-
-  var station = copy stored
-  station.capacity -= reserved - offers.sum(((_, offer)) => offer.bundle.pieces)
+) -> Outlook {
+  claim result.describes(stored, offers, reserved, policy, now)
 
   // An offer may yet be refused, so its change of style doesn't end a run that began before it.
-  var is_in_run = policy.is_in_minimum_run(stored, now)
+  var expected = copy stored, is_in_run = policy.is_in_minimum_run(stored, now)
   for done, (_, offer) in offers {
-    invariant counts_pieces(station, stored, offers[..done])
-    invariant station.style == style_after(stored, offers[..done])
-    invariant station.plan.steps == steps_left(stored, offers[..done])
+    invariant counts_pieces(expected, stored, offers[..done])
+    invariant expected.style == style_after(stored, offers[..done])
+    invariant expected.plan.steps == steps_left(stored, offers[..done])
     invariant is_in_run == has_lasting_run(stored, offers[..done], policy, now)
-    invariant not is_in_run or station.run_started is not none
-    invariant is_in_run or not policy.is_in_minimum_run(station, now)
+    invariant is_in_run or not policy.is_in_minimum_run(expected, now)
 
-    station.receive(offer.bundle, offer.made)
-    is_in_run = is_in_run or policy.is_in_minimum_run(station, now)
+    expected.receive(offer.bundle, offer.made)
+    is_in_run = is_in_run or policy.is_in_minimum_run(expected, now)
   }
 
-  if station.style is none or not is_in_run { station.run_started = none }
-  station
+  Outlook {
+    unanswered_pieces: reserved - offers.sum(((_, offer)) => offer.bundle.pieces),
+    is_in_run: is_in_run and expected.style is not none,
+    expected,
+  }
 }
 
-pub spec fn describes(
-  station: Station,
+// This is negative if the station has been sent more than it can now hold.
+pub fn Outlook.room(self) -> Int { @room_when_empty() - @expected.load() }
+
+// The room that it will have once it has sewn all that it has machines for.
+pub fn Outlook.room_when_done(self) -> Int { @room() + @expected.workable_load() }
+
+// The room that it would have if it held nothing, and had nothing on its way.
+pub fn Outlook.room_when_empty(self) -> Int { @expected.capacity - @unanswered_pieces }
+
+// ## For claims
+
+pub spec fn Outlook.room_spec(self) -> Int {
+  @expected.capacity - @unanswered_pieces - @expected.pieces_held()
+}
+
+pub spec fn Outlook.room_when_done_spec(self) -> Int {
+  @expected.capacity - @unanswered_pieces - @expected.pieces_stuck()
+}
+
+pub spec fn Outlook.describes(
+  self,
   stored: Station,
   offers: [(Name, Offer)],
   reserved: Int,
   policy: Policy,
   now: Moment,
 ) -> Bool {
-  station.capacity - station.pieces_held() == stored.capacity - stored.pieces_held() - reserved
-    and counts_pieces(station, stored, offers)
-    and station.style == style_after(stored, offers)
-    and (station.run_started is not none)
-      == (station.style is not none and has_lasting_run(stored, offers, policy, now))
-    and station.plan.steps == steps_left(stored, offers)
+  @room_spec() == stored.capacity - stored.pieces_held() - reserved
+    and counts_pieces(@expected, stored, offers)
+    and @expected.style == style_after(stored, offers)
+    and @is_in_run == (@expected.style is not none and has_lasting_run(stored, offers, policy, now))
+    and @expected.plan.steps == steps_left(stored, offers)
 }
 
 spec fn counts_pieces(station: Station, stored: Station, offers: [(Name, Offer)]) -> Bool {
-  station.reported == stored.reported
+  station.capacity == stored.capacity
+    and station.reported == stored.reported
     and station.has_refused == stored.has_refused
     and station.refusals == stored.refusals
     and station.revision == stored.revision

@@ -28,8 +28,8 @@ fn listing(lines: [Text]) -> Text {
 }
 
 fn describe_station(state: State, name: Name, policy: Policy, now: Moment) -> Text {
-  station = state.station_with_offers(name, policy, now)
-  "OK {station.revision} {station.room()} {station.style else protocol.no_style}"
+  outlook = state.outlook_of(name, policy, now)
+  "OK {outlook.expected.revision} {outlook.room()} {outlook.expected.style else protocol.no_style}"
 }
 
 fn list_offers(state: State, station: Name) -> Text {

@@ -5,6 +5,7 @@ import ./backlogs { Backlogs, Waiting, lists }
 import ./bundles { Job }
 import ./intake { Intake, is_owed, welcomes }
 import ./names { Name }
+import ./outlook { Outlook }
 import ./policy { Policy }
 import ./stations { Machines, Queue, SetupMinutes, Station }
 
@@ -21,92 +22,93 @@ fn Move.rank(self) -> (Int, Int, Int) {
   }
 }
 
-// Each of `stations` has to be an outlook, which counts the bundles that are on their way to it.
+// `outlooks` has each station's, by its name.
 pub fn choose(
   backlogs: Backlogs,
-  stations: Map<Name, Station>,
+  outlooks: Map<Name, Outlook>,
   policy: Policy,
   now: Moment,
 ) -> Move? {
-  claim if result is some(move) { move.is_allowed(backlogs, stations, policy, now) }
+  claim if result is some(move) { move.is_allowed(backlogs, outlooks, policy, now) }
 
   // If any bundle can go, one does, and to a doubted station only if none can go to another.
-  claim every _, station in stations {
-    if comes_after(result, station, stations, policy, now) {
-      serves([], station, backlogs, policy, now)
-        and not is_left_idle(station, backlogs, policy, now)
+  claim every _, outlook in outlooks {
+    if comes_after(result, outlook, outlooks, policy, now) {
+      serves([], outlook, backlogs, policy, now)
+        and not is_left_idle(outlook, backlogs, policy, now)
     }
   }
 
   // Among stations that are all doubted or all not, the oldest bundle that's overdue goes, or else
   // one with the greatest weight.
   claim if result is some(move) {
-    every _, station in stations {
-      if policy.doubts(station, now) == move.is_to_doubted(stations, policy, now) {
-        serves([move], station, backlogs, policy, now)
+    every _, outlook in outlooks {
+      if policy.doubts(outlook.expected, now) == move.is_to_doubted(outlooks, policy, now) {
+        serves([move], outlook, backlogs, policy, now)
       }
     }
   }
 
   // No other of them that an overdue bundle could go to would delay it less.
   claim if result is some(move) and has_own_turn(move.job, move.bundle, backlogs) {
-    every _, station in stations {
-      if policy.doubts(station, now) == move.is_to_doubted(stations, policy, now)
-          and is_due(station, move.job, move.bundle, backlogs, policy, now) {
-        stations.get(move.station) is some(chosen)
-          and delay_at(chosen, move.job, move.bundle) <= delay_at(station, move.job, move.bundle)
+    every _, outlook in outlooks {
+      if policy.doubts(outlook.expected, now) == move.is_to_doubted(outlooks, policy, now)
+          and is_due(outlook, move.job, move.bundle, backlogs, policy, now) {
+        outlooks.get(move.station) is some(chosen)
+          and delay_at(chosen, move.job, move.bundle) <= delay_at(outlook, move.job, move.bundle)
       }
     }
   }
 
-  prove every _, station in stations {
-    not (serves([], station, backlogs, policy, now)
-      and is_left_idle(station, backlogs, policy, now))
+  prove every _, outlook in outlooks {
+    not (serves([], outlook, backlogs, policy, now)
+      and is_left_idle(outlook, backlogs, policy, now))
   } by {
-    idle_station_has_a_move(station, backlogs, policy, now)
+    idle_station_has_a_move(outlook, backlogs, policy, now)
   }
 
-  best_move(backlogs, stations, policy, now, to_doubted: false)
-    else best_move(backlogs, stations, policy, now, to_doubted: true)
+  best_move(backlogs, outlooks, policy, now, to_doubted: false)
+    else best_move(backlogs, outlooks, policy, now, to_doubted: true)
 }
 
 // Chooses among the doubted stations, or among the others.
 fn best_move(
   backlogs: Backlogs,
-  stations: Map<Name, Station>,
+  outlooks: Map<Name, Outlook>,
   policy: Policy,
   now: Moment,
   to_doubted: Bool,
 ) -> Move? {
   claim if result is some(move) {
-    move.is_allowed(backlogs, stations, policy, now)
-      and move.is_to_doubted(stations, policy, now) == to_doubted
+    move.is_allowed(backlogs, outlooks, policy, now)
+      and move.is_to_doubted(outlooks, policy, now) == to_doubted
   }
 
-  claim every _, station in stations {
-    if policy.doubts(station, now) == to_doubted {
-      serves(if result is some(move) { [move] } else { [] }, station, backlogs, policy, now)
+  claim every _, outlook in outlooks {
+    if policy.doubts(outlook.expected, now) == to_doubted {
+      serves(if result is some(move) { [move] } else { [] }, outlook, backlogs, policy, now)
     }
   }
 
   var moves = List<Move>()
-  for name, station in stations {
+  for name, outlook in outlooks {
     invariant every move in moves {
-      move.is_allowed(backlogs, stations, policy, now)
-        and move.is_to_doubted(stations, policy, now) == to_doubted
+      move.is_allowed(backlogs, outlooks, policy, now)
+        and move.is_to_doubted(outlooks, policy, now) == to_doubted
     }
 
-    invariant every other, done in stations {
-      if not _rest.has(other) and policy.doubts(done, now) == to_doubted {
+    invariant every other, done in outlooks {
+      if not _rest.has(other) and policy.doubts(done.expected, now) == to_doubted {
         serves(moves, done, backlogs, policy, now)
       }
     }
 
+    station = outlook.expected
     if not policy.believes(station, now) or policy.is_doubted(station, now) != to_doubted {
       continue
     }
 
-    moves.append(moves_to(name, station, backlogs, policy, now))
+    moves.append(moves_to(name, outlook, backlogs, policy, now))
   }
 
   moves.min_by(move => move.rank())
@@ -116,22 +118,23 @@ fn best_move(
 // each job that it will take, and has less of than this node.
 fn moves_to(
   name: Name,
-  station: Station,
+  outlook: Outlook,
   backlogs: Backlogs,
   policy: Policy,
   now: Moment,
 ) -> List<Move> {
-  proved require policy.trusts(station, now)
+  proved require policy.trusts(outlook.expected, now)
 
   claim every move in result {
     move.station == name
-      and station.has_room_for(move.bundle.pieces)
-      and move.is_in_turn(station, backlogs, policy, now)
+      and move.bundle.pieces <= outlook.room_spec()
+      and move.is_in_turn(outlook, backlogs, policy, now)
   }
 
-  claim serves(result, station, backlogs, policy, now)
+  claim serves(result, outlook, backlogs, policy, now)
 
-  intake = Intake(station, backlogs)
+  station = outlook.expected
+  intake = Intake(outlook, backlogs)
   if intake.promoted is some((job, bundle)) {
     if bundle.pieces > intake.room { return [] }
     queue = station.queues.get(job) else panic("a station has a queue for each job it takes")
@@ -143,14 +146,14 @@ fn moves_to(
   for job, queue in station.queues {
     invariant every move in moves {
       move.station == name
-        and station.has_room_for(move.bundle.pieces)
-        and move.is_in_turn(station, backlogs, policy, now)
+        and move.bundle.pieces <= outlook.room_spec()
+        and move.is_in_turn(outlook, backlogs, policy, now)
     }
 
     invariant every done: Job {
       every each: Waiting {
-        if is_pulled(station, done, each, backlogs, policy, now) and not _rest.has(done) {
-          any move in moves { move.weighs_at_least(weight_at(station, done, backlogs)) }
+        if is_pulled(outlook, done, each, backlogs, policy, now) and not _rest.has(done) {
+          any move in moves { move.weighs_at_least(weight_at(outlook, done, backlogs)) }
         }
       }
     }

@@ -2,115 +2,119 @@
 part of routing
 
 // The station has the machines and the room for it.
-spec fn Move.fits(self, stations: Map<Name, Station>) -> Bool {
-  stations.get(@station) is some(station)
-    and station.machines_for(@job) > 0
-    and station.pieces_held() + @bundle.pieces <= station.capacity
+spec fn Move.fits(self, outlooks: Map<Name, Outlook>) -> Bool {
+  outlooks.get(@station) is some(outlook)
+    and outlook.expected.machines_for(@job) > 0
+    and @bundle.pieces <= outlook.room_spec()
 }
 
 // It doesn't bring another style to a station that has work to do and is in its minimum run.
-spec fn Move.respects_run(self, stations: Map<Name, Station>) -> Bool {
-  station = stations.get(@station) else return false
-  has_work = any _, queue in station.queues { queue.pieces > 0 and queue.machines > 0 }
-  station.style == @job.style or not (has_work and station.run_started is not none)
+spec fn Move.respects_run(self, outlooks: Map<Name, Outlook>) -> Bool {
+  outlook = outlooks.get(@station) else return false
+  has_work = any _, queue in outlook.expected.queues { queue.pieces > 0 and queue.machines > 0 }
+  outlook.expected.style == @job.style or not (has_work and outlook.is_in_run)
 }
 
 spec fn Move.is_allowed(
   self,
   backlogs: Backlogs,
-  stations: Map<Name, Station>,
+  outlooks: Map<Name, Outlook>,
   policy: Policy,
   now: Moment,
 ) -> Bool {
   lists(backlogs, @job, @bundle)
-    and @fits(stations)
-    and @respects_run(stations)
-    and stations.get(@station) is some(station)
-    and policy.trusts(station, now)
-    and @is_in_turn(station, backlogs, policy, now)
+    and @fits(outlooks)
+    and @respects_run(outlooks)
+    and outlooks.get(@station) is some(outlook)
+    and policy.trusts(outlook.expected, now)
+    and @is_in_turn(outlook, backlogs, policy, now)
 }
 
 spec fn Move.is_to_doubted(
   self,
-  stations: Map<Name, Station>,
+  outlooks: Map<Name, Outlook>,
   policy: Policy,
   now: Moment,
 ) -> Bool {
-  stations.get(@station) is some(station) and policy.doubts(station, now)
+  outlooks.get(@station) is some(outlook) and policy.doubts(outlook.expected, now)
 }
 
 // Whether any move to this station would have been a better choice.
 spec fn comes_after(
   choice: Move?,
-  station: Station,
-  stations: Map<Name, Station>,
+  outlook: Outlook,
+  outlooks: Map<Name, Outlook>,
   policy: Policy,
   now: Moment,
 ) -> Bool {
   move = choice else return true
-  move.is_to_doubted(stations, policy, now) and not policy.doubts(station, now)
+  move.is_to_doubted(outlooks, policy, now) and not policy.doubts(outlook.expected, now)
 }
 
 // The oldest overdue bundle that the station is owed, if it fits now.
 spec fn is_due(
-  station: Station,
+  outlook: Outlook,
   job: Job,
   bundle: Waiting,
   backlogs: Backlogs,
   policy: Policy,
   now: Moment,
 ) -> Bool {
-  policy.trusts(station, now) and is_owed(station, job, bundle, backlogs) and every other_job: Job {
-    every other: Waiting {
-      if is_owed(station, other_job, other, backlogs) and other.turn <= bundle.turn {
-        station.has_room_for(other.pieces)
+  policy.trusts(outlook.expected, now)
+    and is_owed(outlook, job, bundle, backlogs)
+    and every other_job: Job {
+      every other: Waiting {
+        if is_owed(outlook, other_job, other, backlogs) and other.turn <= bundle.turn {
+          other.pieces <= outlook.room_spec()
+        }
       }
     }
-  }
 }
 
 // A bundle that fits at a station which is owed none, and has a shorter queue for it than this
 // node.
 spec fn is_pulled(
-  station: Station,
+  outlook: Outlook,
   job: Job,
   bundle: Waiting,
   backlogs: Backlogs,
   policy: Policy,
   now: Moment,
 ) -> Bool {
-  policy.trusts(station, now)
-    and welcomes(station, job, backlogs)
+  policy.trusts(outlook.expected, now)
+    and welcomes(outlook, job, backlogs)
     and lists(backlogs, job, bundle)
-    and station.has_room_for(bundle.pieces)
-    and difference_at(station, job, backlogs) > 0
+    and bundle.pieces <= outlook.room_spec()
+    and difference_at(outlook, job, backlogs) > 0
     and every other_job: Job {
-      every other: Waiting { not is_owed(station, other_job, other, backlogs) }
+      every other: Waiting { not is_owed(outlook, other_job, other, backlogs) }
     }
 }
 
 // A queued bundle counts if it would fit at the station, now or once that has sewn what it holds.
-spec fn difference_at(station: Station, job: Job, backlogs: Backlogs) -> Int {
-  limit = station.capacity - station.pieces_stuck()
-  backlog = backlogs.get(job) else return -station.pieces_for(job)
+spec fn difference_at(outlook: Outlook, job: Job, backlogs: Backlogs) -> Int {
+  limit = outlook.room_when_done_spec()
+  backlog = backlogs.get(job) else return -outlook.expected.pieces_for(job)
   backlog.bundles.sum(bundle => if bundle.pieces <= limit { bundle.pieces } else { 0 })
-    - station.pieces_for(job)
+    - outlook.expected.pieces_for(job)
 }
 
-spec fn setup_at(station: Station, job: Job) -> Int {
-  if station.style == job.style { 0 } else { station.setup_for(job) }
+spec fn setup_at(outlook: Outlook, job: Job) -> Int {
+  if outlook.expected.style == job.style { 0 } else { outlook.expected.setup_for(job) }
 }
 
 // README.md's two formulas, in thousandths.
-spec fn weight_at(station: Station, job: Job, backlogs: Backlogs) -> Int {
-  setup = setup_at(station, job)
-  1_000 * difference_at(station, job, backlogs) * station.machines_for(job) * 60 / (60 + setup)
+spec fn weight_at(outlook: Outlook, job: Job, backlogs: Backlogs) -> Int {
+  station = outlook.expected
+  setup = setup_at(outlook, job)
+  1_000 * difference_at(outlook, job, backlogs) * station.machines_for(job) * 60 / (60 + setup)
 }
 
-spec fn delay_at(station: Station, job: Job, bundle: Waiting) -> Int {
+spec fn delay_at(outlook: Outlook, job: Job, bundle: Waiting) -> Int {
+  station = outlook.expected
   if station.machines_for(job) == 0 { return 0 }  // It's due no such bundle.
   1_000 * (station.pieces_for(job) + bundle.pieces) / station.machines_for(job)
-    + 1_000 * 2 * setup_at(station, job)
+    + 1_000 * 2 * setup_at(outlook, job)
 }
 
 // Two bundles never share a turn, but that's only tested.
@@ -127,23 +131,23 @@ spec fn has_own_turn(job: Job, bundle: Waiting, backlogs: Backlogs) -> Bool {
 // It takes the oldest bundle that its station is owed, or else the oldest that a queue can send.
 spec fn Move.is_in_turn(
   self,
-  station: Station,
+  outlook: Outlook,
   backlogs: Backlogs,
   policy: Policy,
   now: Moment,
 ) -> Bool {
   match @priority {
-    :overdue(delay) => is_owed(station, @job, @bundle, backlogs)
-      and delay == delay_at(station, @job, @bundle)
+    :overdue(delay) => is_owed(outlook, @job, @bundle, backlogs)
+      and delay == delay_at(outlook, @job, @bundle)
       and every job: Job {
         every other: Waiting {
-          if is_owed(station, job, other, backlogs) { @bundle.turn <= other.turn }
+          if is_owed(outlook, job, other, backlogs) { @bundle.turn <= other.turn }
         }
       }
-    :backpressure(weight) => is_pulled(station, @job, @bundle, backlogs, policy, now)
-      and weight == weight_at(station, @job, backlogs)
+    :backpressure(weight) => is_pulled(outlook, @job, @bundle, backlogs, policy, now)
+      and weight == weight_at(outlook, @job, backlogs)
       and every other: Waiting {
-        if lists(backlogs, @job, other) and station.has_room_for(other.pieces) {
+        if lists(backlogs, @job, other) and other.pieces <= outlook.room_spec() {
           @bundle.turn <= other.turn
         }
       }
@@ -153,7 +157,7 @@ spec fn Move.is_in_turn(
 // It takes an older overdue bundle, or this one with no more delay than the station would give it.
 spec fn Move.is_as_urgent_as(
   self,
-  station: Station,
+  outlook: Outlook,
   job: Job,
   bundle: Waiting,
   backlogs: Backlogs,
@@ -161,7 +165,7 @@ spec fn Move.is_as_urgent_as(
   @priority is :overdue(delay)
     and @bundle.turn <= bundle.turn
     and (@bundle.turn < bundle.turn
-      or delay <= delay_at(station, job, bundle)
+      or delay <= delay_at(outlook, job, bundle)
       or not has_own_turn(job, bundle, backlogs))
 }
 
@@ -172,46 +176,47 @@ spec fn Move.weighs_at_least(self, least: Int) -> Bool {
 // Whether `moves` has one that's as good as any that could go to this station.
 spec fn serves(
   moves: [Move],
-  station: Station,
+  outlook: Outlook,
   backlogs: Backlogs,
   policy: Policy,
   now: Moment,
 ) -> Bool {
   every job: Job {
     every bundle: Waiting {
-      (not is_due(station, job, bundle, backlogs, policy, now)
-          or any move in moves { move.is_as_urgent_as(station, job, bundle, backlogs) })
-        and (not is_pulled(station, job, bundle, backlogs, policy, now)
-          or any move in moves { move.weighs_at_least(weight_at(station, job, backlogs)) })
+      (not is_due(outlook, job, bundle, backlogs, policy, now)
+          or any move in moves { move.is_as_urgent_as(outlook, job, bundle, backlogs) })
+        and (not is_pulled(outlook, job, bundle, backlogs, policy, now)
+          or any move in moves { move.weighs_at_least(weight_at(outlook, job, backlogs)) })
     }
   }
 }
 
 // Whether a station that has no work could sew one of these bundles.
 pub spec fn is_left_idle(
-  station: Station,
+  outlook: Outlook,
   backlogs: Backlogs,
   policy: Policy,
   now: Moment,
 ) -> Bool {
+  station = outlook.expected
   policy.trusts(station, now) and not station.is_busy() and any job: Job {
     station.machines_for(job) > 0 and any bundle: Waiting {
-      lists(backlogs, job, bundle) and station.has_room_for(bundle.pieces)
+      lists(backlogs, job, bundle) and bundle.pieces <= outlook.room_spec()
     }
   }
 }
 
 // No minimum run, overdue bundle or plan can keep an idle station waiting.
 proof fn idle_station_has_a_move(
-  station: Station,
+  outlook: Outlook,
   backlogs: Backlogs,
   policy: Policy,
   now: Moment,
 ) {
-  claim if is_left_idle(station, backlogs, policy, now) {
-    not serves([], station, backlogs, policy, now)
+  claim if is_left_idle(outlook, backlogs, policy, now) {
+    not serves([], outlook, backlogs, policy, now)
   }
 
-  if not is_left_idle(station, backlogs, policy, now) { return }
-  prove station.pieces_stuck() == station.pieces_held()
+  if not is_left_idle(outlook, backlogs, policy, now) { return }
+  prove outlook.expected.pieces_stuck() == outlook.expected.pieces_held()
 }

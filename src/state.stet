@@ -7,7 +7,7 @@ import ./backlogs { Backlogs, Waiting }
 import ./bundles { Bundle, BundleSize, Job, Label }
 import ./names { Name }
 import ./offers { Answer, Offer, Outcome, Place, Verdict, supervisor }
-import ./outlook
+import ./outlook { Outlook }
 import ./plans { Plan, Step }
 import ./policy { Policy, is_within }
 import ./rejection { Rejection }
@@ -114,40 +114,33 @@ pub fn State.offers_on_the_way(
   @offers_to(name).filter(((_, offer)) => not policy.is_unanswered(offer, now))
 }
 
-spec fn State.is_outlook_of(
-  self,
-  station: Station,
-  name: Name,
-  policy: Policy,
-  now: Moment,
-) -> Bool {
-  reserved = outlook.pieces_in(@offers_to(name))
-  @stations.row(name) is some(stored)
-    and outlook.describes(
-      station,
-      stored,
-      @offers_on_the_way(name, policy, now),
-      reserved,
-      policy,
-      now,
-    )
+// The room that the station's open offers keep.
+fn State.reserved_at(self, name: Name) -> Int {
+  claim result == outlook.pieces_in(@offers_to(name))
+
+  @offers_to(name).sum(((_, offer)) => offer.bundle.pieces)
 }
 
-pub fn State.station_with_offers(self, name: Name, policy: Policy, now: Moment) -> Station {
+spec fn State.is_outlook_of(self, view: Outlook, name: Name, policy: Policy, now: Moment) -> Bool {
+  reserved = outlook.pieces_in(@offers_to(name))
+  @stations.row(name) is some(stored)
+    and view.describes(stored, @offers_on_the_way(name, policy, now), reserved, policy, now)
+}
+
+pub fn State.outlook_of(self, name: Name, policy: Policy, now: Moment) -> Outlook {
   claim succeeds == (@stations.row(name) is not none)
   claim if succeeds { @is_outlook_of(result, name, policy, now) }
 
   stored = @stations.get(name) else fail Rejection.missing
-  reserved = @offers_to(name).sum(((_, offer)) => offer.bundle.pieces)
-  outlook.with_offers(stored, @offers_on_the_way(name, policy, now), reserved, policy, now)
+  Outlook(stored, @offers_on_the_way(name, policy, now), @reserved_at(name), policy, now)
 }
 
-pub fn State.stations_with_offers(self, policy: Policy, now: Moment) -> Map<Name, Station> {
+pub fn State.outlooks(self, policy: Policy, now: Moment) -> Map<Name, Outlook> {
   claim succeeds and every name: Name { result.has(name) == (@stations.row(name) is not none) }
-  claim succeeds and every name, station in result { @is_outlook_of(station, name, policy, now) }
+  claim succeeds and every name, each in result { @is_outlook_of(each, name, policy, now) }
 
-  var by_name = Map<Name, Station>()
-  for name in @stations.all().keys() { by_name[name] = @station_with_offers(name, policy, now) }
+  var by_name = Map<Name, Outlook>()
+  for name in @stations.all().keys() { by_name[name] = @outlook_of(name, policy, now) }
   by_name
 }
 
@@ -276,14 +269,7 @@ pub spec fn State.is_free(self, cart: Name) -> Bool {
 }
 
 // Routing only proposes an offer, so this checks for itself that the station can take the bundle.
-pub fn State.make_offer(
-  edit self,
-  ticket: Name,
-  station: Name,
-  cart: Name,
-  policy: Policy,
-  now: Moment,
-) -> Offer {
+pub fn State.make_offer(edit self, ticket: Name, station: Name, cart: Name, now: Moment) -> Offer {
   // The station can do the bundle's job, and has room for it beside its earlier offers.
   claim if succeeds {
     @stations.row(result.station) is some(receiver)
@@ -316,7 +302,8 @@ pub fn State.make_offer(
 
   if @offered.size() >= max_open_offers { fail Rejection.limit }
   bundle = @queued.get(ticket) else fail Rejection.missing
-  @station_with_offers(station, policy, now).check_can_take(bundle)
+  receiver = @stations.get(station) else fail Rejection.missing
+  receiver.check_can_take(bundle, @reserved_at(station))
 
   @last_offer += 1
   offer = Offer { id: @last_offer, bundle, station, cart, made: now }

@@ -28,12 +28,9 @@ pub type Refusals = zero | one | several(latest: Moment)
 
 // A station's latest report, with the bundles that it has received since, and its plan.
 pub data Station {
-  capacity: Int,  // In its outlook, this leaves out the room that unanswered offers keep.
+  capacity: Int,
   style: Name?,
-
-  // When it changed to that style, if this node saw it change. In its outlook, this is none unless
-  // it's in a minimum run.
-  run_started: Moment?,
+  run_started: Moment?,  // When it changed to that style, if this node saw it change.
   queues: Map<Job, Queue>,
   reported: Moment,
   revision: Int,              // Counts its reports and handoffs.
@@ -70,9 +67,6 @@ pub fn Station.workable_load(self) -> Int {
 
 // This is negative if the station holds more than it should.
 pub fn Station.room(self) -> Int { @capacity - @load() }
-
-// The room that it will have once it has sewn all that it has machines for.
-pub fn Station.room_when_done(self) -> Int { @room() + @workable_load() }
 
 pub fn Station.can_do(self, job: Job) -> Bool {
   @queues.get(job) is some(queue) and queue.machines > 0
@@ -144,11 +138,12 @@ pub spec fn Station.has_gained(self, earlier: Station, bundle: Bundle) -> Bool {
     }
 }
 
-pub fn Station.check_can_take(self, bundle: Bundle) {
-  claim succeeds == (@machines_for(bundle.job) > 0 and @pieces_held() + bundle.pieces <= @capacity)
+// The bundle has to fit beside that many `reserved` pieces.
+pub fn Station.check_can_take(self, bundle: Bundle, reserved: Int = 0) {
+  claim succeeds == (@machines_for(bundle.job) > 0 and @has_room_for(reserved + bundle.pieces))
 
   if not @can_do(bundle.job) { fail Rejection.unable }
-  if bundle.pieces > @room() { fail Rejection.no_room }
+  if bundle.pieces > @room() - reserved { fail Rejection.no_room }
 }
 
 pub fn Station.refuse(edit self, now: Moment) {

@@ -5,6 +5,7 @@ import ./intake { Intake }
 import ./policy { Policy }
 import ./state { State }
 import ./stations { Queue }
+import ./views
 
 const max_lines_of_a_kind = 100
 
@@ -21,9 +22,9 @@ type Cause =
 
 // Returns the lines of the report: queues, stations, offers, bundles and then unfed stations.
 pub fn report(state: State, policy: Policy, now: Moment) -> List<Text> {
-  backlogs = state.backlogs(policy, now)
+  backlogs = views.all_backlogs(state, policy, now)
   var causes = Map<Job, Cause>(), station_lines = List<Text>(), unfed_lines = List<Text>()
-  for name, outlook in state.outlooks(policy, now) {
+  for name, outlook in views.all_outlooks(state, policy, now) {
     station = outlook.expected
     intake = Intake(outlook, backlogs)
     var is_full = false

@@ -6,7 +6,8 @@ import ./policy { Policy }
 import ./promises
 import ./protocol { Command }
 import ./routing { Move }
-import ./state { State, as_waiting }
+import ./state { State }
+import ./views { as_waiting }
 
 // Returns the reply.
 pub fn run(edit state: State, caller: Name, command: Command, policy: Policy, now: Moment) -> Text {
@@ -151,8 +152,12 @@ fn load_cart(edit state: State, cart: Name, policy: Policy, now: Moment) -> Text
 
 pub fn next_move(state: State, policy: Policy, now: Moment) -> Move? {
   claim succeeds
-    and result
-      == routing.choose(state.backlogs(policy, now), state.outlooks(policy, now), policy, now)
+    and result == routing.choose(
+      views.all_backlogs(state, policy, now),
+      views.all_outlooks(state, policy, now),
+      policy,
+      now,
+    )
   claim if succeeds and result is some(move) {
     promises.may_send(state, move.bundle.ticket, move.station, policy, now)
   }
@@ -183,8 +188,8 @@ pub fn next_move(state: State, policy: Policy, now: Moment) -> Move? {
     }
   }
 
-  queues = state.backlogs(policy, now)
-  outlooks = state.outlooks(policy, now)
+  queues = views.all_backlogs(state, policy, now)
+  outlooks = views.all_outlooks(state, policy, now)
   prove every name: Name {
     every ticket: Name {
       if promises.is_starved(state, name, ticket, policy, now) {

@@ -10,6 +10,7 @@ import ./protocol { Command }
 import ./routing { Move }
 import ./state { State }
 import ./stations { Station }
+import ./views
 
 // A node that rejected everything would keep the other promises. REPORT, CART and CORRECT have
 // claims of their own.
@@ -272,7 +273,7 @@ pub spec fn offers_safely(
 pub spec fn may_send(state: State, ticket: Name, name: Name, policy: Policy, now: Moment) -> Bool {
   bundle = state.queued.row(ticket) else return false
   station = state.stations.row(name) else return false
-  coming = state.offers_on_the_way(name, policy, now)
+  coming = views.offers_on_the_way(state, name, policy, now)
   policy.trusts(station, now)
     and station.machines_for(bundle.job) > 0
     and station.has_room_for(outlook.pieces_in(state.offers_to(name)) + bundle.pieces)
@@ -385,7 +386,7 @@ pub spec fn breaks_plan(
 ) -> Bool {
   station = state.stations.row(name) else return false
   bundle = state.queued.row(ticket) else return false
-  coming = state.offers_on_the_way(name, policy, now)
+  coming = views.offers_on_the_way(state, name, policy, now)
   step = outlook.steps_left(station, coming).first() else return false
   bundle.job.style != step.style
     and ((is_busy(station, coming) and outlook.style_after(station, coming) != bundle.job.style)
@@ -396,7 +397,7 @@ pub spec fn breaks_plan(
 pub spec fn feeds(state: State, ticket: Name, name: Name, policy: Policy, now: Moment) -> Bool {
   station = state.stations.row(name) else return false
   bundle = state.queued.row(ticket) else return false
-  coming = state.offers_on_the_way(name, policy, now)
+  coming = views.offers_on_the_way(state, name, policy, now)
   unanswered = outlook.pieces_in(state.offers_to(name)) - outlook.pieces_in(coming)
   stuck = station.pieces_stuck() + outlook.pieces_stuck(station, coming)
   outlook.steps_left(station, coming).first()?.style == bundle.job.style

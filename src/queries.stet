@@ -6,6 +6,7 @@ import ./policy { Policy }
 import ./protocol { Query }
 import ./rejection { Rejection }
 import ./state { State }
+import ./views
 
 const page_size = 100
 
@@ -28,7 +29,7 @@ fn listing(lines: [Text]) -> Text {
 }
 
 fn describe_station(state: State, name: Name, policy: Policy, now: Moment) -> Text {
-  outlook = state.outlook_of(name, policy, now)
+  outlook = views.outlook_of(state, name, policy, now)
   "OK {outlook.expected.revision} {outlook.room()} {outlook.expected.style else protocol.no_style}"
 }
 

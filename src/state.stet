@@ -1,15 +1,13 @@
-// The stored data, and the only functions that change it.
+// The stored data, and the only functions that change it. What routing reads is in views.stet.
 part state_rules
 
 import server/saved_state
 import server/store
-import ./backlogs { Backlogs, Waiting }
 import ./bundles { Bundle, BundleSize, Job, Label }
 import ./names { Name }
 import ./offers { Answer, Offer, Outcome, Place, Verdict, supervisor }
-import ./outlook { Outlook }
+import ./outlook
 import ./plans { Plan, Step }
-import ./policy { Policy, is_within }
 import ./rejection { Rejection }
 import ./stations { Report, Station }
 
@@ -101,47 +99,11 @@ pub fn State.offers_to(self, name: Name) -> List<(Name, Offer)> {
   @offered.all_with_key(it => it.station, name).to_list().sorted_by(((_, offer)) => offer.id)
 }
 
-// The same, without those that have gone unanswered.
-pub fn State.offers_on_the_way(
-  self,
-  name: Name,
-  policy: Policy,
-  now: Moment,
-) -> List<(Name, Offer)> {
-  claim result
-    == @offers_to(name).filter(((_, offer)) => is_within(offer.made, policy.max_silence, now))
-
-  @offers_to(name).filter(((_, offer)) => not policy.is_unanswered(offer, now))
-}
-
 // The room that the station's open offers keep.
-fn State.reserved_at(self, name: Name) -> Int {
+pub fn State.reserved_at(self, name: Name) -> Int {
   claim result == outlook.pieces_in(@offers_to(name))
 
   @offers_to(name).sum(((_, offer)) => offer.bundle.pieces)
-}
-
-spec fn State.is_outlook_of(self, view: Outlook, name: Name, policy: Policy, now: Moment) -> Bool {
-  reserved = outlook.pieces_in(@offers_to(name))
-  @stations.row(name) is some(stored)
-    and view.describes(stored, @offers_on_the_way(name, policy, now), reserved, policy, now)
-}
-
-pub fn State.outlook_of(self, name: Name, policy: Policy, now: Moment) -> Outlook {
-  claim succeeds == (@stations.row(name) is not none)
-  claim if succeeds { @is_outlook_of(result, name, policy, now) }
-
-  stored = @stations.get(name) else fail Rejection.missing
-  Outlook(stored, @offers_on_the_way(name, policy, now), @reserved_at(name), policy, now)
-}
-
-pub fn State.outlooks(self, policy: Policy, now: Moment) -> Map<Name, Outlook> {
-  claim succeeds and every name: Name { result.has(name) == (@stations.row(name) is not none) }
-  claim succeeds and every name, each in result { @is_outlook_of(each, name, policy, now) }
-
-  var by_name = Map<Name, Outlook>()
-  for name in @stations.all().keys() { by_name[name] = @outlook_of(name, policy, now) }
-  by_name
 }
 
 // ## Bundles
@@ -163,44 +125,6 @@ pub spec fn State.label_of(self, ticket: Name) -> Label? {
     @queued.row(ticket) else @offered.row(ticket)?.bundle else @handed_over.row(ticket)?.bundle
   bundle = found else return none
   Label { job: bundle.job, pieces: bundle.pieces }
-}
-
-pub spec fn as_waiting(ticket: Name, bundle: Bundle, policy: Policy, now: Moment) -> Waiting {
-  is_overdue = not is_within(bundle.arrived, policy.max_wait, now)
-  Waiting { ticket, pieces: bundle.pieces, turn: bundle.turn, is_overdue }
-}
-
-// Whether a queued bundle is as `waiting` describes it.
-spec fn State.is_waiting(self, job: Job, waiting: Waiting, policy: Policy, now: Moment) -> Bool {
-  @queued.row(waiting.ticket) is some(bundle)
-    and bundle.job == job
-    and bundle.pieces == waiting.pieces
-    and bundle.turn == waiting.turn
-    and waiting.is_overdue == not is_within(bundle.arrived, policy.max_wait, now)
-}
-
-pub fn State.backlogs(self, policy: Policy, now: Moment) -> Backlogs {
-  claim every job: Job {
-    every each: Waiting {
-      backlogs.lists(result, job, each) == @is_waiting(job, each, policy, now)
-    }
-  }
-
-  var by_job: Backlogs = Map()
-  var rows = @queued.all().to_list()
-  rows.sort_by_int(((_, bundle)) => bundle.turn)
-  for done, (ticket, bundle) in rows {
-    invariant every job: Job {
-      every each: Waiting {
-        backlogs.lists(by_job, job, each)
-          == (@is_waiting(job, each, policy, now) and rows[..done].any(row => row.0 == each.ticket))
-      }
-    }
-
-    backlogs.add(edit by_job, ticket, bundle, policy.is_overdue(bundle.arrived, now))
-  }
-
-  by_job
 }
 
 // Adding the same bundle again changes nothing, so a client that got no reply can retry.

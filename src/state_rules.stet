@@ -2,78 +2,66 @@
 part of state
 
 pub State is saved_state.Stored {
-  // This runs after every change, and nothing is saved if a rule is broken.
+  // This runs after every change. If a rule is broken, nothing is saved, and the log names the
+  // first. `keeps_rule` and `guard_rule` check alike, but only `keeps_rule` gives a result for
+  // `proved require`, which proves that no request can break the rule, whatever the state.
   fn rules(before: State, after: State, edit tx: saved_state.Tx) {
-    queued_are_kept =
-      after.queued.all_changes(before.queued, (ticket, _, _) => is_kept(before, after, ticket))
-    offered_are_kept =
-      after.offered.all_changes(before.offered, (ticket, _, _) => is_kept(before, after, ticket))
-    handed_over_are_kept = after.handed_over.all_changes(
+    kept_bundles =
+      tx.keeps_rule("each bundle is whole, and in one place", bundles_are_kept(before, after))
+    proved require kept_bundles
+
+    // This goes by an index's sum, which a proof can't follow. `promises.offers_safely` proves the
+    // same of the offers themselves.
+    tx.guard_rule("an offer goes to a station that can take it", offers_fit(before, after))
+
+    kept_offers = tx.keeps_rule(
+      "an offer stays as it is until its outcome is saved",
+      offers_stay(before, after),
+    )
+    proved require kept_offers
+
+    kept_outcomes = tx.keeps_rule("an outcome is final", outcomes_are_final(before, after))
+    proved require kept_outcomes
+
+    kept_handoffs = tx.keeps_rule(
+      "a bundle is handed over only when its offer is accepted",
+      handoffs_are_accepted(before, after),
+    )
+    proved require kept_handoffs
+
+    kept_verdicts = tx.keeps_rule(
+      "an outcome ends its offer, and moves the bundle as it says",
+      outcomes_are_carried_out(before, after),
+    )
+    proved require kept_verdicts
+
+    // A new id is unused only if the state was valid, so this is proved below, of valid states.
+    are_fresh = offers_are_fresh(before, after)
+    tx.guard_rule("an offer is for a queued bundle, and has no outcome yet", are_fresh)
+
+    kept_operations = tx.keeps_rule(
+      "an operation changes only on a return or a correction",
+      operations_stay(before, after),
+    )
+    proved require kept_operations
+
+    // Only tests skip the proof, to break a rule on purpose.
+    if not tx.skips_proof {
+      proved require if before.is_valid() { after.is_valid() }
+      proved require if before.is_valid() { are_fresh }
+    }
+  }
+}
+
+// ## Bundles
+
+fn bundles_are_kept(before: State, after: State) -> Bool {
+  after.queued.all_changes(before.queued, (ticket, _, _) => is_kept(before, after, ticket))
+    and after.offered.all_changes(before.offered, (ticket, _, _) => is_kept(before, after, ticket))
+    and after.handed_over.all_changes(
       before.handed_over,
       (ticket, _, _) => is_kept(before, after, ticket),
     )
-    bundles_are_kept = queued_are_kept and offered_are_kept and handed_over_are_kept
-    kept_bundles = tx.keeps_rule("each bundle is whole, and in one place", bundles_are_kept)
-    proved require kept_bundles
-
-    offers_fit = after.offered.all_changes(before.offered, (_, old_offer, new_offer) => {
-      if old_offer is none and new_offer is some(offer) { after.can_honor(offer) } else { true }
-    })
-
-    tx.guard_rule("an offer goes to a station that can take it", offers_fit)
-
-    offers_stay = after.offered.all_old_rows(
-      before.offered,
-      offer => after.outcomes.get(offer.id)?.offer == offer,
-    )
-    kept_offers = tx.keeps_rule("an offer stays as it is until its outcome is saved", offers_stay)
-    proved require kept_offers
-
-    outcomes_are_final = after.outcomes.all_old_rows(before.outcomes, _ => false)
-    kept_outcomes = tx.keeps_rule("an outcome is final", outcomes_are_final)
-    proved require kept_outcomes
-
-    only_accepted = after.handed_over.all_changes(
-      before.handed_over,
-      (ticket, _, new_offer) => new_offer is not some(offer)
-        or is_accepted(before, after, ticket, offer),
-    )
-    kept_handoffs =
-      tx.keeps_rule("a bundle is handed over only when its offer is accepted", only_accepted)
-    proved require kept_handoffs
-
-    outcomes_hold = after.outcomes.all_changes(
-      before.outcomes,
-      (id, _, new_outcome) => new_outcome is not some(outcome)
-        or is_carried_out(before, after, id, outcome),
-    )
-    kept_verdicts =
-      tx.keeps_rule("an outcome ends its offer, and moves the bundle as it says", outcomes_hold)
-    proved require kept_verdicts
-
-    offers_are_new = after.offered.all_changes(
-      before.offered,
-      (ticket, _, new_offer) => new_offer is not some(offer)
-        or is_fresh(before, after, ticket, offer),
-    )
-    tx.guard_rule("an offer is for a queued bundle, and has no outcome yet", offers_are_new)
-
-    // The rules above don't let a bundle change on its way to the other two places.
-    operations_stay = after.queued.all_changes(
-      before.queued,
-      (ticket, _, new_bundle) => new_bundle is not some(bundle)
-        or may_queue(before, ticket, bundle.job)
-        or is_correction(before, after, ticket),
-    )
-    kept_operations =
-      tx.keeps_rule("an operation changes only on a return or a correction", operations_stay)
-    proved require kept_operations
-
-    if not tx.skips_proof {
-      proved require if before.is_valid() { after.is_valid() }
-      proved require if before.is_valid() { offers_are_new }
-    }
-  }
 }
 
 // Whether a change that touches this ticket leaves it in one place, with the same cloth.
@@ -97,11 +85,65 @@ fn State.count_places(self, ticket: Name) -> Int {
   Int(@queued.has(ticket)) + Int(@offered.has(ticket)) + Int(@handed_over.has(ticket))
 }
 
+// This looks only at queued bundles. The other rules don't let one change on its way to the other
+// two places.
+fn operations_stay(before: State, after: State) -> Bool {
+  after.queued.all_changes(
+    before.queued,
+    (ticket, _, new_bundle) => new_bundle is not some(bundle)
+      or may_queue(before, ticket, bundle.job)
+      or is_correction(before, after, ticket),
+  )
+}
+
+fn may_queue(before: State, ticket: Name, job: Job) -> Bool {
+  place = before.place_of(ticket) else return true
+  place is :handed_over(_) or place.bundle().job == job
+}
+
+// ## Offers
+
+fn offers_fit(before: State, after: State) -> Bool {
+  after.offered.all_changes(before.offered, (_, old_offer, new_offer) => {
+    if old_offer is none and new_offer is some(offer) { after.can_honor(offer) } else { true }
+  })
+}
+
 // Whether the offer's station can do its job, and has room for all of its open offers.
 fn State.can_honor(self, offer: Offer) -> Bool {
   station = @stations.get(offer.station) else return false
   station.can_do(offer.bundle.job)
     and @offered.sum_by(it => it.station, offer.station) <= station.room()
+}
+
+fn offers_stay(before: State, after: State) -> Bool {
+  after.offered.all_old_rows(before.offered, offer => after.outcomes.get(offer.id)?.offer == offer)
+}
+
+fn offers_are_fresh(before: State, after: State) -> Bool {
+  after.offered.all_changes(
+    before.offered,
+    (ticket, _, new_offer) => new_offer is not some(offer)
+      or is_fresh(before, after, ticket, offer),
+  )
+}
+
+fn is_fresh(before: State, after: State, ticket: Name, offer: Offer) -> Bool {
+  before.queued.get(ticket) == offer.bundle and not after.outcomes.has(offer.id)
+}
+
+// ## Outcomes
+
+fn outcomes_are_final(before: State, after: State) -> Bool {
+  after.outcomes.all_old_rows(before.outcomes, _ => false)
+}
+
+fn handoffs_are_accepted(before: State, after: State) -> Bool {
+  after.handed_over.all_changes(
+    before.handed_over,
+    (ticket, _, new_offer) => new_offer is not some(offer)
+      or is_accepted(before, after, ticket, offer),
+  )
 }
 
 fn is_accepted(before: State, after: State, ticket: Name, offer: Offer) -> Bool {
@@ -110,6 +152,14 @@ fn is_accepted(before: State, after: State, ticket: Name, offer: Offer) -> Bool 
     and outcome.ticket == ticket
     and outcome.offer == offer
     and outcome.verdict is :accepted(_, _)
+}
+
+fn outcomes_are_carried_out(before: State, after: State) -> Bool {
+  after.outcomes.all_changes(
+    before.outcomes,
+    (id, _, new_outcome) => new_outcome is not some(outcome)
+      or is_carried_out(before, after, id, outcome),
+  )
 }
 
 fn is_carried_out(before: State, after: State, id: Int, outcome: Outcome) -> Bool {
@@ -122,15 +172,6 @@ fn is_carried_out(before: State, after: State, id: Int, outcome: Outcome) -> Boo
     and id == outcome.offer.id
     and before.offered.get(outcome.ticket) == outcome.offer
     and not after.offered.has(outcome.ticket)
-}
-
-fn is_fresh(before: State, after: State, ticket: Name, offer: Offer) -> Bool {
-  before.queued.get(ticket) == offer.bundle and not after.outcomes.has(offer.id)
-}
-
-fn may_queue(before: State, ticket: Name, job: Job) -> Bool {
-  place = before.place_of(ticket) else return true
-  place is :handed_over(_) or place.bundle().job == job
 }
 
 // ## What's true of every state that can be saved

@@ -1,5 +1,6 @@
 // The requests that write. Each edits a draft of the State, which is discarded if it's rejected.
 import ./backlogs
+import ./harms
 import ./intake
 import ./names { Name }
 import ./policy { Policy }
@@ -9,9 +10,15 @@ import ./routing { Move }
 import ./state { State }
 import ./views { as_waiting }
 
-// Returns the reply.
+// Returns the reply. promises.stet explains each claim.
 pub fn run(edit state: State, caller: Name, command: Command, policy: Policy, now: Moment) -> Text {
   spec before = old state
+
+  // ## Bundles
+
+  claim if succeeds {
+    every ticket: Name { promises.adds_as_asked(before, state, ticket, command, now) }
+  }
 
   claim if succeeds and before.is_valid() {
     every ticket: Name { promises.keeps_operation(before, state, ticket, command) }
@@ -25,13 +32,19 @@ pub fn run(edit state: State, caller: Name, command: Command, policy: Policy, no
     promises.only_relabels(before, state, ticket, label)
   }
 
-  claim if before.is_valid() and command is :correct(ticket, quoted, label) {
-    succeeds == (caller == "supervisor" and promises.may_correct(before, ticket, quoted, label))
-  }
-
   claim if succeeds and before.is_valid() {
     every ticket: Name { promises.stays_with_holder(before, state, ticket, caller) }
   }
+
+  claim if succeeds and before.is_valid() {
+    every ticket: Name { promises.keeps_wait(before, state, ticket, now) }
+  }
+
+  claim if succeeds and before.is_valid() {
+    every ticket: Name { promises.counts_refusals_of(before, state, ticket) }
+  }
+
+  // ## Stations
 
   claim if succeeds and before.is_valid() {
     every name: Name {
@@ -57,6 +70,8 @@ pub fn run(edit state: State, caller: Name, command: Command, policy: Policy, no
     every name: Name { promises.keeps_a_style(before, state, name) }
   }
 
+  // ## Offers
+
   claim if succeeds {
     every ticket: Name {
       promises.offers_safely(before, state, ticket, command, policy, now)
@@ -64,8 +79,14 @@ pub fn run(edit state: State, caller: Name, command: Command, policy: Policy, no
   }
 
   claim if succeeds {
+    every id: Int { promises.ends_when_told(before, state, id, caller, command) }
+  }
+
+  claim if succeeds {
     every ticket: Name { promises.hands_over_safely(before, state, ticket) }
   }
+
+  // ## Carts
 
   // A free cart gets what routing chooses, and a cart that has an offer gets that one again.
   claim if command is :cart(cart)
@@ -78,27 +99,14 @@ pub fn run(edit state: State, caller: Name, command: Command, policy: Policy, no
     succeeds and identical(state, before) and promises.repeats_offer(state, cart, result)
   }
 
-  claim if succeeds {
-    every id: Int { promises.ends_when_told(before, state, id, caller, command) }
-  }
+  // ## Which requests succeed
 
-  claim if succeeds {
-    every ticket: Name { promises.adds_as_asked(before, state, ticket, command, now) }
-  }
-
-  claim if succeeds and before.is_valid() {
-    every ticket: Name { promises.keeps_wait(before, state, ticket, now) }
-  }
-
-  claim if succeeds and before.is_valid() {
-    every ticket: Name { promises.counts_refusals_of(before, state, ticket) }
-  }
-
-  // A stale report is always rejected, and a current one only if there's no place for its station.
   claim if command is :report(revision, _) {
-    succeeds
-      == (revision == before.revision_of(caller)
-        and (before.stations.row(caller) is not none or before.stations.contents().size() < 256))
+    succeeds == promises.may_report(before, caller, revision)
+  }
+
+  claim if before.is_valid() and command is :correct(ticket, quoted, label) {
+    succeeds == (caller == "supervisor" and promises.may_correct(before, ticket, quoted, label))
   }
 
   claim if before.is_valid() and promises.has_to_succeed(before, caller, command) { succeeds }
@@ -150,6 +158,7 @@ fn load_cart(edit state: State, cart: Name, policy: Policy, now: Moment) -> Text
   "OK {offer.slip(move.bundle.ticket)}"
 }
 
+// What a free cart should be offered now. harms.stet explains what the choice must never do.
 pub fn next_move(state: State, policy: Policy, now: Moment) -> Move? {
   claim succeeds
     and result == routing.choose(
@@ -163,36 +172,39 @@ pub fn next_move(state: State, policy: Policy, now: Moment) -> Move? {
   }
 
   claim if succeeds and result is some(move) {
-    not promises.breaks_run(state, move.bundle.ticket, move.station, policy, now)
+    not harms.breaks_run(state, move.bundle.ticket, move.station, policy, now)
   }
 
   claim if succeeds and result is some(move) {
-    not promises.breaks_plan(state, move.bundle.ticket, move.station, policy, now)
+    not harms.breaks_plan(state, move.bundle.ticket, move.station, policy, now)
   }
 
   claim if succeeds and result is none {
     every name: Name {
-      every ticket: Name { not promises.is_starved(state, name, ticket, policy, now) }
+      every ticket: Name { not harms.is_starved(state, name, ticket, policy, now) }
     }
   }
 
   // No cart goes to a line that keeps refusing while one that doesn't is left idle.
   claim if succeeds
       and result is some(move)
-      and promises.keeps_refusing(state, move.station, policy, now) {
+      and harms.keeps_refusing(state, move.station, policy, now) {
     every name: Name {
       every ticket: Name {
-        promises.keeps_refusing(state, name, policy, now)
-          or not promises.is_starved(state, name, ticket, policy, now)
+        harms.keeps_refusing(state, name, policy, now)
+          or not harms.is_starved(state, name, ticket, policy, now)
       }
     }
   }
 
   queues = views.all_backlogs(state, policy, now)
   outlooks = views.all_outlooks(state, policy, now)
+
+  // Routing's claims are about backlogs and outlooks, and the harms are about saved rows. The steps
+  // below join the two. First, a starved line is one that routing would be leaving idle.
   prove every name: Name {
     every ticket: Name {
-      if promises.is_starved(state, name, ticket, policy, now) {
+      if harms.is_starved(state, name, ticket, policy, now) {
         state.queued.row(ticket) is some(bundle)
           and backlogs.lists(queues, bundle.job, as_waiting(ticket, bundle, policy, now))
           and outlooks.get(name) is some(outlook)
@@ -201,9 +213,10 @@ pub fn next_move(state: State, policy: Policy, now: Moment) -> Move? {
     }
   }
 
+  // A line that a queued bundle feeds is fed for routing too, and so is held to its plan.
   prove every name: Name {
     every ticket: Name {
-      if promises.feeds(state, ticket, name, policy, now) {
+      if harms.feeds(state, ticket, name, policy, now) {
         state.queued.row(ticket) is some(bundle)
           and backlogs.lists(queues, bundle.job, as_waiting(ticket, bundle, policy, now))
           and outlooks.get(name) is some(outlook)
@@ -213,14 +226,17 @@ pub fn next_move(state: State, policy: Policy, now: Moment) -> Move? {
   }
 
   choice = routing.choose(queues, outlooks, policy, now)
+
+  // The bundle that routing chose is the saved one, so what fits the one fits the other.
   prove if choice is some(move) {
     state.queued.row(move.bundle.ticket) is some(bundle)
       and bundle.job == move.job
       and bundle.pieces == move.bundle.pieces
   }
 
+  // That it breaks no run then follows from `may_send`.
   proof if choice is some(move) {
-    promises.safe_offer_keeps_run(state, move.bundle.ticket, move.station, policy, now)
+    harms.safe_offer_keeps_run(state, move.bundle.ticket, move.station, policy, now)
   }
 
   choice

@@ -1,42 +1,19 @@
-// What a request may do to the stored data. `commands.run` claims these of every request. They
-// aren't among the store's rules, because those can't see what was asked.
+// What a request may do to the stored data. `commands.run` claims these, under the same headings
+// and in the same order. They aren't among the store's rules, because those can't see what was
+// asked.
 import ./bundles { Bundle, Job, Label }
 import ./names { Name }
 import ./offers { Offer }
 import ./outlook
 import ./plans
-import ./policy { Policy, is_within }
+import ./policy { Policy }
 import ./protocol { Command }
 import ./routing { Move }
 import ./state { State }
 import ./stations { Station }
 import ./views
 
-// A node that rejected everything would keep the other promises. REPORT, CART and CORRECT have
-// claims of their own.
-pub spec fn has_to_succeed(state: State, caller: Name, command: Command) -> Bool {
-  has_room_here = state.queued.contents().size() + state.offered.contents().size() < 50_000
-  match command {
-    :add(ticket, _, _) => state.job_of(ticket) is none and has_room_here
-    :bring_back(id, _) => has_room_here and any ticket: Name {
-      state.handed_over.row(ticket) is some(offer)
-        and offer.id == id
-        and (caller == offer.station or caller == "supervisor")
-    }
-    :settle(id, answer) => any ticket: Name {
-      state.offered.row(ticket) is some(offer)
-        and offer.id == id
-        and (caller == offer.station or caller == "supervisor")
-        and (answer is :refuse
-          or (state.stations.row(offer.station) is some(station)
-            and station.machines_for(offer.bundle.job) > 0
-            and station.has_room_for(offer.bundle.pieces)))
-    }
-    :plan(name, number, _) =>
-      caller == "supervisor" and state.stations.row(name)?.plan.number == number
-    :report(_, _) | :cart(_) | :correct(_, _, _) => false
-  }
-}
+// ## Bundles
 
 // Only ADD brings a new bundle into being, and it's queued just as it was described.
 pub spec fn adds_as_asked(
@@ -55,21 +32,6 @@ pub spec fn adds_as_asked(
   } else {
     after.job_of(ticket) is none
   }
-}
-
-// Nothing ends an offer but an answer from its station or the supervisor, and so time never does.
-pub spec fn ends_when_told(
-  before: State,
-  after: State,
-  id: Int,
-  caller: Name,
-  command: Command,
-) -> Bool {
-  outcome = after.outcomes.row(id) else return true
-  if before.outcomes.row(id) is not none { return true }
-  command == :settle(id, if outcome.verdict is :refused { :refuse } else { :accept })
-    and outcome.settled_by == caller
-    and (caller == outcome.offer.station or caller == "supervisor")
 }
 
 // Only a RETURN that names a bundle's latest handoff takes it back or changes its operation,
@@ -104,6 +66,20 @@ pub spec fn keeps_cloth(
     or (caller == "supervisor" and command == :correct(ticket, earlier, label))
 }
 
+// The bundle has the new label, and keeps its place, turn, wait and refusals. No other bundle
+// changes, and no offer, station or outcome does.
+pub spec fn only_relabels(before: State, after: State, ticket: Name, label: Label) -> Bool {
+  queued = before.queued.row(ticket)
+    .map(bundle => Bundle { ..bundle, job: label.job, pieces: label.pieces })
+  after.label_of(ticket) == label
+    and after.queued.row(ticket) == queued
+    and after.queued.differs_only_at(before.queued, ticket)
+    and identical(after.offered, before.offered)
+    and identical(after.handed_over, before.handed_over)
+    and identical(after.stations, before.stations)
+    and identical(after.outcomes, before.outcomes)
+}
+
 // Whatever the request, nobody but its holder or the supervisor takes a bundle back from a line.
 pub spec fn stays_with_holder(before: State, after: State, ticket: Name, caller: Name) -> Bool {
   offer = before.handed_over.row(ticket) else return true
@@ -132,6 +108,8 @@ pub spec fn counts_refusals_of(before: State, after: State, ticket: Name) -> Boo
   offer = before.offered.row(ticket) else return bundle.refusals == 0
   bundle.refusals == offer.bundle.refusals + 1
 }
+
+// ## Stations
 
 // A station's record is its own last report, plus what it has accepted since. Both raise its
 // revision, so a report that was counted before either one is stale for good.
@@ -222,15 +200,6 @@ pub spec fn keeps_plan(
   plan == earlier
 }
 
-// A bundle is handed over only to a station that has machines and room for it at that moment.
-pub spec fn hands_over_safely(before: State, after: State, ticket: Name) -> Bool {
-  offer = after.handed_over.row(ticket) else return true
-  if before.handed_over.row(ticket) == offer { return true }
-  before.stations.row(offer.station) is some(station)
-    and station.machines_for(offer.bundle.job) > 0
-    and station.has_room_for(offer.bundle.pieces)
-}
-
 // A run starts when a report or a handoff changes a known station's style, and at no other time.
 pub spec fn times_run(before: State, after: State, name: Name, now: Moment) -> Bool {
   station = after.stations.row(name) else return true
@@ -248,6 +217,8 @@ pub spec fn keeps_a_style(before: State, after: State, name: Name) -> Bool {
   earlier = before.stations.row(name) else return true
   earlier.style is none or station.style is not none or not station.is_busy()
 }
+
+// ## Offers
 
 // An offer is made only by CART, for a cart that has none, and to a station that may be sent it.
 pub spec fn offers_safely(
@@ -282,7 +253,7 @@ pub spec fn may_send(state: State, ticket: Name, name: Name, policy: Policy, now
 }
 
 // Whether the station has work that it can do, or some on its way.
-spec fn is_busy(station: Station, offers: [(Name, Offer)]) -> Bool {
+pub spec fn is_busy(station: Station, offers: [(Name, Offer)]) -> Bool {
   any job: Job {
     station.machines_for(job) > 0 and station.pieces_for(job) + outlook.pieces_for(job, offers) > 0
   }
@@ -292,6 +263,32 @@ spec fn is_in_run(station: Station, offers: [(Name, Offer)], policy: Policy, now
   outlook.style_after(station, offers) is not none
     and outlook.has_lasting_run(station, offers, policy, now)
 }
+
+// Nothing ends an offer but an answer from its station or the supervisor, and so time never does.
+pub spec fn ends_when_told(
+  before: State,
+  after: State,
+  id: Int,
+  caller: Name,
+  command: Command,
+) -> Bool {
+  outcome = after.outcomes.row(id) else return true
+  if before.outcomes.row(id) is not none { return true }
+  command == :settle(id, if outcome.verdict is :refused { :refuse } else { :accept })
+    and outcome.settled_by == caller
+    and (caller == outcome.offer.station or caller == "supervisor")
+}
+
+// A bundle is handed over only to a station that has machines and room for it at that moment.
+pub spec fn hands_over_safely(before: State, after: State, ticket: Name) -> Bool {
+  offer = after.handed_over.row(ticket) else return true
+  if before.handed_over.row(ticket) == offer { return true }
+  before.stations.row(offer.station) is some(station)
+    and station.machines_for(offer.bundle.job) > 0
+    and station.has_room_for(offer.bundle.pieces)
+}
+
+// ## Carts
 
 // CART saves the move that routing chose, and tells the cart. With no move, it changes nothing.
 pub spec fn carries_out(
@@ -317,20 +314,12 @@ pub spec fn repeats_offer(state: State, cart: Name, reply: Str) -> Bool {
   }
 }
 
-// ## Corrections
+// ## Which requests succeed
 
-// The bundle has the new label, and keeps its place, turn, wait and refusals. No other bundle
-// changes, and no offer, station or outcome does.
-pub spec fn only_relabels(before: State, after: State, ticket: Name, label: Label) -> Bool {
-  queued = before.queued.row(ticket)
-    .map(bundle => Bundle { ..bundle, job: label.job, pieces: label.pieces })
-  after.label_of(ticket) == label
-    and after.queued.row(ticket) == queued
-    and after.queued.differs_only_at(before.queued, ticket)
-    and identical(after.offered, before.offered)
-    and identical(after.handed_over, before.handed_over)
-    and identical(after.stations, before.stations)
-    and identical(after.outcomes, before.outcomes)
+// A stale report is always rejected, and a current one only if there's no place for its station.
+pub spec fn may_report(state: State, caller: Name, revision: Int) -> Bool {
+  revision == state.revision_of(caller)
+    and (state.stations.row(caller) is not none or state.stations.contents().size() < 256)
 }
 
 // It's a repeat, or it quotes a bundle that's queued.
@@ -339,92 +328,28 @@ pub spec fn may_correct(state: State, ticket: Name, quoted: Label, label: Label)
   current == label or (current == quoted and state.queued.row(ticket) is not none)
 }
 
-// ## The harms that the node is there to prevent
-// These go by what a station has itself reported or accepted, and not by routing's view of it.
-
-// A busy line hasn't had the time to set up for its new style and sew it, and is sent a bundle of
-// another. That costs it no further change only if a cart has lately left for it with that style.
-pub spec fn breaks_run(
-  state: State,
-  ticket: Name,
-  name: Name,
-  policy: Policy,
-  now: Moment,
-) -> Bool {
-  station = state.stations.row(name) else return false
-  bundle = state.queued.row(ticket) else return false
-  station.is_busy()
-    and station.style is not none
-    and station.style != bundle.job.style
-    and station.run_started is some(start)
-    and policy.run_lasts(station, station.style, start, now)
-    and not any (_, offer) in state.offers_to(name) {
-      offer.bundle.job.style == bundle.job.style and is_within(offer.made, policy.max_silence, now)
+// A node that rejected everything would keep the other promises. REPORT, CART and CORRECT have
+// claims of their own.
+pub spec fn has_to_succeed(state: State, caller: Name, command: Command) -> Bool {
+  has_room_here = state.queued.contents().size() + state.offered.contents().size() < 50_000
+  match command {
+    :add(ticket, _, _) => state.job_of(ticket) is none and has_room_here
+    :bring_back(id, _) => has_room_here and any ticket: Name {
+      state.handed_over.row(ticket) is some(offer)
+        and offer.id == id
+        and (caller == offer.station or caller == "supervisor")
     }
-}
-
-pub proof fn safe_offer_keeps_run(
-  state: State,
-  ticket: Name,
-  name: Name,
-  policy: Policy,
-  now: Moment,
-) {
-  claim if may_send(state, ticket, name, policy, now) {
-    not breaks_run(state, ticket, name, policy, now)
+    :settle(id, answer) => any ticket: Name {
+      state.offered.row(ticket) is some(offer)
+        and offer.id == id
+        and (caller == offer.station or caller == "supervisor")
+        and (answer is :refuse
+          or (state.stations.row(offer.station) is some(station)
+            and station.machines_for(offer.bundle.job) > 0
+            and station.has_room_for(offer.bundle.pieces)))
+    }
+    :plan(name, number, _) =>
+      caller == "supervisor" and state.stations.row(name)?.plan.number == number
+    :report(_, _) | :cart(_) | :correct(_, _, _) => false
   }
-}
-
-// A line is sent a style that isn't its planned one, though it's fed, or though it's busy and would
-// have to change to that style.
-pub spec fn breaks_plan(
-  state: State,
-  ticket: Name,
-  name: Name,
-  policy: Policy,
-  now: Moment,
-) -> Bool {
-  station = state.stations.row(name) else return false
-  bundle = state.queued.row(ticket) else return false
-  coming = views.offers_on_the_way(state, name, policy, now)
-  step = outlook.steps_left(station, coming).first() else return false
-  bundle.job.style != step.style
-    and ((is_busy(station, coming) and outlook.style_after(station, coming) != bundle.job.style)
-      or any other: Name { feeds(state, other, name, policy, now) })
-}
-
-// The bundle is of the line's planned style, and will fit once the line has sewn all that it can.
-pub spec fn feeds(state: State, ticket: Name, name: Name, policy: Policy, now: Moment) -> Bool {
-  station = state.stations.row(name) else return false
-  bundle = state.queued.row(ticket) else return false
-  coming = views.offers_on_the_way(state, name, policy, now)
-  unanswered = outlook.pieces_in(state.offers_to(name)) - outlook.pieces_in(coming)
-  stuck = station.pieces_stuck() + outlook.pieces_stuck(station, coming)
-  outlook.steps_left(station, coming).first()?.style == bundle.job.style
-    and station.machines_for(bundle.job) > 0
-    and unanswered + stuck + bundle.pieces <= station.capacity
-}
-
-// A line stands idle, and no cart has lately left for it, while a bundle that it could sew waits
-// here.
-pub spec fn is_starved(
-  state: State,
-  name: Name,
-  ticket: Name,
-  policy: Policy,
-  now: Moment,
-) -> Bool {
-  station = state.stations.row(name) else return false
-  bundle = state.queued.row(ticket) else return false
-  offers = state.offers_to(name)
-  policy.trusts(station, now)
-    and not station.is_busy()
-    and offers.all(((_, offer)) => not is_within(offer.made, policy.max_silence, now))
-    and station.machines_for(bundle.job) > 0
-    and station.has_room_for(outlook.pieces_in(offers) + bundle.pieces)
-}
-
-// A cart that's sent to such a line is likely to come back with its bundle.
-pub spec fn keeps_refusing(state: State, name: Name, policy: Policy, now: Moment) -> Bool {
-  state.stations.row(name) is some(station) and policy.doubts(station, now)
 }

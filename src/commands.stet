@@ -147,7 +147,7 @@ fn load_cart(edit state: State, cart: Name, policy: Policy, now: Moment) -> Text
     }
   }
 
-  claim every ticket: Name { state.job_of(ticket) == (old state).job_of(ticket) }
+  claim every ticket: Name { state.label_of(ticket) == (old state).label_of(ticket) }
 
   if state.offered.find(it => it.cart, cart) is some((ticket, offer)) {
     return "OK {offer.slip(ticket)}"

@@ -3,7 +3,7 @@
 // asked.
 import ./bundles { Bundle, Job, Label }
 import ./names { Name }
-import ./offers { Offer }
+import ./offers { Answer, Offer }
 import ./outlook
 import ./plans
 import ./policy { Policy }
@@ -23,23 +23,23 @@ pub spec fn adds_as_asked(
   command: Command,
   now: Moment,
 ) -> Bool {
-  if before.job_of(ticket) is not none { return true }
+  if before.label_of(ticket) is not none { return true }
   if command is :add(added, job, pieces) and added == ticket {
     after.queued.row(ticket) is some(bundle)
       and bundle.job == job
       and bundle.pieces == pieces
       and bundle.arrived == now
   } else {
-    after.job_of(ticket) is none
+    after.label_of(ticket) is none
   }
 }
 
 // Only a RETURN that names a bundle's latest handoff takes it back or changes its operation,
 // except that CORRECT may change the operation of one that's queued.
 pub spec fn keeps_operation(before: State, after: State, ticket: Name, command: Command) -> Bool {
-  job = before.job_of(ticket) else return true
+  job = before.label_of(ticket)?.job else return true
   offer = before.handed_over.row(ticket)
-    else return after.job_of(ticket) == job
+    else return after.label_of(ticket)?.job == job
       or (command is :correct(named, _, _)
         and named == ticket
         and before.queued.row(ticket) is not none)
@@ -111,6 +111,14 @@ pub spec fn counts_refusals_of(before: State, after: State, ticket: Name) -> Boo
 
 // ## Stations
 
+// The station's offer that this request ended, if any, with the answer that ended it. A repeated
+// answer ends none.
+spec fn offer_ended(before: State, after: State, name: Name, command: Command) -> (Offer, Answer)? {
+  :settle(id, answer) = command else return none
+  offer = after.outcomes.row(id)?.offer else return none
+  if before.outcomes.row(id) is none and offer.station == name { (offer, answer) } else { none }
+}
+
 // A station's record is its own last report, plus what it has accepted since. Both raise its
 // revision, so a report that was counted before either one is stale for good.
 pub spec fn keeps_record(
@@ -130,12 +138,9 @@ pub spec fn keeps_record(
   }
 
   earlier = before.stations.row(name) else return false
-  if command is :settle(id, answer)
-      and before.outcomes.row(id) is none
-      and after.outcomes.row(id) is some(outcome)
-      and outcome.offer.station == name {
+  if offer_ended(before, after, name, command) is some((offer, answer)) {
     return match answer {
-      :accept => station.has_gained(earlier, outcome.offer.bundle) and has_advanced
+      :accept => station.has_gained(earlier, offer.bundle) and has_advanced
       :refuse =>
         identical(station, Station { ..earlier, has_refused: true, refusals: station.refusals })
     }
@@ -159,9 +164,7 @@ pub spec fn counts_refusals_by(
 ) -> Bool {
   station = after.stations.row(name) else return true
   earlier = before.stations.row(name) else return station.refusals is :zero
-  if command is :settle(id, answer)
-      and before.outcomes.row(id) is none
-      and after.outcomes.row(id)?.offer.station == name {
+  if offer_ended(before, after, name, command) is some((_, answer)) {
     return match answer {
       :accept => station.refusals is :zero
       :refuse => station.refusals == (if earlier.refusals is :zero { :one } else { :several(now) })
@@ -189,12 +192,9 @@ pub spec fn keeps_plan(
       and plan.steps == steps
   }
 
-  if command is :settle(id, :accept)
-      and before.outcomes.row(id) is none
-      and after.outcomes.row(id) is some(outcome)
-      and outcome.offer.station == name {
+  if offer_ended(before, after, name, command) is some((offer, :accept)) {
     return plan.number == earlier.number
-      and plan.steps == plans.steps_after(earlier.steps, outcome.offer.bundle)
+      and plan.steps == plans.steps_after(earlier.steps, offer.bundle)
   }
 
   plan == earlier
@@ -333,7 +333,7 @@ pub spec fn may_correct(state: State, ticket: Name, quoted: Label, label: Label)
 pub spec fn has_to_succeed(state: State, caller: Name, command: Command) -> Bool {
   has_room_here = state.queued.contents().size() + state.offered.contents().size() < 50_000
   match command {
-    :add(ticket, _, _) => state.job_of(ticket) is none and has_room_here
+    :add(ticket, _, _) => state.label_of(ticket) is none and has_room_here
     :bring_back(id, _) => has_room_here and any ticket: Name {
       state.handed_over.row(ticket) is some(offer)
         and offer.id == id

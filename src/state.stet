@@ -114,12 +114,6 @@ pub fn State.place_of(self, ticket: Name) -> Place? {
   :handed_over(try @handed_over.get(ticket))
 }
 
-pub spec fn State.job_of(self, ticket: Name) -> Job? {
-  @queued.row(ticket)?.job
-    else @offered.row(ticket)?.bundle.job
-    else @handed_over.row(ticket)?.bundle.job
-}
-
 pub spec fn State.label_of(self, ticket: Name) -> Label? {
   found =
     @queued.row(ticket) else @offered.row(ticket)?.bundle else @handed_over.row(ticket)?.bundle

@@ -2,7 +2,7 @@
 // none of them. They go by what a station has itself reported or accepted, and not by its Outlook.
 import ./names { Name }
 import ./outlook
-import ./policy { Policy, is_within }
+import ./policy { Policy, is_recent_spec }
 import ./promises { is_busy, may_send }
 import ./state { State }
 import ./views
@@ -24,7 +24,8 @@ pub spec fn breaks_run(
     and station.run_started is some(start)
     and policy.run_lasts(station, station.style, start, now)
     and not any (_, offer) in state.offers_to(name) {
-      offer.bundle.job.style == bundle.job.style and is_within(offer.made, policy.max_silence, now)
+      offer.bundle.job.style == bundle.job.style
+        and is_recent_spec(offer.made, policy.max_silence, now)
     }
 }
 
@@ -82,14 +83,14 @@ pub spec fn is_starved(
   station = state.stations.row(name) else return false
   bundle = state.queued.row(ticket) else return false
   offers = state.offers_to(name)
-  policy.trusts(station, now)
+  policy.believes_spec(station, now)
     and not station.is_busy()
-    and offers.all(((_, offer)) => not is_within(offer.made, policy.max_silence, now))
+    and offers.all(((_, offer)) => not is_recent_spec(offer.made, policy.max_silence, now))
     and station.machines_for(bundle.job) > 0
     and station.has_room_for(outlook.pieces_in(offers) + bundle.pieces)
 }
 
 // A cart that's sent to such a line is likely to come back with its bundle.
 pub spec fn keeps_refusing(state: State, name: Name, policy: Policy, now: Moment) -> Bool {
-  state.stations.row(name) is some(station) and policy.doubts(station, now)
+  state.stations.row(name) is some(station) and policy.is_doubted_spec(station, now)
 }

@@ -24,8 +24,8 @@ pub type Intake {
 }
   claim if @promoted is some((job, _)) { @is_open_to(job) }
 
-// Whether the station has machines for the job, and neither its plan nor a minimum run keeps it to
-// another style.
+// The check on `Intake.is_open_to`. The station has machines for the job, and neither its plan nor
+// a minimum run keeps it to another style.
 pub spec fn welcomes(outlook: Outlook, job: Job, backlogs: Backlogs) -> Bool {
   station = outlook.expected
   station.machines_for(job) > 0
@@ -33,9 +33,10 @@ pub spec fn welcomes(outlook: Outlook, job: Job, backlogs: Backlogs) -> Bool {
     and (station.style == job.style
       or not outlook.is_in_run
       or (not station.is_busy()
-        and (is_fed(outlook, backlogs) or not has_more_of_style(outlook, backlogs))))
+        and (is_fed(outlook, backlogs) or not can_continue_style_spec(outlook, backlogs))))
 }
 
+// The check on `Intake.plan_allows`.
 pub spec fn suits_plan(outlook: Outlook, job: Job, backlogs: Backlogs) -> Bool {
   station = outlook.expected
   if is_fed(outlook, backlogs) { return station.planned_style() == job.style }
@@ -53,7 +54,7 @@ pub spec fn is_fed(outlook: Outlook, backlogs: Backlogs) -> Bool {
   }
 }
 
-spec fn has_more_of_style(outlook: Outlook, backlogs: Backlogs) -> Bool {
+spec fn can_continue_style_spec(outlook: Outlook, backlogs: Backlogs) -> Bool {
   station = outlook.expected
   any job: Job {
     station.style == job.style and station.machines_for(job) > 0 and any bundle: Waiting {
@@ -150,7 +151,7 @@ fn Intake.oldest_overdue(self, backlogs: Backlogs) -> (Job, Waiting)? {
 
 // Whether a bundle is queued here that the station could take with no change of style.
 fn can_continue_style(outlook: Outlook, backlogs: Backlogs) -> Bool {
-  claim result == has_more_of_style(outlook, backlogs)
+  claim result == can_continue_style_spec(outlook, backlogs)
 
   outlook.expected.style is some(style) and has_bundle_for(outlook, style, outlook.room(), backlogs)
 }

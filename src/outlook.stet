@@ -59,7 +59,7 @@ pub fn Outlook.room_when_empty(self) -> Int { @expected.capacity - @unanswered_p
 // ## For claims
 
 pub spec fn Outlook.room_spec(self) -> Int {
-  @expected.capacity - @unanswered_pieces - @expected.pieces_held()
+  @expected.capacity - @unanswered_pieces - @expected.load_spec()
 }
 
 pub spec fn Outlook.room_when_done_spec(self) -> Int {
@@ -74,7 +74,7 @@ pub spec fn Outlook.describes(
   policy: Policy,
   now: Moment,
 ) -> Bool {
-  @room_spec() == stored.capacity - stored.pieces_held() - reserved
+  @room_spec() == stored.capacity - stored.load_spec() - reserved
     and counts_pieces(@expected, stored, offers)
     and @expected.style == style_after(stored, offers)
     and @is_in_run == (@expected.style is not none and has_lasting_run(stored, offers, policy, now))
@@ -87,12 +87,12 @@ spec fn counts_pieces(station: Station, stored: Station, offers: [(Name, Offer)]
     and station.has_refused == stored.has_refused
     and station.refusals == stored.refusals
     and station.revision == stored.revision
-    and station.pieces_held() == stored.pieces_held() + pieces_in(offers)
+    and station.load_spec() == stored.load_spec() + pieces_in(offers)
     and station.pieces_stuck() == stored.pieces_stuck() + pieces_stuck(stored, offers)
     and every job: Job {
       station.pieces_for(job) == stored.pieces_for(job) + pieces_for(job, offers)
         and station.machines_for(job) == stored.machines_for(job)
-        and station.setup_for(job) == stored.setup_for(job)
+        and station.reported_setup(job) == stored.reported_setup(job)
     }
 }
 

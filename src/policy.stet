@@ -16,8 +16,9 @@ pub Policy is cli.Cli
 // A start in the far future means that the clock was set back, so it counts as long past.
 fn is_recent(start: Moment, limit: Duration, now: Moment) -> Bool { (now - start).abs() < limit }
 
-// The same for claims, which share no arithmetic with the code that they check.
-pub spec fn is_within(start: Moment, limit: Duration, now: Moment) -> Bool {
+// A name that ends in `_spec` is the check on the function that's named without it. Claims use the
+// check, which shares no arithmetic with the code, so that one slip can't change both.
+pub spec fn is_recent_spec(start: Moment, limit: Duration, now: Moment) -> Bool {
   now - start < limit and start - now < limit
 }
 
@@ -30,8 +31,8 @@ pub fn Policy.believes(self, station: Station, now: Moment) -> Bool {
   not station.has_refused and not @is_silent(station, now)
 }
 
-pub spec fn Policy.trusts(self, station: Station, now: Moment) -> Bool {
-  not station.has_refused and is_within(station.reported, @max_silence, now)
+pub spec fn Policy.believes_spec(self, station: Station, now: Moment) -> Bool {
+  not station.has_refused and is_recent_spec(station.reported, @max_silence, now)
 }
 
 // Its last two offers to end were both refused, and the later one lately. Its reports have been no
@@ -40,8 +41,8 @@ pub fn Policy.is_doubted(self, station: Station, now: Moment) -> Bool {
   station.refusals is :several(latest) and is_recent(latest, @max_silence, now)
 }
 
-pub spec fn Policy.doubts(self, station: Station, now: Moment) -> Bool {
-  station.refusals is :several(latest) and is_within(latest, @max_silence, now)
+pub spec fn Policy.is_doubted_spec(self, station: Station, now: Moment) -> Bool {
+  station.refusals is :several(latest) and is_recent_spec(latest, @max_silence, now)
 }
 
 // Whether the run that began with the station's last change of style is still going.
@@ -62,10 +63,10 @@ pub spec fn Policy.run_lasts(
   start: Moment,
   now: Moment,
 ) -> Bool {
-  is_within(start, @min_run, now) or any job: Job {
+  is_recent_spec(start, @min_run, now) or any job: Job {
     style == job.style
       and station.machines_for(job) > 0
-      and is_within(start, @min_run + 1m * station.setup_for(job), now)
+      and is_recent_spec(start, @min_run + 1m * station.reported_setup(job), now)
   }
 }
 

@@ -245,7 +245,7 @@ pub spec fn may_send(state: State, ticket: Name, name: Name, policy: Policy, now
   bundle = state.queued.row(ticket) else return false
   station = state.stations.row(name) else return false
   coming = views.offers_on_the_way(state, name, policy, now)
-  policy.trusts(station, now)
+  policy.believes_spec(station, now)
     and station.machines_for(bundle.job) > 0
     and station.has_room_for(outlook.pieces_in(state.offers_to(name)) + bundle.pieces)
     and (outlook.style_after(station, coming) == bundle.job.style

@@ -43,7 +43,8 @@ pub fn choose(
   // one with the greatest weight.
   claim if result is some(move) {
     every _, outlook in outlooks {
-      if policy.doubts(outlook.expected, now) == move.is_to_doubted(outlooks, policy, now) {
+      if policy.is_doubted_spec(outlook.expected, now)
+          == move.is_to_doubted(outlooks, policy, now) {
         serves([move], outlook, backlogs, policy, now)
       }
     }
@@ -52,10 +53,11 @@ pub fn choose(
   // No other of them that an overdue bundle could go to would delay it less.
   claim if result is some(move) and has_own_turn(move.job, move.bundle, backlogs) {
     every _, outlook in outlooks {
-      if policy.doubts(outlook.expected, now) == move.is_to_doubted(outlooks, policy, now)
+      if policy.is_doubted_spec(outlook.expected, now) == move.is_to_doubted(outlooks, policy, now)
           and is_due(outlook, move.job, move.bundle, backlogs, policy, now) {
         outlooks.get(move.station) is some(chosen)
-          and delay_at(chosen, move.job, move.bundle) <= delay_at(outlook, move.job, move.bundle)
+          and delay_of_spec(chosen, move.job, move.bundle)
+            <= delay_of_spec(outlook, move.job, move.bundle)
       }
     }
   }
@@ -85,7 +87,7 @@ fn best_move(
   }
 
   claim every _, outlook in outlooks {
-    if policy.doubts(outlook.expected, now) == to_doubted {
+    if policy.is_doubted_spec(outlook.expected, now) == to_doubted {
       serves(if result is some(move) { [move] } else { [] }, outlook, backlogs, policy, now)
     }
   }
@@ -98,7 +100,7 @@ fn best_move(
     }
 
     invariant every other, done in outlooks {
-      if not _rest.has(other) and policy.doubts(done.expected, now) == to_doubted {
+      if not _rest.has(other) and policy.is_doubted_spec(done.expected, now) == to_doubted {
         serves(moves, done, backlogs, policy, now)
       }
     }
@@ -123,7 +125,7 @@ fn moves_to(
   policy: Policy,
   now: Moment,
 ) -> List<Move> {
-  proved require policy.trusts(outlook.expected, now)
+  proved require policy.believes_spec(outlook.expected, now)
 
   claim every move in result {
     move.station == name
@@ -138,7 +140,8 @@ fn moves_to(
   if intake.promoted is some((job, bundle)) {
     if bundle.pieces > intake.room { return [] }
     queue = station.queues.get(job) else panic("a station has a queue for each job it takes")
-    delay = delay_of(queue.pieces + bundle.pieces, queue.machines, setup_for(station, job, queue))
+    delay =
+      delay_of(queue.pieces + bundle.pieces, queue.machines, setup_needed(station, job, queue))
     return [Move { station: name, job, bundle, priority: :overdue(delay) }]
   }
 
@@ -153,7 +156,9 @@ fn moves_to(
     invariant every done: Job {
       every each: Waiting {
         if is_pulled(outlook, done, each, backlogs, policy, now) and not _rest.has(done) {
-          any move in moves { move.weighs_at_least(weight_at(outlook, done, backlogs)) }
+          any move in moves {
+            move.weighs_at_least(weight_of_spec(outlook, done, backlogs))
+          }
         }
       }
     }
@@ -163,14 +168,15 @@ fn moves_to(
     difference = intake.difference(backlog, queue)
     if difference <= 0 { continue }
     bundle = backlog.oldest_that_fits(intake.room) else continue
-    weight = weigh(difference, queue.machines, setup_for(station, job, queue))
+    weight = weight_of(difference, queue.machines, setup_needed(station, job, queue))
     moves.push(Move { station: name, job, bundle, priority: :backpressure(weight) })
   }
 
   moves
 }
 
-fn setup_for(station: Station, job: Job, queue: Queue) -> SetupMinutes {
+// A station needs no setup for the style that it's on, whatever its report gives.
+fn setup_needed(station: Station, job: Job, queue: Queue) -> SetupMinutes {
   if station.is_set_up_for(job) { 0 } else { queue.setup_minutes }
 }
 
@@ -183,6 +189,6 @@ fn delay_of(pieces: Int, machines: Machines, setup: SetupMinutes) -> Int {
 // The backpressure weight, in thousandths: the difference in backlog, times the machines that
 // would work it off, times the share of their time that's left if an hour's sewing needs this
 // setup.
-fn weigh(difference: Int, machines: Machines, setup: SetupMinutes) -> Int {
+fn weight_of(difference: Int, machines: Machines, setup: SetupMinutes) -> Int {
   1_000 * difference * machines * 60 / (60 + setup)
 }

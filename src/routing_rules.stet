@@ -1,4 +1,5 @@
-// README.md's "How it chooses", in the terms that routing's claims use.
+// README.md's "How it chooses", in the terms that routing's claims use. Each `_spec` is the
+// check on the function of that name in routing.stet or intake.stet.
 part of routing
 
 // The station has the machines and the room for it.
@@ -26,7 +27,7 @@ spec fn Move.is_allowed(
     and @fits(outlooks)
     and @respects_run(outlooks)
     and outlooks.get(@station) is some(outlook)
-    and policy.trusts(outlook.expected, now)
+    and policy.believes_spec(outlook.expected, now)
     and @is_in_turn(outlook, backlogs, policy, now)
 }
 
@@ -36,7 +37,7 @@ spec fn Move.is_to_doubted(
   policy: Policy,
   now: Moment,
 ) -> Bool {
-  outlooks.get(@station) is some(outlook) and policy.doubts(outlook.expected, now)
+  outlooks.get(@station) is some(outlook) and policy.is_doubted_spec(outlook.expected, now)
 }
 
 // Whether any move to this station would have been a better choice.
@@ -48,7 +49,7 @@ spec fn comes_after(
   now: Moment,
 ) -> Bool {
   move = choice else return true
-  move.is_to_doubted(outlooks, policy, now) and not policy.doubts(outlook.expected, now)
+  move.is_to_doubted(outlooks, policy, now) and not policy.is_doubted_spec(outlook.expected, now)
 }
 
 // The oldest overdue bundle that the station is owed, if it fits now.
@@ -60,7 +61,7 @@ spec fn is_due(
   policy: Policy,
   now: Moment,
 ) -> Bool {
-  policy.trusts(outlook.expected, now)
+  policy.believes_spec(outlook.expected, now)
     and is_owed(outlook, job, bundle, backlogs)
     and every other_job: Job {
       every other: Waiting {
@@ -81,40 +82,40 @@ spec fn is_pulled(
   policy: Policy,
   now: Moment,
 ) -> Bool {
-  policy.trusts(outlook.expected, now)
+  policy.believes_spec(outlook.expected, now)
     and welcomes(outlook, job, backlogs)
     and lists(backlogs, job, bundle)
     and bundle.pieces <= outlook.room_spec()
-    and difference_at(outlook, job, backlogs) > 0
+    and difference_spec(outlook, job, backlogs) > 0
     and every other_job: Job {
       every other: Waiting { not is_owed(outlook, other_job, other, backlogs) }
     }
 }
 
 // A queued bundle counts if it would fit at the station, now or once that has sewn what it holds.
-spec fn difference_at(outlook: Outlook, job: Job, backlogs: Backlogs) -> Int {
+spec fn difference_spec(outlook: Outlook, job: Job, backlogs: Backlogs) -> Int {
   limit = outlook.room_when_done_spec()
   backlog = backlogs.get(job) else return -outlook.expected.pieces_for(job)
   backlog.bundles.sum(bundle => if bundle.pieces <= limit { bundle.pieces } else { 0 })
     - outlook.expected.pieces_for(job)
 }
 
-spec fn setup_at(outlook: Outlook, job: Job) -> Int {
-  if outlook.expected.style == job.style { 0 } else { outlook.expected.setup_for(job) }
+spec fn setup_needed_spec(outlook: Outlook, job: Job) -> Int {
+  if outlook.expected.style == job.style { 0 } else { outlook.expected.reported_setup(job) }
 }
 
 // README.md's two formulas, in thousandths.
-spec fn weight_at(outlook: Outlook, job: Job, backlogs: Backlogs) -> Int {
+spec fn weight_of_spec(outlook: Outlook, job: Job, backlogs: Backlogs) -> Int {
   station = outlook.expected
-  setup = setup_at(outlook, job)
-  1_000 * difference_at(outlook, job, backlogs) * station.machines_for(job) * 60 / (60 + setup)
+  setup = setup_needed_spec(outlook, job)
+  1_000 * difference_spec(outlook, job, backlogs) * station.machines_for(job) * 60 / (60 + setup)
 }
 
-spec fn delay_at(outlook: Outlook, job: Job, bundle: Waiting) -> Int {
+spec fn delay_of_spec(outlook: Outlook, job: Job, bundle: Waiting) -> Int {
   station = outlook.expected
   if station.machines_for(job) == 0 { return 0 }  // It's due no such bundle.
   1_000 * (station.pieces_for(job) + bundle.pieces) / station.machines_for(job)
-    + 1_000 * 2 * setup_at(outlook, job)
+    + 1_000 * 2 * setup_needed_spec(outlook, job)
 }
 
 // Two bundles never share a turn, but that's only tested.
@@ -138,14 +139,14 @@ spec fn Move.is_in_turn(
 ) -> Bool {
   match @priority {
     :overdue(delay) => is_owed(outlook, @job, @bundle, backlogs)
-      and delay == delay_at(outlook, @job, @bundle)
+      and delay == delay_of_spec(outlook, @job, @bundle)
       and every job: Job {
         every other: Waiting {
           if is_owed(outlook, job, other, backlogs) { @bundle.turn <= other.turn }
         }
       }
     :backpressure(weight) => is_pulled(outlook, @job, @bundle, backlogs, policy, now)
-      and weight == weight_at(outlook, @job, backlogs)
+      and weight == weight_of_spec(outlook, @job, backlogs)
       and every other: Waiting {
         if lists(backlogs, @job, other) and other.pieces <= outlook.room_spec() {
           @bundle.turn <= other.turn
@@ -165,7 +166,7 @@ spec fn Move.is_as_urgent_as(
   @priority is :overdue(delay)
     and @bundle.turn <= bundle.turn
     and (@bundle.turn < bundle.turn
-      or delay <= delay_at(outlook, job, bundle)
+      or delay <= delay_of_spec(outlook, job, bundle)
       or not has_own_turn(job, bundle, backlogs))
 }
 
@@ -186,7 +187,7 @@ spec fn serves(
       (not is_due(outlook, job, bundle, backlogs, policy, now)
           or any move in moves { move.is_as_urgent_as(outlook, job, bundle, backlogs) })
         and (not is_pulled(outlook, job, bundle, backlogs, policy, now)
-          or any move in moves { move.weighs_at_least(weight_at(outlook, job, backlogs)) })
+          or any move in moves { move.weighs_at_least(weight_of_spec(outlook, job, backlogs)) })
     }
   }
 }
@@ -199,7 +200,7 @@ pub spec fn is_left_idle(
   now: Moment,
 ) -> Bool {
   station = outlook.expected
-  policy.trusts(station, now) and not station.is_busy() and any job: Job {
+  policy.believes_spec(station, now) and not station.is_busy() and any job: Job {
     station.machines_for(job) > 0 and any bundle: Waiting {
       lists(backlogs, job, bundle) and bundle.pieces <= outlook.room_spec()
     }
@@ -218,5 +219,5 @@ proof fn idle_station_has_a_move(
   }
 
   if not is_left_idle(outlook, backlogs, policy, now) { return }
-  prove outlook.expected.pieces_stuck() == outlook.expected.pieces_held()
+  prove outlook.expected.pieces_stuck() == outlook.expected.load_spec()
 }

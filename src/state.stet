@@ -192,7 +192,7 @@ pub fn State.make_offer(edit self, ticket: Name, station: Name, cart: Name, now:
   claim if succeeds {
     @stations.row(result.station) is some(receiver)
       and receiver.machines_for(result.bundle.job) > 0
-      and receiver.pieces_held()
+      and receiver.load_spec()
           + outlook.pieces_in((old self).offers_to(result.station))
           + result.bundle.pieces
         <= receiver.capacity
@@ -246,7 +246,7 @@ pub fn State.settle(edit self, caller: Name, id: Int, answer: Answer, now: Momen
       and @handed_over.row(saved.ticket) == saved.offer
       and @stations.row(saved.offer.station) is some(receiver)
       and receiver.machines_for(saved.offer.bundle.job) > 0
-      and receiver.pieces_held() <= receiver.capacity
+      and receiver.load_spec() <= receiver.capacity
   }
 
   if @outcomes.get(id) is some(outcome) {

@@ -55,11 +55,14 @@ pub fn Station.from_report(take report: Report, previous: Station?, now: Moment)
   station
 }
 
+// The pieces that it holds.
 pub fn Station.load(self) -> Int { @queues.values().sum(queue => queue.pieces) }
+
+pub spec fn Station.load_spec(self) -> Int { @queues.values().sum(queue => queue.pieces) }
 
 // The part of its load that it has machines for.
 pub fn Station.workable_load(self) -> Int {
-  claim result == @pieces_held() - @pieces_stuck()
+  claim result == @load_spec() - @pieces_stuck()
   claim (result > 0) == @is_busy()
 
   @queues.values().sum(queue => if queue.machines > 0 { queue.pieces } else { 0 })
@@ -77,11 +80,11 @@ pub fn Station.is_set_up_for(self, job: Job) -> Bool { @style == job.style }
 // The longest that it takes to set up for its own style, among the jobs that it has machines for.
 pub fn Station.longest_setup(self) -> SetupMinutes {
   claim every job: Job {
-    if @style == job.style and @machines_for(job) > 0 { @setup_for(job) <= result }
+    if @style == job.style and @machines_for(job) > 0 { @reported_setup(job) <= result }
   }
 
   claim result == 0 or any job: Job {
-    @style == job.style and @machines_for(job) > 0 and @setup_for(job) == result
+    @style == job.style and @machines_for(job) > 0 and @reported_setup(job) == result
   }
 
   setups = @queues.filter_map((job, queue) => if queue.machines > 0 and @is_set_up_for(job) {
@@ -96,9 +99,8 @@ pub fn Station.longest_setup(self) -> SetupMinutes {
 // These are for claims, which share no arithmetic with the code that they check.
 pub spec fn Station.machines_for(self, job: Job) -> Int { @queues.get(job)?.machines else 0 }
 pub spec fn Station.pieces_for(self, job: Job) -> Int { @queues.get(job)?.pieces else 0 }
-pub spec fn Station.setup_for(self, job: Job) -> Int { @queues.get(job)?.setup_minutes else 0 }
-pub spec fn Station.pieces_held(self) -> Int { @queues.values().sum(queue => queue.pieces) }
-pub spec fn Station.has_room_for(self, pieces: Int) -> Bool { @pieces_held() + pieces <= @capacity }
+pub spec fn Station.reported_setup(self, job: Job) -> Int { @queues.get(job)?.setup_minutes else 0 }
+pub spec fn Station.has_room_for(self, pieces: Int) -> Bool { @load_spec() + pieces <= @capacity }
 
 // What it would still hold after sewing all that it has machines for.
 pub spec fn Station.pieces_stuck(self) -> Int {
@@ -129,12 +131,12 @@ pub spec fn Station.has_gained(self, earlier: Station, bundle: Bundle) -> Bool {
     and @style == bundle.job.style
     and @reported == earlier.reported
     and @has_refused == earlier.has_refused
-    and @pieces_held() == earlier.pieces_held() + bundle.pieces
+    and @load_spec() == earlier.load_spec() + bundle.pieces
     and every job: Job {
       @pieces_for(job)
           == earlier.pieces_for(job) + (if job == bundle.job { bundle.pieces } else { 0 })
         and @machines_for(job) == earlier.machines_for(job)
-        and @setup_for(job) == earlier.setup_for(job)
+        and @reported_setup(job) == earlier.reported_setup(job)
     }
 }
 

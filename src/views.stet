@@ -4,7 +4,7 @@ import ./bundles { Bundle, Job }
 import ./names { Name }
 import ./offers { Offer }
 import ./outlook { Outlook }
-import ./policy { Policy, is_within }
+import ./policy { Policy, is_recent_spec }
 import ./rejection { Rejection }
 import ./state { State }
 
@@ -17,8 +17,8 @@ pub fn offers_on_the_way(
   policy: Policy,
   now: Moment,
 ) -> List<(Name, Offer)> {
-  claim result
-    == state.offers_to(name).filter(((_, offer)) => is_within(offer.made, policy.max_silence, now))
+  claim result == state.offers_to(name)
+    .filter(((_, offer)) => is_recent_spec(offer.made, policy.max_silence, now))
 
   state.offers_to(name).filter(((_, offer)) => not policy.is_unanswered(offer, now))
 }
@@ -50,7 +50,7 @@ pub fn all_outlooks(state: State, policy: Policy, now: Moment) -> Map<Name, Outl
 
 // How a backlog has to list a queued bundle.
 pub spec fn as_waiting(ticket: Name, bundle: Bundle, policy: Policy, now: Moment) -> Waiting {
-  is_overdue = not is_within(bundle.arrived, policy.max_wait, now)
+  is_overdue = not is_recent_spec(bundle.arrived, policy.max_wait, now)
   Waiting { ticket, pieces: bundle.pieces, turn: bundle.turn, is_overdue }
 }
 

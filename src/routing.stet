@@ -34,7 +34,7 @@ pub fn choose(
   // If any bundle can go, one does, and to a doubted station only if none can go to another.
   claim every _, outlook in outlooks {
     if comes_after(result, outlook, outlooks, policy, now) {
-      serves([], outlook, backlogs, policy, now)
+      can_take_nothing(outlook, backlogs, policy, now)
         and not is_left_idle(outlook, backlogs, policy, now)
     }
   }
@@ -63,7 +63,7 @@ pub fn choose(
   }
 
   prove every _, outlook in outlooks {
-    not (serves([], outlook, backlogs, policy, now)
+    not (can_take_nothing(outlook, backlogs, policy, now)
       and is_left_idle(outlook, backlogs, policy, now))
   } by {
     idle_station_has_a_move(outlook, backlogs, policy, now)
@@ -88,7 +88,11 @@ fn best_move(
 
   claim every _, outlook in outlooks {
     if policy.is_doubted_spec(outlook.expected, now) == to_doubted {
-      serves(if result is some(move) { [move] } else { [] }, outlook, backlogs, policy, now)
+      if result is some(move) {
+        serves([move], outlook, backlogs, policy, now)
+      } else {
+        can_take_nothing(outlook, backlogs, policy, now)
+      }
     }
   }
 

@@ -9,13 +9,6 @@ spec fn Move.fits(self, outlooks: Map<Name, Outlook>) -> Bool {
     and @bundle.pieces <= outlook.room_spec()
 }
 
-// It doesn't bring another style to a station that has work to do and is in its minimum run.
-spec fn Move.respects_run(self, outlooks: Map<Name, Outlook>) -> Bool {
-  outlook = outlooks.get(@station) else return false
-  has_work = any _, queue in outlook.expected.queues { queue.pieces > 0 and queue.machines > 0 }
-  outlook.expected.style == @job.style or not (has_work and outlook.is_in_run)
-}
-
 spec fn Move.is_allowed(
   self,
   backlogs: Backlogs,
@@ -25,7 +18,6 @@ spec fn Move.is_allowed(
 ) -> Bool {
   lists(backlogs, @job, @bundle)
     and @fits(outlooks)
-    and @respects_run(outlooks)
     and outlooks.get(@station) is some(outlook)
     and policy.believes_spec(outlook.expected, now)
     and @is_in_turn(outlook, backlogs, policy, now)
@@ -130,6 +122,7 @@ spec fn has_own_turn(job: Job, bundle: Waiting, backlogs: Backlogs) -> Bool {
 }
 
 // It takes the oldest bundle that its station is owed, or else the oldest that a queue can send.
+// Either way the station `welcomes` it, so it breaks no plan and no minimum run.
 spec fn Move.is_in_turn(
   self,
   outlook: Outlook,
@@ -192,6 +185,21 @@ spec fn serves(
   }
 }
 
+// No bundle can go to this station, either as an overdue one or by its weight.
+spec fn can_take_nothing(
+  outlook: Outlook,
+  backlogs: Backlogs,
+  policy: Policy,
+  now: Moment,
+) -> Bool {
+  every job: Job {
+    every bundle: Waiting {
+      not is_due(outlook, job, bundle, backlogs, policy, now)
+        and not is_pulled(outlook, job, bundle, backlogs, policy, now)
+    }
+  }
+}
+
 // Whether a station that has no work could sew one of these bundles.
 pub spec fn is_left_idle(
   outlook: Outlook,
@@ -215,7 +223,7 @@ proof fn idle_station_has_a_move(
   now: Moment,
 ) {
   claim if is_left_idle(outlook, backlogs, policy, now) {
-    not serves([], outlook, backlogs, policy, now)
+    not can_take_nothing(outlook, backlogs, policy, now)
   }
 
   if not is_left_idle(outlook, backlogs, policy, now) { return }

@@ -41,7 +41,7 @@ pub fn run(edit state: State, caller: Name, command: Command, policy: Policy, no
   }
 
   claim if succeeds and before.is_valid() {
-    every ticket: Name { promises.counts_refusals_of(before, state, ticket) }
+    every ticket: Name { promises.counts_refusals(before, state, ticket) }
   }
 
   // ## Stations
@@ -54,7 +54,7 @@ pub fn run(edit state: State, caller: Name, command: Command, policy: Policy, no
 
   claim if succeeds and before.is_valid() {
     every name: Name {
-      promises.counts_refusals_by(before, state, name, command, now)
+      promises.keeps_refusal_streak(before, state, name, command, now)
     }
   }
 

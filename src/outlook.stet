@@ -85,7 +85,7 @@ spec fn counts_pieces(station: Station, stored: Station, offers: [(Name, Offer)]
   station.capacity == stored.capacity
     and station.reported == stored.reported
     and station.has_refused == stored.has_refused
-    and station.refusals == stored.refusals
+    and station.refusal_streak == stored.refusal_streak
     and station.revision == stored.revision
     and station.load_spec() == stored.load_spec() + pieces_in(offers)
     and station.pieces_stuck() == stored.pieces_stuck() + pieces_stuck(stored, offers)

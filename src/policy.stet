@@ -38,11 +38,11 @@ pub spec fn Policy.believes_spec(self, station: Station, now: Moment) -> Bool {
 // Its last two offers to end were both refused, and the later one lately. Its reports have been no
 // guide to what it will take, so they don't end the doubt.
 pub fn Policy.is_doubted(self, station: Station, now: Moment) -> Bool {
-  station.refusals is :several(latest) and is_recent(latest, @max_silence, now)
+  station.refusal_streak is :several(latest) and is_recent(latest, @max_silence, now)
 }
 
 pub spec fn Policy.is_doubted_spec(self, station: Station, now: Moment) -> Bool {
-  station.refusals is :several(latest) and is_recent_spec(latest, @max_silence, now)
+  station.refusal_streak is :several(latest) and is_recent_spec(latest, @max_silence, now)
 }
 
 // Whether the run that began with the station's last change of style is still going.

@@ -102,7 +102,7 @@ pub spec fn keeps_wait(before: State, after: State, ticket: Name, now: Moment) -
 }
 
 // A bundle's refusals are counted from when it's added or returned, even if it loses its turn.
-pub spec fn counts_refusals_of(before: State, after: State, ticket: Name) -> Bool {
+pub spec fn counts_refusals(before: State, after: State, ticket: Name) -> Bool {
   bundle = after.queued.row(ticket) else return true
   if before.queued.row(ticket) is some(earlier) { return bundle.refusals == earlier.refusals }
   offer = before.offered.row(ticket) else return bundle.refusals == 0
@@ -141,8 +141,11 @@ pub spec fn keeps_record(
   if offer_ended(before, after, name, command) is some((offer, answer)) {
     return match answer {
       :accept => station.has_gained(earlier, offer.bundle) and has_advanced
-      :refuse =>
-        identical(station, Station { ..earlier, has_refused: true, refusals: station.refusals })
+      :refuse => identical(station, Station {
+        ..earlier,
+        has_refused: true,
+        refusal_streak: station.refusal_streak,
+      })
     }
   }
 
@@ -154,8 +157,8 @@ pub spec fn keeps_record(
 }
 
 // Each of a station's offers counts once, as it ends, whoever ends it. Nothing else changes the
-// count, so neither a report nor a repeated answer does.
-pub spec fn counts_refusals_by(
+// streak, so neither a report nor a repeated answer does.
+pub spec fn keeps_refusal_streak(
   before: State,
   after: State,
   name: Name,
@@ -163,15 +166,16 @@ pub spec fn counts_refusals_by(
   now: Moment,
 ) -> Bool {
   station = after.stations.row(name) else return true
-  earlier = before.stations.row(name) else return station.refusals is :zero
+  earlier = before.stations.row(name) else return station.refusal_streak is :zero
   if offer_ended(before, after, name, command) is some((_, answer)) {
     return match answer {
-      :accept => station.refusals is :zero
-      :refuse => station.refusals == (if earlier.refusals is :zero { :one } else { :several(now) })
+      :accept => station.refusal_streak is :zero
+      :refuse => station.refusal_streak
+        == (if earlier.refusal_streak is :zero { :one } else { :several(now) })
     }
   }
 
-  station.refusals == earlier.refusals
+  station.refusal_streak == earlier.refusal_streak
 }
 
 // Only the supervisor's PLAN or a handoff to that station changes its plan. An offer ends only

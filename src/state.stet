@@ -278,7 +278,7 @@ fn State.hand_over(edit self, ticket: Name, offer: Offer, now: Moment) -> Verdic
   station.check_can_take(offer.bundle)
   station.receive(offer.bundle, now)
   station.revision += 1
-  station.refusals = :zero
+  station.refusal_streak = :zero
   @stations.put(offer.station, station)
   @handed_over.insert(ticket, offer)
   @last_handoff += 1

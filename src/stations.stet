@@ -1,4 +1,5 @@
 // What this node knows about a neighboring station.
+import server/store
 import ./bundles { Bundle, Job }
 import ./names { Name }
 import ./plans { Plan }
@@ -24,7 +25,7 @@ pub data Report {
 }
 
 // How many offers a station has refused since its last handoff.
-pub type Refusals = zero | one | several(latest: Moment)
+pub type RefusalStreak = zero | one | several(latest: Moment)
 
 // A station's latest report, with the bundles that it has received since, and its plan.
 pub data Station {
@@ -35,16 +36,18 @@ pub data Station {
   reported: Moment,
   revision: Int,              // Counts its reports and handoffs.
   has_refused: Bool = false,  // Whether it has refused an offer since its report.
-  refusals: Refusals = :zero,
+  refusal_streak: RefusalStreak = :zero,
   plan: Plan = Plan {},
 }
+
+pub Station is store.Row { refusal_streak as "refusals" }  // The name that it's saved under.
 
 pub fn Station.from_report(take report: Report, previous: Station?, now: Moment) -> Station {
   Report { capacity, style, queues } = take report
   var station = Station { capacity, style, run_started: none, queues, reported: now, revision: 1 }
   if previous is some(earlier) {
     station.revision = earlier.revision + 1
-    station.refusals = earlier.refusals
+    station.refusal_streak = earlier.refusal_streak
     station.plan = earlier.plan
 
     // Otherwise a busy station that doesn't name its style could change it with every cart.
@@ -150,12 +153,14 @@ pub fn Station.check_can_take(self, bundle: Bundle, reserved: Int = 0) {
 
 pub fn Station.refuse(edit self, now: Moment) {
   @has_refused = true
-  @refusals = if @refusals is :zero { :one } else { :several(now) }
+  @refusal_streak = if @refusal_streak is :zero { :one } else { :several(now) }
 }
 
 // A job that the station has stopped reporting still takes up room, in a queue with no machines.
 pub fn Station.receive(edit self, bundle: Bundle, at: Moment) {
-  claim @has_gained(old self, bundle) and @revision == old @revision and @refusals == old @refusals
+  claim @has_gained(old self, bundle)
+    and @revision == old @revision
+    and @refusal_streak == old @refusal_streak
   claim @run_started == (if old @style == bundle.job.style { old @run_started } else { at })
   claim @plan.number == (old @plan).number
     and @plan.steps == plans.steps_after((old @plan).steps, bundle)

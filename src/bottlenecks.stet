@@ -2,6 +2,7 @@
 import ./backlogs { Backlog, Backlogs, Waiting }
 import ./bundles { Job }
 import ./intake { Intake }
+import ./names { Name }
 import ./policy { Policy }
 import ./state { State }
 import ./stations { Queue }
@@ -23,36 +24,54 @@ type Cause =
 // Returns the lines of the report: queues, stations, offers, bundles and then unfed stations.
 pub fn report(state: State, policy: Policy, now: Moment) -> List<Text> {
   backlogs = views.all_backlogs(state, policy, now)
-  var causes = Map<Job, Cause>(), station_lines = List<Text>(), unfed_lines = List<Text>()
-  for name, outlook in views.all_outlooks(state, policy, now) {
-    station = outlook.expected
-    intake = Intake(outlook, backlogs)
-    var is_full = false
-    for job, queue in station.queues {
+  outlooks = views.all_outlooks(state, policy, now)
+  var intakes = List<(Name, Intake)>()
+  for name, outlook in outlooks { intakes.push((name, Intake(outlook, backlogs))) }
+
+  queue_lines(intakes, backlogs, policy, now)
+    + station_lines(intakes, backlogs, policy, now)
+    + offer_lines(state, policy, now)
+    + bundle_lines(state)
+    + unfed_lines(intakes)
+}
+
+// The longest queues that are stuck, or that have overdue bundles for want of carts.
+fn queue_lines(
+  intakes: [(Name, Intake)],
+  backlogs: Backlogs,
+  policy: Policy,
+  now: Moment,
+) -> List<Text> {
+  causes = nearest_causes(intakes, backlogs, policy, now)
+  var lines = List<Text>()
+  for entry in backlogs.entry_list().sorted_by(entry => -entry.value.pieces) {
+    cause = causes.get(entry.key) else :no_station
+    overdue = entry.value.overdue_bundles
+    if cause is :no_cart and overdue == 0 { continue }
+    lines.push("queue {entry.key.describe()} {cause.name} {entry.value.pieces} {overdue}")
+    if lines.size == max_lines_of_a_kind { break }
+  }
+
+  lines
+}
+
+// A job is left out if no station has machines for it.
+fn nearest_causes(
+  intakes: [(Name, Intake)],
+  backlogs: Backlogs,
+  policy: Policy,
+  now: Moment,
+) -> Map<Job, Cause> {
+  var causes = Map<Job, Cause>()
+  for (_, intake) in intakes {
+    for job, queue in intake.outlook.expected.queues {
       backlog = backlogs.get(job) else continue
       cause = cause_at(intake, job, queue, backlog, policy, now)
-      if is_full_for(intake, job, backlog) { is_full = true }
       if Int(cause) > Int(causes.get(job) else :no_station) { causes[job] = cause }
-    }
-
-    if station.has_refused or policy.is_doubted(station, now) {
-      station_lines.push("station {name} refused")
-    } else if policy.is_silent(station, now) {
-      station_lines.push("station {name} silent")
-    } else if is_full {
-      station_lines.push("station {name} full")
-    }
-
-    if station.plan.style() is some(style) and intake.allowed is not :planned_style(_) {
-      unfed_lines.push("unfed {name} {style}")
     }
   }
 
-  queue_lines(backlogs, causes)
-    + station_lines
-    + offer_lines(state, policy, now)
-    + bundle_lines(state)
-    + unfed_lines
+  causes
 }
 
 fn cause_at(
@@ -78,25 +97,36 @@ fn lacks_room(intake: Intake, bundle: Waiting) -> Bool {
     or (intake.promoted is some((_, promoted)) and promoted.pieces > intake.room)
 }
 
-// A bundle that the station couldn't hold even if it were empty doesn't make it full.
-fn is_full_for(intake: Intake, job: Job, backlog: Backlog) -> Bool {
-  intake.outlook.expected.can_do(job)
-    and backlog.oldest_that_fits(intake.outlook.room_when_empty()) is some(next)
-    and lacks_room(intake, next)
-}
-
-// The longest queues that are stuck, or that have overdue bundles for want of carts.
-fn queue_lines(backlogs: Backlogs, causes: Map<Job, Cause>) -> List<Text> {
+// The stations that have refused, are silent or are full. Each is listed as the first that applies.
+fn station_lines(
+  intakes: [(Name, Intake)],
+  backlogs: Backlogs,
+  policy: Policy,
+  now: Moment,
+) -> List<Text> {
   var lines = List<Text>()
-  for entry in backlogs.entry_list().sorted_by(entry => -entry.value.pieces) {
-    cause = causes.get(entry.key) else :no_station
-    overdue = entry.value.overdue_bundles
-    if cause is :no_cart and overdue == 0 { continue }
-    lines.push("queue {entry.key.describe()} {cause.name} {entry.value.pieces} {overdue}")
-    if lines.size == max_lines_of_a_kind { break }
+  for (name, intake) in intakes {
+    station = intake.outlook.expected
+    if station.has_refused or policy.is_doubted(station, now) {
+      lines.push("station {name} refused")
+    } else if policy.is_silent(station, now) {
+      lines.push("station {name} silent")
+    } else if is_full(intake, backlogs) {
+      lines.push("station {name} full")
+    }
   }
 
   lines
+}
+
+// A bundle that the station couldn't hold even if it were empty doesn't make it full.
+fn is_full(intake: Intake, backlogs: Backlogs) -> Bool {
+  outlook = intake.outlook
+  outlook.expected.queues.any((job, _) => {
+    outlook.expected.can_do(job)
+      and backlogs.get(job)?.oldest_that_fits(outlook.room_when_empty()) is some(next)
+      and lacks_room(intake, next)
+  })
 }
 
 // The oldest offers that nobody has answered.
@@ -115,4 +145,12 @@ fn bundle_lines(state: State) -> List<Text> {
   refused.retain(((_, refusals)) => refusals >= 2)
   refused.sort_by(((ticket, refusals)) => (-refusals, ticket[..]))
   refused.first_items(max_lines_of_a_kind).map(((ticket, refusals)) => "bundle {ticket} {refusals}")
+}
+
+// The stations that have a planned style, and aren't fed.
+fn unfed_lines(intakes: [(Name, Intake)]) -> List<Text> {
+  intakes.filter_map(((name, intake)) => {
+    style = try intake.outlook.expected.plan.style()
+    if intake.allowed is :planned_style(_) { none } else { "unfed {name} {style}" }
+  })
 }

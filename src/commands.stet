@@ -234,6 +234,13 @@ pub fn next_move(state: State, policy: Policy, now: Moment) -> Move? {
       and bundle.pieces == move.bundle.pieces
   }
 
+  // The outlook that let it go was made from the saved station and its open offers.
+  prove if choice is some(move) {
+    outlooks.get(move.station) is some(outlook)
+      and views.has_outlook(state, move.station, outlook, policy, now)
+      and intake.welcomes(outlook, move.job, queues)
+  }
+
   // That it breaks no run then follows from `may_send`.
   proof if choice is some(move) {
     harms.safe_offer_keeps_run(state, move.bundle.ticket, move.station, policy, now)

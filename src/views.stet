@@ -23,7 +23,14 @@ pub fn offers_on_the_way(
   state.offers_to(name).filter(((_, offer)) => not policy.is_unanswered(offer, now))
 }
 
-spec fn has_outlook(state: State, name: Name, view: Outlook, policy: Policy, now: Moment) -> Bool {
+// Whether `view` is the outlook of the station with that name.
+pub spec fn has_outlook(
+  state: State,
+  name: Name,
+  view: Outlook,
+  policy: Policy,
+  now: Moment,
+) -> Bool {
   reserved = outlook.pieces_in(state.offers_to(name))
   state.stations.row(name) is some(stored)
     and view.describes(stored, offers_on_the_way(state, name, policy, now), reserved, policy, now)

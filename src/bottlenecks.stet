@@ -83,7 +83,7 @@ fn cause_at(
   now: Moment,
 ) -> Cause {
   oldest = backlog.bundles.first() else panic("a backlog has a bundle")
-  if not intake.outlook.expected.can_do(job) { return :no_station }
+  if queue.machines == 0 { return :no_station }
   if not policy.believes(intake.outlook.expected, now) { return :no_report }
   if lacks_room(intake, oldest) { return :no_room }
   if not intake.plan_allows(job) { return :planned }
@@ -122,8 +122,8 @@ fn station_lines(
 // A bundle that the station couldn't hold even if it were empty doesn't make it full.
 fn is_full(intake: Intake, backlogs: Backlogs) -> Bool {
   outlook = intake.outlook
-  outlook.expected.queues.any((job, _) => {
-    outlook.expected.can_do(job)
+  outlook.expected.queues.any((job, queue) => {
+    queue.machines > 0
       and backlogs.get(job)?.oldest_that_fits(outlook.room_when_empty()) is some(next)
       and lacks_room(intake, next)
   })

@@ -16,7 +16,7 @@
 
 ## Other rules
 - **Callers.** Any caller that has signed in may add a bundle, call for a cart by any name, and read everything.
-- **Carts.** A cart carries one bundle, so a larger one can use a name for each of its slots. A lost cart that does arrive can cost a change of style.
+- **Carts.** A large cart can use a name for each of its slots. A lost cart that does arrive can cost a change of style.
 - **Tickets.** A ticket names one bundle for ever, and names are case-sensitive.
 - **Deleting.** No bundle or station can be deleted. To clear a damaged bundle, or one with a mistyped ticket, have a repair station report its style and operation, and accept it.
 - **Reports.** A report that takes away room or machines is believed, even with an offer on its way. The station can't accept that offer until a later report allows it, and can always refuse it. A station may report more than its capacity. Its room is then negative, and it gets nothing.
